@@ -1,0 +1,129 @@
+// A plan is a tree of stores and clinics. `Plan.of` is the only way to make one, so a file and a
+// key press are held to the same rules.
+import json { Json }
+import unicode
+
+pub const weeks_in_year = 52
+
+// This is far above any country's needs, and keeps a year's totals inside an Int.
+pub const max_amount = 999_999_999
+
+pub type Amount = Int where 0 <= it <= max_amount
+pub type BoxSize = Int where 1 <= it <= max_amount
+pub type Weeks = Int where 1 <= it <= weeks_in_year
+pub type Name = Text where is_name(it), "must be one line of text, with no spaces around it"
+pub type Kind = store | clinic
+
+pub data Site {
+  name: Name,
+  kind: Kind,
+  supplier: Text? = none,  // With none, the site is supplied from outside the tree.
+  demand: Amount,          // doses given to patients each week
+  interval: Weeks,         // weeks between deliveries
+  first_week: Weeks = 1,   // the week of the year's first delivery
+  reserve: Amount,         // doses
+  space: Amount,           // boxes that fit in the refrigerator
+} where first_week <= interval, "the first week can't be later than the interval"
+
+pub Site is Json
+
+// A site and its place in the tree. `supplier` is a position in the plan, and the top is level 0.
+pub data Node { site: Site, supplier: Size?, level: Size }
+
+// The nodes are in tree order: each store is followed by its branch, with siblings sorted by name.
+pub type Plan { pub readonly doses_per_box: BoxSize, pub readonly nodes: List<Node> }
+  // A site's supplier is the store that it names. That store comes earlier, so there are no loops.
+  claim every at in 0..@nodes.size { is_linked(@nodes, at) }
+
+spec fn is_linked(nodes: [Node], at: Int) -> Bool {
+  require 0 <= at < nodes.size
+
+  match nodes[at].supplier {
+    some(above) => above < at and is_supplier_of(nodes[above].site, nodes[at].site)
+    none => nodes[at].site.supplier is none
+  }
+}
+
+spec fn is_supplier_of(store: Site, site: Site) -> Bool {
+  store.kind is :store and site.supplier == store.name
+}
+
+pub type PlanError =
+  | name_taken(Text)
+  | no_such_supplier(Text)
+  | supplier_is_clinic(Text)
+  | supplied_by_loop(Text)
+
+pub fn PlanError.message(self) -> Text {
+  match self {
+    :name_taken(name) => "there is already a site called {name}"
+    :no_such_supplier(name) => "there is no supplier called {name}"
+    :supplier_is_clinic(name) => "{name} supplies other sites, so it has to be a store"
+    :supplied_by_loop(name) => "the suppliers of {name} go round in a loop"
+  }
+}
+
+fn is_name(text: Str) -> Bool {
+  not text.is_empty()
+    and unicode.trim(text) == text
+    and text.chars.all(char => char is not '\n' | '\t' and not char.is_unsafe_to_print())
+}
+
+pub fn Plan.empty() -> Plan { Plan { doses_per_box: 100, nodes: [] } }
+
+pub fn Plan.of(doses_per_box: BoxSize, sites: [Site]) -> Plan {
+  check_names(sites)
+
+  // The sites still to be placed are on a stack, so they go onto it in reverse order.
+  backwards = sites.sorted_by(site => unicode.name_key(site.name)).reversed()
+  var nodes = List<Node>(), waiting = List<Node>()
+  for site in backwards {
+    invariant every node in waiting { node.supplier is none and node.site.supplier is none }
+
+    if site.supplier is none { waiting.push(Node { site, supplier: none, level: 0 }) }
+  }
+
+  while waiting.pop() is some(next) {
+    invariant every at in 0..nodes.size { is_linked(nodes, at) }
+    invariant every node in waiting { can_follow(nodes, node) }
+
+    nodes.push(next)
+    for site in backwards {
+      invariant every node in waiting { can_follow(nodes, node) }
+
+      if site.supplier != next.site.name { continue }
+      if next.site.kind is :clinic { fail PlanError.supplier_is_clinic(next.site.name) }
+      waiting.push(Node { site, supplier: nodes.size - 1, level: next.level + 1 })
+    }
+  }
+
+  placed = Set.of(nodes.map(node => node.site.name))
+  if sites.first_where(site => not placed.has(site.name)) is some(stranded) {
+    fail PlanError.supplied_by_loop(stranded.name)
+  }
+
+  Plan { doses_per_box, nodes }
+}
+
+spec fn can_follow(nodes: [Node], node: Node) -> Bool {
+  match node.supplier {
+    some(above) => above < nodes.size and is_supplier_of(nodes[above].site, node.site)
+    none => node.site.supplier is none
+  }
+}
+
+fn check_names(sites: [Site]) {
+  var keys = Set<Text>(), names = Set<Text>()
+  for site in sites {
+    if not keys.add(unicode.name_key(site.name)) { fail PlanError.name_taken(site.name) }
+    names.add(site.name)
+  }
+
+  for site in sites {
+    if site.supplier is some(name) and not names.has(name) { fail PlanError.no_such_supplier(name) }
+  }
+}
+
+pub fn Plan.sites(self) -> List<Site> { @nodes.map(node => node.site) }
+
+pub fn Plan.find(self, name: Str) -> Size? { @nodes.find_where(node => node.site.name == name) }

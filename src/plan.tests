@@ -1,0 +1,38 @@
+import ./helpers { clinic, store, two_districts }
+
+test "sites are put in tree order, whatever order they came in" {
+  nodes = two_districts().nodes
+  expect nodes.map(node => node.site.name)
+    == ["Central", "East", "Gahini", "Kabare", "West", "Murunda"]
+  expect nodes.map(node => node.level) == [0, 1, 2, 2, 1, 2]
+  expect nodes.map(node => node.supplier) == [none, 0, 1, 1, 0, 4]
+}
+
+test "sites that don't form a tree are refused" {
+  expect Plan.of(10, [store("Huye"), store("HUYE")]) fails :name_taken("HUYE")
+  expect Plan.of(10, [clinic("A", "B")]) fails :no_such_supplier("B")
+  expect Plan.of(10, [clinic("A", none), clinic("B", "A")]) fails :supplier_is_clinic("A")
+  expect Plan.of(10, [store("A", "A")]) fails :supplied_by_loop("A")
+  expect Plan.of(10, [store("A"), store("B", "C"), store("C", "B")]) fails :supplied_by_loop("B")
+}
+
+test "a name is one line of text" {
+  expect is_name("Hôpital de Nyanza")
+  expect not is_name(each("", " Huye", "Huye ", "a\nb", "a\tb", "a\rb", "a\x1b[2J"))
+}
+
+test "any links between stores are refused or keep every site" (links: [u8?; 5]) {
+  var sites = List<Site>()
+  for at, link in links { sites.push(store("s{at}", link.map(n => "s{n % 5}"))) }
+  made = Plan.of(10, sites) catch :supplied_by_loop(name) {
+    // Five steps up from that site still haven't reached the top.
+    var at = sites.find_where(site => site.name == name) else panic("it's one of the sites")
+    for _ in 0..5 {
+      at = (links[at] else panic("{name} has a way to the top")) % 5
+    }
+
+    return
+  }
+
+  expect made.sites().sorted_by(site => site.name) == sites
+}

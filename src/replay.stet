@@ -1,0 +1,170 @@
+// Plays a plan's deliveries week by week, and keeps a ledger for every site.
+import ./plan { Node, Plan, Site, weeks_in_year }
+
+// Week 1 starts with the stock that a year of the same plan leaves behind, so that the results
+// don't depend on a made-up opening stock. That earlier year is weeks -51 to 0.
+pub const first_played_week = 1 - weeks_in_year
+const weeks_played = 2 * weeks_in_year
+
+// One site's week.
+pub data Entry {
+  opening: Size,       // doses
+  ordered: Size,       // boxes
+  received: Size,      // boxes
+  sent: Size = 0,      // boxes that went to the sites below
+  unfilled: Size = 0,  // boxes that they ordered and didn't get
+  given: Size,         // doses that went to patients
+  unmet: Size,         // doses that patients needed and didn't get
+  closing: Size,       // doses
+}
+
+pub type Replay { pub readonly plan: Plan, pub readonly ledger: List<List<Entry>> }
+  claim @ledger.size == weeks_played
+  claim every entries in @ledger { entries.size == @plan.nodes.size }
+  claim every played, entries in @ledger { is_sound(@plan, first_played_week + played, entries) }
+  // Nothing appears or disappears between one week and the next.
+  claim every played in 1..@ledger.size { carries_over(@ledger[played - 1], @ledger[played]) }
+
+spec fn carries_over(last_week: [Entry], entries: [Entry]) -> Bool {
+  last_week.size == entries.size
+    and every at in 0..entries.size { entries[at].opening == last_week[at].closing }
+}
+
+spec fn is_sound(tree: Plan, week: Int, entries: [Entry]) -> Bool {
+  entries.size == tree.nodes.size and every at in 0..entries.size {
+    adds_up(entries[at], tree.doses_per_box)
+      and serves_patients(entries[at], tree.nodes[at].site)
+      and keeps_rhythm(entries[at], tree.nodes[at].site, week)
+      and entries[at].sent == received_from(at, tree.nodes, entries)
+      and entries[at].unfilled == missed_from(at, tree.nodes, entries)
+  }
+}
+
+// Stock equals what came in minus what went out.
+spec fn adds_up(entry: Entry, doses_per_box: Int) -> Bool {
+  entry.closing
+    == entry.opening + entry.received * doses_per_box - entry.sent * doses_per_box - entry.given
+}
+
+// Every dose of demand is given or counted as missing, and nobody is turned away from a
+// refrigerator that still has stock.
+spec fn serves_patients(entry: Entry, site: Site) -> Bool {
+  entry.given + entry.unmet == site.demand and (entry.unmet == 0 or entry.closing == 0)
+}
+
+// A site gets no more than it ordered, and orders only in its delivery weeks.
+spec fn keeps_rhythm(entry: Entry, site: Site, week: Int) -> Bool {
+  entry.received <= entry.ordered
+    and (entry.ordered == 0 or (week - site.first_week) % site.interval == 0)
+}
+
+// The boxes that arrived at the sites that `store` supplies.
+spec fn received_from(store: Int, nodes: [Node], entries: [Entry]) -> Int {
+  require entries.size <= nodes.size
+
+  range_list(0, entries.size).sum(at => if nodes[at].supplier is some(above) and above == store {
+    entries[at].received
+  } else {
+    0
+  })
+}
+
+// The boxes that those sites ordered and didn't get.
+spec fn missed_from(store: Int, nodes: [Node], entries: [Entry]) -> Int {
+  require entries.size <= nodes.size
+
+  range_list(0, entries.size).sum(at => if nodes[at].supplier is some(above) and above == store {
+    entries[at].ordered - entries[at].received
+  } else {
+    0
+  })
+}
+
+pub fn Replay.of(take tree: Plan) -> Replay {
+  claim identical(result.plan, tree)
+
+  targets = top_up_targets(tree)
+  var ledger = List<List<Entry>>(), stock = copy targets
+  for played in 0..weeks_played {
+    invariant ledger.size == played and stock.size == tree.nodes.size
+    invariant every i, done in ledger { is_sound(tree, first_played_week + i, done) }
+    invariant every i in 1..played { carries_over(ledger[i - 1], ledger[i]) }
+    invariant if played > 0 {
+      every at in 0..stock.size { stock[at] == ledger[played - 1][at].closing }
+    }
+
+    entries = play_week(tree, targets, first_played_week + played, stock)
+    stock = entries.map(entry => entry.closing)
+    ledger.push(entries)
+  }
+
+  Replay { plan: tree, ledger }
+}
+
+pub fn Replay.entry(self, week: Int, at: Size) -> Entry { @ledger[week - first_played_week][at] }
+
+// Returns the weekly demand of each site together with all the sites below it.
+pub fn branch_demands(tree: Plan) -> List<Size> {
+  var demands: List<Size> = tree.nodes.map(node => node.site.demand)
+  for at, node in reverse tree.nodes {
+    if node.supplier is some(above) { demands[above] += demands[at] }
+  }
+
+  demands
+}
+
+// Returns the doses that a delivery brings each site up to.
+fn top_up_targets(tree: Plan) -> List<Size> {
+  demands = branch_demands(tree)
+  List.filled_by(tree.nodes.size, at => {
+    site = tree.nodes[at].site
+    site.reserve + site.interval * demands[at]
+  })
+}
+
+pub fn is_due(site: Site, week: Int) -> Bool { (week - site.first_week) % site.interval == 0 }
+
+// Suppliers come before the sites that they supply, so a box can go all the way down in one week.
+fn play_week(tree: Plan, targets: [Size], week: Int, stock: [Size]) -> List<Entry> {
+  require stock.size == tree.nodes.size
+  claim is_sound(tree, week, result)
+  claim every at in 0..stock.size { result[at].opening == stock[at] }
+
+  box = tree.doses_per_box
+  var entries = List<Entry>()
+  entries.reserve(stock.size)
+  for at, node in tree.nodes {
+    invariant entries.size == at
+    invariant every i in 0..at { entries[i].opening == stock[i] }
+    invariant every i in 0..at { adds_up(entries[i], box) }
+    invariant every i in 0..at { serves_patients(entries[i], tree.nodes[i].site) }
+    invariant every i in 0..at { keeps_rhythm(entries[i], tree.nodes[i].site, week) }
+    invariant every i in 0..at { entries[i].sent == received_from(i, tree.nodes, entries) }
+    invariant every i in 0..at { entries[i].unfilled == missed_from(i, tree.nodes, entries) }
+
+    opening = stock[at]
+    is_wanted = opening < targets[at] and is_due(node.site, week)
+    ordered = if is_wanted { (targets[at] - opening).ceil_div(box) } else { 0 }
+    received = if node.supplier is some(above) {
+      entries[above].ship(ordered, box)
+    } else {
+      ordered
+    }
+
+    on_hand = opening + received * box
+    given = min(node.site.demand, on_hand)
+    unmet = node.site.demand - given
+    entries.push(Entry { opening, ordered, received, given, unmet, closing: on_hand - given })
+  }
+
+  entries
+}
+
+// Sends as much of an order as the store has whole boxes for, and returns how many that is.
+fn Entry.ship(edit self, ordered: Size, doses_per_box: plan.BoxSize) -> Size {
+  boxes = min(ordered, @closing / doses_per_box)
+  @sent += boxes
+  @unfilled += ordered - boxes
+  @closing -= boxes * doses_per_box
+  boxes
+}

@@ -1,0 +1,39 @@
+import ./helpers { clinic, plan_of, store, two_districts }
+
+fn first_weeks(year: Replay, at: Size, field: fn(Entry) -> Int) -> List<Int> {
+  List.filled_by(8, week => field(year.entry(week + 1, at)))
+}
+
+test "a store's demand takes in its whole branch" {
+  expect branch_demands(two_districts()) == [40, 30, 10, 20, 10, 10]
+}
+
+test "a clinic is topped up in its delivery weeks" {
+  year = Replay.of(plan_of([Site { ..clinic("Gahini", none, first_week: 2), reserve: 20 }]))
+  expect first_weeks(year, 0, entry => entry.received) == [0, 4, 0, 0, 0, 4, 0, 0]
+  expect first_weeks(year, 0, entry => entry.closing) == [20, 50, 40, 30, 20, 50, 40, 30]
+}
+
+test "an order is rounded up to whole boxes, and what's left over makes a later one smaller" {
+  year = Replay.of(plan_of([Site { ..clinic("Gahini", none, demand: 15), interval: 1 }]))
+  expect first_weeks(year, 0, entry => entry.received) == [1, 2, 1, 2, 1, 2, 1, 2]
+  expect first_weeks(year, 0, entry => entry.closing) == [0, 5, 0, 5, 0, 5, 0, 5]
+}
+
+test "a store that gets two weeks' stock can't fill an order for four" {
+  year = Replay.of(plan_of([store("East", interval: 2), clinic("Gahini", "East")]))
+  expect first_weeks(year, 0, entry => entry.unfilled) == [2, 0, 0, 0, 2, 0, 0, 0]
+  expect first_weeks(year, 1, entry => entry.received) == [2, 0, 0, 0, 2, 0, 0, 0]
+  expect first_weeks(year, 1, entry => entry.unmet) == [0, 0, 10, 10, 0, 0, 10, 10]
+}
+
+test "a short store serves its own patients, and then its clinics in order" {
+  east = Site { ..store("East", interval: 1), demand: 10 }
+  year = Replay.of(plan_of([east, clinic("B", "East"), clinic("A", "East")]))
+  expect year.entry(1, 0).given == 10
+  expect year.entry(1, 1).received == 2 and year.entry(1, 2).received == 0
+}
+
+test "an empty plan has nothing to play" {
+  expect Replay.of(Plan.empty()).ledger.all(w => w.is_empty())
+}
