@@ -25,3 +25,31 @@ pub fn two_districts() -> Plan {
     store("East", "Central"),
   ])
 }
+
+type Few = Int where 0 <= it <= 7
+
+// A generated site, with numbers small enough for a model to follow every dose.
+pub data Sketch { above: u8, demand: Few, interval: Few, first_week: u8, reserve: Few, space: Few }
+
+// The first site is a store. Each later one is a store or a clinic under an earlier store, or
+// sometimes a second top.
+pub fn sketched(doses_per_box: u8, sketches: [Sketch]) -> Plan {
+  var sites = List<Site>()
+  for at, sketch in sketches.first_items(8) {
+    stores = sites.filter(site => site.kind is :store)
+    is_top = at == 0 or sketch.above == 255
+    interval = sketch.interval + 1
+    sites.push(Site {
+      name: "s{at}",
+      kind: if at % 3 == 0 { :store } else { :clinic },
+      supplier: if is_top { none } else { stores[sketch.above % stores.size].name },
+      demand: sketch.demand,
+      interval,
+      first_week: sketch.first_week % interval + 1,
+      reserve: sketch.reserve * 5,
+      space: sketch.space * 3,
+    })
+  }
+
+  Plan.of(doses_per_box % 6 + 1, sites) catch e { panic("{e.message()}") }
+}

@@ -1,0 +1,75 @@
+// Follows doses through a replay, to find how long they spend between entering the tree and
+// reaching a patient. Every site uses its oldest doses first.
+import ./plan { weeks_in_year }
+import ./replay { Replay, first_played_week }
+
+// The age of the oldest dose that a site held during the year. If `may_be_longer`, it held a dose
+// that was already in the tree when the replay began, and whose true age isn't known.
+pub data Journey { weeks: Size, may_be_longer: Bool = false }
+
+// Doses that entered the tree in the same week.
+data Batch { entered: Int, doses: Size }
+
+const before_the_replay = first_played_week - 1
+
+// Returns the longest journey to each site, or none for a site that never held a dose.
+pub fn longest_journeys(year: Replay) -> List<Journey?> {
+  nodes = year.plan.nodes
+  var shelves = List.filled(nodes.size, Deque<Batch>())
+  var longest = List<Journey?>.filled(nodes.size, none)
+  for at, edit shelf in shelves {
+    stock_up(edit shelf, before_the_replay, year.entry(first_played_week, at).opening)
+  }
+
+  for week in first_played_week..=weeks_in_year {
+    for at, node in nodes {
+      entry = year.entry(week, at)
+      arrived = entry.received * year.plan.doses_per_box
+      if node.supplier is some(above) {
+        for batch in take_oldest(edit shelves[above], arrived) { shelves[at].push_back(batch) }
+      } else {
+        stock_up(edit shelves[at], week, arrived)
+      }
+
+      if week >= 1 and shelves[at].first() is some(oldest) {
+        longest[at] = longer(longest[at], oldest, week)
+      }
+
+      _ = take_oldest(edit shelves[at], entry.given)
+    }
+  }
+
+  longest
+}
+
+fn longer(so_far: Journey?, batch: Batch, week: Int) -> Journey {
+  known = so_far else Journey { weeks: 0 }
+  Journey {
+    weeks: max(known.weeks, week - batch.entered),
+    may_be_longer: known.may_be_longer or batch.entered == before_the_replay,
+  }
+}
+
+fn stock_up(edit shelf: Deque<Batch>, entered: Int, doses: Size) {
+  if doses > 0 { shelf.push_back(Batch { entered, doses }) }
+}
+
+fn take_oldest(edit shelf: Deque<Batch>, doses: Size) -> List<Batch> {
+  var taken = List<Batch>(), wanted = doses
+  while wanted > 0 {
+    oldest = shelf.pop_front() else panic("the ledger never hands out more than is in stock")
+    share = min(wanted, oldest.doses)
+    taken.push(Batch { ..oldest, doses: share })
+    if share < oldest.doses {
+      shelf.push_front(Batch { ..oldest, doses: oldest.doses - share })
+    }
+
+    wanted -= share
+  }
+
+  taken
+}
+
+pub fn Journey.text(self) -> Text {
+  if @may_be_longer { "{@weeks}+" } else { "{@weeks}" }
+}

@@ -1,0 +1,25 @@
+import ./helpers { clinic, plan_of, store }
+import ./plan { Site }
+
+fn journeys(sites: [Site]) -> List<Text> {
+  longest_journeys(Replay.of(plan_of(sites))).map(longest => longest?.text() else "none")
+}
+
+test "the last dose of a four-week delivery waits three weeks" {
+  expect journeys([clinic("Gahini", none)]) == ["3"]
+}
+
+test "a reserve adds the weeks that it would last" {
+  expect journeys([Site { ..clinic("Gahini", none), reserve: 20 }]) == ["5"]
+}
+
+test "the wait in a store counts toward the clinic's journey" {
+  expect journeys([store("East"), clinic("Gahini", "East")]) == ["0", "3"]
+  expect journeys([store("East"), clinic("Gahini", "East", first_week: 3)]) == ["2", "5"]
+}
+
+test "a dose that is never used is older than the replay can tell" {
+  expect journeys([Site { ..clinic("Gahini", none, demand: 0), reserve: 1 }]) == ["104+"]
+}
+
+test "a site that holds nothing has no journey" { expect journeys([store("East")]) == ["none"] }
