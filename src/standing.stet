@@ -1,0 +1,72 @@
+// How one site fares over the year: the space that it needs, and the weeks that go wrong.
+import ./plan { weeks_in_year }
+import ./replay { Replay }
+
+pub data Standing {
+  peak: Size = 0,  // boxes
+  short_weeks: List<Int> = [],
+  overfull_weeks: List<Int> = [],
+}
+
+// The doses that have to be kept cold in a week: all that was there or arrived, less what was sent
+// straight on.
+spec fn doses_kept(year: Replay, week: Int, at: Size) -> Int {
+  require 1 <= week <= weeks_in_year, at < year.plan.nodes.size
+
+  entry = year.entry(week, at)
+  entry.opening + entry.received * year.plan.doses_per_box - entry.sent * year.plan.doses_per_box
+}
+
+pub spec fn fits(year: Replay, week: Int, at: Size, boxes: Int) -> Bool {
+  require 1 <= week <= weeks_in_year, at < year.plan.nodes.size
+
+  doses_kept(year, week, at) <= boxes * year.plan.doses_per_box
+}
+
+// A patient or a site below asked for doses, and didn't get them.
+spec fn runs_short(year: Replay, week: Int, at: Size) -> Bool {
+  require 1 <= week <= weeks_in_year, at < year.plan.nodes.size
+
+  year.entry(week, at).given < year.plan.nodes[at].site.demand or year.entry(week, at).unfilled > 0
+}
+
+// An opened box takes as much room as a full one.
+pub fn boxes_kept(year: Replay, week: Int, at: Size) -> Size {
+  require 1 <= week <= weeks_in_year, at < year.plan.nodes.size
+  claim fits(year, week, at, result) and not fits(year, week, at, result - 1)
+
+  entry = year.entry(week, at)
+  (entry.closing + entry.given).ceil_div(year.plan.doses_per_box)
+}
+
+pub fn Standing.of(year: Replay, at: Size) -> Standing {
+  require at < year.plan.nodes.size
+
+  // Every week that goes wrong is listed, and no other week of the year is.
+  claim every week in 1..=weeks_in_year {
+    result.short_weeks.has(week) == runs_short(year, week, at)
+  }
+
+  claim every week in 1..=weeks_in_year {
+    result.overfull_weeks.has(week) == not fits(year, week, at, year.plan.nodes[at].site.space)
+  }
+
+  // The peak is the smallest refrigerator that would do all year.
+  claim every week in 1..=weeks_in_year { fits(year, week, at, result.peak) }
+  claim any week in 1..=weeks_in_year { not fits(year, week, at, result.peak - 1) }
+
+  var standing = Standing {}
+  for week in 1..weeks_in_year + 1 {
+    entry = year.entry(week, at)
+    boxes = boxes_kept(year, week, at)
+    standing.peak = max(standing.peak, boxes)
+    if entry.unmet > 0 or entry.unfilled > 0 { standing.short_weeks.push(week) }
+    if boxes > year.plan.nodes[at].site.space { standing.overfull_weeks.push(week) }
+  }
+
+  standing
+}
+
+pub fn Standing.is_short(self) -> Bool { not @short_weeks.is_empty() }
+
+pub fn Standing.is_overfull(self) -> Bool { not @overfull_weeks.is_empty() }
