@@ -1,6 +1,22 @@
 // The state of the interface, and what the planner can do to it. Nothing here uses a port.
+import ./outlook { Outlook }
 import ./plan { Plan }
 
-pub data App { plan: Plan, selected: Size = 0 }
+// The outlook is frozen because the whole state is copied at each key press.
+pub data App { outlook: Frozen<Outlook>, selected: Size = 0 }
 
-pub fn App.new(take opened: Plan) -> App { App { plan: opened } }
+pub fn App.new(take opened: Plan) -> App { App { outlook: Frozen.of(Outlook.of(opened)) } }
+
+pub fn App.plan(self) -> read Plan { @outlook.year.plan }
+
+// Moves down to the next site that is ever short or overfull, starting again from the top.
+pub fn App.select_next_trouble(edit self) {
+  count = @outlook.standings.size
+  for step in 1..=count {
+    at = (@selected + step) % count
+    if @outlook.standings[at].is_short() or @outlook.standings[at].is_overfull() {
+      @selected = at
+      return
+    }
+  }
+}

@@ -1,25 +1,43 @@
 // What the screen shows, and what each key does.
 import extra/term_ui as ui
+import extra/tui { Run }
 import ./app { App }
-
-const tree_columns = [
-  ui.TableColumn { title: "Site" },
-  ui.TableColumn { title: "Demand", width: :fit, align: :right },
-  ui.TableColumn { title: "Every", width: :fit, align: :right },
-  ui.TableColumn { title: "Reserve", width: :fit, align: :right },
-  ui.TableColumn { title: "Space", width: :fit, align: :right },
-]
+import ./outlook { Outlook }
+import ./styles
+import ./tree_view
 
 pub fn show(edit state: App) {
-  nodes = state.plan.nodes
-  selected = ui.table_list("tree", tree_columns, nodes.size, state.selected, (row, column) => {
-    site = nodes[row].site
-    if column == 0 { return ui.label("  ".repeat(nodes[row].level) + site.name) }
-    ui.label("{[site.demand, site.interval, site.reserve, site.space][column - 1]}", align: :right)
-  })
+  heading(state)
+  state.selected = tree_view.show(state)
+  levels(state.outlook)
 
-  state.selected = selected
-
+  if ui.is_pressed(:char('n'), help: "next trouble") { state.select_next_trouble() }
   if ui.is_pressed(:char('q'), help: "quit") { ui.quit() }
   ui.key_help()
+}
+
+fn heading(state: App) {
+  standings = state.outlook.standings
+  ui.row(gap: 2, () => {
+    ui.label("Vaccine Supply Tree", style: styles.strong)
+    ui.label("{state.plan().doses_per_box.with_noun("dose", "doses")} a box", style: styles.muted)
+    ui.spacer()
+    tally(standings.count(site => site.is_overfull()), "overfull", styles.overfull)
+    tally(standings.count(site => site.is_short()), "short", styles.short)
+  })
+}
+
+fn tally(sites: Size, trouble: Str, style: tui.Style) {
+  ui.label("{sites} {trouble}", style: if sites == 0 { styles.good } else { style })
+}
+
+fn levels(shown: Outlook) {
+  var runs: List<Run> = [Run { text: "Peak/space by level", style: styles.muted }]
+  for depth, level in shown.levels() {
+    style = if level.peak > level.space { styles.overfull } else { styles.stock }
+    runs.push(Run { text: "   {depth + 1}: " })
+    runs.push(Run { text: "{level.peak}/{level.space}", style })
+  }
+
+  ui.styled_text(runs)
 }

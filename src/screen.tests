@@ -1,0 +1,39 @@
+// Runs the view with no terminal, for the tests of each part of it.
+import extra/term_ui as ui
+import ./app { App }
+import ./helpers { clinic, plan_of, store }
+import ./plan { Plan, Site }
+import ./view
+
+pub const down = "\x1b[B"
+
+pub data Screen { state: App, session: ui.Session, text: Text = "" }
+
+pub fn open(take opened: Plan) -> Screen {
+  var screen = Screen { state: App.new(opened), session: ui.Session.new((80, 24)) }
+  screen.press("")
+  screen
+}
+
+pub fn Screen.press(edit self, keys: Str) {
+  @session.send_keys(keys)
+  @text = @session
+    .render((edit provider) => with ui.View = edit provider { view.show(edit @state) })
+    .text()
+}
+
+// Whether a line has these words in a row, however they're spaced.
+pub fn Screen.shows(self, words: Str) -> Bool {
+  @text.lines().any(line => " {line.words().list().join(" ")} ".contains(" {words} "))
+}
+
+// East is overfull while it waits for Kabare's week, and West can't fill Murunda's order.
+pub fn troubled() -> Plan {
+  plan_of([
+    store("East", space: 5),
+    clinic("Gahini", "East"),
+    clinic("Kabare", "East", demand: 20, first_week: 3),
+    store("West", interval: 2),
+    Site { ..clinic("Murunda", "West"), reserve: 5 },
+  ])
+}

@@ -1,0 +1,80 @@
+// The table of sites, with a row for each in tree order.
+import extra/term_ui as ui
+import extra/tui { Run }
+import ./app { App }
+import ./plan { Node }
+import ./styles
+
+table Column | title: Str {
+  site       | "Site"
+  demand     | "Demand"
+  interval   | "Every"
+  first_week | "From"
+  reserve    | "Reserve"
+  peak       | "Peak"
+  space      | "Space"
+  overfull   | "Over"
+  short      | "Short"
+  journey    | "Age"
+}
+
+// Returns the row that is selected after any key or click.
+pub fn show(state: App) -> Size {
+  columns = Column.all.map(column => match column {
+    :site => ui.TableColumn { title: column.title }
+    else => ui.TableColumn { title: column.title, width: :fit, align: :right }
+  })
+
+  nodes = state.plan().nodes
+  ui.table_list("tree", columns, nodes.size, state.selected, (row, column) => {
+    content = cell(state, row, Column.all[column])
+    ui.label(content.text, style: content.style, align: columns[column].align)
+  })
+}
+
+fn cell(state: App, at: Size, column: Column) -> Run {
+  site = state.plan().nodes[at].site
+  standing = state.outlook.standings[at]
+  match column {
+    :site => Run {
+      text: branch_lines(state.plan().nodes, at) + site.name,
+      style: if site.kind is :store { styles.strong } else { styles.plain },
+    }
+    :demand => Run { text: "{state.outlook.demands[at]}" }
+    :interval => Run { text: "{site.interval}" }
+    :first_week => Run { text: "{site.first_week}" }
+    :reserve => Run { text: "{site.reserve}" }
+    :peak => Run {
+      text: "{standing.peak}",
+      style: if standing.is_overfull() { styles.overfull } else { styles.stock },
+    }
+    :space => Run { text: "{site.space}" }
+    :overfull => week_count(standing.overfull_weeks, styles.overfull)
+    :short => week_count(standing.short_weeks, styles.short)
+    :journey => Run { text: state.outlook.journeys[at]?.text() else "-" }
+  }
+}
+
+fn week_count(weeks: [Int], style: tui.Style) -> Run {
+  if weeks.is_empty() { return Run { text: "-", style: styles.muted } }
+  Run { text: "{weeks.size}w", style }
+}
+
+// Returns the lines that join a site to its supplier, and that run past it to later sites.
+fn branch_lines(nodes: [Node], at: Size) -> Text {
+  var lines = "", current = at
+  while nodes[current].supplier is some(above) {
+    has_later_sibling = nodes[current + 1..].any(node => node.supplier == above)
+    lines.insert(0, branch_line(current == at, has_later_sibling))
+    current = above
+  }
+
+  lines
+}
+
+table branch_line(is_own: Bool, has_later_sibling: Bool) -> Str {
+  true  | true  => "├ "
+  true  | false => "└ "
+  false | true  => "│ "
+  false | false => "  "
+}
