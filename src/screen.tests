@@ -6,6 +6,8 @@ import ./plan { Plan, Site }
 import ./view
 
 pub const down = "\x1b[B"
+pub const end = "\x1b[F"
+pub const escape = "\x1b"
 
 pub data Screen { state: App, session: ui.Session, text: Text = "" }
 

@@ -2,6 +2,8 @@
 import extra/term_ui as ui
 import extra/tui { Run }
 import ./app { App }
+import ./chart_view
+import ./ledger_view
 import ./outlook { Outlook }
 import ./styles
 import ./tree_view
@@ -10,10 +12,28 @@ pub fn show(edit state: App) {
   heading(state)
   state.selected = tree_view.show(state)
   levels(state.outlook)
+  if state.has_sites() {
+    chart_view.show(state.outlook, state.selected)
+    if ui.is_pressed(:enter, help: "weeks") { state.mode = :ledger(0) }
+  }
 
   if ui.is_pressed(:char('n'), help: "next trouble") { state.select_next_trouble() }
   if ui.is_pressed(:char('q'), help: "quit") { ui.quit() }
   ui.key_help()
+
+  match state.mode {
+    :tree => {}
+    :ledger(row) => ledger_dialog(edit state, row)
+  }
+}
+
+fn ledger_dialog(edit state: App, row: Size) {
+  title = "{state.plan().nodes[state.selected].site.name}: doses week by week"
+  ui.dialog("ledger", title, width: :fill, height: :fill, () => {
+    state.mode = :ledger(ledger_view.show(state.outlook, state.selected, row))
+    if ui.is_pressed(:escape, help: "close") { state.mode = :tree }
+    ui.key_help()
+  })
 }
 
 fn heading(state: App) {

@@ -1,0 +1,13 @@
+import ./screen { end, escape, open, troubled }
+
+test "the ledger has each week's figures, and says what went wrong" {
+  var shown = open(troubled())
+  shown.press("\r")
+  expect shown.shows("1 0 120 40 0 80 8 3 boxes over") and shown.shows("3 80 0 80 0 0 0")
+  shown.press(escape)
+  shown.press("n\r")
+  expect shown.shows("1 20 0 20 0 0 0 3 boxes not sent")
+  shown.press(escape)
+  shown.press("n\r{end}")
+  expect shown.shows("52 0 0 0 0 0 0 10 doses short")
+}
