@@ -1,12 +1,23 @@
 // The state of the interface, and what the planner can do to it. Nothing here uses a port.
 import ./outlook { Outlook }
-import ./plan { Plan }
+import ./plan { Plan, Site, Weeks, weeks_in_year }
 
 // Every mode but `tree` is a dialog about the selected site or the whole plan.
-pub type Mode = tree | ledger(row: Size)
+pub type Mode = tree | ledger(row: Size) | moving(row: Size)
 
-// The outlook is frozen because the whole state is copied at each key press.
-pub data App { outlook: Frozen<Outlook>, selected: Size = 0, mode: Mode = :tree }
+// A plan that undo can go back to, and the site that was selected in it.
+pub data Version { plan: Frozen<Plan>, selected: Size }
+
+// What's large is frozen, because the whole state is copied at each key press.
+pub data App {
+  outlook: Frozen<Outlook>,
+  // Each site's peak before the last change, by name.
+  earlier_peaks: Frozen<Map<Text, Size>> = Frozen.of(Map()),
+  history: List<Version> = [],
+  selected: Size = 0,
+  mode: Mode = :tree,
+  notice: Text = "",
+}
 
 pub fn App.new(take opened: Plan) -> App { App { outlook: Frozen.of(Outlook.of(opened)) } }
 
@@ -24,4 +35,98 @@ pub fn App.select_next_trouble(edit self) {
       return
     }
   }
+}
+
+pub fn App.site(self) -> read Site { @plan().nodes[@selected].site }
+
+// Returns how many boxes the last change added to a site's peak.
+pub fn App.peak_change(self, at: Size) -> Int {
+  earlier = @earlier_peaks.get(@plan().nodes[at].site.name) else return 0
+  @outlook.standings[at].peak - earlier
+}
+
+// Replays a new plan, and says what that did to the stores, which may be off the screen.
+fn App.show_plan(edit self, take next: Plan, selected: Size, what_happened: Str) {
+  var peaks = Map<Text, Size>()
+  for at, node in @plan().nodes { peaks[node.site.name] = @outlook.standings[at].peak }
+  @earlier_peaks = Frozen.of(peaks)
+  @outlook = Frozen.of(Outlook.of(next))
+  @selected = selected
+  @mode = :tree
+
+  var changes = List<Text>()
+  for at, node in @plan().nodes {
+    if node.site.kind is :clinic or @peak_change(at) == 0 { continue }
+    peak = @outlook.standings[at].peak
+    changes.push("{node.site.name} {peak - @peak_change(at)}→{peak}")
+  }
+
+  @notice = if changes.is_empty() {
+    what_happened
+  } else {
+    "{what_happened} Peaks: {changes.join(", ")}"
+  }
+}
+
+fn App.change_plan(edit self, take next: Plan, selected: Size, what_happened: Str) {
+  if next == @plan() {
+    @mode = :tree
+    return
+  }
+
+  @history.push(Version { plan: Frozen.of(@plan()), selected: @selected })
+  @show_plan(next, selected, what_happened)
+}
+
+pub fn App.undo(edit self) {
+  earlier = @history.pop() else {
+    @notice = "There is nothing to undo."
+    return
+  }
+
+  @show_plan(earlier.plan.value, earlier.selected, "Undone.")
+}
+
+// For changes that keep the site's name and kind, and give it a supplier that it may have.
+fn App.adjust_site(edit self, take site: Site, what_happened: Str) {
+  next = @plan().with_site(@selected, site) catch e { panic("{e.message()}") }
+  at = next.find(site.name) else panic("the site is still in the plan")
+  @change_plan(next, at, what_happened)
+}
+
+pub fn App.change_interval(edit self, weeks: Int) {
+  interval = Weeks.of(@site().interval + weeks) else {
+    @notice = "An interval is from 1 to {weeks_in_year} weeks."
+    return
+  }
+
+  @adjust_site(@site().with_interval(interval), "Every {interval.with_noun("week", "weeks")}.")
+}
+
+pub fn App.shift_deliveries(edit self, weeks: Int) {
+  site = @site().shifted(weeks)
+  @adjust_site(site, "From week {site.first_week}.")
+}
+
+// Returns the stores that could supply the selected site, and last none, for a supplier outside.
+pub fn App.possible_suppliers(self) -> List<Size?> {
+  var choices = List<Size?>()
+  for at, node in @plan().nodes {
+    if node.site.kind is :store and not @plan().is_in_branch(at, @selected) { choices.push(at) }
+  }
+
+  choices.push(none)
+  choices
+}
+
+pub fn App.begin_move(edit self) {
+  row = @possible_suppliers().find(@plan().nodes[@selected].supplier)
+    else panic("a site's own supplier is a possible one")
+  @mode = :moving(row)
+}
+
+pub fn App.move_to(edit self, choice: Size?) {
+  var site = copy @site()
+  site.supplier = if choice is some(at) { @plan().nodes[at].site.name } else { none }
+  @adjust_site(site, "Moved.")
 }

@@ -127,3 +127,31 @@ fn check_names(sites: [Site]) {
 pub fn Plan.sites(self) -> List<Site> { @nodes.map(node => node.site) }
 
 pub fn Plan.find(self, name: Str) -> Size? { @nodes.find_where(node => node.site.name == name) }
+
+// If the site has a new name, the sites that it supplies follow it.
+pub fn Plan.with_site(self, at: Size, site: Site) -> Plan {
+  var sites = @sites()
+  for below, node in @nodes {
+    if node.supplier == at { sites[below].supplier = site.name }
+  }
+
+  sites[at] = site
+  Plan.of(@doses_per_box, sites)
+}
+
+// Whether the site at `at` is the one at `top`, or is somewhere below it.
+pub fn Plan.is_in_branch(self, at: Size, top: Size) -> Bool {
+  var current = at
+  while current > top { current = @nodes[current].supplier else return false }
+  current == top
+}
+
+// Returns the site with its deliveries this many weeks later, in the same rhythm.
+pub fn Site.shifted(self, weeks: Int) -> Site {
+  Site { ..self, first_week: (@first_week - 1 + weeks).floor_mod(@interval) + 1 }
+}
+
+// The first delivery stays where it was, unless the new interval is too short for that.
+pub fn Site.with_interval(self, interval: Weeks) -> Site {
+  Site { ..self, interval, first_week: (@first_week - 1) % interval + 1 }
+}

@@ -36,3 +36,20 @@ test "any links between stores are refused or keep every site" (links: [u8?; 5])
 
   expect made.sites().sorted_by(site => site.name) == sites
 }
+
+test "a store that is renamed keeps its clinics" {
+  renamed = two_districts().with_site(1, store("Zone", "Central"))
+  expect renamed.nodes.map(node => node.site.name)
+    == ["Central", "West", "Murunda", "Zone", "Gahini", "Kabare"]
+}
+
+test "a store can't be moved into its own branch" {
+  expect two_districts().with_site(0, store("Central", "East")) fails :supplied_by_loop(_)
+  expect [0, 1, 2, 3, 4, 5].filter(at => two_districts().is_in_branch(at, 1)) == [1, 2, 3]
+}
+
+test "a shift goes round within the interval" {
+  site = clinic("Gahini", none, first_week: 4)
+  expect site.shifted(1).first_week == 1 and site.shifted(-4) == site
+  expect site.with_interval(6).first_week == 4 and site.with_interval(3).first_week == 1
+}

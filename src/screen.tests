@@ -5,6 +5,9 @@ import ./helpers { clinic, plan_of, store }
 import ./plan { Plan, Site }
 import ./view
 
+pub const up = "\x1b[A"
+pub const right = "\x1b[C"
+pub const left = "\x1b[D"
 pub const down = "\x1b[B"
 pub const end = "\x1b[F"
 pub const escape = "\x1b"

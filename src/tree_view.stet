@@ -12,11 +12,15 @@ table Column | title: Str {
   first_week | "From"
   reserve    | "Reserve"
   peak       | "Peak"
+  change     | "+/-"
   space      | "Space"
   overfull   | "Over"
   short      | "Short"
   journey    | "Age"
 }
+
+// On a wider table, a name would be too far from its figures.
+const max_width = 100
 
 // Returns the row that is selected after any key or click.
 pub fn show(state: App) -> Size {
@@ -26,10 +30,17 @@ pub fn show(state: App) -> Size {
   })
 
   nodes = state.plan().nodes
-  ui.table_list("tree", columns, nodes.size, state.selected, (row, column) => {
-    content = cell(state, row, Column.all[column])
-    ui.label(content.text, style: content.style, align: columns[column].align)
-  })
+  ui.table_list(
+    "tree",
+    columns,
+    nodes.size,
+    state.selected,
+    width: :at_most(max_width),
+    (row, column) => {
+      content = cell(state, row, Column.all[column])
+      ui.label(content.text, style: content.style, align: columns[column].align)
+    },
+  )
 }
 
 fn cell(state: App, at: Size, column: Column) -> Run {
@@ -48,11 +59,17 @@ fn cell(state: App, at: Size, column: Column) -> Run {
       text: "{standing.peak}",
       style: if standing.is_overfull() { styles.overfull } else { styles.stock },
     }
+    :change => signed(state.peak_change(at))
     :space => Run { text: "{site.space}" }
     :overfull => week_count(standing.overfull_weeks, styles.overfull)
     :short => week_count(standing.short_weeks, styles.short)
     :journey => Run { text: state.outlook.journeys[at]?.text() else "-" }
   }
+}
+
+fn signed(boxes: Int) -> Run {
+  if boxes == 0 { return Run { text: "" } }
+  if boxes > 0 { Run { text: "+{boxes}" } } else { Run { text: "{boxes}", style: styles.good } }
 }
 
 fn week_count(weeks: [Int], style: tui.Style) -> Run {

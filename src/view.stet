@@ -12,23 +12,53 @@ pub fn show(edit state: App) {
   heading(state)
   state.selected = tree_view.show(state)
   levels(state.outlook)
-  if state.has_sites() {
-    chart_view.show(state.outlook, state.selected)
-    if ui.is_pressed(:enter, help: "weeks") { state.mode = :ledger(0) }
-  }
-
-  if ui.is_pressed(:char('n'), help: "next trouble") { state.select_next_trouble() }
-  if ui.is_pressed(:char('q'), help: "quit") { ui.quit() }
+  if state.has_sites() { chart_view.show(state.outlook, state.selected) }
+  ui.label(state.notice, style: styles.strong)
   ui.key_help()
+
+  if state.has_sites() { site_keys(edit state) }
+  if ui.is_pressed(:char('u'), help: "undo") { state.undo() }
+  if ui.is_pressed(:char('q'), help: "quit") { ui.quit() }
 
   match state.mode {
     :tree => {}
     :ledger(row) => ledger_dialog(edit state, row)
+    :moving(row) => move_dialog(edit state, row)
   }
 }
 
+fn site_keys(edit state: App) {
+  if ui.is_pressed(:char('m'), help: "move") { state.begin_move() }
+  if ui.is_pressed(:char('+')) { state.change_interval(1) }
+  if ui.is_pressed(:char('-')) { state.change_interval(-1) }
+  if ui.is_pressed(:right) { state.shift_deliveries(1) }
+  if ui.is_pressed(:left) { state.shift_deliveries(-1) }
+  if ui.is_pressed(:enter, help: "weeks") { state.mode = :ledger(0) }
+  if ui.is_pressed(:char('n'), help: "next trouble") { state.select_next_trouble() }
+}
+
+fn move_dialog(edit state: App, row: Size) {
+  choices = state.possible_suppliers()
+  ui.dialog("move", "Who supplies {state.site().name}?", width: :fixed(60), () => {
+    chosen = ui.list("suppliers", choices.size, row, height: :at_most(12), item => {
+      at = choices[item] else return ui.label("A supplier outside this tree")
+      node = state.plan().nodes[at]
+      ui.row(gap: 1, () => {
+        ui.label("  ".repeat(node.level) + node.site.name, width: :fill)
+        ui.label("peak {state.outlook.standings[at].peak} of {node.site.space}")
+      })
+    })
+
+    state.mode = :moving(chosen)
+
+    if ui.is_pressed(:enter, help: "move") { state.move_to(choices[chosen]) }
+    if ui.is_pressed(:escape, help: "cancel") { state.mode = :tree }
+    ui.key_help()
+  })
+}
+
 fn ledger_dialog(edit state: App, row: Size) {
-  title = "{state.plan().nodes[state.selected].site.name}: doses week by week"
+  title = "{state.site().name}: doses week by week"
   ui.dialog("ledger", title, width: :fill, height: :fill, () => {
     state.mode = :ledger(ledger_view.show(state.outlook, state.selected, row))
     if ui.is_pressed(:escape, help: "close") { state.mode = :tree }

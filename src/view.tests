@@ -1,6 +1,6 @@
 import ./helpers { two_districts }
 import ./plan { Plan }
-import ./screen { down, open, troubled }
+import ./screen { down, end, escape, left, open, right, troubled, up }
 
 test "the tree is drawn with its branches, and a total for each level" {
   shown = open(two_districts())
@@ -30,4 +30,44 @@ test "an empty plan can be shown" {
   var shown = open(Plan.empty())
   shown.press("n{down}")
   expect shown.shows("0 overfull 0 short")
+}
+
+test "moving a clinic replays the year, and shows what changed at each store" {
+  var shown = open(two_districts())
+  shown.press("{down}{down}{down}m{down}\r")
+  expect shown.state.site().name == "Kabare" and shown.state.site().supplier == "West"
+  expect shown.shows("Moved. Peaks: East 8→0, West 0→8")
+  expect shown.shows("East 10 4 1 0 0 -8 100") and shown.shows("West 30 4 1 0 8 +8 100")
+}
+
+test "a store isn't offered itself or its own branch as a supplier" {
+  var shown = open(two_districts())
+  expect shown.state.possible_suppliers() == [none]
+  shown.press(down)
+  expect shown.state.possible_suppliers() == [0, 4, none]
+  shown.press("m{end}\r")
+  expect shown.state.site().supplier is none and shown.state.plan().nodes[4].site.name == "Gahini"
+}
+
+test "a move that is canceled, or goes nowhere, changes nothing" {
+  var shown = open(two_districts())
+  shown.press("{down}{down}m" + each("{up}{escape}", "\r"))
+  expect shown.state.mode is :tree and shown.state.plan() == two_districts()
+  expect shown.state.history.is_empty()
+}
+
+test "single keys change a site's rhythm" {
+  var shown = open(two_districts())
+  shown.press("{down}{down}++{left}")
+  expect shown.state.site().interval == 6 and shown.state.site().first_week == 6
+  shown.press("{right}------")
+  expect shown.state.site().interval == 1 and shown.shows("An interval is from 1 to 52 weeks.")
+}
+
+test "undo goes back through every change" {
+  var shown = open(two_districts())
+  shown.press("{down}{down}+{right}m{down}\ruuu")
+  expect shown.state.plan() == two_districts() and shown.state.site().name == "Gahini"
+  shown.press("u")
+  expect shown.shows("There is nothing to undo.")
 }
