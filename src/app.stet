@@ -1,9 +1,15 @@
 // The state of the interface, and what the planner can do to it. Nothing here uses a port.
+import ./form { Form, Mistake }
 import ./outlook { Outlook }
-import ./plan { Plan, Site, Weeks, weeks_in_year }
+import ./plan { Plan, PlanError, Site, Weeks, max_amount, weeks_in_year }
 
 // Every mode but `tree` is a dialog about the selected site or the whole plan.
-pub type Mode = tree | ledger(row: Size) | moving(row: Size)
+pub type Mode =
+  | tree
+  | ledger(row: Size)
+  | moving(row: Size)
+  | editing(Form, is_new: Bool)
+  | sizing_box(typed: Text)
 
 // A plan that undo can go back to, and the site that was selected in it.
 pub data Version { plan: Frozen<Plan>, selected: Size }
@@ -17,6 +23,8 @@ pub data App {
   selected: Size = 0,
   mode: Mode = :tree,
   notice: Text = "",
+  // Why the open form was refused.
+  mistake: Text = "",
 }
 
 pub fn App.new(take opened: Plan) -> App { App { outlook: Frozen.of(Outlook.of(opened)) } }
@@ -39,6 +47,11 @@ pub fn App.select_next_trouble(edit self) {
 
 pub fn App.site(self) -> read Site { @plan().nodes[@selected].site }
 
+pub fn App.close_dialog(edit self) {
+  @mode = :tree
+  @mistake.clear()
+}
+
 // Returns how many boxes the last change added to a site's peak.
 pub fn App.peak_change(self, at: Size) -> Int {
   earlier = @earlier_peaks.get(@plan().nodes[at].site.name) else return 0
@@ -52,7 +65,6 @@ fn App.show_plan(edit self, take next: Plan, selected: Size, what_happened: Str)
   @earlier_peaks = Frozen.of(peaks)
   @outlook = Frozen.of(Outlook.of(next))
   @selected = selected
-  @mode = :tree
 
   var changes = List<Text>()
   for at, node in @plan().nodes {
@@ -69,10 +81,8 @@ fn App.show_plan(edit self, take next: Plan, selected: Size, what_happened: Str)
 }
 
 fn App.change_plan(edit self, take next: Plan, selected: Size, what_happened: Str) {
-  if next == @plan() {
-    @mode = :tree
-    return
-  }
+  @close_dialog()
+  if next == @plan() { return }
 
   @history.push(Version { plan: Frozen.of(@plan()), selected: @selected })
   @show_plan(next, selected, what_happened)
@@ -129,4 +139,47 @@ pub fn App.move_to(edit self, choice: Size?) {
   var site = copy @site()
   site.supplier = if choice is some(at) { @plan().nodes[at].site.name } else { none }
   @adjust_site(site, "Moved.")
+}
+
+// A new site goes under the selected store, or beside the selected clinic.
+pub fn App.begin_adding(edit self) {
+  var supplier: Text? = none
+  if @has_sites() {
+    supplier = if @site().kind is :store { @site().name } else { @site().supplier }
+  }
+
+  @mode = :editing(Form.for_new_site(supplier), true)
+}
+
+pub fn App.submit_site(edit self, typed: Form, is_new: Bool) {
+  site = typed.site() catch e { return @refuse(e.message) }
+  next = (if is_new {
+    Plan.of(@plan().doses_per_box, @plan().sites() + [site])
+  } else {
+    @plan().with_site(@selected, site)
+  }) catch e {
+    return @refuse(e.message())
+  }
+
+  at = next.find(site.name) else panic("the site was just put in the plan")
+  @change_plan(next, at, if is_new { "Added." } else { "Changed." })
+}
+
+pub fn App.submit_box_size(edit self, typed: Str) {
+  doses = form.whole_number("box size", typed, 1, max_amount) catch e { return @refuse(e.message) }
+  @change_plan(@plan().with_box_size(doses), @selected, "Changed the box size.")
+}
+
+fn App.refuse(edit self, reason: Str) { @mistake = "Not changed: {reason}." }
+
+pub fn App.remove_site(edit self) {
+  name = copy @site().name
+  if @plan().nodes.any(node => node.supplier == @selected) {
+    @notice = "Move or remove the sites that {name} supplies first."
+    return
+  }
+
+  others = @plan().sites().filter(site => site.name != name)
+  next = Plan.of(@plan().doses_per_box, others) catch e { panic("{e.message()}") }
+  @change_plan(next, max(@selected - 1, 0), "Removed {name}.")
 }

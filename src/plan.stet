@@ -139,6 +139,8 @@ pub fn Plan.with_site(self, at: Size, site: Site) -> Plan {
   Plan.of(@doses_per_box, sites)
 }
 
+pub fn Plan.with_box_size(self, doses_per_box: BoxSize) -> Plan { Plan { ..self, doses_per_box } }
+
 // Whether the site at `at` is the one at `top`, or is somewhere below it.
 pub fn Plan.is_in_branch(self, at: Size, top: Size) -> Bool {
   var current = at

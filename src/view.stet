@@ -3,6 +3,8 @@ import extra/term_ui as ui
 import extra/tui { Run }
 import ./app { App }
 import ./chart_view
+import ./form { Form }
+import ./form_view
 import ./ledger_view
 import ./outlook { Outlook }
 import ./styles
@@ -10,13 +12,21 @@ import ./tree_view
 
 pub fn show(edit state: App) {
   heading(state)
-  state.selected = tree_view.show(state)
-  levels(state.outlook)
-  if state.has_sites() { chart_view.show(state.outlook, state.selected) }
+  if state.has_sites() {
+    state.selected = tree_view.show(state)
+    levels(state.outlook)
+    chart_view.show(state.outlook, state.selected)
+  } else {
+    ui.label("Press a to add the first store.")
+    ui.spacer()
+  }
+
   ui.label(state.notice, style: styles.strong)
   ui.key_help()
 
   if state.has_sites() { site_keys(edit state) }
+  if ui.is_pressed(:char('a'), help: "add") { state.begin_adding() }
+  if ui.is_pressed(:char('b')) { state.mode = :sizing_box("{state.plan().doses_per_box}") }
   if ui.is_pressed(:char('u'), help: "undo") { state.undo() }
   if ui.is_pressed(:char('q'), help: "quit") { ui.quit() }
 
@@ -24,11 +34,15 @@ pub fn show(edit state: App) {
     :tree => {}
     :ledger(row) => ledger_dialog(edit state, row)
     :moving(row) => move_dialog(edit state, row)
+    :editing(typed, is_new) => form_view.site_dialog(edit state, typed, is_new)
+    :sizing_box(typed) => form_view.box_dialog(edit state, typed)
   }
 }
 
 fn site_keys(edit state: App) {
   if ui.is_pressed(:char('m'), help: "move") { state.begin_move() }
+  if ui.is_pressed(:char('e'), help: "edit") { state.mode = :editing(Form.of(state.site()), false) }
+  if ui.is_pressed(:char('x')) { state.remove_site() }
   if ui.is_pressed(:char('+')) { state.change_interval(1) }
   if ui.is_pressed(:char('-')) { state.change_interval(-1) }
   if ui.is_pressed(:right) { state.shift_deliveries(1) }
@@ -52,7 +66,7 @@ fn move_dialog(edit state: App, row: Size) {
     state.mode = :moving(chosen)
 
     if ui.is_pressed(:enter, help: "move") { state.move_to(choices[chosen]) }
-    if ui.is_pressed(:escape, help: "cancel") { state.mode = :tree }
+    if ui.is_pressed(:escape, help: "cancel") { state.close_dialog() }
     ui.key_help()
   })
 }
@@ -61,7 +75,7 @@ fn ledger_dialog(edit state: App, row: Size) {
   title = "{state.site().name}: doses week by week"
   ui.dialog("ledger", title, width: :fill, height: :fill, () => {
     state.mode = :ledger(ledger_view.show(state.outlook, state.selected, row))
-    if ui.is_pressed(:escape, help: "close") { state.mode = :tree }
+    if ui.is_pressed(:escape, help: "close") { state.close_dialog() }
     ui.key_help()
   })
 }
