@@ -120,9 +120,10 @@ pub fn App.shift_deliveries(edit self, weeks: Int) {
 
 // Returns the stores that could supply the selected site, and last none, for a supplier outside.
 pub fn App.possible_suppliers(self) -> List<Size?> {
+  branch_end = @plan().branch_end(@selected)
   var choices = List<Size?>()
   for at, node in @plan().nodes {
-    if node.site.kind is :store and not @plan().is_in_branch(at, @selected) { choices.push(at) }
+    if node.site.kind is :store and not @selected <= at < branch_end { choices.push(at) }
   }
 
   choices.push(none)

@@ -141,11 +141,18 @@ pub fn Plan.with_site(self, at: Size, site: Site) -> Plan {
 
 pub fn Plan.with_box_size(self, doses_per_box: BoxSize) -> Plan { Plan { ..self, doses_per_box } }
 
-// Whether the site at `at` is the one at `top`, or is somewhere below it.
-pub fn Plan.is_in_branch(self, at: Size, top: Size) -> Bool {
-  var current = at
-  while current > top { current = @nodes[current].supplier else return false }
-  current == top
+// Returns the position after the last site in the branch that starts at `top`.
+pub fn Plan.branch_end(self, top: Size) -> Size {
+  var end = top + 1
+  while end < @nodes.size and @nodes[end].level > @nodes[top].level { end += 1 }
+  end
+}
+
+// Shifts the deliveries of the sites from `first` up to `end`.
+pub fn Plan.with_shift(self, first: Size, end: Size, weeks: Int) -> Plan {
+  var nodes = copy @nodes
+  for at in first..end { nodes[at].site = nodes[at].site.shifted(weeks) }
+  Plan { doses_per_box: @doses_per_box, nodes }
 }
 
 // Returns the site with its deliveries this many weeks later, in the same rhythm.

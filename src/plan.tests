@@ -45,7 +45,7 @@ test "a store that is renamed keeps its clinics" {
 
 test "a store can't be moved into its own branch" {
   expect two_districts().with_site(0, store("Central", "East")) fails :supplied_by_loop(_)
-  expect [0, 1, 2, 3, 4, 5].filter(at => two_districts().is_in_branch(at, 1)) == [1, 2, 3]
+  expect List.filled_by(6, at => two_districts().branch_end(at)) == [6, 4, 3, 4, 6, 6]
 }
 
 test "a shift goes round within the interval" {

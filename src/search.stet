@@ -1,0 +1,78 @@
+// Looks for shifts of delivery weeks that relieve one overfull store. It works in short steps, so
+// that the screen stays alive on a large plan.
+import ./replay { Replay, branch_demands }
+import ./safety { Crowding, has_no_new_shortage, is_safe }
+
+// `best` is the year with all the shifts found so far. The search tries each of its `movable` sites
+// in turn, and ends when the store has room, or a whole round has brought nothing.
+pub type Search {
+  pub readonly store: Size,
+  pub readonly before: Frozen<Replay>,
+  pub readonly best: Frozen<Replay>,
+  pub readonly movable: List<Size>,
+  pub readonly steps: Size = 0,
+  steps_since_gain: Size = 0,
+}
+  claim has_no_new_shortage(@before.value, @best.value)
+
+// The site at `at` gets its first delivery in week `to`, and not in week `from`.
+pub data Shift { at: Size, from: Int, to: Int }
+
+pub fn Search.new(year: Replay, store: Size) -> Search {
+  var movable: List<Size> = []
+  for at, node in year.plan.nodes {
+    if node.supplier == store { movable.push(at) }
+  }
+
+  // Trying the largest deliveries first tends to need the fewest shifts. The store's own week comes
+  // last, since that also changes its supplier's year.
+  demands = branch_demands(year.plan)
+  movable.sort_by(at => -demands[at] * year.plan.nodes[at].site.interval)
+  movable.push(store)
+  before = Frozen.of(copy year)
+  Search { store, before, best: before, movable }
+}
+
+pub fn Search.is_done(self) -> Bool {
+  @steps_since_gain >= @movable.size or Crowding.of(@best.value, @store).worst == 0
+}
+
+// Tries one site in each of its other weeks, and keeps the best of those that are safe.
+pub fn Search.step(edit self) {
+  at = @movable[@steps % @movable.size]
+  @steps += 1
+  @steps_since_gain += 1
+
+  start = copy @best.plan
+  branch_end = start.branch_end(at)
+  for weeks in 1..start.nodes[at].site.interval {
+    @consider(Replay.of(start.with_shift(at, at + 1, weeks)))
+
+    // A store that shifts alone falls out of step with its clinics, so try taking them along.
+    if branch_end > at + 1 {
+      @consider(Replay.of(start.with_shift(at, branch_end, weeks)))
+    }
+  }
+}
+
+fn Search.consider(edit self, take trial: Replay) {
+  if Crowding.of(trial, @store) >= Crowding.of(@best.value, @store) { return }
+  if not is_safe(@before.value, trial) { return }
+  @best = Frozen.of(trial)
+  @steps_since_gain = 0
+}
+
+// Fewer overfull weeks alone don't count, since a shift can just push one past the year's end.
+pub fn Search.lowers_peak(self) -> Bool {
+  Crowding.of(@best.value, @store).worst < Crowding.of(@before.value, @store).worst
+}
+
+pub fn Search.shifts(self) -> List<Shift> {
+  var shifts = List<Shift>()
+  for at, node in @before.plan.nodes {
+    to = @best.plan.nodes[at].site.first_week
+    if to != node.site.first_week { shifts.push(Shift { at, from: node.site.first_week, to }) }
+  }
+
+  shifts
+}

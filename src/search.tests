@@ -1,0 +1,78 @@
+import ./helpers { Sketch, clinic, plan_of, sketched, store }
+import ./plan { Plan, Site }
+import ./standing { Standing }
+
+fn finished(tree: Plan, store: Size) -> Search {
+  var search = Search.new(Replay.of(tree), store)
+  while not search.is_done() { search.step() }
+  search
+}
+
+test "the largest clinic is brought into its store's week, and no more is shifted than is needed" {
+  search = finished(
+    plan_of([
+      store("East", space: 5),
+      clinic("Gahini", "East", first_week: 2),
+      clinic("Kabare", "East", demand: 20, first_week: 3),
+    ]),
+    0,
+  )
+  expect search.lowers_peak() and search.shifts() == [Shift { at: 2, from: 3, to: 1 }]
+}
+
+test "a district takes its clinics along, if it has no room to wait for them" {
+  search = finished(
+    plan_of([
+      store("Central", space: 0),
+      Site { ..store("East", "Central", space: 0), first_week: 2 },
+      clinic("Gahini", "East", first_week: 2),
+    ]),
+    0,
+  )
+  expect search.shifts() == [Shift { at: 1, from: 2, to: 1 }, Shift { at: 2, from: 2, to: 1 }]
+}
+
+test "a shift that would make room is refused if it causes a shortage" {
+  // East is topped up with four boxes every two weeks, which is enough for one clinic at a time.
+  tree = plan_of([
+    store("East", interval: 2, space: 3),
+    clinic("Gahini", "East"),
+    clinic("Kabare", "East", first_week: 4),
+  ])
+  expect not is_safe(Replay.of(tree), Replay.of(tree.with_shift(2, 3, 1)))
+  expect finished(tree, 0).shifts() == [Shift { at: 2, from: 4, to: 3 }]
+}
+
+test "a store that is too small for its reserve can't be helped" {
+  tree = plan_of([Site { ..store("East", space: 1), reserve: 50 }, clinic("Gahini", "East")])
+  expect not finished(tree, 0).lowers_peak()
+}
+
+test "pushing an overfull week into next year isn't relief" {
+  tree = plan_of([Site { ..store("East", interval: 12, space: 11), demand: 10 }])
+  expect not finished(tree, 0).lowers_peak()
+}
+
+test "a search changes only delivery weeks, and harms no site" (box: u8, sketches: List<Sketch>) {
+  tree = sketched(box, sketches)
+  before = Replay.of(tree)
+  for crowded, node in tree.nodes {
+    if node.site.kind is :clinic { continue }
+    search = finished(tree, crowded)
+
+    // The shifts are made by hand, as they're listed, and the year is played again.
+    var sites = tree.sites()
+    for shift in search.shifts() { sites[shift.at].first_week = shift.to }
+    after = Replay.of(Plan.of(tree.doses_per_box, sites))
+    expect after.plan == search.best.plan
+    for at, site in sites {
+      was = Standing.of(before, at)
+      now = Standing.of(after, at)
+      expect now.short_weeks.all(week => was.short_weeks.has(week))
+      expect now.peak <= max(was.peak, site.space)
+      if at == crowded {
+        expect search.lowers_peak() == (was.is_overfull() and now.peak < was.peak)
+      }
+    }
+  }
+}
