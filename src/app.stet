@@ -2,6 +2,7 @@
 import ./form { Form, Mistake }
 import ./outlook { Outlook }
 import ./plan { Plan, PlanError, Site, Weeks, max_amount, weeks_in_year }
+import ./search { Search }
 
 // Every mode but `tree` is a dialog about the selected site or the whole plan.
 pub type Mode =
@@ -10,6 +11,7 @@ pub type Mode =
   | moving(row: Size)
   | editing(Form, is_new: Bool)
   | sizing_box(typed: Text)
+  | searching(Search)
 
 // A plan that undo can go back to, and the site that was selected in it.
 pub data Version { plan: Frozen<Plan>, selected: Size }
@@ -33,15 +35,25 @@ pub fn App.plan(self) -> read Plan { @outlook.year.plan }
 
 pub fn App.has_sites(self) -> Bool { not @plan().nodes.is_empty() }
 
-// Moves down to the next site that is ever short or overfull, starting again from the top.
+// Returns the first site that is wanted, going down from `start` and then on from the top.
+fn App.find_from(self, start: Size, is_wanted: fn(Size) -> Bool) -> Size? {
+  count = @plan().nodes.size
+  for step in 0..count {
+    at = (start + step) % count
+    if is_wanted(at) { return at }
+  }
+
+  none
+}
+
 pub fn App.select_next_trouble(edit self) {
-  count = @outlook.standings.size
-  for step in 1..=count {
-    at = (@selected + step) % count
-    if @outlook.standings[at].is_short() or @outlook.standings[at].is_overfull() {
-      @selected = at
-      return
-    }
+  standings = @outlook.standings
+  @selected = @find_from(
+    @selected + 1,
+    at => standings[at].is_short() or standings[at].is_overfull(),
+  ) else {
+    @notice = "No site is ever short or overfull."
+    return
   }
 }
 
@@ -183,4 +195,25 @@ pub fn App.remove_site(edit self) {
   others = @plan().sites().filter(site => site.name != name)
   next = Plan.of(@plan().doses_per_box, others) catch e { panic("{e.message()}") }
   @change_plan(next, max(@selected - 1, 0), "Removed {name}.")
+}
+
+// Searches for the selected store if it's overfull, or else for the next one that is.
+pub fn App.begin_search(edit self) {
+  @selected = @find_from(@selected, at => {
+    @plan().nodes[at].site.kind is :store and @outlook.standings[at].is_overfull()
+  }) else {
+    @notice = "No store is overfull."
+    return
+  }
+
+  @mode = :searching(Search.new(@outlook.year, @selected))
+}
+
+pub fn App.continue_search(edit self) {
+  if edit @mode is :searching(running) { running.step() }
+}
+
+pub fn App.accept_shifts(edit self, found: Search) {
+  count = found.shifts().size.with_noun("shift", "shifts")
+  @change_plan(found.best.plan, found.store, "Made {count}.")
 }

@@ -7,6 +7,7 @@ import ./form { Form }
 import ./form_view
 import ./ledger_view
 import ./outlook { Outlook }
+import ./search_view
 import ./styles
 import ./tree_view
 
@@ -36,6 +37,7 @@ pub fn show(edit state: App) {
     :moving(row) => move_dialog(edit state, row)
     :editing(typed, is_new) => form_view.site_dialog(edit state, typed, is_new)
     :sizing_box(typed) => form_view.box_dialog(edit state, typed)
+    :searching(search) => search_view.dialog(edit state, search)
   }
 }
 
@@ -47,6 +49,7 @@ fn site_keys(edit state: App) {
   if ui.is_pressed(:char('-')) { state.change_interval(-1) }
   if ui.is_pressed(:right) { state.shift_deliveries(1) }
   if ui.is_pressed(:left) { state.shift_deliveries(-1) }
+  if ui.is_pressed(:char('s'), help: "suggest") { state.begin_search() }
   if ui.is_pressed(:enter, help: "weeks") { state.mode = :ledger(0) }
   if ui.is_pressed(:char('n'), help: "next trouble") { state.select_next_trouble() }
 }
