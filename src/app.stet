@@ -12,6 +12,11 @@ pub type Mode =
   | editing(Form, is_new: Bool)
   | sizing_box(typed: Text)
   | searching(Search)
+  | confirming_quit
+  | confirming_overwrite
+
+// Saving that a key has asked for. files.stet does it, and reports back.
+pub type Request = save_plan | overwrite_plan
 
 // A plan that undo can go back to, and the site that was selected in it.
 pub data Version { plan: Frozen<Plan>, selected: Size }
@@ -27,9 +32,16 @@ pub data App {
   notice: Text = "",
   // Why the open form was refused.
   mistake: Text = "",
+  // The plan as it was last read or saved.
+  saved: Frozen<Plan>,
+  request: Request? = none,
+  // The program ends as soon as this is true and the plan is saved.
+  wants_to_quit: Bool = false,
 }
 
-pub fn App.new(take opened: Plan) -> App { App { outlook: Frozen.of(Outlook.of(opened)) } }
+pub fn App.new(take opened: Plan) -> App {
+  App { saved: Frozen.of(opened), outlook: Frozen.of(Outlook.of(opened)) }
+}
 
 pub fn App.plan(self) -> read Plan { @outlook.year.plan }
 
@@ -62,6 +74,7 @@ pub fn App.site(self) -> read Site { @plan().nodes[@selected].site }
 pub fn App.close_dialog(edit self) {
   @mode = :tree
   @mistake.clear()
+  @wants_to_quit = false
 }
 
 // Returns how many boxes the last change added to a site's peak.
@@ -216,4 +229,22 @@ pub fn App.continue_search(edit self) {
 pub fn App.accept_shifts(edit self, found: Search) {
   count = found.shifts().size.with_noun("shift", "shifts")
   @change_plan(found.best.plan, found.store, "Made {count}.")
+}
+
+pub fn App.has_unsaved_changes(self) -> Bool { @plan() != @saved.value }
+
+pub fn App.ask_to_quit(edit self) {
+  @wants_to_quit = true
+  if @has_unsaved_changes() { @mode = :confirming_quit }
+}
+
+pub fn App.report_saved(edit self) {
+  @saved = Frozen.of(@plan())
+  @mode = :tree
+  @notice = "Saved the plan."
+}
+
+pub fn App.report_not_saved(edit self, reason: Str) {
+  @close_dialog()
+  @notice = "Not saved: {reason}"
 }

@@ -8,7 +8,7 @@ import system
 import terminal
 import extra/term_ui as ui
 import ./app { App }
-import ./plan { Plan }
+import ./files
 import ./plan_file
 import ./view
 
@@ -20,17 +20,15 @@ Options is cli.Cli { plan as "PLAN" }
 // How long the program has to finish after a signal such as SIGTERM.
 const time_to_stop = 5s
 
-// A file that isn't there yet is an empty plan.
-fn load(path: Path) -> Plan {
-  contents = io.read(path) catch io.Error { reason: :missing, .. } { return Plan.empty() }
-  plan_file.decode(contents)
-}
+// The exit code with which a shell reports Ctrl-C.
+const interrupted: u8 = 130
 
 // Takes over the terminal, runs the view until it ends, and then puts the terminal back.
-fn run_on_screen(edit state: App) -> ui.Ending {
+fn run_on_screen(edit state: App, plan_path: Path) -> ui.Ending {
   (ending, received) = terminal.full_screen(time_to_stop, screen => with ScreenIo = screen.io() {
     ui.run(edit state, (edit draft, edit provider) => with ui.View = edit provider {
       view.show(edit draft)
+      files.carry_out_request(edit draft, plan_path)
     })
   })
 
@@ -41,7 +39,7 @@ fn run_on_screen(edit state: App) -> ui.Ending {
 
 fn main() -> u8 {
   options = cli.read<Options>("vaccine-tree") catch e { return cli.report(e) }
-  opened = load(options.plan.path()) catch e {
+  opened = files.load(options.plan.path()) catch e {
     reason: LogLine = match e {
       io.Error(problem) => "{problem}"
       plan_file.Unreadable(problem) => system.unquoted_line(problem.reason)
@@ -51,12 +49,15 @@ fn main() -> u8 {
   }
 
   var state = App.new(opened)
-  ending = run_on_screen(edit state) catch e {
+  ending = run_on_screen(edit state, options.plan.path()) catch e {
     return io.report(1, "vaccine-tree: can't use the terminal: {e}")
   }
 
-  match ending {
-    :quit => 0
-    :interrupted => 130  // as a shell reports Ctrl-C
+  if ending is :quit { return 0 }
+  if not state.has_unsaved_changes() { return interrupted }
+  files.rescue(state.plan()) catch e {
+    return io.report(1, "vaccine-tree: the unsaved changes are lost: {e}")
   }
+
+  io.report(interrupted, "vaccine-tree: the unsaved changes are in {files.rescue_name}")
 }

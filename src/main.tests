@@ -27,10 +27,10 @@ test "q quits, and the terminal is put back" {
   expect Stdout.out.contains("Kigali")
 }
 
-test "Ctrl-C isn't a success" {
+test "Ctrl-C isn't a success, and works in a dialog too" {
   run_as_written()
-  Stdin.after(1s, "\x03")
-  expect main() == 130
+  Stdin.after(1s, each("\x03", "m\x03", "e\x03"))
+  expect main() == 130 and not Fs.files.has(files.rescue_name)
 }
 
 test "the terminal is put back after SIGTERM" {

@@ -1,3 +1,5 @@
+import ./helpers { Sketch, sketched }
+
 const one_clinic = """
   \{"doses_per_box": 10, "sites": [
     \{"name": "Gahini", "kind": "clinic", "demand": 7, "interval": 4, "reserve": 5, "space": 3}
@@ -22,4 +24,11 @@ test "a mistake in the file is named" {
   expect refusal(one_clinic.replace("4", `4, "suplier": "East"`)).contains("suplier")
   expect refusal(one_clinic.replace("4", `4, "supplier": "East"`))
     == "there is no supplier called East"
+}
+
+test "a saved plan reads back the same" (box: u8, sketches: List<Sketch>, site: Site) {
+  tree = sketched(box, sketches)
+  expect decode(encode(tree)) == tree
+  alone = Plan.of(1, [Site { ..site, supplier: none }])
+  expect decode(encode(alone)) == alone
 }

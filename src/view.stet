@@ -29,7 +29,10 @@ pub fn show(edit state: App) {
   if ui.is_pressed(:char('a'), help: "add") { state.begin_adding() }
   if ui.is_pressed(:char('b')) { state.mode = :sizing_box("{state.plan().doses_per_box}") }
   if ui.is_pressed(:char('u'), help: "undo") { state.undo() }
-  if ui.is_pressed(:char('q'), help: "quit") { ui.quit() }
+  if ui.is_pressed(:char('w'), help: "save") { state.request = :save_plan }
+  if ui.is_pressed(:char('q'), help: "quit") { state.ask_to_quit() }
+
+  if state.wants_to_quit and not state.has_unsaved_changes() { ui.quit() }
 
   match state.mode {
     :tree => {}
@@ -38,6 +41,8 @@ pub fn show(edit state: App) {
     :editing(typed, is_new) => form_view.site_dialog(edit state, typed, is_new)
     :sizing_box(typed) => form_view.box_dialog(edit state, typed)
     :searching(search) => search_view.dialog(edit state, search)
+    :confirming_quit => quit_dialog(edit state)
+    :confirming_overwrite => overwrite_dialog(edit state)
   }
 }
 
@@ -83,11 +88,29 @@ fn ledger_dialog(edit state: App, row: Size) {
   })
 }
 
+fn quit_dialog(edit state: App) {
+  ui.dialog("quit", "The plan has unsaved changes", () => {
+    if ui.is_pressed(:char('w'), help: "save and quit") { state.request = :save_plan }
+    if ui.is_pressed(:char('d'), help: "discard") { ui.quit() }
+    if ui.is_pressed(:escape, help: "stay") { state.close_dialog() }
+    ui.key_help()
+  })
+}
+
+fn overwrite_dialog(edit state: App) {
+  ui.dialog("overwrite", "Something else has changed the file", () => {
+    if ui.is_pressed(:char('o'), help: "overwrite it") { state.request = :overwrite_plan }
+    if ui.is_pressed(:escape, help: "leave it") { state.close_dialog() }
+    ui.key_help()
+  })
+}
+
 fn heading(state: App) {
   standings = state.outlook.standings
   ui.row(gap: 2, () => {
     ui.label("Vaccine Supply Tree", style: styles.strong)
     ui.label("{state.plan().doses_per_box.with_noun("dose", "doses")} a box", style: styles.muted)
+    if state.has_unsaved_changes() { ui.label("unsaved") }
     ui.spacer()
     tally(standings.count(site => site.is_overfull()), "overfull", styles.overfull)
     tally(standings.count(site => site.is_short()), "short", styles.short)

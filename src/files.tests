@@ -1,0 +1,102 @@
+// These tests run the real main on a simulated machine, and type into it.
+import extra/tui
+import server/scenarios { HostProcess, becomes_true, read_file, start_command, write_file }
+import ./helpers { two_districts }
+import ./main as program
+
+fn with_plan(scene: fn()) {
+  original = plan_file.encode(two_districts())
+  scenarios.run(program.main, autostart: false, files: [("plan.json", original)], scene)
+}
+
+// Types the keys, and waits for the screen to show the text.
+fn press(running: HostProcess, keys: Str, expected: Str) {
+  running.type_text(keys)
+  expect becomes_true(2s, () => {
+    var pane = tui.Pane.new(80, 24, 0)
+    _ = pane.push(running.terminal_output().bytes)
+    pane.frame(0).text().contains(expected)
+  })
+}
+
+fn start(arguments: Str = "plan.json") -> HostProcess {
+  running = start_command(arguments, has_terminal: true)
+  press(running, "", "Vaccine Supply Tree")
+  running
+}
+
+// The keys + and - change this, since Central is selected at the start.
+fn central_interval(name: Str = "plan.json") -> Int {
+  saved = plan_file.decode(read_file(name) else panic("there's no {name}"))
+  saved.nodes[0].site.interval
+}
+
+test "nothing is saved until w, and then the plan opens as it was left" with scenarios {
+  with_plan(() => {
+    running = start()
+    press(running, "+", "unsaved")
+    expect central_interval() == 4
+    press(running, "w", "Saved the plan.")
+    running.type_text("+wq")
+    expect running.wait_for_exit(1s) == 0 and central_interval() == 6
+    press(start(), "+", "Every 7 weeks.")
+  })
+}
+
+test "quitting asks about unsaved changes" with scenarios {
+  (answer, interval) = each(("w", 5), ("d", 4))
+  with_plan(() => {
+    running = start()
+    press(running, "+q", "The plan has unsaved changes")
+    running.type_text(answer)
+    expect running.wait_for_exit(1s) == 0 and central_interval() == interval
+  })
+}
+
+test "a new plan's file is made at the first save" with scenarios {
+  with_plan(() => {
+    press(start("new.json"), "aEast\t0\t\t\t\t9\rw", "Saved the plan.")
+    expect central_interval("new.json") == 4
+  })
+}
+
+test "a plan that can't be saved keeps the program open" with scenarios {
+  with_plan(() => {
+    running = start("gone/plan.json")
+    press(running, "aEast\t0\t\t\t\t9\rqw", "Not saved")
+    press(running, "+", "Every 5 weeks.")
+  })
+}
+
+test "of two planners who save at once, one is asked before overwriting the other" with scenarios {
+  with_plan(() => {
+    planners = [start(), start()]
+    planners[0].type_text("+w")
+    planners[1].type_text("-w")
+    expect becomes_true(2s, () => central_interval() != 4)
+    (second, interval) = if central_interval() == 5 { (1, 3) } else { (0, 5) }
+    press(planners[second], "", "Something else has changed the file")
+    expect central_interval() != interval
+    press(planners[second], "o", "Saved the plan.")
+    expect central_interval() == interval
+  })
+}
+
+test "a file that was spoiled meanwhile isn't overwritten without asking" with scenarios {
+  with_plan(() => {
+    running = start()
+    write_file("plan.json", "half an edit")
+    press(running, "+w", "Something else has changed the file")
+    expect read_file("plan.json") == "half an edit"
+  })
+}
+
+test "changes are rescued at a hangup or Ctrl-C, and the plan is left alone" with scenarios {
+  with_plan(() => {
+    running = start()
+    press(running, "+", "unsaved")
+    if each(true, false) { running.signal(:hup) } else { running.type_text("\x03") }
+    _ = running.wait_for_exit(10s)
+    expect central_interval() == 4 and central_interval(rescue_name) == 5
+  })
+}
