@@ -16,7 +16,7 @@ pub type Mode =
   | confirming_overwrite
 
 // Saving that a key has asked for. files.stet does it, and reports back.
-pub type Request = save_plan | overwrite_plan
+pub type Request = save_plan | overwrite_plan | save_calendar
 
 // A plan that undo can go back to, and the site that was selected in it.
 pub data Version { plan: Frozen<Plan>, selected: Size }

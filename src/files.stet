@@ -1,11 +1,14 @@
 // All of the program's reading and saving.
 import io
 import ./app { App }
+import ./calendar
 import ./plan { Plan }
 import ./plan_file
 
 // Where unsaved changes go if the program is stopped from outside.
 pub const rescue_name = "unsaved-plan.json"
+
+pub data Paths { plan: Path, calendar: Path }
 
 data ChangedElsewhere {}
 
@@ -16,11 +19,12 @@ pub fn load(path: Path) -> Plan {
 }
 
 // Does whatever saving the last key asked for.
-pub fn carry_out_request(edit state: App, plan_path: Path) {
+pub fn carry_out_request(edit state: App, paths: Paths) {
   request = state.request.take() else return
   match request {
-    :save_plan => save_plan(edit state, plan_path, overwrites: false)
-    :overwrite_plan => save_plan(edit state, plan_path, overwrites: true)
+    :save_plan => save_plan(edit state, paths.plan, overwrites: false)
+    :overwrite_plan => save_plan(edit state, paths.plan, overwrites: true)
+    :save_calendar => save_calendar(edit state, paths) catch e { state.report_not_saved("{e}") }
   }
 }
 
@@ -44,6 +48,15 @@ fn save_plan(edit state: App, path: Path, overwrites: Bool) {
 fn holds(contents: [u8], expected: Plan) -> Bool {
   found = plan_file.decode(contents) catch _ { return false }
   found == expected
+}
+
+fn save_calendar(edit state: App, paths: Paths) {
+  if io.is_same_file(paths.calendar, paths.plan) {
+    return state.report_not_saved("the calendar would replace the plan")
+  }
+
+  io.save(paths.calendar, calendar.to_csv(state.outlook.year))
+  state.notice = "Saved the delivery calendar in {paths.calendar.display()}."
 }
 
 pub fn rescue(unsaved: Plan) {

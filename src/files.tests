@@ -100,3 +100,20 @@ test "changes are rescued at a hangup or Ctrl-C, and the plan is left alone" wit
     expect central_interval() == 4 and central_interval(rescue_name) == 5
   })
 }
+
+test "c saves the calendar of the plan on the screen, even if that isn't saved" with scenarios {
+  (arguments, name) = each(("plan.json", "calendar.csv"), ("plan.json --calendar y.csv", "y.csv"))
+  with_plan(() => {
+    press(start(arguments), "+c", "Saved the delivery calendar in {name}.")
+    saved = read_file(name) else panic("it wasn't saved")
+    expect saved.contains("\n6,,Central,") and not saved.contains("\n5,,Central,")
+  })
+}
+
+test "a calendar that can't be saved is reported, and never replaces the plan" with scenarios {
+  name = each("./plan.json", "gone/calendar.csv")
+  with_plan(() => {
+    press(start("plan.json --calendar {name}"), "c", "Not saved")
+    expect central_interval() == 4
+  })
+}

@@ -1,4 +1,4 @@
-// vaccine-tree PLAN
+// vaccine-tree PLAN [--calendar FILE]
 //
 // Shows the tree of stores and clinics in PLAN, until the planner quits.
 import cli
@@ -13,7 +13,10 @@ import ./plan_file
 import ./view
 
 // Shows the refrigerator space that each store and clinic in PLAN needs.
-data Options { plan: cli.File }
+data Options {
+  plan: cli.File,
+  calendar: cli.File?,  // save the delivery calendar here, and not in calendar.csv
+}
 
 Options is cli.Cli { plan as "PLAN" }
 
@@ -24,11 +27,11 @@ const time_to_stop = 5s
 const interrupted: u8 = 130
 
 // Takes over the terminal, runs the view until it ends, and then puts the terminal back.
-fn run_on_screen(edit state: App, plan_path: Path) -> ui.Ending {
+fn run_on_screen(edit state: App, paths: files.Paths) -> ui.Ending {
   (ending, received) = terminal.full_screen(time_to_stop, screen => with ScreenIo = screen.io() {
     ui.run(edit state, (edit draft, edit provider) => with ui.View = edit provider {
       view.show(edit draft)
-      files.carry_out_request(edit draft, plan_path)
+      files.carry_out_request(edit draft, paths)
     })
   })
 
@@ -39,7 +42,12 @@ fn run_on_screen(edit state: App, plan_path: Path) -> ui.Ending {
 
 fn main() -> u8 {
   options = cli.read<Options>("vaccine-tree") catch e { return cli.report(e) }
-  opened = files.load(options.plan.path()) catch e {
+  paths = files.Paths {
+    plan: options.plan.path(),
+    calendar: if options.calendar is some(file) { file.path() } else { "calendar.csv" },
+  }
+
+  opened = files.load(paths.plan) catch e {
     reason: LogLine = match e {
       io.Error(problem) => "{problem}"
       plan_file.Unreadable(problem) => system.unquoted_line(problem.reason)
@@ -49,7 +57,7 @@ fn main() -> u8 {
   }
 
   var state = App.new(opened)
-  ending = run_on_screen(edit state, options.plan.path()) catch e {
+  ending = run_on_screen(edit state, paths) catch e {
     return io.report(1, "vaccine-tree: can't use the terminal: {e}")
   }
 

@@ -30,6 +30,7 @@ pub fn show(edit state: App) {
   if ui.is_pressed(:char('b')) { state.mode = :sizing_box("{state.plan().doses_per_box}") }
   if ui.is_pressed(:char('u'), help: "undo") { state.undo() }
   if ui.is_pressed(:char('w'), help: "save") { state.request = :save_plan }
+  if ui.is_pressed(:char('c'), help: "calendar") { state.request = :save_calendar }
   if ui.is_pressed(:char('q'), help: "quit") { state.ask_to_quit() }
 
   if state.wants_to_quit and not state.has_unsaved_changes() { ui.quit() }
