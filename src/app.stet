@@ -7,6 +7,7 @@ import ./search { Search }
 // Every mode but `tree` is a dialog about the selected site or the whole plan.
 pub type Mode =
   | tree
+  | help
   | ledger(row: Size)
   | moving(row: Size)
   | editing(Form, is_new: Bool)

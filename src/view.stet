@@ -5,6 +5,7 @@ import ./app { App }
 import ./chart_view
 import ./form { Form }
 import ./form_view
+import ./help_view
 import ./ledger_view
 import ./outlook { Outlook }
 import ./search_view
@@ -23,20 +24,22 @@ pub fn show(edit state: App) {
   }
 
   ui.label(state.notice, style: styles.strong)
-  ui.key_help()
+  help_view.reminder()
 
   if state.has_sites() { site_keys(edit state) }
-  if ui.is_pressed(:char('a'), help: "add") { state.begin_adding() }
+  if ui.is_pressed(:char('a')) { state.begin_adding() }
   if ui.is_pressed(:char('b')) { state.mode = :sizing_box("{state.plan().doses_per_box}") }
-  if ui.is_pressed(:char('u'), help: "undo") { state.undo() }
-  if ui.is_pressed(:char('w'), help: "save") { state.request = :save_plan }
-  if ui.is_pressed(:char('c'), help: "calendar") { state.request = :save_calendar }
-  if ui.is_pressed(:char('q'), help: "quit") { state.ask_to_quit() }
+  if ui.is_pressed(:char('u')) { state.undo() }
+  if ui.is_pressed(:char('w')) { state.request = :save_plan }
+  if ui.is_pressed(:char('c')) { state.request = :save_calendar }
+  if ui.is_pressed(:char('?')) { state.mode = :help }
+  if ui.is_pressed(:char('q')) { state.ask_to_quit() }
 
   if state.wants_to_quit and not state.has_unsaved_changes() { ui.quit() }
 
   match state.mode {
     :tree => {}
+    :help => help_dialog(edit state)
     :ledger(row) => ledger_dialog(edit state, row)
     :moving(row) => move_dialog(edit state, row)
     :editing(typed, is_new) => form_view.site_dialog(edit state, typed, is_new)
@@ -48,16 +51,24 @@ pub fn show(edit state: App) {
 }
 
 fn site_keys(edit state: App) {
-  if ui.is_pressed(:char('m'), help: "move") { state.begin_move() }
-  if ui.is_pressed(:char('e'), help: "edit") { state.mode = :editing(Form.of(state.site()), false) }
+  if ui.is_pressed(:char('m')) { state.begin_move() }
+  if ui.is_pressed(:char('e')) { state.mode = :editing(Form.of(state.site()), false) }
   if ui.is_pressed(:char('x')) { state.remove_site() }
   if ui.is_pressed(:char('+')) { state.change_interval(1) }
   if ui.is_pressed(:char('-')) { state.change_interval(-1) }
   if ui.is_pressed(:right) { state.shift_deliveries(1) }
   if ui.is_pressed(:left) { state.shift_deliveries(-1) }
-  if ui.is_pressed(:char('s'), help: "suggest") { state.begin_search() }
-  if ui.is_pressed(:enter, help: "weeks") { state.mode = :ledger(0) }
-  if ui.is_pressed(:char('n'), help: "next trouble") { state.select_next_trouble() }
+  if ui.is_pressed(:char('s')) { state.begin_search() }
+  if ui.is_pressed(:enter) { state.mode = :ledger(0) }
+  if ui.is_pressed(:char('n')) { state.select_next_trouble() }
+}
+
+fn help_dialog(edit state: App) {
+  ui.dialog("help", "Help", width: :fixed(80), () => {
+    help_view.show()
+    if ui.is_pressed(:escape, help: "close") { state.close_dialog() }
+    ui.key_help()
+  })
 }
 
 fn move_dialog(edit state: App, row: Size) {

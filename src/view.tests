@@ -71,3 +71,31 @@ test "undo goes back through every change" {
   shown.press("u")
   expect shown.shows("There is nothing to undo.")
 }
+
+test "? explains the keys and the columns, on one screen" {
+  var shown = open(two_districts())
+  shown.press("?")
+  expect shown.shows("m Move it to another supplier") and shown.shows("Age The most weeks")
+  shown.press(escape)
+  expect shown.state.mode is :tree
+}
+
+test "any keys, on a screen of any size, can all be undone" (
+  choices: List<u8>,
+  columns: u8,
+  rows: u8,
+) {
+  var shown = open(troubled())
+  shown.session.resize((columns, rows % 50))
+  shown.press("")
+  for choice in choices.first_items(40) {
+    events = shown.session.active_events()
+    if events.is_empty() { break }
+    shown.session.send_event(events[choice % events.size])
+    shown.session.advance(1ms)
+    shown.press("")
+  }
+
+  while not shown.state.history.is_empty() { shown.state.undo() }
+  expect shown.state.plan() == troubled()
+}
