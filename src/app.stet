@@ -227,6 +227,10 @@ pub fn App.continue_search(edit self) {
   if edit @mode is :searching(running) { running.step() }
 }
 
+pub fn App.stop_search(edit self) {
+  if edit @mode is :searching(running) { running.stop() }
+}
+
 pub fn App.accept_shifts(edit self, found: Search) {
   count = found.shifts().size.with_noun("shift", "shifts")
   @change_plan(found.best.plan, found.store, "Made {count}.")

@@ -9,8 +9,8 @@ pub type Search {
   pub readonly store: Size,
   pub readonly before: Frozen<Replay>,
   pub readonly best: Frozen<Replay>,
-  pub readonly movable: List<Size>,
-  pub readonly steps: Size = 0,
+  movable: List<Size>,
+  steps: Size = 0,
   steps_since_gain: Size = 0,
 }
   claim has_no_new_shortage(@before.value, @best.value)
@@ -36,6 +36,9 @@ pub fn Search.new(year: Replay, store: Size) -> Search {
 pub fn Search.is_done(self) -> Bool {
   @steps_since_gain >= @movable.size or Crowding.of(@best.value, @store).worst == 0
 }
+
+// Ends the search early. What it has found so far is as safe as a finished search's shifts.
+pub fn Search.stop(edit self) { @steps_since_gain = @movable.size }
 
 // Tries one site in each of its other weeks, and keeps the best of those that are safe.
 pub fn Search.step(edit self) {

@@ -9,7 +9,9 @@ pub fn dialog(edit state: App, search: Search) {
   name = search.before.plan.nodes[search.store].site.name
   ui.dialog("search", "Relieve {name}", width: :fixed(72), gap: 1, () => {
     if not search.is_done() {
-      ui.spinner(title: "Trying delivery weeks: {search.steps} sites so far")
+      peak = Standing.of(search.best.value, search.store).peak
+      ui.spinner(title: "Trying delivery weeks. The lowest peak so far is {peak}.")
+      if ui.is_pressed(:char(' '), help: "stop here") { state.stop_search() }
       if ui.every("step", 1ms) { state.continue_search() }
     } else if search.lowers_peak() {
       suggestion(search)

@@ -45,3 +45,17 @@ test "it says so if no store is overfull" {
   shown.press("s")
   expect shown.shows("No store is overfull.")
 }
+
+test "Space ends a search early, and keeps what it has found" {
+  var shown = open(plan_of([
+    store("East", space: 0),
+    clinic("Gahini", "East", first_week: 2),
+    clinic("Kabare", "East", demand: 20, first_week: 3),
+  ]))
+  shown.press("s")
+  shown.session.advance(1ms)
+  shown.press("")
+  expect shown.shows("The lowest peak so far is 4.")
+  shown.press(" \r")
+  expect shown.shows("Made 1 shift. Peaks: East 12→4")
+}
