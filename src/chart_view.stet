@@ -9,13 +9,16 @@ import ./styles
 
 const label_columns = 9
 const rows_below_bars = 3
+const too_narrow = "No room for the chart. Enter lists the weeks."
 const eighths = [" ", "▁", "▂", "▃", "▄", "▅", "▆", "▇", "█"]
 
 pub fn show(shown: Outlook, at: Size) {
   ui.panel(shown.year.plan.nodes[at].site.name, height: :percent(42), padding: (1, 0), () => {
     ui.label(summary(shown, at))
     ui.canvas((edit frame) => {
-      week_columns = max((frame.columns - label_columns) / weeks_in_year, 1)
+      // Part of a year would hide the trouble in the rest of it.
+      week_columns = (frame.columns - label_columns) / weeks_in_year
+      if week_columns < 1 { return frame.put(0, 0, too_narrow, styles.muted) }
       draw_bars(edit frame, shown, at, week_columns)
       draw_marks(edit frame, shown, at, week_columns)
     })

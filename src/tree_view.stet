@@ -5,42 +5,48 @@ import ./app { App }
 import ./plan { Node }
 import ./styles
 
-table Column | title: Str {
-  site       | "Site"
-  demand     | "Demand"
-  interval   | "Every"
-  first_week | "From"
-  reserve    | "Reserve"
-  peak       | "Peak"
-  change     | "+/-"
-  space      | "Space"
-  overfull   | "Over"
-  short      | "Short"
-  journey    | "Age"
+table Column | title: Str | is_essential: Bool {
+  site       | "Site"     | true
+  demand     | "Demand"   | false
+  interval   | "Every"    | true
+  first_week | "From"     | true
+  reserve    | "Reserve"  | false
+  peak       | "Peak"     | true
+  change     | "+/-"      | true
+  space      | "Space"    | true
+  overfull   | "Over"     | true
+  short      | "Short"    | true
+  journey    | "Age"      | true
 }
+
+// A narrower table has only the essential columns, to leave room for the names.
+const full_width = 80
 
 // On a wider table, a name would be too far from its figures.
 const max_width = 100
 
-// Returns the row that is selected after any key or click.
-pub fn show(state: App) -> Size {
-  columns = Column.all.map(column => match column {
-    :site => ui.TableColumn { title: column.title }
-    else => ui.TableColumn { title: column.title, width: :fit, align: :right }
-  })
+pub fn show(edit state: App) {
+  ui.with_size((width, _) => {
+    shown = Column.all.filter(column => column.is_essential or width >= full_width)
+    columns = shown.map(column => match column {
+      :site => ui.TableColumn { title: column.title }
+      else => ui.TableColumn { title: column.title, width: :fit, align: :right }
+    })
 
-  nodes = state.plan().nodes
-  ui.table_list(
-    "tree",
-    columns,
-    nodes.size,
-    state.selected,
-    width: :at_most(max_width),
-    (row, column) => {
-      content = cell(state, row, Column.all[column])
-      ui.label(content.text, style: content.style, align: columns[column].align)
-    },
-  )
+    count = state.plan().nodes.size
+    table_width: ui.Length = :fixed(min(width, max_width))
+    state.selected = ui.table_list(
+      "tree",
+      columns,
+      count,
+      state.selected,
+      width: table_width,
+      (row, column) => {
+        content = cell(state, row, shown[column])
+        ui.label(content.text, style: content.style, align: columns[column].align)
+      },
+    )
+  })
 }
 
 fn cell(state: App, at: Size, column: Column) -> Run {

@@ -15,7 +15,7 @@ import ./tree_view
 pub fn show(edit state: App) {
   heading(state)
   if state.has_sites() {
-    state.selected = tree_view.show(state)
+    tree_view.show(edit state)
     levels(state.outlook)
     chart_view.show(state.outlook, state.selected)
   } else {
@@ -141,5 +141,6 @@ fn levels(shown: Outlook) {
     runs.push(Run { text: "{level.peak}/{level.space}", style })
   }
 
-  ui.styled_text(runs)
+  // However deep the tree is, this mustn't push it off the screen.
+  ui.column(height: :at_most(2), () => ui.styled_text(runs))
 }

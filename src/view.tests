@@ -1,4 +1,4 @@
-import ./helpers { two_districts }
+import ./helpers { plan_of, store, two_districts }
 import ./plan { Plan }
 import ./screen { down, end, escape, left, open, right, troubled, up }
 
@@ -98,4 +98,16 @@ test "any keys, on a screen of any size, can all be undone" (
 
   while not shown.state.history.is_empty() { shown.state.undo() }
   expect shown.state.plan() == troubled()
+}
+
+test "a narrow window keeps the names and the trouble, and doesn't chart part of a year" {
+  var shown = open(troubled())
+  shown.session.resize((60, 24))
+  shown.press("")
+  expect shown.shows("Murunda 4 1 2 100 - 26w 3") and shown.shows("No room for the chart.")
+}
+
+test "a very deep tree leaves room for the table" {
+  sites = List.filled_by(200, n => store("s{n}", if n == 0 { none } else { "s{n - 1}" }))
+  expect open(plan_of(sites)).shows("s3 0 4 1")
 }
