@@ -1,4 +1,5 @@
 // These tests run the real main on a simulated machine, and type into it.
+import tasks
 import extra/tui
 import server/scenarios { HostProcess, becomes_true, read_file, start_command, write_file }
 import ./helpers { two_districts }
@@ -115,5 +116,18 @@ test "a calendar that can't be saved is reported, and never replaces the plan" w
   with_plan(() => {
     press(start("plan.json --calendar {name}"), "c", "Not saved")
     expect central_interval() == 4
+  })
+}
+
+test "whatever fails during a save, the file holds the old plan or the new one" with scenarios {
+  with_plan(() => {
+    running = start()
+    simulate(() => {
+      running.type_text("+w")
+      _ = tasks.sleep(1s)
+    })
+
+    expect central_interval() is 4 | 5
+    if running.terminal_output().contains("Saved the plan.") { expect central_interval() == 5 }
   })
 }

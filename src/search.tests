@@ -43,6 +43,20 @@ test "a shift that would make room is refused if it causes a shortage" {
   expect finished(tree, 0).shifts() == [Shift { at: 2, from: 4, to: 3 }]
 }
 
+test "a district isn't shifted if rounding to boxes would make it more overfull" {
+  (space, can_help) = each((160, false), (400, true))
+  var sites: List<Site> = [
+    Site { ..store("Central", space: 0), reserve: 30_000 },
+    Site { ..store("East", "Central", space: space), reserve: 6_000, first_week: 2 },
+  ]
+  for n in 0..40 {
+    sites.push(Site { ..clinic("c{n}", "East", 50 + 5 * n, n % 4 + 1), reserve: 200 })
+  }
+
+  tree = Plan.of(100, sites)
+  expect is_safe(Replay.of(tree), Replay.of(tree.with_shift(1, 42, 3))) == can_help
+}
+
 test "a store that is too small for its reserve can't be helped" {
   tree = plan_of([Site { ..store("East", space: 1), reserve: 50 }, clinic("Gahini", "East")])
   expect not finished(tree, 0).lowers_peak()

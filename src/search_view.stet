@@ -19,7 +19,8 @@ pub fn dialog(edit state: App, search: Search) {
     } else {
       ui.text(
         "No shift was found that lowers its peak without a shortage or more crowding somewhere. "
-          + "Try a shorter interval, a smaller reserve, or moving a clinic to another store."
+          + "Relieve any overfull stores below it first, or try a shorter interval, a smaller "
+          + "reserve, or moving a clinic to another store."
       )
     }
 
