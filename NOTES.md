@@ -16,3 +16,18 @@ SPEC.md is a short brief. These are the choices that change the numbers most.
 5. Every site is supplied by one store or from outside, and never by itself or a site below it.
 6. The calendar that I save has exactly the deliveries of the plan on my screen.
 7. A save never leaves my plan half written, and a file that can't be read is left alone.
+
+## Other rules
+- There is one vaccine and one size of box. Weeks are numbered 1 to 52, and have no dates.
+- A shipment arrives in the week that it leaves, so a box can go down the whole tree in one week.
+- A site with no supplier is supplied from outside, and always gets what it orders. A plan may have several.
+- A site is short in a week if its patients lack a dose, or it can't send a box that was ordered. Dipping into the reserve isn't a shortage.
+- An opened box takes as much space as a full one. A refrigerator that is exactly full isn't overfull, and nothing is thrown away from one that is.
+- A level's peak is the sum of its sites' peaks, even if those fall in different weeks.
+- Time on the way runs from the week that a dose enters the tree, and includes its wait at the clinic. The oldest doses go first, and none expires. A `+` after an age means that the dose is older than the replay can tell.
+- A store is crowded if it's overfull in some week. A suggestion shifts that store or the sites that it supplies, with or without their own branches. It has to lower the store's peak, and may not add to any site's excess boxes, in its worst week or over the year.
+- A suggestion's shifts are checked together, for the 52 weeks shown, and are made together. Making only some of them by hand isn't covered.
+- The calendar has a row for every order, even one that can't be filled, and none for a delivery week in which nothing is needed. It replaces an earlier calendar without asking, but never the plan.
+- Saving the plan asks first if something else has changed the file.
+- An interval is 1 to 52 weeks, and the first delivery falls within the first interval. Other numbers go up to 999,999,999.
+- Names have to differ by more than case. A store can't be removed, or become a clinic, while it supplies a site.
