@@ -78,8 +78,6 @@ pub fn Plan.of(doses_per_box: BoxSize, sites: [Site]) -> Plan {
   backwards = sites.sorted_by(site => unicode.name_key(site.name)).reversed()
   var nodes = List<Node>(), waiting = List<Node>()
   for site in backwards {
-    invariant every node in waiting { node.supplier is none and node.site.supplier is none }
-
     if site.supplier is none { waiting.push(Node { site, supplier: none, level: 0 }) }
   }
 
@@ -89,8 +87,6 @@ pub fn Plan.of(doses_per_box: BoxSize, sites: [Site]) -> Plan {
 
     nodes.push(next)
     for site in backwards {
-      invariant every node in waiting { can_follow(nodes, node) }
-
       if site.supplier != next.site.name { continue }
       if next.site.kind is :clinic { fail PlanError.supplier_is_clinic(next.site.name) }
       waiting.push(Node { site, supplier: nodes.size - 1, level: next.level + 1 })

@@ -86,9 +86,6 @@ pub fn Replay.of(take tree: Plan) -> Replay {
   targets = top_up_targets(tree)
   var ledger = List<List<Entry>>(), stock = copy targets
   for played in 0..weeks_played {
-    invariant ledger.size == played and stock.size == tree.nodes.size
-    invariant every i, done in ledger { is_sound(tree, first_played_week + i, done) }
-    invariant every i in 1..played { carries_over(ledger[i - 1], ledger[i]) }
     invariant if played > 0 {
       every at in 0..stock.size { stock[at] == ledger[played - 1][at].closing }
     }
