@@ -98,7 +98,15 @@ pub fn Replay.of(take tree: Plan) -> Replay {
   Replay { plan: tree, ledger }
 }
 
-pub fn Replay.entry(self, week: Int, at: Size) -> Entry { @ledger[week - first_played_week][at] }
+pub fn Replay.entry(self, week: Int, at: Size) -> Entry {
+  require first_played_week <= week <= weeks_in_year, at < @plan.nodes.size
+
+  // Other modules' claims read the ledger through this, so tie it to the right week and site.
+  claim keeps_rhythm(result, @plan.nodes[at].site, week)
+  claim serves_patients(result, @plan.nodes[at].site)
+
+  @ledger[week - first_played_week][at]
+}
 
 // Returns the weekly demand of each site together with all the sites below it.
 pub fn branch_demands(tree: Plan) -> List<Size> {
