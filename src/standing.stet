@@ -57,6 +57,13 @@ pub fn Standing.of(year: Replay, at: Size) -> Standing {
 
   var standing = Standing {}
   for week in 1..weeks_in_year + 1 {
+    // The prover can find this by itself, but it takes far longer.
+    invariant every done in 1..=weeks_in_year {
+      standing.short_weeks.has(done) == (done < week and runs_short(year, done, at))
+        and standing.overfull_weeks.has(done)
+          == (done < week and not fits(year, done, at, year.plan.nodes[at].site.space))
+    }
+
     entry = year.entry(week, at)
     boxes = boxes_kept(year, week, at)
     standing.peak = max(standing.peak, boxes)
