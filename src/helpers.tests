@@ -29,7 +29,20 @@ pub fn two_districts() -> Plan {
 type Few = Int where 0 <= it <= 7
 
 // A generated site, with numbers small enough for a model to follow every dose.
-pub data Sketch { above: u8, demand: Few, interval: Few, first_week: u8, reserve: Few, space: Few }
+pub data Sketch {
+  above: u8,
+  demand: Few,
+  interval: Weeks,
+  pace: Few,
+  first_week: u8,
+  reserve: Few,
+  space: Few,
+}
+
+// Any interval can be drawn, but most are eight weeks or less, so that deliveries often meet.
+fn Sketch.weeks_apart(self) -> Weeks {
+  if @pace % 4 == 3 { @interval } else { (@interval - 1) % 8 + 1 }
+}
 
 // The first site is a store. Each later one is a store or a clinic under an earlier store, or
 // sometimes a second top.
@@ -38,7 +51,7 @@ pub fn sketched(doses_per_box: u8, sketches: [Sketch]) -> Plan {
   for at, sketch in sketches.first_items(8) {
     stores = sites.filter(site => site.kind is :store)
     is_top = at == 0 or sketch.above == 255
-    interval = sketch.interval + 1
+    interval = sketch.weeks_apart()
     sites.push(Site {
       name: "s{at}",
       kind: if at % 3 == 0 { :store } else { :clinic },
@@ -47,7 +60,7 @@ pub fn sketched(doses_per_box: u8, sketches: [Sketch]) -> Plan {
       interval,
       first_week: sketch.first_week % interval + 1,
       reserve: sketch.reserve * 5,
-      space: sketch.space * 3,
+      space: sketch.space * 3 * interval.ceil_div(8),
     })
   }
 

@@ -1,8 +1,8 @@
 // A slow model, written from NOTES.md, that moves one dose at a time. It shares no code with the
 // replay.
-import ./helpers { Sketch, sketched }
+import ./helpers { Sketch, clinic, plan_of, sketched, store }
 import ./journey { Journey, longest_journeys }
-import ./plan { Site }
+import ./plan { Plan, Site }
 import ./replay { Replay }
 
 // `doses` has the week in which each dose entered the tree.
@@ -62,8 +62,7 @@ fn Fridge.vaccinate(edit self, week: Int) {
   }
 }
 
-test "the replay and the journeys agree with the model" (box: u8, sketches: List<Sketch>) {
-  tree = sketched(box, sketches)
+fn compare_with_model(tree: Plan) {
   sites = tree.sites()
   year = Replay.of(tree)
   fulls = sites.map(site => full_stock(site, sites))
@@ -91,4 +90,18 @@ test "the replay and the journeys agree with the model" (box: u8, sketches: List
   }
 
   expect longest_journeys(year) == fridges.map(fridge => fridge.longest)
+}
+
+test "the replay and the journeys agree with the model" (box: u8, sketches: List<Sketch>) {
+  compare_with_model(sketched(box, sketches))
+}
+
+test "they agree at every interval, for a store and for a clinic" {
+  for interval in 1..=52 {
+    compare_with_model(plan_of([
+      Site { ..store("East", interval: interval), first_week: interval },
+      Site { ..clinic("Gahini", "East", demand: 3), interval: 53 - interval },
+      Site { ..clinic("Kabare", "East", demand: 2), reserve: 5 },
+    ]))
+  }
 }

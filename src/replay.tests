@@ -14,6 +14,11 @@ test "a clinic is topped up in its delivery weeks" {
   expect first_weeks(year, 0, entry => entry.closing) == [20, 50, 40, 30, 20, 50, 40, 30]
 }
 
+test "a clinic with one delivery a year gets the whole year's doses in it" {
+  year = Replay.of(plan_of([Site { ..clinic("Gahini", none), interval: 52, reserve: 20 }]))
+  expect year.entry(1, 0).received == 52 and year.entry(52, 0).closing == 20
+}
+
 test "an order is rounded up to whole boxes, and what's left over makes a later one smaller" {
   year = Replay.of(plan_of([Site { ..clinic("Gahini", none, demand: 15), interval: 1 }]))
   expect first_weeks(year, 0, entry => entry.received) == [1, 2, 1, 2, 1, 2, 1, 2]
