@@ -22,6 +22,9 @@ pub type Replay { pub readonly plan: Plan, pub readonly ledger: List<List<Entry>
   claim @ledger.size == weeks_played
   claim every entries in @ledger { entries.size == @plan.nodes.size }
   claim every played, entries in @ledger { is_sound(@plan, first_played_week + played, entries) }
+  claim every played, entries in @ledger {
+    follows_orders(@plan, first_played_week + played, entries)
+  }
   // Nothing appears or disappears between one week and the next.
   claim every played in 1..@ledger.size { carries_over(@ledger[played - 1], @ledger[played]) }
 
@@ -47,15 +50,69 @@ spec fn adds_up(entry: Entry, doses_per_box: Int) -> Bool {
 }
 
 // Every dose of demand is given or counted as missing, and nobody is turned away from a
-// refrigerator that still has stock.
+// refrigerator that still has stock, or in a week when it sends boxes on.
 spec fn serves_patients(entry: Entry, site: Site) -> Bool {
-  entry.given + entry.unmet == site.demand and (entry.unmet == 0 or entry.closing == 0)
+  entry.given + entry.unmet == site.demand
+    and (entry.unmet == 0 or (entry.closing == 0 and entry.sent == 0))
 }
 
 // A site gets no more than it ordered, and orders only in its delivery weeks.
 spec fn keeps_rhythm(entry: Entry, site: Site, week: Int) -> Bool {
   entry.received <= entry.ordered
     and (entry.ordered == 0 or (week - site.first_week) % site.interval == 0)
+}
+
+spec fn follows_orders(tree: Plan, week: Int, entries: [Entry]) -> Bool {
+  entries.size == tree.nodes.size and every at in 0..entries.size {
+    orders_enough(entries[at], tree, at, week)
+      and holds_nothing_back(entries[at], tree.nodes[at], tree.doses_per_box)
+  }
+}
+
+// In a delivery week, a site orders the fewest boxes that would fill it up.
+spec fn orders_enough(entry: Entry, tree: Plan, at: Int, week: Int) -> Bool {
+  require 0 <= at < tree.nodes.size
+
+  site = tree.nodes[at].site
+  lacking = full_stock(tree.nodes, at) - entry.opening
+  if (week - site.first_week) % site.interval == 0 {
+    entry.ordered * tree.doses_per_box >= lacking
+      and (entry.ordered == 0 or (entry.ordered - 1) * tree.doses_per_box < lacking)
+  }
+}
+
+// A store refuses a box only if it has no whole one left, and a supplier outside never does.
+spec fn holds_nothing_back(entry: Entry, node: Node, doses_per_box: Int) -> Bool {
+  (entry.unfilled == 0 or entry.closing < doses_per_box)
+    and (node.supplier is not none or entry.received == entry.ordered)
+}
+
+// A site's reserve, and the doses that it and the sites below it give from one delivery to the
+// next.
+spec fn full_stock(nodes: [Node], at: Int) -> Int {
+  require 0 <= at < nodes.size
+
+  nodes[at].site.reserve + nodes[at].site.interval * branch_demand(nodes, at)
+}
+
+spec fn branch_demand(nodes: [Node], at: Int) -> Int {
+  require 0 <= at < nodes.size
+
+  nodes[at].site.demand + demand_below(nodes, at, at + 1)
+}
+
+// The weekly demand of the branches that `store` supplies, of those that start at `from` or later.
+spec fn demand_below(nodes: [Node], store: Int, from: Int) -> Int {
+  require 0 <= from
+  decreases nodes.size - from
+
+  if from >= nodes.size { return 0 }
+  later = demand_below(nodes, store, from + 1)
+  if nodes[from].supplier is some(above) and above == store {
+    nodes[from].site.demand + demand_below(nodes, from, from + 1) + later
+  } else {
+    later
+  }
 }
 
 // The boxes that arrived at the sites that `store` supplies.
@@ -110,8 +167,16 @@ pub fn Replay.entry(self, week: Int, at: Size) -> Entry {
 
 // Returns the weekly demand of each site together with all the sites below it.
 pub fn branch_demands(tree: Plan) -> List<Size> {
+  claim result.size == tree.nodes.size
+  claim every at in 0..result.size { result[at] == branch_demand(tree.nodes, at) }
+
   var demands: List<Size> = tree.nodes.map(node => node.site.demand)
   for at, node in reverse tree.nodes {
+    invariant demands.size == tree.nodes.size
+    invariant every i in 0..demands.size {
+      demands[i] == tree.nodes[i].site.demand + demand_below(tree.nodes, i, max(at, i + 1))
+    }
+
     if node.supplier is some(above) { demands[above] += demands[at] }
   }
 
@@ -120,6 +185,9 @@ pub fn branch_demands(tree: Plan) -> List<Size> {
 
 // Returns the doses that a delivery brings each site up to.
 fn top_up_targets(tree: Plan) -> List<Size> {
+  claim result.size == tree.nodes.size
+  claim every at in 0..result.size { result[at] == full_stock(tree.nodes, at) }
+
   demands = branch_demands(tree)
   List.filled_by(tree.nodes.size, at => {
     site = tree.nodes[at].site
@@ -132,7 +200,10 @@ pub fn is_due(site: Site, week: Int) -> Bool { (week - site.first_week) % site.i
 // Suppliers come before the sites that they supply, so a box can go all the way down in one week.
 fn play_week(tree: Plan, targets: [Size], week: Int, stock: [Size]) -> List<Entry> {
   require stock.size == tree.nodes.size
+  proved require targets.size == tree.nodes.size
+  proved require every at in 0..targets.size { targets[at] == full_stock(tree.nodes, at) }
   claim is_sound(tree, week, result)
+  claim follows_orders(tree, week, result)
   claim every at in 0..stock.size { result[at].opening == stock[at] }
 
   box = tree.doses_per_box
@@ -146,6 +217,8 @@ fn play_week(tree: Plan, targets: [Size], week: Int, stock: [Size]) -> List<Entr
     invariant every i in 0..at { keeps_rhythm(entries[i], tree.nodes[i].site, week) }
     invariant every i in 0..at { entries[i].sent == received_from(i, tree.nodes, entries) }
     invariant every i in 0..at { entries[i].unfilled == missed_from(i, tree.nodes, entries) }
+    invariant every i in 0..at { orders_enough(entries[i], tree, i, week) }
+    invariant every i in 0..at { holds_nothing_back(entries[i], tree.nodes[i], box) }
 
     opening = stock[at]
     is_wanted = opening < targets[at] and is_due(node.site, week)
