@@ -11,11 +11,16 @@ pub type Outlook {
   pub readonly journeys: List<Journey?>,
   pub readonly demands: List<Size>,
 }
+  // The peaks and the bad weeks that are shown are those of this year, and of the right site.
+  claim @standings.size == @year.plan.nodes.size
+  claim every at in 0..@standings.size { @standings[at] == Standing.of(@year, at) }
 
 // The boxes that the sites on one level need at their peaks, and the boxes that they have room for.
 pub data Level { peak: Size = 0, space: Size = 0 }
 
 pub fn Outlook.of(take tree: Plan) -> Outlook {
+  claim identical(result.year.plan, tree)
+
   year = Replay.of(tree)
   standings = List.filled_by(year.plan.nodes.size, at => Standing.of(year, at))
   journeys = longest_journeys(year)

@@ -30,6 +30,18 @@ spec fn runs_short(year: Replay, week: Int, at: Size) -> Bool {
   year.entry(week, at).given < year.plan.nodes[at].site.demand or year.entry(week, at).unfilled > 0
 }
 
+spec fn short_weeks_before(end: Int, year: Replay, at: Size) -> Int {
+  require end <= weeks_in_year + 1, at < year.plan.nodes.size
+
+  range_list(1, end).count(week => runs_short(year, week, at))
+}
+
+spec fn overfull_weeks_before(end: Int, year: Replay, at: Size) -> Int {
+  require end <= weeks_in_year + 1, at < year.plan.nodes.size
+
+  range_list(1, end).count(week => not fits(year, week, at, year.plan.nodes[at].site.space))
+}
+
 // An opened box takes as much room as a full one.
 pub fn boxes_kept(year: Replay, week: Int, at: Size) -> Size {
   require 1 <= week <= weeks_in_year, at < year.plan.nodes.size
@@ -51,6 +63,15 @@ pub fn Standing.of(year: Replay, at: Size) -> Standing {
     result.overfull_weeks.has(week) == not fits(year, week, at, year.plan.nodes[at].site.space)
   }
 
+  // The table shows the lists' sizes, so they hold nothing else, and no week twice.
+  claim result.short_weeks.size == short_weeks_before(weeks_in_year + 1, year, at)
+  claim result.overfull_weeks.size == overfull_weeks_before(weeks_in_year + 1, year, at)
+
+  // A single bad week is enough for the heading to count the site, and for `n` to stop at it.
+  claim result.is_short() == any week in 1..=weeks_in_year { runs_short(year, week, at) }
+  claim result.is_overfull()
+    == any week in 1..=weeks_in_year { not fits(year, week, at, year.plan.nodes[at].site.space) }
+
   // The peak is the smallest refrigerator that would do all year.
   claim every week in 1..=weeks_in_year { fits(year, week, at, result.peak) }
   claim any week in 1..=weeks_in_year { not fits(year, week, at, result.peak - 1) }
@@ -63,6 +84,9 @@ pub fn Standing.of(year: Replay, at: Size) -> Standing {
         and standing.overfull_weeks.has(done)
           == (done < week and not fits(year, done, at, year.plan.nodes[at].site.space))
     }
+
+    invariant standing.short_weeks.size == short_weeks_before(week, year, at)
+    invariant standing.overfull_weeks.size == overfull_weeks_before(week, year, at)
 
     entry = year.entry(week, at)
     boxes = boxes_kept(year, week, at)
