@@ -29,8 +29,11 @@ pub fn Screen.press(edit self, keys: Str) {
 
 // Whether a line has these words in a row, however they're spaced.
 pub fn Screen.shows(self, words: Str) -> Bool {
-  @text.lines().any(line => " {line.words().list().join(" ")} ".contains(" {words} "))
+  @text.lines().any(line => " {spaced(line)} ".contains(" {words} "))
 }
+
+// Returns a line's words with one space between them.
+pub fn spaced(line: Str) -> Text { line.words().list().join(" ") }
 
 // East is overfull while it waits for Kabare's week, and West can't fill Murunda's order.
 pub fn troubled() -> Plan {

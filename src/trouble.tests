@@ -1,0 +1,147 @@
+// Follows each short or overfull week from the replay to the heading, the table, `n` and the
+// ledger. What should be shown is worked out here, without `Standing`.
+import ./helpers { Sketch, clinic, sketched, store }
+import ./plan { Plan, Site }
+import ./replay { Replay }
+import ./screen { Screen, down, end, escape, open, spaced, troubled }
+
+fn boxes_in_fridge(year: Replay, week: Int, at: Size) -> Int {
+  entry = year.entry(week, at)
+  entry.opening.ceil_div(year.plan.doses_per_box) + entry.received - entry.sent
+}
+
+fn boxes_over(year: Replay, week: Int, at: Size) -> Int {
+  max(boxes_in_fridge(year, week, at) - year.plan.nodes[at].site.space, 0)
+}
+
+data Tally { peak: Int = 0, overfull: Int = 0, short: Int = 0 }
+
+fn tallies(tree: Plan) -> List<Tally> {
+  year = Replay.of(tree)
+  var found = List.filled(tree.nodes.size, Tally {})
+  for at, edit tally in found {
+    for week in 1..=52 {
+      entry = year.entry(week, at)
+      tally.peak = max(tally.peak, boxes_in_fridge(year, week, at))
+      if boxes_over(year, week, at) > 0 { tally.overfull += 1 }
+      if entry.unmet + entry.unfilled > 0 { tally.short += 1 }
+    }
+  }
+
+  found
+}
+
+fn weeks_cell(weeks: Int) -> Text {
+  if weeks == 0 { "-" } else { "{weeks}w" }
+}
+
+fn check_heading_and_table(tree: Plan) {
+  expected = tallies(tree)
+  shown = open(tree)
+  overfull = expected.count(tally => tally.overfull > 0)
+  short = expected.count(tally => tally.short > 0)
+  expect shown.shows("{overfull} overfull {short} short")
+
+  for at, site in tree.sites() {
+    tally = expected[at]
+    demand = shown.state.outlook.demands[at]
+    expect shown.shows(
+      "{site.name} {demand} {site.interval} {site.first_week} {site.reserve} {tally.peak} "
+        + "{site.space} {weeks_cell(tally.overfull)} {weeks_cell(tally.short)}"
+    )
+  }
+}
+
+fn check_next_key(tree: Plan) {
+  var expected = Set<Size>(), visited = Set<Size>()
+  for at, tally in tallies(tree) {
+    if tally.overfull + tally.short > 0 { expected.add(at) }
+  }
+
+  var shown = open(tree)
+  for _ in 0..expected.size {
+    shown.press("n")
+    visited.add(shown.state.selected)
+  }
+
+  expect visited == expected
+
+  // In an empty plan, `n` does nothing.
+  shown.press("n")
+  expect shown.shows("No site is ever short or overfull.")
+    == (expected.is_empty() and not tree.nodes.is_empty())
+}
+
+fn ledger_row(year: Replay, week: Int, at: Size) -> Text {
+  entry = year.entry(week, at)
+  box = year.plan.doses_per_box
+  troubles = [
+    "{entry.unmet.with_noun("dose", "doses")} short",
+    "{entry.unfilled.with_noun("box", "boxes")} not sent",
+    "{boxes_over(year, week, at).with_noun("box", "boxes")} over",
+  ]
+  trouble = troubles.filter(part => not part.starts_with("0 ")).join(", ")
+  doses = "{entry.opening} {entry.received * box} {entry.sent * box} {entry.given} {entry.closing}"
+  spaced("│ {week} {doses} {boxes_in_fridge(year, week, at)} {trouble} │")
+}
+
+fn check_ledgers(tree: Plan) {
+  year = Replay.of(tree)
+  var shown = open(tree)
+  shown.session.resize((120, 60))  // The whole year fits, and no row wraps.
+  for at in 0..tree.nodes.size {
+    shown.press("\r")
+    rows = shown.text.lines()
+    for week in 1..=52 { expect spaced(rows[1 + week]) == ledger_row(year, week, at) }
+    shown.press(escape)
+    shown.press(down)
+  }
+}
+
+fn check_screens(tree: Plan) {
+  check_heading_and_table(tree)
+  check_next_key(tree)
+  check_ledgers(tree)
+}
+
+// Each thing goes wrong once, by as little as it can: East lacks a box for Gahini, which then lacks
+// a dose in week 52, and Kabare has a box too many in that week.
+fn barely_troubled() -> Plan {
+  Plan.of(1, [
+    store("East", interval: 51),
+    Site { ..clinic("Gahini", "East", demand: 1), interval: 52 },
+    Site { ..clinic("Kabare", none, demand: 1), interval: 52, first_week: 52, space: 51 },
+  ])
+}
+
+test "one week that is off by one dose or one box is shown" {
+  var shown = open(barely_troubled())
+  expect shown.shows("1 overfull 2 short")
+  expect shown.shows("East 1 51 1 0 51 100 - 1w")
+  expect shown.shows("Gahini 1 52 1 0 51 100 - 1w")
+  expect shown.shows("Kabare 1 52 52 0 52 51 1w -")
+
+  for (keys, row) in [
+    ("n\r{end}", "52 0 0 0 0 0 0 1 dose short"),
+    ("n\r{end}", "52 0 52 0 1 51 52 1 box over"),
+    ("n\r", "1 51 0 51 0 0 0 1 box not sent"),
+  ] {
+    shown.press(keys)
+    expect shown.shows(row)
+    shown.press(escape)
+  }
+}
+
+test "a week that is both short and overfull is shown as both" {
+  tree = Plan.of(10, [
+    store("Central", interval: 1),
+    Site { ..store("East", "Central", space: 0), demand: 20 },
+    clinic("Gahini", "East", first_week: 2),
+  ])
+  check_screens(tree)
+  expect ledger_row(Replay.of(tree), 2, 1).contains("10 doses short, 4 boxes not sent, 1 box over")
+}
+
+test "every bad week is shown, and no good one" (box: u8, sketches: List<Sketch>) {
+  check_screens(sketched(box, sketches))
+}
