@@ -1,25 +1,62 @@
 // The year's deliveries, as a spreadsheet.
 import csv
-import ./plan { weeks_in_year }
+import ./plan { Weeks, weeks_in_year }
 import ./replay { Replay }
 
-// A row is an order. It's listed even if none of it can be sent, so that the gap can be seen.
+// The site at `at` got `boxes` in this week, and had asked for `short` more.
+data Order { week: Weeks, at: Size, boxes: Size, short: Int }
+
+spec fn is_in_ledger(order: Order, year: Replay) -> Bool {
+  order.at < year.plan.nodes.size
+    and order.boxes == year.entry(order.week, order.at).received
+    and order.boxes + order.short == year.entry(order.week, order.at).ordered
+}
+
+spec fn comes_before(order: Order, week: Int, at: Int) -> Bool {
+  order.week < week or (order.week == week and order.at < at)
+}
+
+spec fn has_order(orders: [Order], week: Int, at: Int) -> Bool {
+  any order in orders { order.week == week and order.at == at }
+}
+
+// An order is listed even if none of it can be sent, so that the gap can be seen.
+fn orders_of(year: Replay) -> List<Order> {
+  claim every week in 1..=weeks_in_year {
+    every at in 0..year.plan.nodes.size {
+      if year.entry(week, at).ordered > 0 { has_order(result, week, at) }
+    }
+  }
+
+  // No delivery is made up, or listed twice.
+  claim every order in result { is_in_ledger(order, year) and order.boxes + order.short > 0 }
+  claim every i in 1..result.size { comes_before(result[i - 1], result[i].week, result[i].at) }
+
+  var orders = List<Order>()
+  for week in 1..weeks_in_year + 1 {
+    for at in 0..year.plan.nodes.size {
+      entry = year.entry(week, at)
+      if entry.ordered == 0 { continue }
+      orders.push(Order { week, at, boxes: entry.received, short: entry.ordered - entry.received })
+    }
+  }
+
+  orders
+}
+
 pub fn to_csv(year: Replay) -> Text {
   var sheet = csv.Writer.for_people(',', [:general, :words, :words])
   sheet.write_row(["Week", "From", "To", "Boxes", "Doses", "Boxes short"])
-  for week in 1..=weeks_in_year {
-    for at, node in year.plan.nodes {
-      entry = year.entry(week, at)
-      if entry.ordered == 0 { continue }
-      sheet.write_row([
-        "{week}",
-        node.site.supplier else "",
-        node.site.name,
-        "{entry.received}",
-        "{entry.received * year.plan.doses_per_box}",
-        "{entry.ordered - entry.received}",
-      ])
-    }
+  for order in orders_of(year) {
+    site = year.plan.nodes[order.at].site
+    sheet.write_row([
+      "{order.week}",
+      site.supplier else "",
+      site.name,
+      "{order.boxes}",
+      "{order.boxes * year.plan.doses_per_box}",
+      "{order.short}",
+    ])
   }
 
   // Without the byte-order mark, Excel misreads accents.

@@ -1,6 +1,6 @@
 import ./helpers { Sketch, clinic, plan_of, sketched, store }
 
-data Row { week: Int, from: Text, to: Text, boxes: Int, doses: Int }
+data Row { week: Int, from: Text, to: Text, boxes: Int, doses: Int, short: Int }
 
 Row is csv.Csv {
   week as "Week"
@@ -8,6 +8,7 @@ Row is csv.Csv {
   to as "To"
   boxes as "Boxes"
   doses as "Doses"
+  short as "Boxes short"
 }
 
 test "the calendar lists each week's deliveries from the top down, with any shortfall" {
@@ -19,6 +20,30 @@ test "the calendar lists each week's deliveries from the top down, with any shor
     "3,,East,2,20,0",
     "5,East,Gahini,2,20,2",
   ]
+}
+
+test "an order that gets no box at all is listed" {
+  tree = plan_of([store("East", interval: 2), clinic("Gahini", "East"), clinic("Kabare", "East")])
+  expect to_csv(Replay.of(tree)).lines()[1..3] == ["1,East,Gahini,4,40,0", "1,East,Kabare,0,0,4"]
+}
+
+test "a delivery week in which nothing is needed has no row" {
+  expect to_csv(Replay.of(plan_of([clinic("Gahini", none, demand: 0)]))).lines().size == 1
+}
+
+test "the rows are exactly the year's orders" (box: u8, sketches: List<Sketch>) {
+  year = Replay.of(sketched(box, sketches))
+  var expected = List<Row>()
+  for week in 1..=52 {
+    for at, site in year.plan.sites() {
+      boxes = year.entry(week, at).received
+      doses = boxes * year.plan.doses_per_box
+      short = year.entry(week, at).ordered - boxes
+      expected.push(Row { week, from: site.supplier else "", to: site.name, boxes, doses, short })
+    }
+  }
+
+  expect csv.decode<Row>(to_csv(year), ',') == expected.filter(row => row.boxes + row.short > 0)
 }
 
 test "a name can't break a row, or run as a formula" {
