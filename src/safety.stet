@@ -14,9 +14,41 @@ pub spec fn has_no_new_shortage(before: Replay, after: Replay) -> Bool {
   }
 }
 
+// No site has more boxes that don't fit, in its worst week or over the year.
+pub spec fn has_no_new_crowding(before: Replay, after: Replay) -> Bool {
+  after.plan.nodes.size == before.plan.nodes.size and every at in 0..before.plan.nodes.size {
+    worst_excess(after, at, weeks_in_year) <= worst_excess(before, at, weeks_in_year)
+      and total_excess(after, at, weeks_in_year) <= total_excess(before, at, weeks_in_year)
+  }
+}
+
+spec fn excess_in(year: Replay, week: Int, at: Size) -> Int {
+  require 1 <= week <= weeks_in_year, at < year.plan.nodes.size
+
+  boxes = standing.doses_kept(year, week, at).ceil_div(year.plan.doses_per_box)
+  max(boxes - year.plan.nodes[at].site.space, 0)
+}
+
+// The most boxes that don't fit in any of the year's first `weeks`.
+pub spec fn worst_excess(year: Replay, at: Size, weeks: Int) -> Int {
+  require weeks <= weeks_in_year, at < year.plan.nodes.size
+
+  if weeks <= 0 {
+    0
+  } else {
+    max(worst_excess(year, at, weeks - 1), excess_in(year, weeks, at))
+  }
+}
+
+spec fn total_excess(year: Replay, at: Size, weeks: Int) -> Int {
+  require weeks <= weeks_in_year, at < year.plan.nodes.size
+
+  range_list(1, weeks + 1).sum(week => excess_in(year, week, at))
+}
+
 pub fn is_safe(before: Replay, after: Replay) -> Bool {
   require after.plan.nodes.size == before.plan.nodes.size
-  claim if result { has_no_new_shortage(before, after) }
+  claim result == (has_no_new_shortage(before, after) and has_no_new_crowding(before, after))
 
   keeps_supply(before, after) and keeps_room(before, after)
 }
@@ -39,6 +71,9 @@ fn keeps_supply(before: Replay, after: Replay) -> Bool {
 // Crowding isn't just moved to another site. It's compared over the year and not week by week, or
 // a site that is overfull at each delivery could never be shifted.
 fn keeps_room(before: Replay, after: Replay) -> Bool {
+  require after.plan.nodes.size == before.plan.nodes.size
+  claim result == has_no_new_crowding(before, after)
+
   for at in 0..before.plan.nodes.size {
     was = Crowding.of(before, at)
     now = Crowding.of(after, at)
@@ -54,8 +89,15 @@ pub data Crowding { worst: Size = 0, total: Size = 0 }
 pub Crowding is Ordered
 
 pub fn Crowding.of(year: Replay, at: Size) -> Crowding {
+  require at < year.plan.nodes.size
+  claim result.worst == worst_excess(year, at, weeks_in_year)
+  claim result.total == total_excess(year, at, weeks_in_year)
+
   var crowding = Crowding {}
-  for week in 1..=weeks_in_year {
+  for week in 1..weeks_in_year + 1 {
+    invariant crowding.worst == worst_excess(year, at, week - 1)
+    invariant crowding.total == total_excess(year, at, week - 1)
+
     excess = max(standing.boxes_kept(year, week, at) - year.plan.nodes[at].site.space, 0)
     crowding.worst = max(crowding.worst, excess)
     crowding.total += excess

@@ -1,7 +1,7 @@
 // Looks for shifts of delivery weeks that relieve one overfull store. It works in short steps, so
 // that the screen stays alive on a large plan.
 import ./replay { Replay, branch_demands }
-import ./safety { Crowding, has_no_new_shortage, is_safe }
+import ./safety { Crowding, has_no_new_crowding, has_no_new_shortage, is_safe }
 
 // `best` is the year with all the shifts found so far. The search tries each of its `movable` sites
 // in turn, and ends when the store has room, or a whole round has brought nothing.
@@ -14,6 +14,7 @@ pub type Search {
   steps_since_gain: Size = 0,
 }
   claim has_no_new_shortage(@before.value, @best.value)
+  claim has_no_new_crowding(@before.value, @best.value)
 
 // The site at `at` gets its first delivery in week `to`, and not in week `from`.
 pub data Shift { at: Size, from: Int, to: Int }

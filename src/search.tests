@@ -57,6 +57,17 @@ test "a district isn't shifted if rounding to boxes would make it more overfull"
   expect is_safe(Replay.of(tree), Replay.of(tree.with_shift(1, 42, 3))) == can_help
 }
 
+test "a clinic isn't shifted if that adds to its excess over the year, though not to its peak" {
+  // From week 5 Gahini has four deliveries in the year, and from week 1 it has five.
+  (space, can_help) = each((11, false), (12, true))
+  tree = plan_of([
+    store("East", interval: 12, space: 0),
+    Site { ..clinic("Gahini", "East"), interval: 12, first_week: 5, space },
+  ])
+  expect is_safe(Replay.of(tree), Replay.of(tree.with_shift(1, 2, -4))) == can_help
+  expect finished(tree, 0).shifts().any(shift => shift.at == 1 and shift.to == 1) == can_help
+}
+
 test "a store that is too small for its reserve can't be helped" {
   tree = plan_of([Site { ..store("East", space: 1), reserve: 50 }, clinic("Gahini", "East")])
   expect not finished(tree, 0).lowers_peak()

@@ -10,7 +10,7 @@ pub data Standing {
 
 // The doses that have to be kept cold in a week: all that was there or arrived, less what was sent
 // straight on.
-spec fn doses_kept(year: Replay, week: Int, at: Size) -> Int {
+pub spec fn doses_kept(year: Replay, week: Int, at: Size) -> Int {
   require 1 <= week <= weeks_in_year, at < year.plan.nodes.size
 
   entry = year.entry(week, at)
