@@ -144,8 +144,23 @@ pub fn Plan.branch_end(self, top: Size) -> Size {
   end
 }
 
+// The plans differ in nothing but the weeks of their sites' first deliveries.
+pub spec fn is_shift_of(before: Plan, after: Plan) -> Bool {
+  after.doses_per_box == before.doses_per_box
+    and after.nodes.size == before.nodes.size
+    and every at in 0..before.nodes.size { differs_only_in_week(before.nodes[at], after.nodes[at]) }
+}
+
+spec fn differs_only_in_week(was: Node, now: Node) -> Bool {
+  now.supplier == was.supplier
+    and now.level == was.level
+    and Site { ..now.site, first_week: 1 } == Site { ..was.site, first_week: 1 }
+}
+
 // Shifts the deliveries of the sites from `first` up to `end`.
 pub fn Plan.with_shift(self, first: Size, end: Size, weeks: Int) -> Plan {
+  claim is_shift_of(self, result)
+
   var nodes = copy @nodes
   for at in first..end { nodes[at].site = nodes[at].site.shifted(weeks) }
   Plan { doses_per_box: @doses_per_box, nodes }

@@ -1,7 +1,8 @@
 // Looks for shifts of delivery weeks that relieve one overfull store. It works in short steps, so
 // that the screen stays alive on a large plan.
+import ./plan { is_shift_of, weeks_in_year }
 import ./replay { Replay, branch_demands }
-import ./safety { Crowding, has_no_new_crowding, has_no_new_shortage, is_safe }
+import ./safety { Crowding, has_no_new_crowding, has_no_new_shortage, is_safe, worst_excess }
 
 // `best` is the year with all the shifts found so far. The search tries each of its `movable` sites
 // in turn, and ends when the store has room, or a whole round has brought nothing.
@@ -13,6 +14,7 @@ pub type Search {
   steps: Size = 0,
   steps_since_gain: Size = 0,
 }
+  claim is_shift_of(@before.plan, @best.plan)
   claim has_no_new_shortage(@before.value, @best.value)
   claim has_no_new_crowding(@before.value, @best.value)
 
@@ -20,6 +22,8 @@ pub type Search {
 pub data Shift { at: Size, from: Int, to: Int }
 
 pub fn Search.new(year: Replay, store: Size) -> Search {
+  claim identical(result.before.value, year) and result.store == store
+
   var movable: List<Size> = []
   for at, node in year.plan.nodes {
     if node.supplier == store { movable.push(at) }
@@ -43,6 +47,9 @@ pub fn Search.stop(edit self) { @steps_since_gain = @movable.size }
 
 // Tries one site in each of its other weeks, and keeps the best of those that are safe.
 pub fn Search.step(edit self) {
+  // Safety is always measured against the year that the search began with.
+  claim identical(@before, old @before) and @store == old @store
+
   at = @movable[@steps % @movable.size]
   @steps += 1
   @steps_since_gain += 1
@@ -60,6 +67,8 @@ pub fn Search.step(edit self) {
 }
 
 fn Search.consider(edit self, take trial: Replay) {
+  proved require is_shift_of(@before.plan, trial.plan)
+
   if Crowding.of(trial, @store) >= Crowding.of(@best.value, @store) { return }
   if not is_safe(@before.value, trial) { return }
   @best = Frozen.of(trial)
@@ -68,10 +77,28 @@ fn Search.consider(edit self, take trial: Replay) {
 
 // Fewer overfull weeks alone don't count, since a shift can just push one past the year's end.
 pub fn Search.lowers_peak(self) -> Bool {
+  claim result
+    == (worst_excess(@best.value, @store, weeks_in_year)
+      < worst_excess(@before.value, @store, weeks_in_year))
+
   Crowding.of(@best.value, @store).worst < Crowding.of(@before.value, @store).worst
 }
 
 pub fn Search.shifts(self) -> List<Shift> {
+  // Every site that would change is listed, and what's listed is what would happen to it.
+  claim every at in 0..@before.plan.nodes.size {
+    if @best.plan.nodes[at] != @before.plan.nodes[at] {
+      any shift in result { shift.at == at }
+    }
+  }
+
+  claim every shift in result {
+    shift.at < @before.plan.nodes.size
+      and shift.from == @before.plan.nodes[shift.at].site.first_week
+      and shift.to == @best.plan.nodes[shift.at].site.first_week
+      and shift.to != shift.from
+  }
+
   var shifts = List<Shift>()
   for at, node in @before.plan.nodes {
     to = @best.plan.nodes[at].site.first_week
