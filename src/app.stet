@@ -232,6 +232,8 @@ pub fn App.stop_search(edit self) {
 }
 
 pub fn App.accept_shifts(edit self, found: Search) {
+  claim @plan() == found.best.plan
+
   count = found.shifts().size.with_noun("shift", "shifts")
   @change_plan(found.best.plan, found.store, "Made {count}.")
 }

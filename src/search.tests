@@ -84,6 +84,7 @@ test "a search changes only delivery weeks, and harms no site" (box: u8, sketche
   for crowded, node in tree.nodes {
     if node.site.kind is :clinic { continue }
     search = finished(tree, crowded)
+    expect search.shifts().all(shift => crowded <= shift.at < tree.branch_end(crowded))
 
     // The shifts are made by hand, as they're listed, and the year is played again.
     var sites = tree.sites()

@@ -1,12 +1,53 @@
-import ./helpers { clinic, plan_of, store, two_districts }
-import ./plan { Site }
-import ./screen { Screen, down, escape, open, troubled }
+import ./helpers { Sketch, clinic, plan_of, sketched, store, two_districts }
+import ./plan { Plan, Site }
+import ./replay { Replay }
+import ./screen { Screen, down, escape, open, right, spaced, troubled }
 
 fn Screen.finish_search(edit self) {
   while @text.contains("Trying delivery weeks") {
     @session.advance(1ms)
     @press("")
   }
+}
+
+// Reads the dialog as a planner would, scrolling to its end, and returns each site's new week.
+fn Screen.read_shifts(edit self) -> Map<Text, Int> {
+  var weeks = Map<Text, Int>(), last_page = ""
+  while @text != last_page {
+    for site in @state.plan().sites() {
+      for week in 1..=site.interval {
+        row = "{site.name} every {site.interval} weeks from week {week}, not {site.first_week}"
+        if spaced(@text.replace("┃", " ")).contains("│ {row} │") { weeks[site.name] = week }
+      }
+    }
+
+    last_page = @text
+    @press(down)
+  }
+
+  weeks
+}
+
+// Presses Enter, which has to make the listed shifts and no others, with the promised results.
+// Returns how many were listed.
+fn Screen.accept_as_listed(edit self) -> Size {
+  before = copy @state.plan()
+  weeks = @read_shifts()
+  dialog = copy @text
+  sites = before.sites()
+    .map(site => Site { ..site, first_week: weeks.get(site.name) else site.first_week })
+  by_hand = Plan.of(before.doses_per_box, sites)
+
+  @press("\r")
+  expect @state.plan() == by_hand
+  expect @shows("Made {weeks.size.with_noun("shift", "shifts")}.")
+
+  was = Standing.of(Replay.of(before), @state.selected)
+  now = Standing.of(Replay.of(by_hand), @state.selected)
+  expect now.peak < was.peak and dialog.contains("Relieve {@state.site().name} ")
+  expect dialog.contains("Peak {was.peak}→{now.peak} boxes, with space for {@state.site().space}.")
+  expect dialog.contains("Overfull weeks {was.overfull_weeks.size}→{now.overfull_weeks.size}.")
+  weeks.size
 }
 
 test "s finds an overfull store, and Enter makes the shifts that it lists" {
@@ -58,4 +99,36 @@ test "Space ends a search early, and keeps what it has found" {
   expect shown.shows("The lowest peak so far is 4.")
   shown.press(" \r")
   expect shown.shows("Made 1 shift. Peaks: East 12→4")
+}
+
+test "every shift is listed, even if the list has to scroll" {
+  count = each(2, 10, 11, 25)
+  clinics = List.filled_by(count, n => clinic("c{n}", "East", first_week: 2 + n % 3))
+  var shown = open(plan_of(clinics + [store("East", space: 0)]))
+  shown.press("s")
+  shown.finish_search()
+  expect shown.accept_as_listed() == count
+}
+
+test "Enter makes just what the dialog lists, in any plan" (box: u8, sketches: List<Sketch>) {
+  tree = sketched(box, sketches)
+  var shown = open(tree)
+  shown.press("s")
+  shown.finish_search()
+  if shown.text.contains("make these shifts") {
+    expect shown.accept_as_listed() > 0
+  } else {
+    shown.press("\r")
+    expect shown.state.plan() == tree
+  }
+}
+
+test "the plan can't be changed under a search, and Enter waits for its list" {
+  var shown = open(troubled())
+  shown.press("{down}+")
+  before = copy shown.state.plan()
+  shown.press("s\r")
+  if each(true, false) { shown.finish_search() }
+  shown.press(each("+", "-", right, "u", "x", "m"))
+  expect shown.state.mode is :searching(_) and shown.state.plan() == before
 }
