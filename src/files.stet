@@ -29,6 +29,8 @@ pub fn carry_out_request(edit state: App, paths: Paths) {
 }
 
 fn save_plan(edit state: App, path: Path, overwrites: Bool) {
+  claim before App.report_saved { io.update returned _ }
+
   io.update(path, contents => {
     if not overwrites and contents is some(found) and not holds(found, state.saved.value) {
       fail ChangedElsewhere {}
@@ -51,6 +53,12 @@ fn holds(contents: [u8], expected: Plan) -> Bool {
 }
 
 fn save_calendar(edit state: App, paths: Paths) {
+  claim before io.save(path, contents, _) {
+    identical(path, paths.calendar)
+      and io.is_same_file returned false
+      and contents == calendar.to_csv((old state).outlook.year).bytes
+  }
+
   if io.is_same_file(paths.calendar, paths.plan) {
     return state.report_not_saved("the calendar would replace the plan")
   }

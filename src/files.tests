@@ -4,20 +4,23 @@ import extra/tui
 import server/scenarios { HostProcess, becomes_true, read_file, start_command, write_file }
 import ./helpers { two_districts }
 import ./main as program
+import ./replay { Replay }
 
 fn with_plan(scene: fn()) {
   original = plan_file.encode(two_districts())
   scenarios.run(program.main, autostart: false, files: [("plan.json", original)], scene)
 }
 
+fn shows(running: HostProcess, text: Str) -> Bool {
+  var pane = tui.Pane.new(80, 24, 0)
+  _ = pane.push(running.terminal_output().bytes)
+  pane.frame(0).text().contains(text)
+}
+
 // Types the keys, and waits for the screen to show the text.
 fn press(running: HostProcess, keys: Str, expected: Str) {
   running.type_text(keys)
-  expect becomes_true(2s, () => {
-    var pane = tui.Pane.new(80, 24, 0)
-    _ = pane.push(running.terminal_output().bytes)
-    pane.frame(0).text().contains(expected)
-  })
+  expect becomes_true(2s, () => shows(running, expected))
 }
 
 fn start(arguments: Str = "plan.json") -> HostProcess {
@@ -89,6 +92,14 @@ test "a file that was spoiled meanwhile isn't overwritten without asking" with s
     write_file("plan.json", "half an edit")
     press(running, "+w", "Something else has changed the file")
     expect read_file("plan.json") == "half an edit"
+
+    // Escape leaves the file alone, and the changes still count as unsaved.
+    running.type_text("\x1b")
+    _ = tasks.sleep(1s)
+    press(running, "q", "The plan has unsaved changes")
+    expect read_file("plan.json") == "half an edit"
+    press(running, "w", "Something else has changed the file")
+    expect read_file("plan.json") == "half an edit"
   })
 }
 
@@ -111,6 +122,22 @@ test "c saves the calendar of the plan on the screen, even if that isn't saved" 
   })
 }
 
+test "each calendar replaces the last, and has just the deliveries of the plan by then"
+    with scenarios {
+  with_plan(() => {
+    running = start()
+    var earlier = ""
+    for change in ["", "+", "\x1b[B\x1b[Bm\x1b[B\r", "x", "u", "b0\r"] {
+      press(running, "{change}c", "Saved the delivery calendar")
+      press(running, "w", "Saved the plan.")
+      saved = plan_file.decode(read_file("plan.json") else panic("there's no plan"))
+      expected = calendar.to_csv(Replay.of(saved))
+      expect read_file("calendar.csv") == expected and expected != earlier
+      earlier = expected
+    }
+  })
+}
+
 test "a calendar that can't be saved is reported, and never replaces the plan" with scenarios {
   name = each("./plan.json", "gone/calendar.csv")
   with_plan(() => {
@@ -129,5 +156,21 @@ test "whatever fails during a save, the file holds the old plan or the new one" 
 
     expect central_interval() is 4 | 5
     if running.terminal_output().contains("Saved the plan.") { expect central_interval() == 5 }
+  })
+}
+
+test "whatever fails, the calendar is the old one or all of the new one" with scenarios {
+  whole = calendar.to_csv(Replay.of(two_districts()))
+  with_plan(() => {
+    write_file("calendar.csv", "last year's")
+    running = start()
+    simulate(() => {
+      running.type_text("c")
+      _ = tasks.sleep(1s)
+    })
+
+    found = read_file("calendar.csv")
+    expect found == whole or found == "last year's"
+    if shows(running, "Saved the delivery calendar") { expect found == whole }
   })
 }

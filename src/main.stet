@@ -26,6 +26,11 @@ const time_to_stop = 5s
 // The exit code with which a shell reports Ctrl-C.
 const interrupted: u8 = 130
 
+// Nothing is written in place: `io.save` and `io.update` replace a whole file, or leave it.
+claim never uses files except [io.read, io.is_same_file, io.save, io.update]
+claim never uses io.update except [files.save_plan]
+claim never uses io.save except [files.save_calendar, files.rescue]
+
 // Takes over the terminal, runs the view until it ends, and then puts the terminal back.
 fn run_on_screen(edit state: App, paths: files.Paths) -> ui.Ending {
   (ending, received) = terminal.full_screen(time_to_stop, screen => with ScreenIo = screen.io() {
@@ -41,6 +46,10 @@ fn run_on_screen(edit state: App, paths: files.Paths) -> ui.Ending {
 }
 
 fn main() -> u8 {
+  // If the plan can't be read, nothing is saved.
+  claim before io.update { files.load returned _ }
+  claim before io.save { files.load returned _ }
+
   options = cli.read<Options>("vaccine-tree") catch e { return cli.report(e) }
   paths = files.Paths {
     plan: options.plan.path(),

@@ -51,3 +51,10 @@ test "a file that isn't a plan is refused and left alone" {
   expect main() == 1 and Fs.files["plan.json"] == "shopping list"
   expect Log.lines.any(line => line.contains("can't read the plan"))
 }
+
+test "a plan that can't be opened isn't taken for a new, empty one" {
+  Fs.files.clear()
+  io.make_folders("plan.json")
+  Stdin.after(1s, "q")
+  expect main() == 1 and Log.lines.any(line => line.contains("can't read the plan"))
+}
