@@ -34,6 +34,7 @@ pub data Node { site: Site, supplier: Size?, level: Size }
 pub type Plan { pub readonly doses_per_box: BoxSize, pub readonly nodes: List<Node> }
   // A site's supplier is the store that it names. That store comes earlier, so there are no loops.
   claim every at in 0..@nodes.size { is_linked(@nodes, at) }
+  claim every node in @nodes { is_on_its_level(@nodes, node) }
 
 spec fn is_linked(nodes: [Node], at: Int) -> Bool {
   require 0 <= at < nodes.size
@@ -41,6 +42,13 @@ spec fn is_linked(nodes: [Node], at: Int) -> Bool {
   match nodes[at].supplier {
     some(above) => above < at and is_supplier_of(nodes[above].site, nodes[at].site)
     none => nodes[at].site.supplier is none
+  }
+}
+
+spec fn is_on_its_level(nodes: [Node], node: Node) -> Bool {
+  match node.supplier {
+    some(above) => above < nodes.size and node.level == nodes[above].level + 1
+    none => node.level == 0
   }
 }
 
@@ -72,6 +80,17 @@ fn is_name(text: Str) -> Bool {
 pub fn Plan.empty() -> Plan { Plan { doses_per_box: 100, nodes: [] } }
 
 pub fn Plan.of(doses_per_box: BoxSize, sites: [Site]) -> Plan {
+  // No site is lost, altered or made up.
+  claim if succeeds {
+    every site in sites {
+      any node in result.nodes { node.site == site }
+    }
+  }
+
+  claim if succeeds {
+    every node in result.nodes { sites.has(node.site) }
+  }
+
   check_names(sites)
 
   // The sites still to be placed are on a stack, so they go onto it in reverse order.
@@ -84,6 +103,8 @@ pub fn Plan.of(doses_per_box: BoxSize, sites: [Site]) -> Plan {
   while waiting.pop() is some(next) {
     invariant every at in 0..nodes.size { is_linked(nodes, at) }
     invariant every node in waiting { can_follow(nodes, node) }
+    invariant every node in nodes { is_on_its_level(nodes, node) and sites.has(node.site) }
+    invariant every node in waiting { is_on_its_level(nodes, node) and sites.has(node.site) }
 
     nodes.push(next)
     for site in backwards {
@@ -109,6 +130,12 @@ spec fn can_follow(nodes: [Node], node: Node) -> Bool {
 }
 
 fn check_names(sites: [Site]) {
+  claim if succeeds {
+    every i in 0..sites.size {
+      every j in 0..i { sites[i].name != sites[j].name }
+    }
+  }
+
   var keys = Set<Text>(), names = Set<Text>()
   for site in sites {
     if not keys.add(unicode.name_key(site.name)) { fail PlanError.name_taken(site.name) }

@@ -1,4 +1,4 @@
-import ./helpers { clinic, store, two_districts }
+import ./helpers { Sketch, clinic, sketched, store, two_districts }
 
 test "sites are put in tree order, whatever order they came in" {
   nodes = two_districts().nodes
@@ -35,6 +35,21 @@ test "any links between stores are refused or keep every site" (links: [u8?; 5])
   }
 
   expect made.sites().sorted_by(site => site.name) == sites
+}
+
+fn is_in_branch(tree: Plan, at: Size, top: Size) -> Bool {
+  at == top or (tree.nodes[at].supplier is some(above) and is_in_branch(tree, above, top))
+}
+
+test "each site is followed by exactly its branch" (box: u8, sketches: List<Sketch>) {
+  tree = sketched(box, sketches)
+  expect tree.nodes.size == min(sketches.size, 8)
+  expect Plan.of(tree.doses_per_box, tree.sites().reversed()) == tree
+  for top in 0..tree.nodes.size {
+    for at in 0..tree.nodes.size {
+      expect (top <= at < tree.branch_end(top)) == is_in_branch(tree, at, top)
+    }
+  }
 }
 
 test "a store that is renamed keeps its clinics" {
