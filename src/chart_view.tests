@@ -1,12 +1,13 @@
-import ./helpers { Sketch, sketched }
+import ./helpers { Sketch, clinic, plan_of, sketched, store }
+import ./plan { Site }
 import ./screen { Screen, down, open, troubled }
 
 // Returns the weeks that have this letter, in the row of marks with this title.
-fn marked_weeks(shown: Screen, title: Str, letter: Char) -> List<Int> {
+fn marked_weeks(shown: Screen, title: Str, letter: Char, week_columns: Int = 1) -> List<Int> {
   line = shown.text.lines().first_where(line => line.starts_with("│ {title.pad_start(8)} "))
     else panic("there's no row of marks in {shown.text}")
   marks = line.char_list()
-  List.filled_by(52, n => n + 1).filter(week => marks[10 + week] == letter)
+  List.filled_by(52, n => n + 1).filter(week => marks[11 + (week - 1) * week_columns] == letter)
 }
 
 test "the chart says what the selected site needs" {
@@ -32,4 +33,30 @@ test "every short or overfull week has its mark" (box: u8, sketches: List<Sketch
     expect marked_weeks(shown, "overfull", 'O') == overfull
     shown.press(down)
   }
+}
+
+test "at any width, the chart marks the whole year or says that it has no room" {
+  // Gahini gets half of what it orders, so it's overfull in weeks 1 and 2, and short in 3 and 4.
+  var shown =
+    open(plan_of([store("East", interval: 2), Site { ..clinic("Gahini", "East"), space: 0 }]))
+  shown.press(down)
+  weeks = List.filled_by(52, n => n + 1)
+  rows = each(12, 24, 50)
+  for columns in 50..=180 {
+    shown.session.resize((columns, rows))
+    shown.press("")
+    week_columns = (columns - 13) / 52
+    expect shown.shows("No room for the chart.") == (week_columns == 0)
+    if week_columns == 0 { continue }
+    expect marked_weeks(shown, "overfull", 'O', week_columns) == weeks.filter(n => n % 4 is 1 | 2)
+    expect marked_weeks(shown, "short", 'S', week_columns) == weeks.filter(n => n % 4 is 3 | 0)
+  }
+}
+
+test "a bar is as tall as its week's stock, and the dotted line is at the space" {
+  shown = open(plan_of([Site { ..clinic("Gahini", none), space: 3 }]))
+  expect shown.shows("│ 4 {"█ ".repeat(13)}│")
+  expect shown.shows("│ {"██┄┄".repeat(13)} space 3 │")
+  expect shown.shows("│ {"███ ".repeat(13)}│")
+  expect shown.shows("│ boxes {"█".repeat(52)} │")
 }

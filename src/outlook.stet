@@ -28,9 +28,28 @@ pub fn Outlook.of(take tree: Plan) -> Outlook {
   Outlook { year, standings, journeys, demands }
 }
 
+// `level` adds up the sites at this depth, among the plan's first `count`.
+spec fn is_total_of(level: Level, depth: Int, shown: Outlook, count: Int) -> Bool {
+  require count <= shown.year.plan.nodes.size
+
+  nodes = shown.year.plan.nodes
+  sites = range_list(0, count)
+  level.peak == sites.sum(at => if nodes[at].level == depth { shown.standings[at].peak } else { 0 })
+    and level.space
+      == sites.sum(at => if nodes[at].level == depth { nodes[at].site.space } else { 0 })
+}
+
 pub fn Outlook.levels(self) -> List<Level> {
+  claim every node in @year.plan.nodes { node.level < result.size }
+  claim every depth in 0..result.size {
+    is_total_of(result[depth], depth, self, @year.plan.nodes.size)
+  }
+
   var levels = List<Level>()
   for at, node in @year.plan.nodes {
+    invariant every done in 0..at { @year.plan.nodes[done].level < levels.size }
+    invariant every depth in 0..levels.size { is_total_of(levels[depth], depth, self, at) }
+
     levels.grow_to(node.level + 1, Level {})
     levels[node.level].peak += @standings[at].peak
     levels[node.level].space += node.site.space
