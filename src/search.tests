@@ -102,3 +102,28 @@ test "a search changes only delivery weeks, and harms no site" (box: u8, sketche
     }
   }
 }
+
+test "a store is shifted to its clinic's week, if the clinic can't come to the store's" {
+  search = finished(
+    plan_of([
+      store("East", interval: 12, space: 0),
+      Site { ..clinic("Gahini", "East"), interval: 12, first_week: 5, space: 11 },
+    ]),
+    0,
+  )
+  expect search.shifts().any(shift => shift.at == 0) and Standing.of(search.best.value, 0).peak == 0
+}
+
+test "a search goes on until no single shift would help" (box: u8, sketches: List<Sketch>) {
+  tree = sketched(box, sketches)
+  if tree.nodes.is_empty() { return }
+  search = finished(tree, 0)
+  for at, node in tree.nodes {
+    if at != 0 and node.supplier != 0 { continue }
+    for weeks in 1..node.site.interval {
+      trial = Replay.of(search.best.plan.with_shift(at, at + 1, weeks))
+      expect Crowding.of(trial, 0) >= Crowding.of(search.best.value, 0)
+        or not is_safe(search.before.value, trial)
+    }
+  }
+}

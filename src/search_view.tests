@@ -132,3 +132,14 @@ test "the plan can't be changed under a search, and Enter waits for its list" {
   shown.press(each("+", "-", right, "u", "x", "m"))
   expect shown.state.mode is :searching(_) and shown.state.plan() == before
 }
+
+test "s relieves the selected store if it's overfull, and never a clinic" {
+  (steps, name) = each((0, "East"), (1, "West"), (2, "West"))
+  var shown = open(plan_of([
+    Site { ..store("East", space: 0), reserve: 10 },
+    Site { ..clinic("Gahini", "East"), space: 0 },
+    Site { ..store("West", space: 0), reserve: 10 },
+  ]))
+  shown.press("{down.repeat(steps)}s")
+  expect shown.shows("Relieve {name}")
+}
