@@ -23,6 +23,12 @@ fn press(running: HostProcess, keys: Str, expected: Str) {
   expect becomes_true(2s, () => shows(running, expected))
 }
 
+// A key that came straight after Escape would be read as Alt with that key.
+fn press_escape(running: HostProcess) {
+  running.type_text("\x1b")
+  _ = tasks.sleep(1s)
+}
+
 fn start(arguments: Str = "plan.json") -> HostProcess {
   running = start_command(arguments, has_terminal: true)
   press(running, "", "Vaccine Supply Tree")
@@ -54,6 +60,16 @@ test "quitting asks about unsaved changes" with scenarios {
     press(running, "+q", "The plan has unsaved changes")
     running.type_text(answer)
     expect running.wait_for_exit(1s) == 0 and central_interval() == interval
+  })
+}
+
+test "after choosing to stay, a save doesn't quit" with scenarios {
+  with_plan(() => {
+    running = start()
+    press(running, "+q", "The plan has unsaved changes")
+    press_escape(running)
+    press(running, "w", "Saved the plan.")
+    press(running, "+", "Every 6 weeks.")
   })
 }
 
@@ -94,8 +110,7 @@ test "a file that was spoiled meanwhile isn't overwritten without asking" with s
     expect read_file("plan.json") == "half an edit"
 
     // Escape leaves the file alone, and the changes still count as unsaved.
-    running.type_text("\x1b")
-    _ = tasks.sleep(1s)
+    press_escape(running)
     press(running, "q", "The plan has unsaved changes")
     expect read_file("plan.json") == "half an edit"
     press(running, "w", "Something else has changed the file")

@@ -1,4 +1,4 @@
-import ./helpers { two_districts }
+import ./helpers { clinic, plan_of, two_districts }
 import ./plan { Plan, Site }
 import ./screen { down, escape, open }
 
@@ -29,6 +29,12 @@ test "a site that is added at a clinic shares its supplier" {
   var shown = open(two_districts())
   shown.press("{down}{down}aRwinkwavu\t5\t\t\t\t9\t \r")
   expect shown.state.site().supplier == "East" and shown.state.site().kind is :store
+}
+
+test "adding a site leaves the other sites and the size of a box alone" {
+  var shown = open(two_districts())
+  shown.press("{down}aRwinkwavu\t10\t\t\t\t100\r")
+  expect shown.state.plan() == plan_of(two_districts().sites() + [clinic("Rwinkwavu", "East")])
 }
 
 test "a mistake is explained, and the form stays open to mend it" {

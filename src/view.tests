@@ -49,6 +49,12 @@ test "a store isn't offered itself or its own branch as a supplier" {
   expect shown.state.site().supplier is none and shown.state.plan().nodes[4].site.name == "Gahini"
 }
 
+test "each supplier is offered with its own peak and space" {
+  var shown = open(troubled())
+  shown.press("{down}m")
+  expect shown.shows("East peak 8 of 5") and shown.shows("West peak 2 of 100")
+}
+
 test "a move that is canceled, or goes nowhere, changes nothing" {
   var shown = open(two_districts())
   shown.press("{down}{down}m" + each("{up}{escape}", "\r"))
