@@ -14,6 +14,7 @@ pub type Outlook {
   // The peaks and the bad weeks that are shown are those of this year, and of the right site.
   claim @standings.size == @year.plan.nodes.size
   claim every at in 0..@standings.size { @standings[at] == Standing.of(@year, at) }
+  claim @journeys == longest_journeys(@year) and @demands == branch_demands(@year.plan)
 
 // The boxes that the sites on one level need at their peaks, and the boxes that they have room for.
 pub data Level { peak: Size = 0, space: Size = 0 }
