@@ -7,6 +7,7 @@ SPEC.md is a short brief. These are the choices that change the numbers most.
 - **How much does a site order?** Enough whole boxes to top it up to its reserve plus one interval of average demand, its own and that of every site below it. It doesn't look at its clinics' calendar, so a store can run short when their deliveries bunch up. It doesn't look at its refrigerator either, so the peak is the space that it needs.
 - **What is in stock in week 1?** What the same plan leaves after running for a year, from full. So the year shows a rhythm that has settled, and not the changeover from the old rhythm to the new.
 - **Who goes without when a store is short?** Its own patients come first, and then the sites that it supplies, in the order on the screen. What isn't delivered isn't owed later.
+- **How far ahead must a shift be safe?** It's checked for shortages in the 52 weeks shown. If the delivery weeks take longer to repeat, as intervals of 12 and 26 do, the check goes on until they repeat, for ten years at most. Leftovers in opened boxes can take longer to repeat, and aren't followed further.
 
 ## Rules that must always hold
 1. Shipments are whole boxes, and every box that leaves a store arrives at a site that it supplies.
@@ -26,7 +27,7 @@ SPEC.md is a short brief. These are the choices that change the numbers most.
 - A level's peak is the sum of its sites' peaks, even if those fall in different weeks.
 - Time on the way runs from the week that a dose enters the tree, and includes its wait at the clinic. The oldest doses go first, and none expires. A `+` after an age means that the dose is older than the replay can tell.
 - A store is crowded if it's overfull in some week. A suggestion shifts that store or the sites that it supplies, with or without their own branches. It has to lower the store's peak, and may not add to any site's excess boxes, in its worst week or over the year.
-- A suggestion's shifts are checked together, for the 52 weeks shown, and are made together. Making only some of them by hand isn't covered.
+- A suggestion's shifts are checked together, and are made together. Making only some of them by hand isn't covered. Crowding is checked only for the 52 weeks shown.
 - The calendar has a row for every order, even one that can't be filled, and none for a delivery week in which nothing is needed. It replaces an earlier calendar without asking, but never the plan.
 - Saving the plan asks first if something else has changed the file.
 - An interval is 1 to 52 weeks, and the first delivery falls within the first interval. Other numbers go up to 999,999,999.

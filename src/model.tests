@@ -3,7 +3,7 @@
 import ./helpers { Sketch, clinic, plan_of, sketched, store }
 import ./journey { Journey, longest_journeys }
 import ./plan { Plan, Site }
-import ./replay { Replay }
+import ./replay { Replay, Sequel }
 
 // `doses` has the week in which each dose entered the tree.
 type Fridge {
@@ -71,7 +71,9 @@ fn compare_with_model(tree: Plan) {
     fridges.push(Fridge { site, doses: List.filled(fulls[at], -52) })
   }
 
-  for week in -51..=52 {
+  var sequel = Sequel.of(year)
+  for week in -51..=80 {
+    if week > 52 { sequel.play_next_week() }
     for at, site in sites {
       if has_delivery(site, week) {
         deliver(edit fridges, at, fulls[at], tree.doses_per_box, week)
@@ -81,15 +83,17 @@ fn compare_with_model(tree: Plan) {
     }
 
     for at, edit fridge in fridges {
-      entry = year.entry(week, at)
+      entry = if week > 52 { sequel.entries[at] } else { year.entry(week, at) }
       expect entry.closing == fridge.doses.size
       expect entry.received == replace(edit fridge.boxes_in, 0)
       expect entry.unmet == replace(edit fridge.turned_away, 0)
       expect entry.unfilled == replace(edit fridge.boxes_refused, 0)
     }
-  }
 
-  expect longest_journeys(year) == fridges.map(fridge => fridge.longest)
+    if week == 52 {
+      expect longest_journeys(year) == fridges.map(fridge => fridge.longest)
+    }
+  }
 }
 
 test "the replay and the journeys agree with the model" (box: u8, sketches: List<Sketch>) {

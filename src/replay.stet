@@ -165,6 +165,21 @@ pub fn Replay.entry(self, week: Int, at: Size) -> Entry {
   @ledger[week - first_played_week][at]
 }
 
+// Plays on past the end of a year. `entries` has the latest week alone, with an item for each site.
+pub type Sequel { plan: Plan, targets: List<Size>, week: Int, pub readonly entries: List<Entry> }
+  claim @targets.size == @plan.nodes.size
+  claim every at in 0..@targets.size { @targets[at] == full_stock(@plan.nodes, at) }
+
+pub fn Sequel.of(year: Replay) -> Sequel {
+  entries = year.ledger[weeks_played - 1]
+  Sequel { plan: year.plan, targets: top_up_targets(year.plan), week: weeks_in_year, entries }
+}
+
+pub fn Sequel.play_next_week(edit self) {
+  @week += 1
+  @entries = play_week(@plan, @targets, @week, @entries.map(entry => entry.closing))
+}
+
 // Returns the weekly demand of each site together with all the sites below it.
 pub fn branch_demands(tree: Plan) -> List<Size> {
   claim result.size == tree.nodes.size

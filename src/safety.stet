@@ -1,8 +1,12 @@
 // Decides whether a change of delivery weeks may be suggested. The search can try anything, since
 // it keeps only what passes this check.
-import ./plan { weeks_in_year }
-import ./replay { Replay }
+import ./plan { Plan, weeks_in_year }
+import ./replay { Entry, Replay, Sequel }
 import ./standing
+
+// Odd intervals can take thousands of years to line up again, so looking ahead has to stop
+// somewhere.
+const last_week_checked = 10 * weeks_in_year
 
 // No site, in any week of the year, turns away more patients or leaves more boxes unsent.
 pub spec fn has_no_new_shortage(before: Replay, after: Replay) -> Bool {
@@ -48,9 +52,12 @@ spec fn total_excess(year: Replay, at: Size, weeks: Int) -> Int {
 
 pub fn is_safe(before: Replay, after: Replay) -> Bool {
   require after.plan.nodes.size == before.plan.nodes.size
-  claim result == (has_no_new_shortage(before, after) and has_no_new_crowding(before, after))
+  claim result
+    == (has_no_new_shortage(before, after)
+      and has_no_new_crowding(before, after)
+      and keeps_later_supply(before, after))
 
-  keeps_supply(before, after) and keeps_room(before, after)
+  keeps_supply(before, after) and keeps_room(before, after) and keeps_later_supply(before, after)
 }
 
 fn keeps_supply(before: Replay, after: Replay) -> Bool {
@@ -59,13 +66,43 @@ fn keeps_supply(before: Replay, after: Replay) -> Bool {
 
   for week in 1..weeks_in_year + 1 {
     for at in 0..before.plan.nodes.size {
-      was = before.entry(week, at)
-      now = after.entry(week, at)
-      if now.unmet > was.unmet or now.unfilled > was.unfilled { return false }
+      if lacks_more(after.entry(week, at), before.entry(week, at)) { return false }
     }
   }
 
   true
+}
+
+// If the rhythms take more than a year to repeat, a shift's shortage can fall after week 52.
+pub fn keeps_later_supply(before: Replay, after: Replay) -> Bool {
+  last_week = weeks_to_repeat(before.plan)
+  if last_week <= weeks_in_year { return true }
+
+  var was = Sequel.of(before), now = Sequel.of(after)
+  for _ in weeks_in_year..last_week {
+    was.play_next_week()
+    now.play_next_week()
+    for at, entry in now.entries {
+      if lacks_more(entry, was.entries[at]) { return false }
+    }
+  }
+
+  true
+}
+
+fn lacks_more(now: Entry, was: Entry) -> Bool {
+  now.unmet > was.unmet or now.unfilled > was.unfilled
+}
+
+// Returns how long all the delivery weeks take to fall the same way again, up to the limit.
+fn weeks_to_repeat(tree: Plan) -> Int {
+  var weeks = 1
+  for node in tree.nodes {
+    weeks *= node.site.interval / weeks.gcd(node.site.interval)
+    if weeks >= last_week_checked { return last_week_checked }
+  }
+
+  weeks
 }
 
 // Crowding isn't just moved to another site. It's compared over the year and not week by week, or

@@ -43,6 +43,26 @@ test "a shift that would make room is refused if it causes a shortage" {
   expect finished(tree, 0).shifts() == [Shift { at: 2, from: 4, to: 3 }]
 }
 
+// Returns the weeks of the next six years in which a site is short.
+fn short_weeks_ahead(tree: Plan, at: Size) -> List<Int> {
+  List.filled_by(6, years => 52 * years).flat_map(weeks_gone => {
+    year = Replay.of(tree.with_shift(0, tree.nodes.size, -weeks_gone))
+    Standing.of(year, at).short_weeks.map(week => weeks_gone + week)
+  })
+}
+
+test "a shift is refused if its shortage only comes after the year on the screen" {
+  // These once left the clinic short in weeks 54, 65 and 133.
+  (gahini, first_week, kabare, at) = each((3, 1, 12, 1), (13, 13, 12, 2), (6, 2, 4, 2))
+  tree = plan_of([
+    store("East", interval: 26, space: 0),
+    Site { ..clinic("Gahini", "East"), interval: gahini, first_week },
+    Site { ..clinic("Kabare", "East"), interval: kabare },
+  ])
+  expect short_weeks_ahead(tree, at) == []
+  expect short_weeks_ahead(finished(tree, 0).best.plan, at) == []
+}
+
 test "a district isn't shifted if rounding to boxes would make it more overfull" {
   (space, can_help) = each((160, false), (400, true))
   var sites: List<Site> = [
