@@ -55,7 +55,9 @@ fn holds(contents: [u8], expected: Plan) -> Bool {
 fn save_calendar(edit state: App, paths: Paths) {
   claim before io.save(path, contents, _) {
     identical(path, paths.calendar)
-      and io.is_same_file returned false
+      and (any io.is_same_file(first, second) returned is_same {
+        identical(first, path) and identical(second, paths.plan) and not is_same
+      })
       and contents == calendar.to_csv((old state).outlook.year).bytes
   }
 
