@@ -25,16 +25,39 @@ A plan is JSON like [the example](examples/rwanda.json), and a file that doesn't
 [NOTES.md](NOTES.md) says how deliveries are worked out. Read its open questions before you buy a refrigerator.
 
 ## What's proved
+The proofs are about calls that return. They stop short of drawing the screen and of the text in a file.
+
+**Stock**
 - In every week at every site, closing stock is opening stock plus what came in minus what went out. It's never negative, and it's the next week's opening stock.
 - Shipments are whole boxes. A store sends exactly what its sites receive, and they receive only in their delivery weeks, and no more than they ordered.
-- A site's lists of short and overfull weeks have every such week of the year, and its peak is the smallest refrigerator that would do.
-- A site's supplier is the store that it names, and no site supplies itself, even through others.
-- A search for shifts keeps nothing that turns away more patients or leaves more boxes unsent, at any site in any of the 52 weeks. That's because each candidate is replayed and checked as the program runs. The check is proved right, and so is that nothing skips it.
+- In a delivery week, a site orders the fewest boxes that bring it up to its reserve plus an interval of its branch's demand.
+- A store serves its own patients first, and refuses a box only if it has no whole one left. A supplier outside never refuses. Which of a store's sites goes without is only tested.
+
+**Bad weeks**
+- A site's lists of short and overfull weeks have every such week of the year, once, and nothing else. One is enough for it to count as short or overfull.
+- Its peak is the smallest refrigerator that would do, and a level's peak and space are the sums of its sites'.
+- The figures that the screen is given are those of the current plan. Drawing them is only tested.
+
+**Suggestions**
+- A search keeps nothing that turns away more patients or leaves more boxes unsent, at any site in any of the 52 weeks. Nor does it add to a site's excess boxes, in its worst week or over the year. That's because each candidate is replayed and checked as the program runs. The check is proved right, and so is that nothing skips it.
+- Nothing skips the check for shortages after week 52 either, but that check is only tested. NOTES.md says how far it looks.
+- A search changes nothing but delivery weeks. Its list of shifts has every site that changes, with the right weeks, and accepting it gives the plan that was checked. The dialog that shows the list is only tested.
+
+**Plans and files**
+- A site's supplier is the store that it names, one level up, and no site supplies itself, even through others.
+- Arranging sites as a tree loses, alters and makes up none. That each is there just once, and that the right sites come from a file or a key, is only tested.
+- The calendar is written from a list that has each of the current plan's orders once, with the boxes sent and not sent, and nothing else. Turning that into CSV is only tested.
+- Files are written only by the library's calls that replace a whole file or leave it. Nothing is saved if opening the plan failed, and the calendar is saved only after a check that it isn't the plan's file.
 
 ## What's only tested
-- How much is ordered, who is served first, and a dose's time on the way are compared with a model that moves one dose at a time.
-- That a suggestion lowers the peak, crowds no other site, and is listed and made as it was found. It needn't be the best one, and the search can miss one.
-- That no site is lost when a plan is read or changed.
-- The screen, the keys and the calendar, and saving, which is also tried with crashes, a failing disk and two planners at once.
+Most of these run on generated plans of up to eight sites, with any interval.
+- Who is served first, the opening stock, a dose's time on the way and the weeks after 52 are compared with a model that moves one dose at a time.
+- That each bad week reaches the heading, the table, `n`, the chart and the ledger, even a single week that is off by one dose or one box. A window of under about 60 columns, or figures in the billions, can squeeze out the names and cut figures short.
+- That Enter makes just the shifts that the dialog lists, that they're in the store's branch, and that they lower its peak as promised. A suggestion needn't be the best one, and the search can miss one.
+- That each key changes only what it should, and can be undone.
+- Every cell of the calendar, and that a saved plan reads back the same.
+- Saving, which is also tried with crashes, a failing disk and two planners at once.
+
+Colors aren't tested. Sums and positions in lists are checked as the program runs.
 
 With 1,846 sites in 45 districts, a change replays in under 0.1 s, and a search takes about a second for a district and several for the central store. With all those sites under one store it takes minutes, and Space stops it with what it has found.
