@@ -101,6 +101,7 @@ pub fn Plan.of(doses_per_box: BoxSize, sites: [Site]) -> Plan {
   }
 
   while waiting.pop() is some(next) {
+    // The placed sites are linked, and each waiting one will be as soon as it's placed.
     invariant every at in 0..nodes.size { is_linked(nodes, at) }
     invariant every node in waiting { can_follow(nodes, node) }
     invariant every node in nodes { is_on_its_level(nodes, node) and sites.has(node.site) }

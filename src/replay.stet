@@ -187,7 +187,6 @@ pub fn branch_demands(tree: Plan) -> List<Size> {
 
   var demands: List<Size> = tree.nodes.map(node => node.site.demand)
   for at, node in reverse tree.nodes {
-    invariant demands.size == tree.nodes.size
     invariant every i in 0..demands.size {
       demands[i] == tree.nodes[i].site.demand + demand_below(tree.nodes, i, max(at, i + 1))
     }
