@@ -42,3 +42,12 @@ test "a short store serves its own patients, and then its clinics in order" {
 test "an empty plan has nothing to play" {
   expect Replay.of(Plan.empty()).ledger.all(w => w.is_empty())
 }
+
+test "a store with a small demand has a whole box to send" {
+  // East is topped up to 80 doses, which takes one box. Gahini needs one every five weeks.
+  tree = Plan.of(100, [store("East"), Site { ..clinic("Gahini", "East", demand: 20), reserve: 20 }])
+  year = Replay.of(tree)
+  for week in 1..=52 {
+    expect year.entry(week, 0).unfilled == 0 and year.entry(week, 1).unmet == 0
+  }
+}
