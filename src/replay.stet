@@ -27,6 +27,24 @@ pub type Replay { pub readonly plan: Plan, pub readonly ledger: List<List<Entry>
   }
   // Nothing appears or disappears between one week and the next.
   claim every played in 1..@ledger.size { carries_over(@ledger[played - 1], @ledger[played]) }
+  claim starts_full(@plan, @ledger[0])
+  claim every entries in @ledger { strands_no_doses(@plan, entries) }
+
+// Each site starts with what a delivery would bring it if it were empty.
+spec fn starts_full(tree: Plan, entries: [Entry]) -> Bool {
+  box = tree.doses_per_box
+  entries.size == tree.nodes.size and every at in 0..entries.size {
+    entries[at].opening % box == 0
+      and 0 <= entries[at].opening - full_stock(tree.nodes, at) < box
+  }
+}
+
+// A site with no patients never holds an opened box, which it could neither use nor send.
+spec fn strands_no_doses(tree: Plan, entries: [Entry]) -> Bool {
+  entries.size == tree.nodes.size and every at in 0..entries.size {
+    if tree.nodes[at].site.demand == 0 { entries[at].closing % tree.doses_per_box == 0 }
+  }
+}
 
 spec fn carries_over(last_week: [Entry], entries: [Entry]) -> Bool {
   last_week.size == entries.size
