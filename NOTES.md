@@ -5,7 +5,7 @@ SPEC.md is a short brief. These are the choices that change the numbers most.
 
 - **Do boxes that a store passes on in the week they arrive need refrigerator space?** Here they don't: they stay in their cold boxes. That is why shifting a delivery week can relieve a store.
 - **How much does a site order?** Enough whole boxes to top it up to its reserve plus one interval of average demand, its own and that of every site below it. It doesn't look at its clinics' calendar, so a store can run short when their deliveries bunch up. It doesn't look at its refrigerator either, so the peak is the space that it needs.
-- **What is in stock in week 1?** What the same plan leaves after running for a year, from full. So the year shows a rhythm that has settled, and not the changeover from the old rhythm to the new.
+- **What is in stock in week 1?** What the same plan leaves after running for a year, from one full delivery of whole boxes at every site. So the year shows a rhythm that has settled, and not the changeover from the old rhythm to the new.
 - **Who goes without when a store is short?** Its own patients come first, and then the sites that it supplies, in the order on the screen. What isn't delivered isn't owed later.
 - **How far ahead must a shift be safe?** It's checked for shortages in the 52 weeks shown. If the delivery weeks take longer to repeat, as intervals of 12 and 26 do, the check goes on until they repeat, for ten years at most. Leftovers in opened boxes can take longer to repeat, and aren't followed further.
 

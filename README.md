@@ -30,6 +30,7 @@ The proofs are about calls that return. They stop short of drawing the screen an
 **Stock**
 - In every week at every site, closing stock is opening stock plus what came in minus what went out. It's never negative, and it's the next week's opening stock.
 - Shipments are whole boxes. A store sends exactly what its sites receive, and they receive only in their delivery weeks, and no more than they ordered.
+- The replay starts each site with the whole boxes that would fill it from empty, and a site with no patients never holds an opened box.
 - In a delivery week, a site orders the fewest boxes that bring it up to its reserve plus an interval of its branch's demand.
 - A store serves its own patients first, and refuses a box only if it has no whole one left. A supplier outside never refuses. Which of a store's sites goes without is only tested.
 
@@ -51,7 +52,7 @@ The proofs are about calls that return. They stop short of drawing the screen an
 
 ## What's only tested
 Most of these run on generated plans of up to eight sites, with any interval.
-- Who is served first, the opening stock, a dose's time on the way and the weeks after 52 are compared with a model that moves one dose at a time.
+- Who is served first, a dose's time on the way and the weeks after 52 are compared with a model that moves one dose at a time.
 - That each bad week reaches the heading, the table, `n`, the chart and the ledger, even a single week that is off by one dose or one box. A window of under about 60 columns, or figures in the billions, can squeeze out the names and cut figures short.
 - That Enter makes just the shifts that the dialog lists, that they're in the store's branch, and that they lower its peak as promised. A suggestion needn't be the best one, and the search can miss one.
 - That each key changes only what it should, and can be undone.

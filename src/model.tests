@@ -68,7 +68,9 @@ fn compare_with_model(tree: Plan) {
   fulls = sites.map(site => full_stock(site, sites))
   var fridges = List<Fridge>()
   for at, site in sites {
-    fridges.push(Fridge { site, doses: List.filled(fulls[at], -52) })
+    var doses = List<Int>()
+    while doses.size < fulls[at] { doses.grow_by(tree.doses_per_box, -52) }
+    fridges.push(Fridge { site, doses })
   }
 
   var sequel = Sequel.of(year)

@@ -30,13 +30,16 @@ pub type Replay { pub readonly plan: Plan, pub readonly ledger: List<List<Entry>
   claim starts_full(@plan, @ledger[0])
   claim every entries in @ledger { strands_no_doses(@plan, entries) }
 
-// Each site starts with what a delivery would bring it if it were empty.
 spec fn starts_full(tree: Plan, entries: [Entry]) -> Bool {
-  box = tree.doses_per_box
-  entries.size == tree.nodes.size and every at in 0..entries.size {
-    entries[at].opening % box == 0
-      and 0 <= entries[at].opening - full_stock(tree.nodes, at) < box
-  }
+  entries.size == tree.nodes.size
+    and every at in 0..entries.size { is_first_stock(entries[at].opening, tree, at) }
+}
+
+// A site starts with what a delivery would bring it if it were empty.
+spec fn is_first_stock(doses: Int, tree: Plan, at: Int) -> Bool {
+  require 0 <= at < tree.nodes.size
+
+  doses % tree.doses_per_box == 0 and 0 <= doses - full_stock(tree.nodes, at) < tree.doses_per_box
 }
 
 // A site with no patients never holds an opened box, which it could neither use nor send.
@@ -65,6 +68,14 @@ spec fn is_sound(tree: Plan, week: Int, entries: [Entry]) -> Bool {
 spec fn adds_up(entry: Entry, doses_per_box: Int) -> Bool {
   entry.closing
     == entry.opening + entry.received * doses_per_box - entry.sent * doses_per_box - entry.given
+}
+
+proof fn keeps_whole_boxes(entry: Entry, box: Int) {
+  require box > 0, adds_up(entry, box)
+  claim if entry.given == 0 and entry.opening % box == 0 { entry.closing % box == 0 }
+
+  boxes = entry.opening / box + entry.received - entry.sent
+  prove if entry.given == 0 and entry.opening % box == 0 { entry.closing == boxes * box }
 }
 
 // Every dose of demand is given or counted as missing, and nobody is turned away from a
@@ -159,13 +170,28 @@ pub fn Replay.of(take tree: Plan) -> Replay {
   claim identical(result.plan, tree)
 
   targets = top_up_targets(tree)
-  var ledger = List<List<Entry>>(), stock = copy targets
+  var ledger = List<List<Entry>>(), stock = first_stock(tree, targets)
   for played in 0..weeks_played {
     invariant if played > 0 {
       every at in 0..stock.size { stock[at] == ledger[played - 1][at].closing }
     }
 
+    invariant if played == 0 {
+      every at in 0..stock.size { is_first_stock(stock[at], tree, at) }
+    }
+
+    invariant if played > 0 { starts_full(tree, ledger[0]) }
+    invariant every entries in ledger { strands_no_doses(tree, entries) }
+
     entries = play_week(tree, targets, first_played_week + played, stock)
+    prove strands_no_doses(tree, entries) by {
+      prove every at in 0..entries.size {
+        if tree.nodes[at].site.demand == 0 { entries[at].closing % tree.doses_per_box == 0 }
+      } by {
+        keeps_whole_boxes(entries[at], tree.doses_per_box)
+      }
+    }
+
     stock = entries.map(entry => entry.closing)
     ledger.push(entries)
   }
@@ -225,6 +251,15 @@ fn top_up_targets(tree: Plan) -> List<Size> {
     site = tree.nodes[at].site
     site.reserve + site.interval * demands[at]
   })
+}
+
+fn first_stock(tree: Plan, targets: [Size]) -> List<Size> {
+  proved require targets.size == tree.nodes.size
+  proved require every at in 0..targets.size { targets[at] == full_stock(tree.nodes, at) }
+  claim result.size == targets.size
+  claim every at in 0..result.size { is_first_stock(result[at], tree, at) }
+
+  targets.map(doses => doses.round_up(tree.doses_per_box))
 }
 
 pub fn is_due(site: Site, week: Int) -> Bool { (week - site.first_week) % site.interval == 0 }

@@ -21,8 +21,8 @@ test "a clinic with one delivery a year gets the whole year's doses in it" {
 
 test "an order is rounded up to whole boxes, and what's left over makes a later one smaller" {
   year = Replay.of(plan_of([Site { ..clinic("Gahini", none, demand: 15), interval: 1 }]))
-  expect first_weeks(year, 0, entry => entry.received) == [1, 2, 1, 2, 1, 2, 1, 2]
-  expect first_weeks(year, 0, entry => entry.closing) == [0, 5, 0, 5, 0, 5, 0, 5]
+  expect first_weeks(year, 0, entry => entry.received) == [2, 1, 2, 1, 2, 1, 2, 1]
+  expect first_weeks(year, 0, entry => entry.closing) == [5, 0, 5, 0, 5, 0, 5, 0]
 }
 
 test "a store that gets two weeks' stock can't fill an order for four" {
