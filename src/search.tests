@@ -1,5 +1,6 @@
 import ./helpers { Sketch, clinic, plan_of, sketched, store }
 import ./plan { Plan, Site }
+import ./replay { Sequel }
 import ./standing { Standing }
 
 fn finished(tree: Plan, store: Size) -> Search {
@@ -146,4 +147,26 @@ test "a search goes on until no single shift would help" (box: u8, sketches: Lis
         or not is_safe(search.before.value, trial)
     }
   }
+}
+
+test "a shift is refused if its shortage comes later, as leftovers in opened boxes build up" {
+  // The delivery weeks repeat every four weeks. This once left East a box short in week 100.
+  tree = Plan.of(100, [
+    Site { ..store("East", space: 12), first_week: 2 },
+    Site { ..clinic("Gahini", "East", demand: 184), interval: 2, reserve: 184 },
+    Site { ..clinic("Kabare", "East", demand: 276), reserve: 276 },
+  ])
+  expect later_short_weeks(tree) == []
+  expect later_short_weeks(finished(tree, 0).best.plan) == []
+}
+
+// Returns the weeks after the first year, up to the end of the tenth, in which any site is short.
+fn later_short_weeks(tree: Plan) -> List<Int> {
+  var sequel = Sequel.of(Replay.of(tree)), weeks = List<Int>()
+  for week in 53..=520 {
+    sequel.play_next_week()
+    if sequel.entries.any(entry => entry.unmet + entry.unfilled > 0) { weeks.push(week) }
+  }
+
+  weeks
 }
