@@ -3,7 +3,7 @@
 import ./helpers { Sketch, clinic, plan_of, sketched, store }
 import ./journey { Journey, longest_journeys }
 import ./plan { Plan, Site }
-import ./replay { Replay, Sequel }
+import ./replay { Replay }
 
 // `doses` has the week in which each dose entered the tree.
 type Fridge {
@@ -73,9 +73,8 @@ fn compare_with_model(tree: Plan) {
     fridges.push(Fridge { site, doses })
   }
 
-  var sequel = Sequel.of(year)
+  longer = Replay.of(tree, 80)
   for week in -51..=80 {
-    if week > 52 { sequel.play_next_week() }
     for at, site in sites {
       if has_delivery(site, week) {
         deliver(edit fridges, at, fulls[at], tree.doses_per_box, week)
@@ -85,7 +84,8 @@ fn compare_with_model(tree: Plan) {
     }
 
     for at, edit fridge in fridges {
-      entry = if week > 52 { sequel.entries[at] } else { year.entry(week, at) }
+      entry = longer.entry(week, at)
+      if week <= 52 { expect year.entry(week, at) == entry }
       expect entry.closing == fridge.doses.size
       expect entry.received == replace(edit fridge.boxes_in, 0)
       expect entry.unmet == replace(edit fridge.turned_away, 0)

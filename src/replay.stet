@@ -4,7 +4,6 @@ import ./plan { Node, Plan, Site, weeks_in_year }
 // Week 1 starts with the stock that a year of the same plan leaves behind, so that the results
 // don't depend on a made-up opening stock. That earlier year is weeks -51 to 0.
 pub const first_played_week = 1 - weeks_in_year
-const weeks_played = 2 * weeks_in_year
 
 // One site's week.
 pub data Entry {
@@ -18,8 +17,13 @@ pub data Entry {
   closing: Size,       // doses
 }
 
-pub type Replay { pub readonly plan: Plan, pub readonly ledger: List<List<Entry>> }
-  claim @ledger.size == weeks_played
+// The ledger covers at least the year, and goes on to `last_week`.
+pub type Replay {
+  pub readonly plan: Plan,
+  pub readonly last_week: Int,
+  pub readonly ledger: List<List<Entry>>,
+}
+  claim @last_week >= weeks_in_year and @ledger.size == @last_week + 1 - first_played_week
   claim every entries in @ledger { entries.size == @plan.nodes.size }
   claim every played, entries in @ledger { is_sound(@plan, first_played_week + played, entries) }
   claim every played, entries in @ledger {
@@ -166,12 +170,13 @@ spec fn missed_from(store: Int, nodes: [Node], entries: [Entry]) -> Int {
   })
 }
 
-pub fn Replay.of(take tree: Plan) -> Replay {
-  claim identical(result.plan, tree)
+pub fn Replay.of(take tree: Plan, last_week: Int = weeks_in_year) -> Replay {
+  require last_week >= weeks_in_year
+  claim identical(result.plan, tree) and result.last_week == last_week
 
   targets = top_up_targets(tree)
   var ledger = List<List<Entry>>(), stock = first_stock(tree, targets)
-  for played in 0..weeks_played {
+  for played in 0..last_week + 1 - first_played_week {
     invariant if played > 0 {
       every at in 0..stock.size { stock[at] == ledger[played - 1][at].closing }
     }
@@ -196,32 +201,17 @@ pub fn Replay.of(take tree: Plan) -> Replay {
     ledger.push(entries)
   }
 
-  Replay { plan: tree, ledger }
+  Replay { plan: tree, last_week, ledger }
 }
 
 pub fn Replay.entry(self, week: Int, at: Size) -> Entry {
-  require first_played_week <= week <= weeks_in_year, at < @plan.nodes.size
+  require first_played_week <= week <= @last_week, at < @plan.nodes.size
 
   // Other modules' claims read the ledger through this, so tie it to the right week and site.
   claim keeps_rhythm(result, @plan.nodes[at].site, week)
   claim serves_patients(result, @plan.nodes[at].site)
 
   @ledger[week - first_played_week][at]
-}
-
-// Plays on past the end of a year. `entries` has the latest week alone, with an item for each site.
-pub type Sequel { plan: Plan, targets: List<Size>, week: Int, pub readonly entries: List<Entry> }
-  claim @targets.size == @plan.nodes.size
-  claim every at in 0..@targets.size { @targets[at] == full_stock(@plan.nodes, at) }
-
-pub fn Sequel.of(year: Replay) -> Sequel {
-  entries = year.ledger[weeks_played - 1]
-  Sequel { plan: year.plan, targets: top_up_targets(year.plan), week: weeks_in_year, entries }
-}
-
-pub fn Sequel.play_next_week(edit self) {
-  @week += 1
-  @entries = play_week(@plan, @targets, @week, @entries.map(entry => entry.closing))
 }
 
 // Returns the weekly demand of each site together with all the sites below it.

@@ -1,21 +1,23 @@
 // Decides whether a change of delivery weeks may be suggested. The search can try anything, since
 // it keeps only what passes this check.
 import ./plan { Plan, weeks_in_year }
-import ./replay { Entry, Replay, Sequel }
+import ./replay { Entry, Replay }
 import ./standing
 
 // Odd intervals can take thousands of years to line up again, so looking ahead has to stop
 // somewhere.
 const last_week_checked = 10 * weeks_in_year
 
-// No site, in any week of the year, turns away more patients or leaves more boxes unsent.
+// No site, in any week that was played, turns away more patients or leaves more boxes unsent.
 pub spec fn has_no_new_shortage(before: Replay, after: Replay) -> Bool {
-  after.plan.nodes.size == before.plan.nodes.size and every week in 1..=weeks_in_year {
-    every at in 0..before.plan.nodes.size {
-      after.entry(week, at).unmet <= before.entry(week, at).unmet
-        and after.entry(week, at).unfilled <= before.entry(week, at).unfilled
+  after.plan.nodes.size == before.plan.nodes.size
+    and after.last_week == before.last_week
+    and every week in 1..=before.last_week {
+      every at in 0..before.plan.nodes.size {
+        after.entry(week, at).unmet <= before.entry(week, at).unmet
+          and after.entry(week, at).unfilled <= before.entry(week, at).unfilled
+      }
     }
-  }
 }
 
 // No site has more boxes that don't fit, in its worst week or over the year.
@@ -51,7 +53,7 @@ spec fn total_excess(year: Replay, at: Size, weeks: Int) -> Int {
 }
 
 pub fn is_safe(before: Replay, after: Replay) -> Bool {
-  require after.plan.nodes.size == before.plan.nodes.size
+  require after.plan.nodes.size == before.plan.nodes.size, after.last_week == before.last_week
   claim result
     == (has_no_new_shortage(before, after)
       and has_no_new_crowding(before, after)
@@ -61,10 +63,10 @@ pub fn is_safe(before: Replay, after: Replay) -> Bool {
 }
 
 fn keeps_supply(before: Replay, after: Replay) -> Bool {
-  require after.plan.nodes.size == before.plan.nodes.size
+  require after.plan.nodes.size == before.plan.nodes.size, after.last_week == before.last_week
   claim result == has_no_new_shortage(before, after)
 
-  for week in 1..weeks_in_year + 1 {
+  for week in 1..before.last_week + 1 {
     for at in 0..before.plan.nodes.size {
       if lacks_more(after.entry(week, at), before.entry(week, at)) { return false }
     }
@@ -74,20 +76,16 @@ fn keeps_supply(before: Replay, after: Replay) -> Bool {
 }
 
 // If the rhythms take more than a year to repeat, a shift's shortage can fall after week 52.
-pub fn keeps_later_supply(before: Replay, after: Replay) -> Bool {
+fn keeps_later_supply(before: Replay, after: Replay) -> Bool {
+  require after.plan.nodes.size == before.plan.nodes.size
+  claim result == has_no_new_shortage(
+    Replay.of(before.plan, 10 * weeks_in_year),
+    Replay.of(after.plan, 10 * weeks_in_year),
+  )
+
   last_week = weeks_to_repeat(before.plan)
   if last_week <= weeks_in_year { return true }
-
-  var was = Sequel.of(before), now = Sequel.of(after)
-  for _ in weeks_in_year..last_week {
-    was.play_next_week()
-    now.play_next_week()
-    for at, entry in now.entries {
-      if lacks_more(entry, was.entries[at]) { return false }
-    }
-  }
-
-  true
+  keeps_supply(Replay.of(before.plan, last_week), Replay.of(after.plan, last_week))
 }
 
 fn lacks_more(now: Entry, was: Entry) -> Bool {

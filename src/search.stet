@@ -2,9 +2,7 @@
 // that the screen stays alive on a large plan.
 import ./plan { is_shift_of, weeks_in_year }
 import ./replay { Replay, branch_demands }
-import ./safety {
-  Crowding, has_no_new_crowding, has_no_new_shortage, is_safe, keeps_later_supply, worst_excess,
-}
+import ./safety { Crowding, has_no_new_crowding, has_no_new_shortage, is_safe, worst_excess }
 
 // `best` is the year with all the shifts found so far. The search tries each of its `movable` sites
 // in turn, and ends when the store has room, or a whole round has brought nothing.
@@ -18,7 +16,11 @@ pub type Search {
 }
   claim is_shift_of(@before.plan, @best.plan)
   claim has_no_new_shortage(@before.value, @best.value)
-  claim identical(@best, @before) or keeps_later_supply(@before.value, @best.value)
+  claim identical(@best, @before)
+    or has_no_new_shortage(
+      Replay.of(@before.plan, 10 * weeks_in_year),
+      Replay.of(@best.plan, 10 * weeks_in_year),
+    )
   claim has_no_new_crowding(@before.value, @best.value)
 
 // The site at `at` gets its first delivery in week `to`, and not in week `from`.

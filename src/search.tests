@@ -1,6 +1,5 @@
 import ./helpers { Sketch, clinic, plan_of, sketched, store }
 import ./plan { Plan, Site }
-import ./replay { Sequel }
 import ./standing { Standing }
 
 fn finished(tree: Plan, store: Size) -> Search {
@@ -162,11 +161,10 @@ test "a shift is refused if its shortage comes later, as leftovers in opened box
 
 // Returns the weeks after the first year, up to the end of the tenth, in which any site is short.
 fn later_short_weeks(tree: Plan) -> List<Int> {
-  var sequel = Sequel.of(Replay.of(tree)), weeks = List<Int>()
-  for week in 53..=520 {
-    sequel.play_next_week()
-    if sequel.entries.any(entry => entry.unmet + entry.unfilled > 0) { weeks.push(week) }
-  }
-
-  weeks
+  decade = Replay.of(tree, 520)
+  List.filled_by(468, n => 53 + n).filter(week => {
+    List
+      .filled_by(tree.nodes.size, at => decade.entry(week, at))
+      .any(entry => entry.unmet + entry.unfilled > 0)
+  })
 }
