@@ -7,13 +7,13 @@ SPEC.md is a short brief. These are the choices that change the numbers most.
 - **How much does a site order?** Enough whole boxes to top it up to its reserve plus one interval of average demand, its own and that of every site below it. It doesn't look at its clinics' calendar, so a store can run short when their deliveries bunch up. It doesn't look at its refrigerator either, so the peak is the space that it needs.
 - **What is in stock in week 1?** What the same plan leaves after running for a year, from one full delivery of whole boxes at every site. So the year shows a rhythm that has settled, and not the changeover from the old rhythm to the new.
 - **Who goes without when a store is short?** Its own patients come first, and then the sites that it supplies, in the order on the screen. What isn't delivered isn't owed later.
-- **How far ahead must a shift be safe?** It's checked for shortages in the 52 weeks shown. If the delivery weeks take longer to repeat, as intervals of 12 and 26 do, the check goes on until they repeat, for ten years at most. Leftovers in opened boxes can take longer to repeat, and aren't followed further.
+- **How far ahead must a shift be safe?** It's checked for shortages in every week of ten years. The leftovers in opened boxes can take longer than that to repeat, so a later shortage is possible, mostly at a store that already runs short.
 
 ## Rules that must always hold
 1. Shipments are whole boxes, and every box that leaves a store arrives at a site that it supplies.
 2. Stock always equals what came in minus what went out, and is never below zero.
 3. Any week with a shortage or an overfull refrigerator is shown.
-4. A suggested shift never causes a shortage, or deepens one, at any site in any week.
+4. A suggested shift never causes a shortage, or deepens one, at any site in any week of the next ten years.
 5. Every site is supplied by one store or from outside, and never by itself or a site below it.
 6. The calendar that I save has exactly the deliveries of the plan on my screen.
 7. A save never leaves my plan half written, and a file that can't be read is left alone.

@@ -40,8 +40,7 @@ The proofs are about calls that return. They stop short of drawing the screen an
 - The figures that the screen is given are those of the current plan. Drawing them is only tested.
 
 **Suggestions**
-- A search keeps nothing that turns away more patients or leaves more boxes unsent, at any site in any of the 52 weeks. Nor does it add to a site's excess boxes, in its worst week or over the year. That's because each candidate is replayed and checked as the program runs. The check is proved right, and so is that nothing skips it.
-- Nothing skips the check for shortages after week 52 either, but that check is only tested. NOTES.md says how far it looks.
+- A search keeps nothing that turns away more patients or leaves more boxes unsent, at any site in any week of the year shown or the nine after it. Nor does it add to a site's excess boxes, in its worst week or over the year. That's because each candidate is replayed and checked as the program runs. The check is proved right, and so is that nothing skips it.
 - A search changes nothing but delivery weeks. Its list of shifts has every site that changes, with the right weeks, and accepting it gives the plan that was checked. The dialog that shows the list is only tested.
 
 **Plans and files**
@@ -52,7 +51,7 @@ The proofs are about calls that return. They stop short of drawing the screen an
 
 ## What's only tested
 Most of these run on generated plans of up to eight sites, with any interval.
-- Who is served first, a dose's time on the way and the weeks after 52 are compared with a model that moves one dose at a time.
+- Who is served first and a dose's time on the way are compared with a model that moves one dose at a time.
 - That each bad week reaches the heading, the table, `n`, the chart and the ledger, even a single week that is off by one dose or one box. A window of under about 60 columns, or figures in the billions, can squeeze out the names and cut figures short.
 - That Enter makes just the shifts that the dialog lists, that they're in the store's branch, and that they lower its peak as promised. A suggestion needn't be the best one, and the search can miss one.
 - That each key changes only what it should, and can be undone.

@@ -1,11 +1,11 @@
 // Decides whether a change of delivery weeks may be suggested. The search can try anything, since
 // it keeps only what passes this check.
-import ./plan { Plan, weeks_in_year }
+import ./plan { weeks_in_year }
 import ./replay { Entry, Replay }
 import ./standing
 
-// Odd intervals can take thousands of years to line up again, so looking ahead has to stop
-// somewhere.
+// Delivery weeks and the leftovers in opened boxes can take thousands of years to line up again, so
+// looking ahead has to stop somewhere.
 const last_week_checked = 10 * weeks_in_year
 
 // No site, in any week that was played, turns away more patients or leaves more boxes unsent.
@@ -75,7 +75,7 @@ fn keeps_supply(before: Replay, after: Replay) -> Bool {
   true
 }
 
-// If the rhythms take more than a year to repeat, a shift's shortage can fall after week 52.
+// The next year isn't a copy of this one, so a shift's shortage can fall after week 52.
 fn keeps_later_supply(before: Replay, after: Replay) -> Bool {
   require after.plan.nodes.size == before.plan.nodes.size
   claim result == has_no_new_shortage(
@@ -83,24 +83,11 @@ fn keeps_later_supply(before: Replay, after: Replay) -> Bool {
     Replay.of(after.plan, 10 * weeks_in_year),
   )
 
-  last_week = weeks_to_repeat(before.plan)
-  if last_week <= weeks_in_year { return true }
-  keeps_supply(Replay.of(before.plan, last_week), Replay.of(after.plan, last_week))
+  keeps_supply(Replay.of(before.plan, last_week_checked), Replay.of(after.plan, last_week_checked))
 }
 
 fn lacks_more(now: Entry, was: Entry) -> Bool {
   now.unmet > was.unmet or now.unfilled > was.unfilled
-}
-
-// Returns how long all the delivery weeks take to fall the same way again, up to the limit.
-fn weeks_to_repeat(tree: Plan) -> Int {
-  var weeks = 1
-  for node in tree.nodes {
-    weeks *= node.site.interval / weeks.gcd(node.site.interval)
-    if weeks >= last_week_checked { return last_week_checked }
-  }
-
-  weeks
 }
 
 // Crowding isn't just moved to another site. It's compared over the year and not week by week, or

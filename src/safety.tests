@@ -1,16 +1,5 @@
 import ./helpers { clinic, plan_of, store }
-import ./plan { Site, Weeks }
-
-fn weeks_checked(intervals: [Weeks]) -> Int {
-  weeks_to_repeat(plan_of(intervals.map(interval => store("s{interval}", interval: interval))))
-}
-
-test "a shift is checked until the rhythms repeat, for ten years at most" {
-  expect weeks_checked([]) == 1
-  expect weeks_checked([2, 4, 12]) == 12
-  expect weeks_checked([8, 12, 26]) == 312
-  expect weeks_checked(List<Weeks>.filled_by(52, n => n + 1)) == 520
-}
+import ./plan { Site }
 
 test "looking ahead refuses a shift only if the store's reserve can't cover it" {
   (reserve, is_covered) = each((0, false), (200, true))
