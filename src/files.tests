@@ -161,6 +161,18 @@ test "a calendar that can't be saved is reported, and never replaces the plan" w
   })
 }
 
+test "the calendar isn't saved under the name of a plan that has no file yet" with scenarios {
+  (arguments, name) = each(
+    ("new.json --calendar new.json", "new.json"),
+    ("new.json --calendar ./new.json", "new.json"),
+    ("calendar.csv", "calendar.csv"),
+  )
+  with_plan(() => {
+    press(start(arguments), "c", "the calendar would replace the plan")
+    expect read_file(name) is none
+  })
+}
+
 test "whatever fails during a save, the file holds the old plan or the new one" with scenarios {
   with_plan(() => {
     running = start()
