@@ -47,7 +47,7 @@ The proofs are about calls that return. They stop short of drawing the screen an
 - A site's supplier is the store that it names, one level up, and no site supplies itself, even through others.
 - Arranging sites as a tree loses, alters and makes up none. That each is there just once, and that the right sites come from a file or a key, is only tested.
 - The calendar is written from a list that has each of the current plan's orders once, with the boxes sent and not sent, and nothing else. Turning that into CSV is only tested.
-- Files are written only by the library's calls that replace a whole file or leave it. Nothing is saved if opening the plan failed, and the calendar is saved only after a check that it isn't the plan's file.
+- Files are written only by the library's calls that replace a whole file or leave it. Nothing is saved if opening the plan failed, and the calendar is saved only after a check that it isn't the plan's file or path. That check misses a link to a plan that has never been saved.
 
 ## What's only tested
 Most of these run on generated plans of up to eight sites, with any interval.

@@ -58,10 +58,14 @@ fn save_calendar(edit state: App, paths: Paths) {
       and (any io.is_same_file(first, second) returned is_same {
         identical(first, path) and identical(second, paths.plan) and not is_same
       })
+      and (any io.is_within(first, second) returned is_same {
+        identical(first, path) and identical(second, paths.plan) and not is_same
+      })
       and contents == calendar.to_csv((old state).outlook.year).bytes
   }
 
-  if io.is_same_file(paths.calendar, paths.plan) {
+  // A new plan has no file yet, and then only the paths can be compared.
+  if io.is_same_file(paths.calendar, paths.plan) or io.is_within(paths.calendar, paths.plan) {
     return state.report_not_saved("the calendar would replace the plan")
   }
 

@@ -27,7 +27,7 @@ const time_to_stop = 5s
 const interrupted: u8 = 130
 
 // Nothing is written in place: `io.save` and `io.update` replace a whole file, or leave it.
-claim never uses files except [io.read, io.is_same_file, io.save, io.update]
+claim never uses files except [io.read, io.is_same_file, io.is_within, io.save, io.update]
 claim never uses io.update except [files.save_plan]
 claim never uses io.save except [files.save_calendar, files.rescue]
 
