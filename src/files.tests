@@ -128,6 +128,35 @@ test "changes are rescued at a hangup or Ctrl-C, and the plan is left alone" wit
   })
 }
 
+test "a rescue replaces no earlier one, even if that is the plan that's open" with scenarios {
+  (name, keys, interval) = each(("plan.json", "-", 3), (rescue_name, "+", 6))
+  with_plan(() => {
+    first = start()
+    press(first, "+", "unsaved")
+    first.type_text("\x03")
+    expect first.wait_for_exit(10s) == 130
+
+    second = start(name)
+    press(second, keys, "Every {interval} weeks.")
+    second.type_text("\x03")
+    expect second.wait_for_exit(10s) == 130
+    expect central_interval(rescue_name) == 5
+    expect central_interval("unsaved-plan-2.json") == interval
+  })
+}
+
+test "two planners whose terminals close at once both keep their changes" with scenarios {
+  with_plan(() => {
+    planners = [start(), start()]
+    press(planners[0], "+", "unsaved")
+    press(planners[1], "-", "unsaved")
+    for running in planners { running.signal(:hup) }
+    for running in planners { _ = running.wait_for_exit(10s) }
+    expect [rescue_name, "unsaved-plan-2.json"].map(name => central_interval(name)).sorted()
+      == [3, 5]
+  })
+}
+
 test "c saves the calendar of the plan on the screen, even if that isn't saved" with scenarios {
   (arguments, name) = each(("plan.json", "calendar.csv"), ("plan.json --calendar y.csv", "y.csv"))
   with_plan(() => {
