@@ -29,7 +29,9 @@ const interrupted: u8 = 130
 // Nothing is written in place: `io.save` and `io.update` replace a whole file, or leave it.
 claim never uses files except [io.read, io.is_same_file, io.is_within, io.save, io.update]
 claim never uses io.update except [files.save_plan]
-claim never uses io.save except [files.save_calendar, files.rescue]
+
+// Only the calendar may replace a file without looking at it.
+claim never uses io.save except [files.save_calendar]
 
 // Takes over the terminal, runs the view until it ends, and then puts the terminal back.
 fn run_on_screen(edit state: App, paths: files.Paths) -> ui.Ending {
