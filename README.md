@@ -20,7 +20,7 @@ The example's places are real and its numbers are made up. Press `s` and Enter t
 | `w`, `c` | Save the plan, or the calendar (calendar.csv, unless you name another file) |
 | `?`, `q` | Explain the keys and the columns, or quit |
 
-A plan is JSON like [the example](examples/rwanda.json), and a file that doesn't exist yet starts an empty one. Demand is in doses a week, the reserve is in doses, and space is in boxes. Ctrl-C or a closed terminal leaves any unsaved changes in unsaved-plan.json, in the working folder, replacing an earlier one.
+A plan is JSON like [the example](examples/rwanda.json), and a file that doesn't exist yet starts an empty one. Demand is in doses a week, the reserve is in doses, and space is in boxes. Ctrl-C or a closed terminal leaves any unsaved changes in unsaved-plan.json, in the working folder. If that name is taken, they go in unsaved-plan-2.json, and so on.
 
 [NOTES.md](NOTES.md) says how deliveries are worked out. Read its open questions before you buy a refrigerator.
 
@@ -47,7 +47,7 @@ The proofs are about calls that return. They stop short of drawing the screen an
 - A site's supplier is the store that it names, one level up, and no site supplies itself, even through others.
 - Arranging sites as a tree loses, alters and makes up none. That each is there just once, and that the right sites come from a file or a key, is only tested.
 - The calendar is written from a list that has each of the current plan's orders once, with the boxes sent and not sent, and nothing else. Turning that into CSV is only tested.
-- Files are written only by the library's calls that replace a whole file or leave it. Nothing is saved if opening the plan failed, and the calendar is saved only after a check that it isn't the plan's file or path. That check misses a link to a plan that has never been saved.
+- Files are written only by the library's calls that write a whole file or none of it. Unsaved changes go only to a name that is free. Nothing is saved if opening the plan failed, and the calendar is saved only after a check that it isn't the plan's file or path. That check misses a link to a plan that has never been saved.
 
 ## What's only tested
 Most of these run on generated plans of up to eight sites, with any interval.

@@ -5,7 +5,7 @@ import ./calendar
 import ./plan { Plan }
 import ./plan_file
 
-// Where unsaved changes go if the program is stopped from outside.
+// Where unsaved changes go if the program is stopped from outside, unless the name is taken.
 pub const rescue_name = "unsaved-plan.json"
 
 pub data Paths { plan: Path, calendar: Path }
@@ -73,6 +73,19 @@ fn save_calendar(edit state: App, paths: Paths) {
   state.notice = "Saved the delivery calendar in {paths.calendar.display()}."
 }
 
-pub fn rescue(unsaved: Plan) {
-  as_cleanup(() => io.save(rescue_name, plan_file.encode(unsaved)))
+// Returns the name of the new file. An earlier one may be the only copy of someone's work.
+pub fn rescue(unsaved: Plan) -> Path {
+  contents = plan_file.encode(unsaved)
+  var path: Path = rescue_name, number = 1
+  while not as_cleanup(() => save_if_free(path, contents)) {
+    number += 1
+    path = "unsaved-plan-{number}.json"
+  }
+
+  path
+}
+
+fn save_if_free(path: Path, contents: Str) -> Bool {
+  io.save_new(path, contents) catch io.Error { reason: :exists, .. } { return false }
+  true
 }

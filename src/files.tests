@@ -142,6 +142,7 @@ test "a rescue replaces no earlier one, even if that is the plan that's open" wi
     expect second.wait_for_exit(10s) == 130
     expect central_interval(rescue_name) == 5
     expect central_interval("unsaved-plan-2.json") == interval
+    expect second.terminal_output().contains("the unsaved changes are in ./unsaved-plan-2.json")
   })
 }
 

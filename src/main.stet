@@ -26,9 +26,18 @@ const time_to_stop = 5s
 // The exit code with which a shell reports Ctrl-C.
 const interrupted: u8 = 130
 
-// Nothing is written in place: `io.save` and `io.update` replace a whole file, or leave it.
-claim never uses files except [io.read, io.is_same_file, io.is_within, io.save, io.update]
+// Nothing is written in place: each of these saves writes a whole file, or none of it.
+claim never uses files except [
+  io.read,
+  io.is_same_file,
+  io.is_within,
+  io.save,
+  io.save_new,
+  io.update,
+]
+
 claim never uses io.update except [files.save_plan]
+claim never uses io.save_new except [files.rescue]
 
 // Only the calendar may replace a file without looking at it.
 claim never uses io.save except [files.save_calendar]
@@ -51,6 +60,7 @@ fn main() -> u8 {
   // If the plan can't be read, nothing is saved.
   claim before io.update { files.load returned _ }
   claim before io.save { files.load returned _ }
+  claim before io.save_new { files.load returned _ }
 
   options = cli.read<Options>("vaccine-tree") catch e { return cli.report(e) }
   paths = files.Paths {
@@ -74,9 +84,9 @@ fn main() -> u8 {
 
   if ending is :quit { return 0 }
   if not state.has_unsaved_changes() { return interrupted }
-  files.rescue(state.plan()) catch e {
+  rescued = files.rescue(state.plan()) catch e {
     return io.report(1, "vaccine-tree: the unsaved changes are lost: {e}")
   }
 
-  io.report(interrupted, "vaccine-tree: the unsaved changes are in {files.rescue_name}")
+  io.report(interrupted, "vaccine-tree: the unsaved changes are in {rescued.display()}")
 }
