@@ -1,3 +1,5 @@
+import ./helpers { clinic }
+import ./plan { Plan, Site }
 import ./screen { end, escape, open, troubled }
 
 test "the ledger has each week's figures, and says what went wrong" {
@@ -10,4 +12,13 @@ test "the ledger has each week's figures, and says what went wrong" {
   shown.press(escape)
   shown.press("n\r{end}")
   expect shown.shows("52 0 0 0 0 0 0 10 doses short")
+}
+
+test "a window that is too narrow for the chart still says which weeks go wrong" {
+  var shown = open(Plan.of(100, [Site { ..clinic("Gahini", none, demand: 10_000), space: 399 }]))
+  shown.session.resize((50, 24))
+  shown.press("")
+  expect shown.shows("Enter lists the weeks.")
+  shown.press("\r")
+  expect shown.shows("400 1 box over")
 }
