@@ -1,6 +1,6 @@
 import ./helpers { clinic }
 import ./plan { Plan, Site }
-import ./screen { end, escape, open, troubled }
+import ./screen { end, escape, open, spaced, troubled }
 
 test "the ledger has each week's figures, and says what went wrong" {
   var shown = open(troubled())
@@ -21,4 +21,18 @@ test "a window that is too narrow for the chart still says which weeks go wrong"
   expect shown.shows("Enter lists the weeks.")
   shown.press("\r")
   expect shown.shows("400 1 box over")
+}
+
+test "a bad week is named in a window of any width, however large the figures" {
+  demand = each(1, 999, 99_999, 9_999_999, 999_999_999)
+  var shown = open(Plan.of(1, [Site { ..clinic("Gahini", none, demand), space: 0 }]))
+  for columns in 40..=120 {
+    shown.session.resize((columns, 24))
+    shown.press("\r")
+
+    // The trouble may wrap, and its next line has nothing else on it.
+    words = spaced(shown.text.replace("│", " ").replace("┃", " "))
+    expect words.contains(" {4 * demand} {(4 * demand).with_noun("box", "boxes")} over 2 ")
+    shown.press(escape)
+  }
 }
