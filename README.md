@@ -52,7 +52,7 @@ The proofs are about calls that return. They stop short of drawing the screen an
 ## What's only tested
 Most of these run on generated plans of up to eight sites, with any interval.
 - Who is served first and a dose's time on the way are compared with a model that moves one dose at a time.
-- That each bad week reaches the heading, the table, `n`, the chart and the ledger, even a single week that is off by one dose or one box. A window of under about 60 columns, or figures in the billions, can squeeze out the names and cut figures short.
+- That each bad week reaches the heading, the table, `n`, the chart and the ledger, even a single week that is off by one dose or one box. A window of under about 60 columns, or figures in the billions, can squeeze out the table's names and cut its figures short. The ledger then leaves out the doses, and still names each bad week.
 - That Enter makes just the shifts that the dialog lists, that they're in the store's branch, and that they lower its peak as promised. A suggestion needn't be the best one, and the search can miss one.
 - That each key changes only what it should, and can be undone.
 - Every cell of the calendar, and that a saved plan reads back the same.

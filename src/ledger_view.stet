@@ -7,19 +7,42 @@ import ./styles
 
 const titles = ["Week", "Opening", "In", "Sent", "Given", "Closing", "Boxes"]
 
+// The trouble wraps, but it needs about this many columns, with the scroll bar's.
+const min_trouble_width = 14
+
 // Returns the row that is selected after any key or click.
 pub fn show(shown: Outlook, at: Size, selected: Size) -> Size {
-  var columns = titles.map(title => ui.TableColumn { title, width: :fit, align: :right })
-  columns.push(ui.TableColumn { title: "Trouble" })
-  ui.table_list("ledger", columns, weeks_in_year, selected, (row, column) => {
-    week = row + 1
-    if column < titles.size {
-      return ui.label("{figures(shown, week, at)[column]}", align: :right)
-    }
+  var chosen = selected
+  ui.with_size((width, _) => {
+    kept = figures_that_fit(shown, at, width)
+    var columns =
+      kept.map(figure => ui.TableColumn { title: titles[figure], width: :fit, align: :right })
+    columns.push(ui.TableColumn { title: "Trouble" })
+    chosen = ui.table_list("ledger", columns, weeks_in_year, selected, (row, column) => {
+      week = row + 1
+      if column < kept.size {
+        return ui.label("{figures(shown, week, at)[kept[column]]}", align: :right)
+      }
 
-    style = if shown.standings[at].short_weeks.has(week) { styles.short } else { styles.overfull }
-    ui.text(trouble(shown, week, at), style: style)
+      style = if shown.standings[at].short_weeks.has(week) { styles.short } else { styles.overfull }
+      ui.text(trouble(shown, week, at), style: style)
+    })
   })
+
+  chosen
+}
+
+// Returns positions in `titles`. If the doses would squeeze out the trouble, they're left out.
+fn figures_that_fit(shown: Outlook, at: Size, width: Int) -> List<Int> {
+  var widths = titles.map(title => title.size)
+  for week in 1..=weeks_in_year {
+    for column, figure in figures(shown, week, at) {
+      widths[column] = max(widths[column], "{figure}".size)
+    }
+  }
+
+  if widths.sum() + titles.size + min_trouble_width > width { return [0, titles.size - 1] }
+  List.filled_by(titles.size, column => column)
 }
 
 // Stock is in doses, so that each row can be added up.
