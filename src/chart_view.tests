@@ -60,3 +60,10 @@ test "a bar is as tall as its week's stock, and the dotted line is at the space"
   expect shown.shows("│ {"███ ".repeat(13)}│")
   expect shown.shows("│ boxes {"█".repeat(52)} │")
 }
+
+test "the line's label isn't cut to a smaller number" {
+  var shown = open(plan_of([Site { ..clinic("Gahini", none), space: 420 }]))
+  shown.session.resize((126, 24))
+  shown.press("")
+  expect not shown.shows("space 42")
+}
