@@ -67,3 +67,18 @@ test "the line's label isn't cut to a smaller number" {
   shown.press("")
   expect not shown.shows("space 42")
 }
+
+test "at any width, a figure beside the bars is whole or left out" {
+  space = each(7, 420, 12_345_678, 987_654_321)
+  var shown = open(plan_of([Site { ..clinic("Gahini", none), space }]))
+  for columns in 65..=190 {
+    shown.session.resize((columns, 24))
+    shown.press("")
+
+    // The top of the scale and the dotted line are both at the space, so they share a row.
+    row = shown.text.lines().first_where(line => line.contains("┄")) else panic("there's no line")
+    words = row.replace("┄", " ").replace("│", " ").words().list()
+    expect words.all(word => word == "space" or word == "{space}")
+    if columns == 82 { expect shown.shows("space {space}") }
+  }
+}
