@@ -39,15 +39,16 @@ fn draw_bars(edit frame: Frame, shown: Outlook, at: Size, week_columns: Int) {
 
   space = shown.year.plan.nodes[at].site.space
   top = max(max(shown.standings[at].peak, space), 1)
-  frame.put(0, 0, "{top}".pad_start(label_columns - 1), styles.muted)
+  put_if_whole(edit frame, 0, label_columns, 0, "{top} ".pad_start(label_columns))
   if rows > 1 {
     frame.put(0, rows - 1, "boxes".pad_start(label_columns - 1), styles.muted)
   }
 
   // The bars are drawn over this line, which is in the row where the refrigerator is full.
   full_row = rows - max((space * rows).ceil_div(top), 1)
-  line = "┄".repeat(weeks_in_year * week_columns)
-  frame.put(label_columns, full_row, "{line} space {space}", styles.muted)
+  frame.put(label_columns, full_row, "┄".repeat(weeks_in_year * week_columns), styles.muted)
+  line_end = column_of(weeks_in_year + 1, week_columns)
+  put_if_whole(edit frame, line_end, frame.columns, full_row, " space {space}")
 
   for week in 1..=weeks_in_year {
     boxes = boxes_kept(shown.year, week, at)
@@ -58,6 +59,11 @@ fn draw_bars(edit frame: Frame, shown: Outlook, at: Size, week_columns: Int) {
       frame.put(column_of(week, week_columns), rows - 1 - row, bar, style)
     }
   }
+}
+
+// A figure that was cut short would read as a smaller one. The summary has them in any case.
+fn put_if_whole(edit frame: Frame, start: Int, end: Int, row: Int, label: Str) {
+  if start + label.size <= end { frame.put(start, row, label, styles.muted) }
 }
 
 fn draw_marks(edit frame: Frame, shown: Outlook, at: Size, week_columns: Int) {
