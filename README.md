@@ -58,6 +58,6 @@ Most of these run on generated plans of up to eight sites, with any interval.
 - Every cell of the calendar, and that a saved plan reads back the same.
 - Saving, which is also tried with crashes, a failing disk and two planners at once.
 
-Colors aren't tested. That no number overflows is checked as the program runs.
+Of the colors, only the bars' are tested. That no number overflows is checked as the program runs.
 
 With 1,846 sites in 45 districts, a change replays in under 0.1 s, and a search takes about a second for a district and several for the central store. With all those sites under one store it takes minutes, and Space stops it with what it has found.

@@ -82,3 +82,21 @@ test "at any width, a figure beside the bars is whole or left out" {
     if columns == 82 { expect shown.shows("space {space}") }
   }
 }
+
+test "a bar has the warning color only in a week that is overfull" {
+  // Gahini holds 4, 3, 2 and 1 boxes in turn, and three fit exactly.
+  var shown = open(plan_of([Site { ..clinic("Gahini", none), space: 3 }]))
+  frame = shown.session.render((edit provider) => with ui.View = edit provider {
+    show(shown.state.outlook, 0)
+  })
+
+  bottom_row = frame.runs().first_where(
+    runs => runs.any(run => run.text.contains("boxes")) and runs.any(run => run.text.contains("█"))
+  ) else panic("there are no bars")
+  bars = bottom_row.filter(run => run.text.contains("█"))
+  expect bars.size == 26
+  for at, run in bars {
+    expect run.text == if at % 2 == 0 { "█" } else { "███" }
+    expect run.style == if at % 2 == 0 { styles.overfull } else { styles.stock }
+  }
+}
