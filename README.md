@@ -41,6 +41,7 @@ The proofs are about calls that return. They stop short of drawing the screen an
 
 **Suggestions**
 - A search keeps nothing that turns away more patients or leaves more boxes unsent, at any site in any week of the year shown or the nine after it. Nor does it add to a site's excess boxes, in its worst week or over the year. That's because each candidate is replayed and checked as the program runs. The check is proved right, and so is that nothing skips it.
+- That compares two settled rhythms. The changeover from one to the other isn't checked, and can leave a clinic short once.
 - A search changes nothing but delivery weeks. Its list of shifts has every site that changes, with the right weeks, and accepting it gives the plan that was checked. The dialog that shows the list is only tested.
 
 **Plans and files**
@@ -60,4 +61,4 @@ Most of these run on generated plans of up to eight sites, with any interval.
 
 Of the colors, only the bars' are tested. That no number overflows is checked as the program runs.
 
-With 1,846 sites in 45 districts, a change replays in under 0.1 s, and a search takes about a second for a district and several for the central store. With all those sites under one store it takes minutes, and Space stops it with what it has found.
+With 1,846 sites in 45 districts, a change replays in under 0.1 s, and a search takes about a second and 200 MB. With yearly intervals, or all those sites under one store, it can take minutes and keep a key waiting for seconds. Space stops it with what it has found.

@@ -64,6 +64,18 @@ test "s finds an overfull store, and Enter makes the shifts that it lists" {
   expect shown.state.plan() == troubled()
 }
 
+test "a suggestion says that the changeover isn't checked" {
+  // Gahini's last delivery lasts five weeks, and this shift makes it wait six, just once.
+  var shown = open(Plan.of(100, [
+    Site { ..store("East", space: 10), first_week: 4, reserve: 600 },
+    Site { ..clinic("Gahini", "East", demand: 200, first_week: 2), reserve: 200 },
+  ]))
+  shown.press("s")
+  shown.finish_search()
+  expect shown.shows("Gahini every 4 weeks from week 4, not 2")
+  expect shown.shows("The changeover isn't checked.")
+}
+
 test "a search can be stopped, and its suggestion declined" {
   var shown = open(troubled())
   shown.press("s")
