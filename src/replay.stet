@@ -2,7 +2,7 @@
 import ./plan { Node, Plan, Site, weeks_in_year }
 
 // Week 1 starts with the stock that a year of the same plan leaves behind, so that the results
-// don't depend on a made-up opening stock. That earlier year is weeks -51 to 0.
+// depend little on a made-up opening stock. That earlier year is weeks -51 to 0.
 pub const first_played_week = 1 - weeks_in_year
 
 // One site's week.
@@ -74,12 +74,10 @@ spec fn adds_up(entry: Entry, doses_per_box: Int) -> Bool {
     == entry.opening + entry.received * doses_per_box - entry.sent * doses_per_box - entry.given
 }
 
+// Only giving doses to patients opens a box.
 proof fn keeps_whole_boxes(entry: Entry, box: Int) {
   require box > 0, adds_up(entry, box)
   claim if entry.given == 0 and entry.opening % box == 0 { entry.closing % box == 0 }
-
-  boxes = entry.opening / box + entry.received - entry.sent
-  prove if entry.given == 0 and entry.opening % box == 0 { entry.closing == boxes * box }
 }
 
 // Every dose of demand is given or counted as missing, and nobody is turned away from a

@@ -85,6 +85,7 @@ pub fn Standing.of(year: Replay, at: Size) -> Standing {
           == (done < week and not fits(year, done, at, year.plan.nodes[at].site.space))
     }
 
+    // Each list has just the bad weeks so far.
     invariant standing.short_weeks.size == short_weeks_before(week, year, at)
     invariant standing.overfull_weeks.size == overfull_weeks_before(week, year, at)
 
