@@ -2,6 +2,7 @@
 import tasks
 import extra/tui
 import server/scenarios { HostProcess, becomes_true, read_file, start_command, write_file }
+import ./changeover { three_levels }
 import ./helpers { two_districts }
 import ./main as program
 import ./replay { Replay }
@@ -50,6 +51,23 @@ test "nothing is saved until w, and then the plan opens as it was left" with sce
     running.type_text("+wq")
     expect running.wait_for_exit(1s) == 0 and central_interval() == 6
     press(start(), "+", "Every 7 weeks.")
+  })
+}
+
+test "saved shifts aren't running yet, but those in a reopened plan are" with scenarios {
+  is_reopened = each(false, true)
+  with_plan(() => {
+    write_file("plan.json", plan_file.encode(three_levels()))
+    var running = start()
+    press(running, "\x1b[Bs", "make these shifts")
+    press(running, "\rw", "Saved the plan.")
+    if is_reopened { running = start() }
+    press(running, "\x1b[As", "make these shifts")
+    press(running, "\r", "Central 6→2")
+    press(running, "w", "Saved the plan.")
+    saved = plan_file.decode(read_file("plan.json") else panic("there's no plan"))
+    weeks = saved.sites().map(site => site.first_week)
+    if is_reopened { expect weeks == [3, 3, 3] } else { expect weeks is [1, 1, 1] | [2, 2, 2] }
   })
 }
 

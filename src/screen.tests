@@ -27,6 +27,13 @@ pub fn Screen.press(edit self, keys: Str) {
     .text()
 }
 
+pub fn Screen.finish_search(edit self) {
+  while @text.contains("Trying delivery weeks") {
+    @session.advance(1ms)
+    @press("")
+  }
+}
+
 // Whether a line has these words in a row, however they're spaced.
 pub fn Screen.shows(self, words: Str) -> Bool {
   @text.lines().any(line => " {spaced(line)} ".contains(" {words} "))

@@ -3,13 +3,6 @@ import ./plan { Plan, Site }
 import ./replay { Replay }
 import ./screen { Screen, down, escape, open, right, spaced, troubled }
 
-fn Screen.finish_search(edit self) {
-  while @text.contains("Trying delivery weeks") {
-    @session.advance(1ms)
-    @press("")
-  }
-}
-
 // Reads the dialog as a planner would, scrolling to its end, and returns each site's new week.
 fn Screen.read_shifts(edit self) -> Map<Text, Int> {
   var weeks = Map<Text, Int>(), last_page = ""

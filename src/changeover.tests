@@ -1,0 +1,90 @@
+// Suggestions have to be safe while the sites change from their running weeks to their new ones.
+import ./helpers { clinic, store }
+import ./plan { Amount, Name, Plan, Site, Weeks }
+import ./plan_file
+import ./screen { Screen, down, open, right, up }
+
+const example: [u8] = embed "../examples/rwanda.json"
+
+fn depot(name: Name, first_week: Weeks, reserve: Amount, space: Amount) -> Site {
+  Site { ..store(name), first_week, reserve, space }
+}
+
+// Each site supplies the next, and the last store supplies Clinic.
+fn chain(stores: [Site], clinic_week: Weeks, clinic_reserve: Amount) -> Plan {
+  var sites = stores
+    + [Site { ..clinic("Clinic", none, 100, clinic_week), reserve: clinic_reserve, space: 9 }]
+  for at in 1..sites.size { sites[at].supplier = sites[at - 1].name }
+  Plan.of(100, sites) catch e { panic("{e.message()}") }
+}
+
+pub fn three_levels() -> Plan {
+  chain([depot("Central", 3, 200, 5), depot("District", 2, 200, 5)], 1, 100)
+}
+
+fn Screen.weeks(self) -> List<Int> { @state.plan().nodes.map(node => node.site.first_week) }
+
+fn Screen.choose(edit self, at: Size) { @press(up.repeat(@state.selected) + down.repeat(at)) }
+
+// Asks for a suggestion, and accepts it if there is one.
+fn Screen.relieve(edit self, at: Size) {
+  @choose(at)
+  @press("s")
+  @finish_search()
+  if @text.contains("make these shifts") { @press("\r") }
+}
+
+test "a clinic isn't made to wait longer than its doses last" {
+  var shown = open(chain([depot("Store", 4, 200, 5)], 2, 100))
+  shown.relieve(0)
+  expect shown.shows("Peaks: Store 6→2") and shown.weeks() is [1, 1] | [2, 2] | [3, 3]
+}
+
+test "a clinic with just enough doses to wait is still shifted alone" {
+  var shown = open(chain([depot("Store", 4, 200, 5)], 2, 200))
+  shown.relieve(0)
+  expect shown.shows("Made 1 shift. Peaks: Store 6→2") and shown.weeks() == [4, 4]
+}
+
+test "a clinic isn't made to wait until its order is more than its store has" {
+  var shown = open(chain([depot("Store", 4, 0, 3)], 2, 200))
+  shown.relieve(0)
+  expect shown.shows("Peaks: Store 4→0") and shown.weeks() is [1, 1] | [2, 2]
+}
+
+test "nothing is suggested if every shift that helps has a shortage in its changeover" {
+  tree = chain([depot("Central", 4, 0, 0), depot("District", 4, 0, 3)], 1, 0)
+  var shown = open(tree)
+  shown.relieve(1)
+  shown.press("\r")
+  expect shown.text.contains("No shift was found") and shown.state.plan() == tree
+}
+
+test "two suggestions don't add up to a longer wait, even if the second is undone and asked again" {
+  var shown = open(three_levels())
+  shown.relieve(1)
+  expect shown.weeks() == [3, 2, 2]
+  if each(false, true) {
+    shown.relieve(0)
+    shown.press("u")
+  }
+
+  shown.relieve(0)
+  expect shown.shows("Central 6→2") and shown.weeks() is [1, 1, 1] | [2, 2, 2]
+}
+
+test "a week that was set by hand counts as running" {
+  var shown = open(three_levels())
+  shown.press("{down}{down}{right}")
+  shown.relieve(0)
+  expect shown.shows("Made 2 shifts.") and shown.weeks() == [3, 3, 3]
+}
+
+test "the example's suggestion is safe in its changeover" {
+  var shown = open(plan_file.decode(example))
+  shown.press("s")
+  shown.finish_search()
+  expect shown.shows("Busogo every 4 weeks from week 1, not 3")
+  shown.press("\r")
+  expect shown.shows("Made 1 shift. Peaks: Musanze District 31→23")
+}
