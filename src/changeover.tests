@@ -1,8 +1,10 @@
 // Suggestions have to be safe while the sites change from their running weeks to their new ones.
+import random
 import ./helpers { clinic, store }
+import ./model { changeover_shortages }
 import ./plan { Amount, Name, Plan, Site, Weeks }
 import ./plan_file
-import ./screen { Screen, down, open, right, up }
+import ./screen { Screen, down, escape, open, right, up }
 
 const example: [u8] = embed "../examples/rwanda.json"
 
@@ -87,4 +89,46 @@ test "the example's suggestion is safe in its changeover" {
   expect shown.shows("Busogo every 4 weeks from week 1, not 3")
   shown.press("\r")
   expect shown.shows("Made 1 shift. Peaks: Musanze District 31→23")
+}
+
+// Accepts a suggestion, if there is one, and has the model play the changeover with and without it.
+fn Screen.relieve_safely(edit self, at: Size, running_weeks: [Weeks]) {
+  before = copy @state.plan()
+  @relieve(at)
+  if @state.mode is not :tree { return @press(escape) }
+  if @state.plan() == before { return }
+
+  earlier = changeover_shortages(before, running_weeks)
+  for row, now in changeover_shortages(@state.plan(), running_weeks) {
+    expect now.turned_away <= earlier[row].turned_away
+    expect now.boxes_refused <= earlier[row].boxes_refused
+  }
+}
+
+// Few sketched plans get a suggestion. Here the stores are overfull, deliveries often meet, and the
+// reserves cover some waits and not others.
+fn crowded_country(seed: u32) -> Plan {
+  var rng = random.new(seed)
+  var sites: List<Site> = [store("Central"), store("East", "Central"), store("West", "Central")]
+  for n in 0..4 {
+    sites.push(clinic("c{n}", sites[rng.below(3)].name, rng.between(1, 6)))
+  }
+
+  for edit site in sites {
+    site.interval = [2, 3, 4, 4, 4, 4, 6, 8][rng.below(8)]
+    site.first_week = rng.between(1, site.interval)
+    site.reserve = rng.below(4) * if site.kind is :store { 10 } else { site.demand }
+    if site.kind is :store { site.space = 0 }
+  }
+
+  Plan.of(rng.between(1, 6), sites) catch e { panic("{e.message()}") }
+}
+
+test "no run of suggestions causes or deepens a shortage in its changeover" (seed: u32) {
+  tree = crowded_country(seed)
+  running_weeks = tree.sites().map(site => site.first_week)
+  var shown = open(tree)
+  for at, node in reverse tree.nodes {
+    if node.site.kind is :store { shown.relieve_safely(at, running_weeks) }
+  }
 }

@@ -2,12 +2,13 @@
 // replay.
 import ./helpers { Sketch, clinic, plan_of, sketched, store }
 import ./journey { Journey, longest_journeys }
-import ./plan { Plan, Site }
+import ./plan { Plan, Site, Weeks }
 import ./replay { Replay }
 
 // `doses` has the week in which each dose entered the tree.
 type Fridge {
   site: Site,
+  full: Int,
   doses: List<Int>,
   boxes_in: Int = 0,
   turned_away: Int = 0,
@@ -24,16 +25,16 @@ fn full_stock(site: Site, sites: [Site]) -> Int {
   site.reserve + site.interval * demand_through(site, sites)
 }
 
-fn has_delivery(site: Site, week: Int) -> Bool {
-  var next = site.first_week - 60 * site.interval
-  while next < week { next += site.interval }
+fn has_delivery(first_week: Int, interval: Int, week: Int) -> Bool {
+  var next = first_week - 60 * interval
+  while next < week { next += interval }
   next == week
 }
 
-fn deliver(edit fridges: List<Fridge>, at: Size, full: Int, box: Int, week: Int) {
+fn deliver(edit fridges: List<Fridge>, at: Size, box: Int, week: Int) {
   above = fridges.find_where(other => fridges[at].site.supplier == other.site.name)
   var expected = fridges[at].doses.size
-  while expected < full {
+  while expected < fridges[at].full {
     expected += box
     if above is some(store) and fridges[store].doses.size < box {
       fridges[store].boxes_refused += 1
@@ -62,27 +63,54 @@ fn Fridge.vaccinate(edit self, week: Int) {
   }
 }
 
-fn compare_with_model(tree: Plan) {
+fn filled_fridges(tree: Plan) -> List<Fridge> {
   sites = tree.sites()
-  year = Replay.of(tree)
-  fulls = sites.map(site => full_stock(site, sites))
-  var fridges = List<Fridge>()
-  for at, site in sites {
+  sites.map(site => {
+    full = full_stock(site, sites)
     var doses = List<Int>()
-    while doses.size < fulls[at] { doses.grow_by(tree.doses_per_box, -52) }
-    fridges.push(Fridge { site, doses })
-  }
+    while doses.size < full { doses.grow_by(tree.doses_per_box, -52) }
+    Fridge { site, full, doses }
+  })
+}
 
-  longer = Replay.of(tree, 80)
-  for week in -51..=80 {
-    for at, site in sites {
-      if has_delivery(site, week) {
-        deliver(edit fridges, at, fulls[at], tree.doses_per_box, week)
-      }
-
-      fridges[at].vaccinate(week)
+// Each site is on its running week before week 1, and on its planned week from then on.
+fn play(edit fridges: List<Fridge>, running_weeks: [Weeks], box: Int, week: Int) {
+  for at in 0..fridges.size {
+    first_week = if week < 1 { running_weeks[at] } else { fridges[at].site.first_week }
+    if has_delivery(first_week, fridges[at].site.interval, week) {
+      deliver(edit fridges, at, box, week)
     }
 
+    fridges[at].vaccinate(week)
+  }
+}
+
+pub data Shortage { week: Int, name: Text, turned_away: Int, boxes_refused: Int }
+
+// Returns what every site lacks in every week of ten years.
+pub fn changeover_shortages(tree: Plan, running_weeks: [Weeks]) -> List<Shortage> {
+  var fridges = filled_fridges(tree), shortages = List<Shortage>()
+  for week in -51..=520 {
+    play(edit fridges, running_weeks, tree.doses_per_box, week)
+    for edit fridge in fridges {
+      turned_away = replace(edit fridge.turned_away, 0)
+      boxes_refused = replace(edit fridge.boxes_refused, 0)
+      if week >= 1 {
+        shortages.push(Shortage { week, name: fridge.site.name, turned_away, boxes_refused })
+      }
+    }
+  }
+
+  shortages
+}
+
+fn compare_with_model(tree: Plan) {
+  year = Replay.of(tree)
+  longer = Replay.of(tree, 80)
+  running_weeks = tree.sites().map(site => site.first_week)
+  var fridges = filled_fridges(tree)
+  for week in -51..=80 {
+    play(edit fridges, running_weeks, tree.doses_per_box, week)
     for at, edit fridge in fridges {
       entry = longer.entry(week, at)
       if week <= 52 { expect year.entry(week, at) == entry }
