@@ -24,7 +24,7 @@ pub fn three_levels() -> Plan {
   chain([depot("Central", 3, 200, 5), depot("District", 2, 200, 5)], 1, 100)
 }
 
-fn Screen.weeks(self) -> List<Int> { @state.plan().nodes.map(node => node.site.first_week) }
+fn Screen.weeks(self) -> List<Weeks> { @state.plan().first_weeks() }
 
 fn Screen.choose(edit self, at: Size) { @press(up.repeat(@state.selected) + down.repeat(at)) }
 
@@ -126,9 +126,8 @@ fn crowded_country(seed: u32) -> Plan {
 
 test "no run of suggestions causes or deepens a shortage in its changeover" (seed: u32) {
   tree = crowded_country(seed)
-  running_weeks = tree.sites().map(site => site.first_week)
   var shown = open(tree)
   for at, node in reverse tree.nodes {
-    if node.site.kind is :store { shown.relieve_safely(at, running_weeks) }
+    if node.site.kind is :store { shown.relieve_safely(at, tree.first_weeks()) }
   }
 }

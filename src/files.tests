@@ -66,7 +66,7 @@ test "saved shifts aren't running yet, but those in a reopened plan are" with sc
     press(running, "\r", "Central 6→2")
     press(running, "w", "Saved the plan.")
     saved = plan_file.decode(read_file("plan.json") else panic("there's no plan"))
-    weeks = saved.sites().map(site => site.first_week)
+    weeks = saved.first_weeks()
     if is_reopened { expect weeks == [3, 3, 3] } else { expect weeks is [1, 1, 1] | [2, 2, 2] }
   })
 }

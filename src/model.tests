@@ -3,7 +3,7 @@
 import ./helpers { Sketch, clinic, plan_of, sketched, store }
 import ./journey { Journey, longest_journeys }
 import ./plan { Plan, Site, Weeks }
-import ./replay { Replay }
+import ./replay { Entry, Replay }
 
 // `doses` has the week in which each dose entered the tree.
 type Fridge {
@@ -104,20 +104,24 @@ pub fn changeover_shortages(tree: Plan, running_weeks: [Weeks]) -> List<Shortage
   shortages
 }
 
+// Also clears the week's counts.
+fn Fridge.compare_week(edit self, entry: Entry) {
+  expect entry.closing == @doses.size
+  expect entry.received == replace(edit @boxes_in, 0)
+  expect entry.unmet == replace(edit @turned_away, 0)
+  expect entry.unfilled == replace(edit @boxes_refused, 0)
+}
+
 fn compare_with_model(tree: Plan) {
   year = Replay.of(tree)
   longer = Replay.of(tree, 80)
-  running_weeks = tree.sites().map(site => site.first_week)
   var fridges = filled_fridges(tree)
   for week in -51..=80 {
-    play(edit fridges, running_weeks, tree.doses_per_box, week)
+    play(edit fridges, tree.first_weeks(), tree.doses_per_box, week)
     for at, edit fridge in fridges {
       entry = longer.entry(week, at)
       if week <= 52 { expect year.entry(week, at) == entry }
-      expect entry.closing == fridge.doses.size
-      expect entry.received == replace(edit fridge.boxes_in, 0)
-      expect entry.unmet == replace(edit fridge.turned_away, 0)
-      expect entry.unfilled == replace(edit fridge.boxes_refused, 0)
+      fridge.compare_week(entry)
     }
 
     if week == 52 {
@@ -128,6 +132,22 @@ fn compare_with_model(tree: Plan) {
 
 test "the replay and the journeys agree with the model" (box: u8, sketches: List<Sketch>) {
   compare_with_model(sketched(box, sketches))
+}
+
+test "they agree in a changeover from any weeks" (
+  box: u8,
+  sketches: List<Sketch>,
+  shifts: [u8; 8],
+) {
+  tree = sketched(box, sketches)
+  running_weeks =
+    List.filled_by(tree.nodes.size, at => tree.nodes[at].site.shifted(shifts[at]).first_week)
+  changeover = Replay.of_changeover(tree, running_weeks, 80)
+  var fridges = filled_fridges(tree)
+  for week in -51..=80 {
+    play(edit fridges, running_weeks, tree.doses_per_box, week)
+    for at, edit fridge in fridges { fridge.compare_week(changeover.entry(week, at)) }
+  }
 }
 
 test "they agree at every interval, for a store and for a clinic" {

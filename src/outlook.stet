@@ -1,7 +1,7 @@
 // Everything that the screen shows about a plan, worked out once for each change.
 import ./journey { Journey, longest_journeys }
 import ./plan { Plan }
-import ./replay { Replay, branch_demands }
+import ./replay { Replay, branch_demands, is_settled }
 import ./standing { Standing }
 
 // Each list has an item for each of the plan's nodes.
@@ -11,6 +11,8 @@ pub type Outlook {
   pub readonly journeys: List<Journey?>,
   pub readonly demands: List<Size>,
 }
+  // The year that is shown, and saved as the calendar, has no changeover in it.
+  claim is_settled(@year)
   // The peaks and the bad weeks that are shown are those of this year, and of the right site.
   claim @standings.size == @year.plan.nodes.size
   claim every at in 0..@standings.size { @standings[at] == Standing.of(@year, at) }

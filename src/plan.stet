@@ -150,6 +150,8 @@ fn check_names(sites: [Site]) {
 
 pub fn Plan.sites(self) -> List<Site> { @nodes.map(node => node.site) }
 
+pub fn Plan.first_weeks(self) -> List<Weeks> { @nodes.map(node => node.site.first_week) }
+
 pub fn Plan.find(self, name: Str) -> Size? { @nodes.find_where(node => node.site.name == name) }
 
 // If the site has a new name, the sites that it supplies follow it.

@@ -1,7 +1,7 @@
 // Plays a plan's deliveries week by week, and keeps a ledger for every site.
-import ./plan { Node, Plan, Site, weeks_in_year }
+import ./plan { Node, Plan, Site, Weeks, weeks_in_year }
 
-// Week 1 starts with the stock that a year of the same plan leaves behind, so that the results
+// Week 1 starts with the stock that a year of deliveries leaves behind, so that the results
 // depend little on a made-up opening stock. That earlier year is weeks -51 to 0.
 pub const first_played_week = 1 - weeks_in_year
 
@@ -17,22 +17,34 @@ pub data Entry {
   closing: Size,       // doses
 }
 
-// The ledger covers at least the year, and goes on to `last_week`.
+// The ledger covers at least the year, and goes on to `last_week`. Until week 1 each site's
+// deliveries follow its running week, and from then on they follow the plan.
 pub type Replay {
   pub readonly plan: Plan,
+  pub readonly running_weeks: List<Weeks>,
   pub readonly last_week: Int,
   pub readonly ledger: List<List<Entry>>,
 }
+  claim @running_weeks.size == @plan.nodes.size
   claim @last_week >= weeks_in_year and @ledger.size == @last_week + 1 - first_played_week
   claim every entries in @ledger { entries.size == @plan.nodes.size }
-  claim every played, entries in @ledger { is_sound(@plan, first_played_week + played, entries) }
   claim every played, entries in @ledger {
-    follows_orders(@plan, first_played_week + played, entries)
+    is_sound(@plan, @running_weeks, first_played_week + played, entries)
+  }
+  claim every played, entries in @ledger {
+    follows_orders(@plan, @running_weeks, first_played_week + played, entries)
   }
   // Nothing appears or disappears between one week and the next.
   claim every played in 1..@ledger.size { carries_over(@ledger[played - 1], @ledger[played]) }
   claim starts_full(@plan, @ledger[0])
   claim every entries in @ledger { strands_no_doses(@plan, entries) }
+
+// The plan was already running in the year before week 1, so there is no changeover.
+pub spec fn is_settled(year: Replay) -> Bool {
+  every at in 0..year.plan.nodes.size {
+    year.running_weeks[at] == year.plan.nodes[at].site.first_week
+  }
+}
 
 spec fn starts_full(tree: Plan, entries: [Entry]) -> Bool {
   entries.size == tree.nodes.size
@@ -58,11 +70,13 @@ spec fn carries_over(last_week: [Entry], entries: [Entry]) -> Bool {
     and every at in 0..entries.size { entries[at].opening == last_week[at].closing }
 }
 
-spec fn is_sound(tree: Plan, week: Int, entries: [Entry]) -> Bool {
+spec fn is_sound(tree: Plan, running_weeks: [Weeks], week: Int, entries: [Entry]) -> Bool {
+  require running_weeks.size == tree.nodes.size
+
   entries.size == tree.nodes.size and every at in 0..entries.size {
     adds_up(entries[at], tree.doses_per_box)
       and serves_patients(entries[at], tree.nodes[at].site)
-      and keeps_rhythm(entries[at], tree.nodes[at].site, week)
+      and keeps_rhythm(entries[at], tree.nodes[at].site, running_weeks[at], week)
       and entries[at].sent == received_from(at, tree.nodes, entries)
       and entries[at].unfilled == missed_from(at, tree.nodes, entries)
   }
@@ -87,26 +101,35 @@ spec fn serves_patients(entry: Entry, site: Site) -> Bool {
     and (entry.unmet == 0 or (entry.closing == 0 and entry.sent == 0))
 }
 
-// A site gets no more than it ordered, and orders only in its delivery weeks.
-spec fn keeps_rhythm(entry: Entry, site: Site, week: Int) -> Bool {
-  entry.received <= entry.ordered
-    and (entry.ordered == 0 or (week - site.first_week) % site.interval == 0)
+spec fn is_delivery_week(week: Int, site: Site, running_week: Weeks) -> Bool {
+  if week < 1 {
+    (week - running_week) % site.interval == 0
+  } else {
+    (week - site.first_week) % site.interval == 0
+  }
 }
 
-spec fn follows_orders(tree: Plan, week: Int, entries: [Entry]) -> Bool {
+// A site gets no more than it ordered, and orders only in its delivery weeks.
+spec fn keeps_rhythm(entry: Entry, site: Site, running_week: Weeks, week: Int) -> Bool {
+  entry.received <= entry.ordered
+    and (entry.ordered == 0 or is_delivery_week(week, site, running_week))
+}
+
+spec fn follows_orders(tree: Plan, running_weeks: [Weeks], week: Int, entries: [Entry]) -> Bool {
+  require running_weeks.size == tree.nodes.size
+
   entries.size == tree.nodes.size and every at in 0..entries.size {
-    orders_enough(entries[at], tree, at, week)
+    orders_enough(entries[at], tree, at, running_weeks[at], week)
       and holds_nothing_back(entries[at], tree.nodes[at], tree.doses_per_box)
   }
 }
 
 // In a delivery week, a site orders the fewest boxes that would fill it up.
-spec fn orders_enough(entry: Entry, tree: Plan, at: Int, week: Int) -> Bool {
+spec fn orders_enough(entry: Entry, tree: Plan, at: Int, running_week: Weeks, week: Int) -> Bool {
   require 0 <= at < tree.nodes.size
 
-  site = tree.nodes[at].site
   lacking = full_stock(tree.nodes, at) - entry.opening
-  if (week - site.first_week) % site.interval == 0 {
+  if is_delivery_week(week, tree.nodes[at].site, running_week) {
     entry.ordered * tree.doses_per_box >= lacking
       and (entry.ordered == 0 or (entry.ordered - 1) * tree.doses_per_box < lacking)
   }
@@ -168,9 +191,20 @@ spec fn missed_from(store: Int, nodes: [Node], entries: [Entry]) -> Int {
   })
 }
 
+// Plays a plan whose rhythm has settled.
 pub fn Replay.of(take tree: Plan, last_week: Int = weeks_in_year) -> Replay {
   require last_week >= weeks_in_year
+  claim identical(result.plan, tree) and result.last_week == last_week and is_settled(result)
+
+  running_weeks = tree.first_weeks()
+  Replay.of_changeover(tree, running_weeks, last_week)
+}
+
+// Plays a plan that takes over in week 1, from sites that were running on other weeks.
+pub fn Replay.of_changeover(take tree: Plan, running_weeks: [Weeks], last_week: Int) -> Replay {
+  require running_weeks.size == tree.nodes.size, last_week >= weeks_in_year
   claim identical(result.plan, tree) and result.last_week == last_week
+  claim result.running_weeks == running_weeks
 
   targets = top_up_targets(tree)
   var ledger = List<List<Entry>>(), stock = first_stock(tree, targets)
@@ -186,7 +220,7 @@ pub fn Replay.of(take tree: Plan, last_week: Int = weeks_in_year) -> Replay {
     invariant if played > 0 { starts_full(tree, ledger[0]) }
     invariant every entries in ledger { strands_no_doses(tree, entries) }
 
-    entries = play_week(tree, targets, first_played_week + played, stock)
+    entries = play_week(tree, running_weeks, targets, first_played_week + played, stock)
     prove strands_no_doses(tree, entries) by {
       prove every at in 0..entries.size {
         if tree.nodes[at].site.demand == 0 { entries[at].closing % tree.doses_per_box == 0 }
@@ -199,14 +233,14 @@ pub fn Replay.of(take tree: Plan, last_week: Int = weeks_in_year) -> Replay {
     ledger.push(entries)
   }
 
-  Replay { plan: tree, last_week, ledger }
+  Replay { plan: tree, running_weeks, last_week, ledger }
 }
 
 pub fn Replay.entry(self, week: Int, at: Size) -> Entry {
   require first_played_week <= week <= @last_week, at < @plan.nodes.size
 
   // Other modules' claims read the ledger through this, so tie it to the right week and site.
-  claim keeps_rhythm(result, @plan.nodes[at].site, week)
+  claim keeps_rhythm(result, @plan.nodes[at].site, @running_weeks[at], week)
   claim serves_patients(result, @plan.nodes[at].site)
 
   @ledger[week - first_played_week][at]
@@ -250,15 +284,24 @@ fn first_stock(tree: Plan, targets: [Size]) -> List<Size> {
   targets.map(doses => doses.round_up(tree.doses_per_box))
 }
 
-pub fn is_due(site: Site, week: Int) -> Bool { (week - site.first_week) % site.interval == 0 }
+fn is_due(site: Site, running_week: Weeks, week: Int) -> Bool {
+  first_week = if week < 1 { running_week } else { site.first_week }
+  (week - first_week) % site.interval == 0
+}
 
 // Suppliers come before the sites that they supply, so a box can go all the way down in one week.
-fn play_week(tree: Plan, targets: [Size], week: Int, stock: [Size]) -> List<Entry> {
-  require stock.size == tree.nodes.size
+fn play_week(
+  tree: Plan,
+  running_weeks: [Weeks],
+  targets: [Size],
+  week: Int,
+  stock: [Size],
+) -> List<Entry> {
+  require stock.size == tree.nodes.size, running_weeks.size == tree.nodes.size
   proved require targets.size == tree.nodes.size
   proved require every at in 0..targets.size { targets[at] == full_stock(tree.nodes, at) }
-  claim is_sound(tree, week, result)
-  claim follows_orders(tree, week, result)
+  claim is_sound(tree, running_weeks, week, result)
+  claim follows_orders(tree, running_weeks, week, result)
   claim every at in 0..stock.size { result[at].opening == stock[at] }
 
   box = tree.doses_per_box
@@ -269,14 +312,17 @@ fn play_week(tree: Plan, targets: [Size], week: Int, stock: [Size]) -> List<Entr
     invariant every i in 0..at { entries[i].opening == stock[i] }
     invariant every i in 0..at { adds_up(entries[i], box) }
     invariant every i in 0..at { serves_patients(entries[i], tree.nodes[i].site) }
-    invariant every i in 0..at { keeps_rhythm(entries[i], tree.nodes[i].site, week) }
+    invariant every i in 0..at {
+      keeps_rhythm(entries[i], tree.nodes[i].site, running_weeks[i], week)
+    }
+
     invariant every i in 0..at { entries[i].sent == received_from(i, tree.nodes, entries) }
     invariant every i in 0..at { entries[i].unfilled == missed_from(i, tree.nodes, entries) }
-    invariant every i in 0..at { orders_enough(entries[i], tree, i, week) }
+    invariant every i in 0..at { orders_enough(entries[i], tree, i, running_weeks[i], week) }
     invariant every i in 0..at { holds_nothing_back(entries[i], tree.nodes[i], box) }
 
     opening = stock[at]
-    is_wanted = opening < targets[at] and is_due(node.site, week)
+    is_wanted = opening < targets[at] and is_due(node.site, running_weeks[at], week)
     ordered = if is_wanted { (targets[at] - opening).ceil_div(box) } else { 0 }
     received = if node.supplier is some(above) {
       entries[above].ship(ordered, box)

@@ -14,6 +14,14 @@ test "a clinic is topped up in its delivery weeks" {
   expect first_weeks(year, 0, entry => entry.closing) == [20, 50, 40, 30, 20, 50, 40, 30]
 }
 
+test "a clinic that changes to a later week has to wait once, and then catches up" {
+  tree = plan_of([Site { ..clinic("Gahini", none, first_week: 4), reserve: 10 }])
+  year = Replay.of_changeover(tree, [2], 52)
+  expect year.entry(1, 0).opening == 20
+  expect first_weeks(year, 0, entry => entry.unmet) == [0, 0, 10, 0, 0, 0, 0, 0]
+  expect first_weeks(year, 0, entry => entry.received) == [0, 0, 0, 5, 0, 0, 0, 4]
+}
+
 test "a clinic with one delivery a year gets the whole year's doses in it" {
   year = Replay.of(plan_of([Site { ..clinic("Gahini", none), interval: 52, reserve: 20 }]))
   expect year.entry(1, 0).received == 52 and year.entry(52, 0).closing == 20
