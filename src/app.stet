@@ -1,7 +1,7 @@
 // The state of the interface, and what the planner can do to it. Nothing here uses a port.
 import ./form { Form, Mistake }
 import ./outlook { Outlook }
-import ./plan { Plan, PlanError, Site, Weeks, max_amount, weeks_in_year }
+import ./plan { Name, Plan, PlanError, Site, Weeks, max_amount, weeks_in_year }
 import ./search { Search }
 
 // Every mode but `tree` is a dialog about the selected site or the whole plan.
@@ -19,14 +19,17 @@ pub type Mode =
 // Saving that a key has asked for. files.stet does it, and reports back.
 pub type Request = save_plan | overwrite_plan | save_calendar
 
-// A plan that undo can go back to, and the site that was selected in it.
-pub data Version { plan: Frozen<Plan>, selected: Size }
+// A plan that undo can go back to, with its running weeks and the site that was selected in it.
+pub data Version { plan: Frozen<Plan>, running_by_name: Frozen<Map<Name, Weeks>>, selected: Size }
 
 // What's large is frozen, because the whole state is copied at each key press.
 pub data App {
   outlook: Frozen<Outlook>,
   // Each site's peak before the last change, by name.
   earlier_peaks: Frozen<Map<Text, Size>> = Frozen.of(Map()),
+  // Each site's first week before any suggestion moved it. Names that are no longer in the plan
+  // stay here, and are given a new week if they come back.
+  running_by_name: Frozen<Map<Name, Weeks>>,
   history: List<Version> = [],
   selected: Size = 0,
   mode: Mode = :tree,
@@ -41,10 +44,19 @@ pub data App {
 }
 
 pub fn App.new(take opened: Plan) -> App {
-  App { saved: Frozen.of(opened), outlook: Frozen.of(Outlook.of(opened)) }
+  running_by_name = Frozen.of(Map.of(opened.sites(), site => (site.name, site.first_week)))
+  App { running_by_name, saved: Frozen.of(opened), outlook: Frozen.of(Outlook.of(opened)) }
 }
 
 pub fn App.plan(self) -> read Plan { @outlook.year.plan }
+
+pub fn App.running_weeks(self) -> List<Weeks> {
+  @plan().nodes.map(node => @running_week(node.site))
+}
+
+fn App.running_week(self, site: Site) -> Weeks {
+  @running_by_name.get(site.name) else panic("every site has a running week")
+}
 
 pub fn App.has_sites(self) -> Bool { not @plan().nodes.is_empty() }
 
@@ -110,7 +122,12 @@ fn App.change_plan(edit self, take next: Plan, selected: Size, what_happened: St
   @close_dialog()
   if next == @plan() { return }
 
-  @history.push(Version { plan: Frozen.of(@plan()), selected: @selected })
+  @history.push(Version {
+    plan: Frozen.of(@plan()),
+    running_by_name: @running_by_name,
+    selected: @selected,
+  })
+
   @show_plan(next, selected, what_happened)
 }
 
@@ -120,14 +137,24 @@ pub fn App.undo(edit self) {
     return
   }
 
+  @running_by_name = earlier.running_by_name
   @show_plan(earlier.plan.value, earlier.selected, "Undone.")
+}
+
+// Goes on to a plan in which the planner has added `site`, or put it in place of the selected one.
+fn App.change_site(edit self, take next: Plan, site: Site, is_new: Bool, what_happened: Str) {
+  keeps_rhythm =
+    not is_new and site.interval == @site().interval and site.first_week == @site().first_week
+  running_week = if keeps_rhythm { @running_week(@site()) } else { site.first_week }
+  at = next.find(site.name) else panic("the site was just put in the plan")
+  @change_plan(next, at, what_happened)
+  @running_by_name.edit_value(weeks => { weeks[site.name] = running_week })
 }
 
 // For changes that keep the site's name and kind, and give it a supplier that it may have.
 fn App.adjust_site(edit self, take site: Site, what_happened: Str) {
   next = @plan().with_site(@selected, site) catch e { panic("{e.message()}") }
-  at = next.find(site.name) else panic("the site is still in the plan")
-  @change_plan(next, at, what_happened)
+  @change_site(next, site, is_new: false, what_happened)
 }
 
 pub fn App.change_interval(edit self, weeks: Int) {
@@ -188,8 +215,7 @@ pub fn App.submit_site(edit self, typed: Form, is_new: Bool) {
     return @refuse(e.message())
   }
 
-  at = next.find(site.name) else panic("the site was just put in the plan")
-  @change_plan(next, at, if is_new { "Added." } else { "Changed." })
+  @change_site(next, site, is_new, if is_new { "Added." } else { "Changed." })
 }
 
 pub fn App.submit_box_size(edit self, typed: Str) {

@@ -4,8 +4,9 @@ import ./helpers { clinic, store }
 import ./model { changeover_shortages }
 import ./plan { Amount, Name, Plan, Site, Weeks }
 import ./plan_file
-import ./screen { Screen, down, escape, open, right, up }
+import ./screen { Screen, down, escape, left, open, right, up }
 
+const clear = "\x15"
 const example: [u8] = embed "../examples/rwanda.json"
 
 fn depot(name: Name, first_week: Weeks, reserve: Amount, space: Amount) -> Site {
@@ -130,4 +131,30 @@ test "no run of suggestions causes or deepens a shortage in its changeover" (see
   for at, node in reverse tree.nodes {
     if node.site.kind is :store { shown.relieve_safely(at, tree.first_weeks()) }
   }
+}
+
+test "only a change by hand to a site's own rhythm makes the week on screen its running week" {
+  // A suggestion has just moved Clinic from week 1 to week 2. The weeks are in the screen's order.
+  (keys, running_weeks) = each(
+    ("", "3 2 1"),
+    ("{right}", "3 2 3"),
+    ("{left}{right}", "3 2 2"),
+    ("+", "3 2 2"),
+    ("e\t\t{clear}8\r", "3 2 2"),
+    ("e\t\t\t{clear}4\r", "3 2 4"),
+    ("{up}{right}", "3 3 1"),
+    ("e\r", "3 2 1"),
+    ("e Two\t0\t\t\t0\t0\r", "3 2 1"),
+    ("m{up}\r", "3 1 2"),
+    ("b0\r", "3 2 1"),
+    ("aAnnex\t5\t\t{clear}4\t\t9\r", "3 2 4 1"),
+    ("xaClinic\t5\t\t{clear}2\t\t9\r", "3 2 2"),
+    ("{right}u", "3 2 1"),
+    ("xu", "3 2 1"),
+  )
+  var shown = open(three_levels())
+  shown.relieve(1)
+  shown.press("{down}{keys}")
+  expect shown.state.mode is :tree
+  expect shown.state.running_weeks().map(week => "{week}").join(" ") == running_weeks
 }
