@@ -24,6 +24,12 @@ A plan is JSON like [the example](examples/rwanda.json), and a file that doesn't
 
 [NOTES.md](NOTES.md) says how deliveries are worked out. Read its open questions before you buy a refrigerator.
 
+## What a suggestion covers
+Accepted shifts take effect together, in week 1. Until then each site is on its *running week*, the first delivery week that it had before any suggestion moved it. A suggestion causes no shortage, either in that changeover or once it has settled, and nor do several accepted one after another. There are limits:
+- Changes made by hand aren't checked. If you change a site's interval or first week, the week on screen counts as already running.
+- A reopened plan counts as already running, since its file has no running weeks. So ask for all the shifts that will start together before you quit.
+- The screen and the calendar show the settled year. The first deliveries after a shift can differ in size from the calendar's.
+
 ## What's proved
 The proofs are about calls that return. They stop short of drawing the screen and of the text in a file.
 
@@ -41,7 +47,7 @@ The proofs are about calls that return. They stop short of drawing the screen an
 
 **Suggestions**
 - A search keeps nothing that turns away more patients or leaves more boxes unsent, at any site in any week of the year shown or the nine after it. Nor does it add to a site's excess boxes, in its worst week or over the year. That's because each candidate is replayed and checked as the program runs. The check is proved right, and so is that nothing skips it.
-- That compares two settled rhythms. The changeover from one to the other isn't checked, and can leave a clinic short once.
+- Shortages are compared in that way both once settled and in the changeover from the running weeks.
 - A search changes nothing but delivery weeks. Its list of shifts has every site that changes, with the right weeks, and accepting it gives the plan that was checked. The dialog that shows the list is only tested.
 
 **Plans and files**
@@ -52,6 +58,7 @@ The proofs are about calls that return. They stop short of drawing the screen an
 
 ## What's only tested
 Most of these run on generated plans of up to eight sites, with any interval.
+- That each site has the right running week after a change by hand, an undo or a save.
 - Who is served first and a dose's time on the way are compared with a model that moves one dose at a time.
 - That each bad week reaches the heading, the table, `n`, the chart and the ledger, even a single week that is off by one dose or one box. A window of under about 60 columns, or figures in the billions, can squeeze out the table's names and cut its figures short. The ledger then leaves out the doses, and still names each bad week.
 - That Enter makes just the shifts that the dialog lists, that they're in the store's branch, and that they lower its peak as promised. A suggestion needn't be the best one, and the search can miss one.
@@ -61,4 +68,4 @@ Most of these run on generated plans of up to eight sites, with any interval.
 
 Of the colors, only the bars' are tested. That no number overflows is checked as the program runs.
 
-With 1,846 sites in 45 districts, a change replays in under 0.1 s, and a search takes about a second and 200 MB. With yearly intervals, or all those sites under one store, it can take minutes and keep a key waiting for seconds. Space stops it with what it has found.
+With 1,846 sites in 45 districts, a change replays in under 0.1 s, and a search takes one to three seconds and 200 MB. With yearly intervals, or all those sites under one store, it can take minutes and keep a key waiting for seconds. Space stops it with what it has found.

@@ -246,7 +246,7 @@ pub fn App.begin_search(edit self) {
     return
   }
 
-  @mode = :searching(Search.new(@outlook.year, @selected))
+  @mode = :searching(Search.new(@outlook.year, @selected, @running_weeks()))
 }
 
 pub fn App.continue_search(edit self) {

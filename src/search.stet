@@ -1,33 +1,45 @@
 // Looks for shifts of delivery weeks that relieve one overfull store. It works in short steps, so
 // that the screen stays alive on a large plan.
-import ./plan { is_shift_of, weeks_in_year }
-import ./replay { Replay, branch_demands }
+import ./plan { Weeks, is_shift_of, weeks_in_year }
+import ./replay { Replay, branch_demands, is_settled }
 import ./safety { Crowding, has_no_new_crowding, has_no_new_shortage, is_safe, worst_excess }
 
-// `best` is the year with all the shifts found so far. The search tries each of its `movable` sites
-// in turn, and ends when the store has room, or a whole round has brought nothing.
+// `best` is the year with all the shifts found so far. `running_weeks` has the week that each site
+// is running on until the shifts are made. The search tries each of its `movable` sites in turn,
+// and ends when the store has room, or a whole round has brought nothing.
 pub type Search {
   pub readonly store: Size,
   pub readonly before: Frozen<Replay>,
   pub readonly best: Frozen<Replay>,
+  pub readonly running_weeks: Frozen<List<Weeks>>,
   movable: List<Size>,
   steps: Size = 0,
   steps_since_gain: Size = 0,
 }
   claim is_shift_of(@before.plan, @best.plan)
+  claim is_settled(@before.value) and is_settled(@best.value)
+  claim @running_weeks.value.size == @before.plan.nodes.size
   claim has_no_new_shortage(@before.value, @best.value)
   claim identical(@best, @before)
     or has_no_new_shortage(
       Replay.of(@before.plan, 10 * weeks_in_year),
       Replay.of(@best.plan, 10 * weeks_in_year),
     )
+  claim identical(@best, @before)
+    or has_no_new_shortage(
+      Replay.of_changeover(@before.plan, @running_weeks.value, 10 * weeks_in_year),
+      Replay.of_changeover(@best.plan, @running_weeks.value, 10 * weeks_in_year),
+    )
   claim has_no_new_crowding(@before.value, @best.value)
 
 // The site at `at` gets its first delivery in week `to`, and not in week `from`.
 pub data Shift { at: Size, from: Int, to: Int }
 
-pub fn Search.new(year: Replay, store: Size) -> Search {
+pub fn Search.new(year: Replay, store: Size, take running_weeks: List<Weeks>) -> Search {
+  require running_weeks.size == year.plan.nodes.size
+  proved require is_settled(year)
   claim identical(result.before.value, year) and result.store == store
+  claim result.running_weeks.value == running_weeks
 
   var movable: List<Size> = []
   for at, node in year.plan.nodes {
@@ -40,7 +52,7 @@ pub fn Search.new(year: Replay, store: Size) -> Search {
   movable.sort_by(at => -demands[at] * year.plan.nodes[at].site.interval)
   movable.push(store)
   before = Frozen.of(copy year)
-  Search { store, before, best: before, movable }
+  Search { store, before, best: before, running_weeks: Frozen.of(running_weeks), movable }
 }
 
 pub fn Search.is_done(self) -> Bool {
@@ -52,8 +64,9 @@ pub fn Search.stop(edit self) { @steps_since_gain = @movable.size }
 
 // Tries one site in each of its other weeks, and keeps the best of those that are safe.
 pub fn Search.step(edit self) {
-  // Safety is always measured against the year that the search began with.
+  // Safety is always measured against the year and the running weeks that the search began with.
   claim identical(@before, old @before) and @store == old @store
+  claim identical(@running_weeks, old @running_weeks)
 
   at = @movable[@steps % @movable.size]
   @steps += 1
@@ -72,10 +85,10 @@ pub fn Search.step(edit self) {
 }
 
 fn Search.consider(edit self, take trial: Replay) {
-  proved require is_shift_of(@before.plan, trial.plan)
+  proved require is_shift_of(@before.plan, trial.plan) and is_settled(trial)
 
   if Crowding.of(trial, @store) >= Crowding.of(@best.value, @store) { return }
-  if not is_safe(@before.value, trial) { return }
+  if not is_safe(@before.value, trial, @running_weeks.value) { return }
   @best = Frozen.of(trial)
   @steps_since_gain = 0
 }

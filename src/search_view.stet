@@ -36,9 +36,9 @@ fn suggestion(search: Search) {
   ui.column(() => {
     ui.label("Peak {was.peak}→{now.peak} boxes, with space for {space}.", style: styles.strong)
     ui.label("Overfull weeks {was.overfull_weeks.size}→{now.overfull_weeks.size}.")
-    ui.label("Made together, and once settled, these shifts cause no shortage.", style: styles.good)
     ui.text(
-      "The changeover isn't checked. A site that has to wait longer for its next delivery may need extra doses once."
+      "Made together in week 1, these shifts cause no shortage for ten years, changeover included.",
+      style: styles.good,
     )
   })
 

@@ -57,16 +57,17 @@ test "s finds an overfull store, and Enter makes the shifts that it lists" {
   expect shown.state.plan() == troubled()
 }
 
-test "a suggestion says that the changeover isn't checked" {
-  // Gahini's last delivery lasts five weeks, and this shift makes it wait six, just once.
+test "a suggestion says that its changeover is safe" {
+  // Gahini's last delivery lasts five weeks, and a shift to East's week would make it wait six.
   var shown = open(Plan.of(100, [
     Site { ..store("East", space: 10), first_week: 4, reserve: 600 },
     Site { ..clinic("Gahini", "East", demand: 200, first_week: 2), reserve: 200 },
   ]))
   shown.press("s")
   shown.finish_search()
-  expect shown.shows("Gahini every 4 weeks from week 4, not 2")
-  expect shown.shows("The changeover isn't checked.")
+  expect shown.shows("Peak 14→6 boxes,") and not shown.shows("Gahini every 4 weeks from week 4,")
+  expect shown.shows("Made together in week 1, these shifts cause no shortage for ten")
+  expect shown.shows("years, changeover included.") and not shown.text.contains("isn't checked")
 }
 
 test "a search can be stopped, and its suggestion declined" {
