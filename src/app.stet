@@ -239,6 +239,11 @@ pub fn App.remove_site(edit self) {
 
 // Searches for the selected store if it's overfull, or else for the next one that is.
 pub fn App.begin_search(edit self) {
+  // A suggestion is measured against the plan on screen, from the weeks that are really running.
+  claim if old @mode is :tree and @mode is :searching(begun) {
+    begun.before.plan == @plan() and begun.running_weeks.value == @running_weeks()
+  }
+
   @selected = @find_from(@selected, at => {
     @plan().nodes[at].site.kind is :store and @outlook.standings[at].is_overfull()
   }) else {
@@ -259,6 +264,9 @@ pub fn App.stop_search(edit self) {
 
 pub fn App.accept_shifts(edit self, found: Search) {
   claim @plan() == found.best.plan
+
+  // The shifts haven't happened yet, so the next suggestion starts from the same running weeks.
+  claim identical(@running_by_name, old @running_by_name)
 
   count = found.shifts().size.with_noun("shift", "shifts")
   @change_plan(found.best.plan, found.store, "Made {count}.")

@@ -4,7 +4,7 @@ import ./helpers { clinic, store }
 import ./model { changeover_shortages }
 import ./plan { Amount, Name, Plan, Site, Weeks }
 import ./plan_file
-import ./screen { Screen, down, escape, left, open, right, up }
+import ./screen { Screen, down, end, escape, left, open, right, up }
 
 const clear = "\x15"
 const example: [u8] = embed "../examples/rwanda.json"
@@ -157,4 +157,50 @@ test "only a change by hand to a site's own rhythm makes the week on screen its 
   shown.press("{down}{keys}")
   expect shown.state.mode is :tree
   expect shown.state.running_weeks().map(week => "{week}").join(" ") == running_weeks
+}
+
+table Change | keys: Str {
+  later      | right
+  lengthen   | "+"
+  rename     | "ez\r"
+  move       | "m{end}{up}\r"
+  add        | "anew\t3\t\t{clear}2\t\t99\r"
+  remove     | "x"
+}
+
+// Makes a change by hand, and works out the running weeks from the sites before and after it.
+fn Screen.change(edit self, at: Size, change: Change, edit running: Map<Name, Weeks>) {
+  @choose(at)
+  was = copy @state.site()
+  @press(change.keys)
+  if @state.mode is not :tree { return @press(escape) }
+
+  now = @state.site()
+  match change {
+    :later | :lengthen | :add => running[now.name] = now.first_week
+    :rename => running[now.name] = running.get(was.name) else panic("it was in the plan")
+    :move | :remove => {}
+  }
+}
+
+test "suggestions stay safe from the running weeks, with changes by hand between them" (
+  seed: u32,
+  steps: [(u8, Change, Bool); 3],
+) {
+  var shown = open(crowded_country(seed))
+  var running = Map.of(shown.state.plan().sites(), site => (site.name, site.first_week))
+  for (choice, change, is_undone) in steps {
+    sites = shown.state.plan().sites()
+    weeks = sites.map(site => running.get(site.name) else panic("it has a week"))
+    expect shown.state.running_weeks() == weeks
+    shown.relieve_safely(choice % sites.size, weeks)
+
+    earlier = copy running
+    versions = shown.state.history.size
+    shown.change(choice % sites.size, change, edit running)
+    if is_undone and shown.state.history.size > versions {
+      shown.press("u")
+      running = earlier
+    }
+  }
 }

@@ -20,6 +20,12 @@ pub spec fn has_no_new_shortage(before: Replay, after: Replay) -> Bool {
     }
 }
 
+// Suggestions that are accepted one after another are safe together.
+pub proof fn safe_shifts_add_up(first: Replay, second: Replay, third: Replay) {
+  require has_no_new_shortage(first, second), has_no_new_shortage(second, third)
+  claim has_no_new_shortage(first, third)
+}
+
 // No site has more boxes that don't fit, in its worst week or over the year.
 pub spec fn has_no_new_crowding(before: Replay, after: Replay) -> Bool {
   after.plan.nodes.size == before.plan.nodes.size and every at in 0..before.plan.nodes.size {
