@@ -7,6 +7,8 @@ import ./helpers { two_districts }
 import ./main as program
 import ./replay { Replay }
 
+const example: [u8] = embed "../examples/rwanda.json"
+
 fn with_plan(scene: fn()) {
   original = plan_file.encode(two_districts())
   scenarios.run(program.main, autostart: false, files: [("plan.json", original)], scene)
@@ -206,6 +208,16 @@ test "a calendar that can't be saved is reported, and never replaces the plan" w
   with_plan(() => {
     press(start("plan.json --calendar {name}"), "c", "Not saved")
     expect central_interval() == 4
+  })
+}
+
+test "a long path doesn't hide why the calendar wasn't saved" with scenarios {
+  path = "Documents/immunization/planning/2027/northern-province/calendar.csv"
+  with_plan(() => {
+    write_file("plan.json", example)
+    running = start("plan.json --calendar {path}")
+    press(running, "c", "Not saved")
+    expect shows(running, "no such file or folder")
   })
 }
 
