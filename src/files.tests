@@ -221,6 +221,35 @@ test "a long path doesn't hide why the calendar wasn't saved" with scenarios {
   })
 }
 
+test "a failed save shows its whole reason, and what fits of any path" (
+  pieces: [(u8, u8); 4],
+  extra_columns: u8,
+) with scenarios {
+  key = each("w", "c")
+  folders =
+    pieces.map(((letter, count)) => ["a", "é", "漢", "e\u{301}"][letter % 4].repeat(count % 30 + 1))
+  path = "{folders.join("/")}/x.y"
+  columns = 80 + extra_columns % 60
+  with_plan(() => {
+    running = start(if key == "w" { path } else { "plan.json --calendar {path}" })
+    running.resize(columns, 24)
+    press(running, key, "Not saved")
+
+    var pane = tui.Pane.new(columns, 24, 0)
+    _ = pane.push(running.terminal_output().bytes)
+    line = pane.frame(0).text().lines()[22].trim_end()
+    whole = "Not saved: \"{path}\": no such file or folder"
+    if tui.display_width(whole) <= columns {
+      expect line == whole
+    } else {
+      expect line.starts_with("Not saved: \"…")
+        and whole.ends_with(line.trim_prefix("Not saved: \"…"))
+      expect line.ends_with("/x.y\": no such file or folder")
+        and tui.display_width(line) >= columns - 1
+    }
+  })
+}
+
 test "the calendar isn't saved under the name of a plan that has no file yet" with scenarios {
   (arguments, name) = each(
     ("new.json --calendar new.json", "new.json"),
