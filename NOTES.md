@@ -35,5 +35,6 @@ SPEC.md is a short brief. These are the choices that change the numbers most.
 - A suggestion may not turn away more patients, or leave more boxes unsent, than the plan on screen, at any site in any week. Their changeovers are compared, and so are their settled rhythms. A shift that fails is refused, and no bridging delivery is added.
 - The calendar has a row for every order, even one that can't be filled, and none for a delivery week in which nothing is needed. It replaces an earlier calendar without asking, but never the plan.
 - Saving the plan asks first if something else has changed the file.
+- At 80 columns or more, a failed save shows its whole reason. If the line is too long, the start of the path gives way to "…".
 - An interval is 1 to 52 weeks, and the first delivery falls within the first interval. Other numbers go up to 999,999,999.
 - Names have to differ by more than case. A store can't be removed, or become a clinic, while it supplies a site.

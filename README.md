@@ -64,7 +64,7 @@ Most of these run on generated plans of up to eight sites, with any interval.
 - That Enter makes just the shifts that the dialog lists, that they're in the store's branch, and that they lower its peak as promised. A suggestion needn't be the best one, and the search can miss one.
 - That each key changes only what it should, and can be undone.
 - Every cell of the calendar, and that a saved plan reads back the same.
-- Saving, which is also tried with crashes, a failing disk and two planners at once.
+- Saving, which is also tried with crashes, a failing disk and two planners at once, and that a failed save shows its whole reason at 80 columns or more.
 
 Of the colors, only the bars' are tested. That no number overflows is checked as the program runs.
 

@@ -1,4 +1,5 @@
 // The state of the interface, and what the planner can do to it. Nothing here uses a port.
+import io
 import ./form { Form, Mistake }
 import ./outlook { Outlook }
 import ./plan { Name, Plan, PlanError, Site, Weeks, max_amount, weeks_in_year }
@@ -19,6 +20,10 @@ pub type Mode =
 // Saving that a key has asked for. files.stet does it, and reports back.
 pub type Request = save_plan | overwrite_plan | save_calendar
 
+// The line under the chart. A failure is kept whole, so that the view can fit its path to the
+// screen.
+pub type Notice = plain(Text) | failed_save(io.Error)
+
 // A plan that undo can go back to, with its running weeks and the site that was selected in it.
 pub data Version { plan: Frozen<Plan>, running_by_name: Frozen<Map<Name, Weeks>>, selected: Size }
 
@@ -33,7 +38,7 @@ pub data App {
   history: List<Version> = [],
   selected: Size = 0,
   mode: Mode = :tree,
-  notice: Text = "",
+  notice: Notice = :plain(""),
   // Why the open form was refused.
   mistake: Text = "",
   // The plan as it was last read or saved.
@@ -77,7 +82,7 @@ pub fn App.select_next_trouble(edit self) {
     @selected + 1,
     at => standings[at].is_short() or standings[at].is_overfull(),
   ) else {
-    @notice = "No site is ever short or overfull."
+    @notice = :plain("No site is ever short or overfull.")
     return
   }
 }
@@ -112,9 +117,9 @@ fn App.show_plan(edit self, take next: Plan, selected: Size, what_happened: Str)
   }
 
   @notice = if changes.is_empty() {
-    what_happened
+    :plain(what_happened)
   } else {
-    "{what_happened} Peaks: {changes.join(", ")}"
+    :plain("{what_happened} Peaks: {changes.join(", ")}")
   }
 }
 
@@ -133,7 +138,7 @@ fn App.change_plan(edit self, take next: Plan, selected: Size, what_happened: St
 
 pub fn App.undo(edit self) {
   earlier = @history.pop() else {
-    @notice = "There is nothing to undo."
+    @notice = :plain("There is nothing to undo.")
     return
   }
 
@@ -159,7 +164,7 @@ fn App.adjust_site(edit self, take site: Site, what_happened: Str) {
 
 pub fn App.change_interval(edit self, weeks: Int) {
   interval = Weeks.of(@site().interval + weeks) else {
-    @notice = "An interval is from 1 to {weeks_in_year} weeks."
+    @notice = :plain("An interval is from 1 to {weeks_in_year} weeks.")
     return
   }
 
@@ -228,7 +233,7 @@ fn App.refuse(edit self, reason: Str) { @mistake = "Not changed: {reason}." }
 pub fn App.remove_site(edit self) {
   name = copy @site().name
   if @plan().nodes.any(node => node.supplier == @selected) {
-    @notice = "Move or remove the sites that {name} supplies first."
+    @notice = :plain("Move or remove the sites that {name} supplies first.")
     return
   }
 
@@ -247,7 +252,7 @@ pub fn App.begin_search(edit self) {
   @selected = @find_from(@selected, at => {
     @plan().nodes[at].site.kind is :store and @outlook.standings[at].is_overfull()
   }) else {
-    @notice = "No store is overfull."
+    @notice = :plain("No store is overfull.")
     return
   }
 
@@ -282,10 +287,10 @@ pub fn App.ask_to_quit(edit self) {
 pub fn App.report_saved(edit self) {
   @saved = Frozen.of(@plan())
   @mode = :tree
-  @notice = "Saved the plan."
+  @notice = :plain("Saved the plan.")
 }
 
-pub fn App.report_not_saved(edit self, reason: Str) {
+pub fn App.report_not_saved(edit self, problem: io.Error) {
   @close_dialog()
-  @notice = "Not saved: {reason}"
+  @notice = :failed_save(problem)
 }

@@ -24,7 +24,7 @@ pub fn carry_out_request(edit state: App, paths: Paths) {
   match request {
     :save_plan => save_plan(edit state, paths.plan, overwrites: false)
     :overwrite_plan => save_plan(edit state, paths.plan, overwrites: true)
-    :save_calendar => save_calendar(edit state, paths) catch e { state.report_not_saved("{e}") }
+    :save_calendar => save_calendar(edit state, paths) catch e { state.report_not_saved(e) }
   }
 }
 
@@ -40,7 +40,7 @@ fn save_plan(edit state: App, path: Path, overwrites: Bool) {
   }) catch e {
     return match e {
       ChangedElsewhere(_) => state.mode = :confirming_overwrite
-      io.Error(problem) => state.report_not_saved("{problem}")
+      io.Error(problem) => state.report_not_saved(problem)
     }
   }
 
@@ -66,11 +66,12 @@ fn save_calendar(edit state: App, paths: Paths) {
 
   // A new plan has no file yet, and then only the paths can be compared.
   if io.is_same_file(paths.calendar, paths.plan) or io.is_within(paths.calendar, paths.plan) {
-    return state.report_not_saved("the calendar would replace the plan")
+    state.notice = :plain("Not saved: the calendar would replace the plan")
+    return
   }
 
   io.save(paths.calendar, calendar.to_csv(state.outlook.year))
-  state.notice = "Saved the delivery calendar in {paths.calendar.display()}."
+  state.notice = :plain("Saved the delivery calendar in {paths.calendar.display()}.")
 }
 
 // Returns the name of the new file. An earlier one may be the only copy of someone's work.

@@ -1,7 +1,9 @@
 // What the screen shows, and what each key does.
+import printf
+import unicode
 import extra/term_ui as ui
 import extra/tui { Run }
-import ./app { App }
+import ./app { App, Notice }
 import ./chart_view
 import ./form { Form }
 import ./form_view
@@ -23,7 +25,10 @@ pub fn show(edit state: App) {
     ui.spacer()
   }
 
-  ui.label(state.notice, style: styles.strong)
+  ui.with_size(height: :fixed(1), (columns, _) => {
+    ui.label(notice_line(state.notice, columns), style: styles.strong)
+  })
+
   help_view.reminder()
 
   if state.has_sites() { site_keys(edit state) }
@@ -47,6 +52,18 @@ pub fn show(edit state: App) {
     :searching(search) => search_view.dialog(edit state, search)
     :confirming_quit => quit_dialog(edit state)
     :confirming_overwrite => overwrite_dialog(edit state)
+  }
+}
+
+fn notice_line(notice: Notice, columns: Size) -> Text {
+  match notice {
+    :plain(text) => text
+    :failed_save(problem) => {
+      // A control character is drawn in a column, but measured as none.
+      path = printf.replace_control_chars(problem.path)
+      room = columns - unicode.display_width("Not saved: \"\": {problem.reason}")
+      "Not saved: \"{unicode.truncate_start(path, room)}\": {problem.reason}"
+    }
   }
 }
 

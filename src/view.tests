@@ -1,3 +1,5 @@
+import io
+import system { FsError }
 import ./helpers { plan_of, store, two_districts }
 import ./plan { Plan }
 import ./screen { down, end, escape, left, open, right, troubled, up }
@@ -116,4 +118,18 @@ test "a narrow window keeps the names and the trouble, and doesn't chart part of
 test "a very deep tree leaves room for the table" {
   sites = List.filled_by(200, n => store("s{n}", if n == 0 { none } else { "s{n - 1}" }))
   expect open(plan_of(sites)).shows("s3 0 4 1")
+}
+
+test "every reason for a failed save is whole, as the window is resized" (name: Text) {
+  var shown = open(troubled())
+  for reason in FsError.all {
+    shown.state.report_not_saved(io.Error { path: "{name}/".repeat(120), reason })
+    for columns in [120, 10, 80] {
+      shown.session.resize((columns, 24))
+      shown.press("")
+      if columns >= 80 {
+        expect shown.text.contains("Not saved: \"…") and shown.text.contains("/\": {reason}")
+      }
+    }
+  }
 }
