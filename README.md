@@ -22,10 +22,15 @@ The example's places are real and its numbers are made up. Press `s` and Enter t
 
 A plan is JSON like [the example](examples/rwanda.json), and a file that doesn't exist yet starts an empty one. Demand is in doses a week, the reserve is in doses, and space is in boxes. Ctrl-C or a closed terminal leaves any unsaved changes in unsaved-plan.json, in the working folder. If that name is taken, they go in unsaved-plan-2.json, and so on.
 
-[NOTES.md](NOTES.md) says how deliveries are worked out. Read its open questions before you buy a refrigerator.
+## Before you buy a refrigerator
+- Boxes that a store passes on in the week that they arrive need no refrigerator space, since they stay in their cold boxes. That is why shifting a delivery week can relieve a store.
+- Crowding is judged only on the 52 settled weeks shown. A store that just fits in those can be overfull during a changeover, or in a later year.
+
+[NOTES.md](NOTES.md) says how deliveries are worked out.
 
 ## What a suggestion covers
-Accepted shifts take effect together, in week 1. Until then each site is on its *running week*, the first delivery week that it had before any suggestion moved it. A suggestion causes no shortage, either in that changeover or once it has settled, and nor do several accepted one after another. There are limits:
+Accepted shifts take effect together, in week 1. Until then each site is on its *running week*, the first delivery week that it had before any suggestion moved it. A suggestion causes or deepens no shortage, either in that changeover or once it has settled, and nor do several accepted one after another. There are limits:
+- Shortages are looked for over ten years. The leftovers in opened boxes can take longer than that to repeat, so a later one is possible.
 - Changes made by hand aren't checked. If you change a site's interval or first week, the week on screen counts as already running.
 - A reopened plan counts as already running, since its file has no running weeks. So ask for all the shifts that will start together before you quit.
 - The screen and the calendar show the settled year. The first deliveries after a shift can differ in size from the calendar's.
@@ -43,11 +48,11 @@ The proofs are about calls that return. They stop short of drawing the screen an
 **Bad weeks**
 - A site's lists of short and overfull weeks have every such week of the year, once, and nothing else. One is enough for it to count as short or overfull.
 - Its peak is the smallest refrigerator that would do, and a level's peak and space are the sums of its sites'.
-- The figures that the screen is given are those of the current plan. Drawing them is only tested.
+- The figures that the screen is given are those of the current plan's settled year. Drawing them is only tested.
 
 **Suggestions**
-- A search keeps nothing that turns away more patients or leaves more boxes unsent, at any site in any week of the year shown or the nine after it. Nor does it add to a site's excess boxes, in its worst week or over the year. That's because each candidate is replayed and checked as the program runs. The check is proved right, and so is that nothing skips it.
-- Shortages are compared in that way both once settled and in the changeover from the running weeks.
+- A search keeps nothing that turns away more patients or leaves more boxes unsent, at any site in any week of the year shown or the nine after it. Nor does it add to a site's excess boxes, in its worst week or over the settled year. That's because each candidate is replayed and checked as the program runs. The check is proved right, and so is that nothing skips it.
+- Shortages are compared in that way both once settled and in the changeover from the running weeks. A search starts from the plan on screen, and accepting it leaves the running weeks alone, so suggestions accepted one after another are safe together. That the running weeks are the right ones is only tested.
 - A search changes nothing but delivery weeks. Its list of shifts has every site that changes, with the right weeks, and accepting it gives the plan that was checked. The dialog that shows the list is only tested.
 
 **Plans and files**
@@ -58,8 +63,8 @@ The proofs are about calls that return. They stop short of drawing the screen an
 
 ## What's only tested
 Most of these run on generated plans of up to eight sites, with any interval.
-- That each site has the right running week after a change by hand, an undo or a save.
-- Who is served first and a dose's time on the way are compared with a model that moves one dose at a time.
+- Who is served first and a dose's time on the way are compared with a model that moves one dose at a time. That model also plays the changeover of accepted suggestions.
+- That each site has the right running week after opening, a change by hand, an undo or a save.
 - That each bad week reaches the heading, the table, `n`, the chart and the ledger, even a single week that is off by one dose or one box. A window of under about 60 columns, or figures in the billions, can squeeze out the table's names and cut its figures short. The ledger then leaves out the doses, and still names each bad week.
 - That Enter makes just the shifts that the dialog lists, that they're in the store's branch, and that they lower its peak as promised. A suggestion needn't be the best one, and the search can miss one.
 - That each key changes only what it should, and can be undone.
