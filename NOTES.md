@@ -1,21 +1,31 @@
 # Notes
 
 ## Open questions
-There are none.
+- Is a name that differs only in case a difference between the plans? That happens if Clinic is removed and "clinic" is added. For now it's the same site, with its stock, and `p` lists the new spelling as a changed detail.
+- Should `s` also wait for `p` if every site on screen is new, and the plan in force has only removed ones? For now it waits only while the plan in force is empty.
 
 ## Rules that must always hold
 1. Shipments are whole boxes, and every box that leaves a store arrives at a site that it supplies.
 2. Stock always equals what came in minus what went out, and is never below zero.
-3. Any week with a shortage or an overfull refrigerator is shown.
+3. Any short or overfull week of either year is shown, and its site is counted whichever year is on screen.
 4. A suggested shift never causes or deepens a shortage at any site in any week of the next ten years, whether in the changeover or once settled.
-5. That also holds for several suggestions accepted one after another.
+5. That also holds for several suggestions accepted one after another, even if the plan is saved and reopened between them.
 6. Every site is supplied by one store or from outside, and never by itself or a site below it.
-7. The calendar that I save has exactly the deliveries of the plan on my screen.
+7. The calendar that I save has exactly the deliveries of the plan and the year on my screen.
 8. A save never leaves my plan half written, and a file that can't be read is left alone.
+9. Every site opens the first year with exactly the doses that the plan in force leaves it.
+10. Saving and reopening changes neither year.
 
 ## Other rules
 - There is one vaccine and one size of box. Weeks are numbered 1 to 52, and have no dates.
-- The table, chart, ledger and calendar show the settled year. Its week 1 opens with what the same plan leaves after running for a year, from one full delivery of whole boxes at every site.
+- The plan in force is what runs today, and the plan on screen takes over in week 1. Changes and accepted suggestions touch only the plan on screen, except that a new box size or a rename applies to both. If an edit renames a site and changes other details, only the name applies to both.
+- Sites are matched between the plans by name, ignoring case. A rename is refused if the plan in force has another site of that name. Adding a site of that name isn't refused, and makes it the same site.
+- `p` lists each site added, each removed with the doses with which it would have opened week 1, and each changed detail with its old and new value. Putting the plan on screen in force is an unsaved change, which can be undone.
+- The plan's file, and a file of unsaved changes, has `in_force` only while the plans differ. A file without it is in force as it stands, and a new plan has no sites in force. A bad `in_force`, even a null, is refused with a reason that names it.
+- The settled year opens with what the same plan leaves after running for a year, from one full delivery of whole boxes at every site.
+- The first year is the plan on screen, played from the stock with which the plan in force opens its own settled year. Doses keep their ages. A site that isn't in force opens with nothing, and a removed site's doses leave with it.
+- The heading's counts, table, levels, chart, ledger, `n` and calendar are of the year shown, which is the settled year on opening. Switching isn't a change, and undo doesn't switch back. The +/- column compares the year shown, before and after the last change.
+- The screen always names the year shown, and so does the message for a saved calendar. While the plans differ, the heading also counts the other year's overfull and short sites.
 - A shipment arrives in the week that it leaves, so a box can go down the whole tree in one week.
 - Boxes that a store passes on in the week that they arrive need no refrigerator space.
 - A site orders enough whole boxes to top it up to its reserve plus one interval of average demand, its own and that of every site below it. It doesn't look at its clinics' calendar, so a store can run short when their deliveries bunch up. It doesn't look at its refrigerator either, so the peak is the space that it needs. An opened box counts toward a store's stock, though it can't be sent.
@@ -24,12 +34,11 @@ There are none.
 - A site is short in a week if its patients lack a dose, or it can't send a box that was ordered. Dipping into the reserve isn't a shortage.
 - An opened box takes as much space as a full one. A refrigerator that is exactly full isn't overfull, and nothing is thrown away from one that is.
 - A level's peak is the sum of its sites' peaks, even if those fall in different weeks.
-- Time on the way runs from the week that a dose enters the tree, and includes its wait at the clinic. The oldest doses go first, and none expires. A `+` after an age means that the dose is older than the replay can tell.
+- Time on the way runs from the week that a dose enters the tree, and includes its wait at the clinic. The oldest doses go first, even if they arrived last, and none expires. A `+` after an age means that the dose is older than the replay can tell.
 - A store is crowded if it's overfull in some week. A suggestion shifts that store or the sites that it supplies, with or without their own branches. It has to lower the store's peak, and may not add to any site's excess boxes, in its worst week or over the year.
-- Crowding is judged only on the 52 settled weeks shown. Shortages are looked for over ten years, and no further.
+- `s` switches to the settled year, and crowding is judged only on its 52 weeks. Shortages are looked for over ten years, and no further. While no site is in force, `s` only says to press `p` first.
 - A suggestion's shifts are checked together. Accepted shifts take effect together, in week 1. Making only some of them by hand isn't covered.
-- A site's running week is the first delivery week that it had before any suggestion moved it. Opening a plan, adding a site, or changing a site's interval or first week by hand makes the week on screen its running week. Other changes, and saving, leave running weeks alone. Undo brings back the earlier ones.
-- A plan's changeover is its replay with every site on its running week in the year before week 1, and on its planned week from week 1.
+- A plan's changeover is its first year and the nine after it. A change by hand doesn't count as running until it's put in force.
 - A suggestion may not turn away more patients, or leave more boxes unsent, than the plan on screen, at any site in any week. Their changeovers are compared, and so are their settled rhythms. A shift that fails is refused, and no bridging delivery is added.
 - The calendar has a row for every order, even one that can't be filled, and none for a delivery week in which nothing is needed. It replaces an earlier calendar without asking, but never the plan.
 - Saving the plan asks first if something else has changed the file.
