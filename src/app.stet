@@ -3,6 +3,7 @@ import io
 import ./form { Form, Mistake }
 import ./outlook { Outlook }
 import ./plan { Name, Plan, PlanError, Site, Weeks, max_amount, weeks_in_year }
+import ./plans { NameInForce, Plans }
 import ./search { Search }
 
 // Every mode but `tree` is a dialog about the selected site or the whole plan.
@@ -24,11 +25,12 @@ pub type Request = save_plan | overwrite_plan | save_calendar
 // screen.
 pub type Notice = plain(Text) | failed_save(io.Error)
 
-// A plan that undo can go back to, with its running weeks and the site that was selected in it.
-pub data Version { plan: Frozen<Plan>, running_by_name: Frozen<Map<Name, Weeks>>, selected: Size }
+// Plans that undo can go back to, with their running weeks and the site that was selected.
+pub data Version { plans: Frozen<Plans>, running_by_name: Frozen<Map<Name, Weeks>>, selected: Size }
 
 // What's large is frozen, because the whole state is copied at each key press.
 pub data App {
+  plans: Frozen<Plans>,
   outlook: Frozen<Outlook>,
   // Each site's peak before the last change, by name.
   earlier_peaks: Frozen<Map<Text, Size>> = Frozen.of(Map()),
@@ -41,16 +43,18 @@ pub data App {
   notice: Notice = :plain(""),
   // Why the open form was refused.
   mistake: Text = "",
-  // The plan as it was last read or saved.
-  saved: Frozen<Plan>,
+  // The plans as they were last read or saved.
+  saved: Frozen<Plans>,
   request: Request? = none,
   // The program ends as soon as this is true and the plan is saved.
   wants_to_quit: Bool = false,
 }
 
-pub fn App.new(take opened: Plan) -> App {
-  running_by_name = Frozen.of(Map.of(opened.sites(), site => (site.name, site.first_week)))
-  App { running_by_name, saved: Frozen.of(opened), outlook: Frozen.of(Outlook.of(opened)) }
+pub fn App.new(take opened: Plans) -> App {
+  tree = copy opened.on_screen
+  running_by_name = Frozen.of(Map.of(tree.sites(), site => (site.name, site.first_week)))
+  saved = Frozen.of(opened)
+  App { running_by_name, plans: saved, saved, outlook: Frozen.of(Outlook.of(tree)) }
 }
 
 pub fn App.plan(self) -> read Plan { @outlook.year.plan }
@@ -102,11 +106,12 @@ pub fn App.peak_change(self, at: Size) -> Int {
 }
 
 // Replays a new plan, and says what that did to the stores, which may be off the screen.
-fn App.show_plan(edit self, take next: Plan, selected: Size, what_happened: Str) {
+fn App.show_plan(edit self, take next: Plans, selected: Size, what_happened: Str) {
   var peaks = Map<Text, Size>()
   for at, node in @plan().nodes { peaks[node.site.name] = @outlook.standings[at].peak }
   @earlier_peaks = Frozen.of(peaks)
-  @outlook = Frozen.of(Outlook.of(next))
+  @outlook = Frozen.of(Outlook.of(next.on_screen))
+  @plans = Frozen.of(next)
   @selected = selected
 
   var changes = List<Text>()
@@ -123,15 +128,11 @@ fn App.show_plan(edit self, take next: Plan, selected: Size, what_happened: Str)
   }
 }
 
-fn App.change_plan(edit self, take next: Plan, selected: Size, what_happened: Str) {
+fn App.change_plan(edit self, take next: Plans, selected: Size, what_happened: Str) {
   @close_dialog()
-  if next == @plan() { return }
+  if next == @plans.value { return }
 
-  @history.push(Version {
-    plan: Frozen.of(@plan()),
-    running_by_name: @running_by_name,
-    selected: @selected,
-  })
+  @history.push(Version { plans: @plans, running_by_name: @running_by_name, selected: @selected })
 
   @show_plan(next, selected, what_happened)
 }
@@ -143,15 +144,15 @@ pub fn App.undo(edit self) {
   }
 
   @running_by_name = earlier.running_by_name
-  @show_plan(earlier.plan.value, earlier.selected, "Undone.")
+  @show_plan(earlier.plans.value, earlier.selected, "Undone.")
 }
 
 // Goes on to a plan in which the planner has added `site`, or put it in place of the selected one.
-fn App.change_site(edit self, take next: Plan, site: Site, is_new: Bool, what_happened: Str) {
+fn App.change_site(edit self, take next: Plans, site: Site, is_new: Bool, what_happened: Str) {
   keeps_rhythm =
     not is_new and site.interval == @site().interval and site.first_week == @site().first_week
   running_week = if keeps_rhythm { @running_week(@site()) } else { site.first_week }
-  at = next.find(site.name) else panic("the site was just put in the plan")
+  at = next.on_screen.find(site.name) else panic("the site was just put in the plan")
   @change_plan(next, at, what_happened)
   @running_by_name.edit_value(weeks => { weeks[site.name] = running_week })
 }
@@ -159,7 +160,7 @@ fn App.change_site(edit self, take next: Plan, site: Site, is_new: Bool, what_ha
 // For changes that keep the site's name and kind, and give it a supplier that it may have.
 fn App.adjust_site(edit self, take site: Site, what_happened: Str) {
   next = @plan().with_site(@selected, site) catch e { panic("{e.message()}") }
-  @change_site(next, site, is_new: false, what_happened)
+  @change_site(@plans.with_on_screen(next), site, is_new: false, what_happened)
 }
 
 pub fn App.change_interval(edit self, weeks: Int) {
@@ -213,11 +214,14 @@ pub fn App.begin_adding(edit self) {
 pub fn App.submit_site(edit self, typed: Form, is_new: Bool) {
   site = typed.site() catch e { return @refuse(e.message) }
   next = (if is_new {
-    Plan.of(@plan().doses_per_box, @plan().sites() + [site])
+    @plans.with_on_screen(Plan.of(@plan().doses_per_box, @plan().sites() + [site]))
   } else {
-    @plan().with_site(@selected, site)
+    @plans.with_site(@selected, site)
   }) catch e {
-    return @refuse(e.message())
+    return match e {
+      PlanError(problem) => @refuse(problem.message())
+      NameInForce(other) => @refuse("the plan in force has another site called {other.name}")
+    }
   }
 
   @change_site(next, site, is_new, if is_new { "Added." } else { "Changed." })
@@ -225,7 +229,7 @@ pub fn App.submit_site(edit self, typed: Form, is_new: Bool) {
 
 pub fn App.submit_box_size(edit self, typed: Str) {
   doses = form.whole_number("box size", typed, 1, max_amount) catch e { return @refuse(e.message) }
-  @change_plan(@plan().with_box_size(doses), @selected, "Changed the box size.")
+  @change_plan(@plans.with_box_size(doses), @selected, "Changed the box size.")
 }
 
 fn App.refuse(edit self, reason: Str) { @mistake = "Not changed: {reason}." }
@@ -239,7 +243,7 @@ pub fn App.remove_site(edit self) {
 
   others = @plan().sites().filter(site => site.name != name)
   next = Plan.of(@plan().doses_per_box, others) catch e { panic("{e.message()}") }
-  @change_plan(next, max(@selected - 1, 0), "Removed {name}.")
+  @change_plan(@plans.with_on_screen(next), max(@selected - 1, 0), "Removed {name}.")
 }
 
 // Searches for the selected store if it's overfull, or else for the next one that is.
@@ -274,10 +278,10 @@ pub fn App.accept_shifts(edit self, found: Search) {
   claim identical(@running_by_name, old @running_by_name)
 
   count = found.shifts().size.with_noun("shift", "shifts")
-  @change_plan(found.best.plan, found.store, "Made {count}.")
+  @change_plan(@plans.with_on_screen(found.best.plan), found.store, "Made {count}.")
 }
 
-pub fn App.has_unsaved_changes(self) -> Bool { @plan() != @saved.value }
+pub fn App.has_unsaved_changes(self) -> Bool { @plans.value != @saved.value }
 
 pub fn App.ask_to_quit(edit self) {
   @wants_to_quit = true
@@ -285,7 +289,7 @@ pub fn App.ask_to_quit(edit self) {
 }
 
 pub fn App.report_saved(edit self) {
-  @saved = Frozen.of(@plan())
+  @saved = @plans
   @mode = :tree
   @notice = :plain("Saved the plan.")
 }

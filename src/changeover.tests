@@ -4,9 +4,8 @@ import ./helpers { clinic, store }
 import ./model { changeover_shortages }
 import ./plan { Amount, Name, Plan, Site, Weeks }
 import ./plan_file
-import ./screen { Screen, down, end, escape, left, open, right, up }
+import ./screen { Screen, clear, down, end, escape, left, open, right, up }
 
-const clear = "\x15"
 const example: [u8] = embed "../examples/rwanda.json"
 
 fn depot(name: Name, first_week: Weeks, reserve: Amount, space: Amount) -> Site {
@@ -84,7 +83,7 @@ test "a week that was set by hand counts as running" {
 }
 
 test "the example's suggestion is safe in its changeover" {
-  var shown = open(plan_file.decode(example))
+  var shown = open(plan_file.decode(example).on_screen)
   shown.press("s")
   shown.finish_search()
   expect shown.shows("Busogo every 4 weeks from week 1, not 3")

@@ -4,6 +4,7 @@ import ./app { App }
 import ./calendar
 import ./plan { Plan }
 import ./plan_file
+import ./plans { Plans }
 
 // Where unsaved changes go if the program is stopped from outside, unless the name is taken.
 pub const rescue_name = "unsaved-plan.json"
@@ -13,8 +14,11 @@ pub data Paths { plan: Path, calendar: Path }
 data ChangedElsewhere {}
 
 // A file that isn't there yet is an empty plan.
-pub fn load(path: Path) -> Plan {
-  contents = io.read(path) catch io.Error { reason: :missing, .. } { return Plan.empty() }
+pub fn load(path: Path) -> Plans {
+  contents = io.read(path) catch io.Error { reason: :missing, .. } {
+    return Plans.in_force_as_it_stands(Plan.empty())
+  }
+
   plan_file.decode(contents)
 }
 
@@ -36,7 +40,7 @@ fn save_plan(edit state: App, path: Path, overwrites: Bool) {
       fail ChangedElsewhere {}
     }
 
-    plan_file.encode(state.plan()).into_bytes()
+    plan_file.encode(state.plans).into_bytes()
   }) catch e {
     return match e {
       ChangedElsewhere(_) => state.mode = :confirming_overwrite
@@ -47,7 +51,7 @@ fn save_plan(edit state: App, path: Path, overwrites: Bool) {
   state.report_saved()
 }
 
-fn holds(contents: [u8], expected: Plan) -> Bool {
+fn holds(contents: [u8], expected: Plans) -> Bool {
   found = plan_file.decode(contents) catch _ { return false }
   found == expected
 }
@@ -75,7 +79,7 @@ fn save_calendar(edit state: App, paths: Paths) {
 }
 
 // Returns the name of the new file. An earlier one may be the only copy of someone's work.
-pub fn rescue(unsaved: Plan) -> Path {
+pub fn rescue(unsaved: Plans) -> Path {
   contents = plan_file.encode(unsaved)
   var path: Path = rescue_name, number = 1
   while not as_cleanup(() => save_if_free(path, contents)) {

@@ -3,14 +3,20 @@ import tasks
 import extra/tui
 import server/scenarios { HostProcess, becomes_true, read_file, start_command, write_file }
 import ./changeover { three_levels }
-import ./helpers { two_districts }
+import ./helpers { plan_of, store_and_clinic, two_districts }
 import ./main as program
 import ./replay { Replay }
 
 const example: [u8] = embed "../examples/rwanda.json"
 
+fn file_of(tree: Plan) -> Text { plan_file.encode(Plans.in_force_as_it_stands(tree)) }
+
+fn saved_plans(name: Str = "plan.json") -> Plans {
+  plan_file.decode(read_file(name) else panic("there's no {name}"))
+}
+
 fn with_plan(scene: fn()) {
-  original = plan_file.encode(two_districts())
+  original = file_of(two_districts())
   scenarios.run(program.main, autostart: false, files: [("plan.json", original)], scene)
 }
 
@@ -40,8 +46,7 @@ fn start(arguments: Str = "plan.json") -> HostProcess {
 
 // The keys + and - change this, since Central is selected at the start.
 fn central_interval(name: Str = "plan.json") -> Int {
-  saved = plan_file.decode(read_file(name) else panic("there's no {name}"))
-  saved.nodes[0].site.interval
+  saved_plans(name).on_screen.nodes[0].site.interval
 }
 
 test "nothing is saved until w, and then the plan opens as it was left" with scenarios {
@@ -59,7 +64,7 @@ test "nothing is saved until w, and then the plan opens as it was left" with sce
 test "saved shifts aren't running yet, but those in a reopened plan are" with scenarios {
   is_reopened = each(false, true)
   with_plan(() => {
-    write_file("plan.json", plan_file.encode(three_levels()))
+    write_file("plan.json", file_of(three_levels()))
     var running = start()
     press(running, "\x1b[Bs", "make these shifts")
     press(running, "\rw", "Saved the plan.")
@@ -67,7 +72,7 @@ test "saved shifts aren't running yet, but those in a reopened plan are" with sc
     press(running, "\x1b[As", "make these shifts")
     press(running, "\r", "Central 6→2")
     press(running, "w", "Saved the plan.")
-    saved = plan_file.decode(read_file("plan.json") else panic("there's no plan"))
+    saved = saved_plans().on_screen
     weeks = saved.first_weeks()
     if is_reopened { expect weeks == [3, 3, 3] } else { expect weeks is [1, 1, 1] | [2, 2, 2] }
   })
@@ -96,7 +101,7 @@ test "after choosing to stay, a save doesn't quit" with scenarios {
 test "a new plan's file is made at the first save" with scenarios {
   with_plan(() => {
     press(start("new.json"), "aEast\t0\t\t\t\t9\rw", "Saved the plan.")
-    expect central_interval("new.json") == 4
+    expect central_interval("new.json") == 4 and saved_plans("new.json").in_force.nodes.is_empty()
   })
 }
 
@@ -119,6 +124,31 @@ test "of two planners who save at once, one is asked before overwriting the othe
     expect central_interval() != interval
     press(planners[second], "o", "Saved the plan.")
     expect central_interval() == interval
+  })
+}
+
+test "a file in which only in_force was changed isn't overwritten without asking" with scenarios {
+  with_plan(() => {
+    running = start()
+    write_file("plan.json", plan_file.encode(Plans.new(two_districts(), plan_of([]))))
+    press(running, "+w", "Something else has changed the file")
+  })
+}
+
+test "a file whose in_force lacks a supplier is refused and left alone" with scenarios {
+  with_plan(() => {
+    write_file("plan.json", file_of(store_and_clinic()))
+    running = start()
+    running.type_text("b\x15200\re\x15Depot\rwq")
+    expect running.wait_for_exit(1s) == 0
+    saved = read_file("plan.json") else panic("there's no plan")
+    expect saved.contains("Depot") and not saved.contains("in_force")
+
+    spoiled = saved.replace("\n]}", "\n],\"in_force\":[{saved.lines()[2]}]}")
+    write_file("plan.json", spoiled)
+    again = start_command("plan.json", has_terminal: true)
+    expect again.wait_for_exit(1s) == 1 and read_file("plan.json") == spoiled
+    expect again.terminal_output().contains(`"in_force": there is no supplier called Depot`)
   })
 }
 
@@ -145,6 +175,7 @@ test "changes are rescued at a hangup or Ctrl-C, and the plan is left alone" wit
     if each(true, false) { running.signal(:hup) } else { running.type_text("\x03") }
     _ = running.wait_for_exit(10s)
     expect central_interval() == 4 and central_interval(rescue_name) == 5
+    expect saved_plans(rescue_name).in_force.value == two_districts()
   })
 }
 
@@ -195,7 +226,7 @@ test "each calendar replaces the last, and has just the deliveries of the plan b
     for change in ["", "+", "\x1b[B\x1b[Bm\x1b[B\r", "x", "u", "b0\r"] {
       press(running, "{change}c", "Saved the delivery calendar")
       press(running, "w", "Saved the plan.")
-      saved = plan_file.decode(read_file("plan.json") else panic("there's no plan"))
+      saved = saved_plans().on_screen
       expected = calendar.to_csv(Replay.of(saved))
       expect read_file("calendar.csv") == expected and expected != earlier
       earlier = expected

@@ -1,8 +1,6 @@
 import ./helpers { clinic, plan_of, two_districts }
 import ./plan { Plan, Site }
-import ./screen { down, escape, open }
-
-const clear = "\x15"
+import ./screen { clear, down, escape, open }
 
 test "a tree can be built from nothing" {
   var shown = open(Plan.empty())

@@ -26,6 +26,16 @@ pub fn two_districts() -> Plan {
   ])
 }
 
+// Store opens week 1 with 400 doses, and Clinic with 200.
+pub fn store_and_clinic() -> Plan {
+  Plan.of(100, [
+    Site { ..store("Store", space: 9), reserve: 400 },
+    Site { ..clinic("Clinic", "Store", 100, first_week: 2), reserve: 100, space: 5 },
+  ]) catch e {
+    panic("{e.message()}")
+  }
+}
+
 type Few = Int where 0 <= it <= 7
 
 // A generated site, with numbers small enough for a model to follow every dose.

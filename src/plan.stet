@@ -77,6 +77,10 @@ fn is_name(text: Str) -> Bool {
     and text.chars.all(char => char is not '\n' | '\t' and not char.is_unsafe_to_print())
 }
 
+pub fn is_same_name(first: Str, second: Str) -> Bool {
+  unicode.name_key(first) == unicode.name_key(second)
+}
+
 pub fn Plan.empty() -> Plan { Plan { doses_per_box: 100, nodes: [] } }
 
 pub fn Plan.of(doses_per_box: BoxSize, sites: [Site]) -> Plan {

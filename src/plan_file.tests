@@ -12,7 +12,7 @@ fn refusal(text: Str) -> Text {
 }
 
 test "a site may leave out its supplier and first week" {
-  expect decode(one_clinic).sites()
+  expect decode(one_clinic).on_screen.sites()
     == [Site { name: "Gahini", kind: :clinic, demand: 7, interval: 4, reserve: 5, space: 3 }]
 }
 
@@ -26,9 +26,47 @@ test "a mistake in the file is named" {
     == "there is no supplier called East"
 }
 
-test "a saved plan reads back the same" (box: u8, sketches: List<Sketch>, site: Site) {
+fn with_in_force(list: Str) -> Text { one_clinic.replace("]}", "], \"in_force\": {list}}") }
+
+test "a file without in_force is in force as it stands, and with an empty one nothing is" {
+  expect not decode(one_clinic).differ()
+  expect decode(with_in_force("[]")).in_force.nodes.is_empty()
+}
+
+test "a bad in_force is refused, with a reason that names it" {
+  site = `{"name": "A", "kind": "store", "demand": 7, "interval": 4, "reserve": 5, "space": 3}`
+  expect refusal(with_in_force("[{site}]")) == "accepted"
+
+  // A file that isn't JSON at all has no fields to name.
+  expect refusal(with_in_force("[{site.replace("7,", "7")}]")).contains("syntax error at line 3")
+
+  list = each(
+    "null",
+    "3",
+    site,
+    "[{site}, {site.replace("A", "a")}]",
+    "[{site.replace("7", "-7")}]",
+    "[{site.replace("space", "room")}]",
+    "[{site.replace("4", `4, "first_week": 5`)}]",
+    "[{site.replace("4", `4, "supplier": "A"`)}]",
+    "[{site.replace("4", `4, "supplier": "Gahini"`)}]",
+  )
+  expect refusal(with_in_force(list)).contains("in_force")
+}
+
+test "saved plans read back the same, and have in_force only if they differ" (
+  box: u8,
+  sketches: List<Sketch>,
+  earlier: List<Sketch>,
+  site: Site,
+) {
   tree = sketched(box, sketches)
-  expect decode(encode(tree)) == tree
-  alone = Plan.of(1, [Site { ..site, supplier: none }])
-  expect decode(encode(alone)) == alone
+  alone = Plan.of(tree.doses_per_box, [Site { ..site, supplier: none }])
+  for on_screen in [tree, alone] {
+    for in_force in [tree, alone, sketched(box, earlier)] {
+      both = Plans.new(on_screen, in_force)
+      expect decode(encode(both)) == both
+      expect encode(both).contains(`],"in_force":[`) == (on_screen != in_force)
+    }
+  }
 }

@@ -3,6 +3,7 @@ import extra/term_ui as ui
 import ./app { App }
 import ./helpers { clinic, plan_of, store }
 import ./plan { Plan, Site }
+import ./plans { Plans }
 import ./view
 
 pub const up = "\x1b[A"
@@ -11,10 +12,13 @@ pub const left = "\x1b[D"
 pub const down = "\x1b[B"
 pub const end = "\x1b[F"
 pub const escape = "\x1b"
+pub const clear = "\x15"
 
 pub data Screen { state: App, session: ui.Session, text: Text = "" }
 
-pub fn open(take opened: Plan) -> Screen {
+pub fn open(opened: Plan) -> Screen { open_both(Plans.in_force_as_it_stands(opened)) }
+
+pub fn open_both(take opened: Plans) -> Screen {
   var screen = Screen { state: App.new(opened), session: ui.Session.new((80, 24)) }
   screen.press("")
   screen
