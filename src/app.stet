@@ -1,5 +1,6 @@
 // The state of the interface, and what the planner can do to it. Nothing here uses a port.
 import io
+import ./differences
 import ./form { Form, Mistake }
 import ./outlook { Outlook }
 import ./plan { Name, Plan, PlanError, Site, Weeks, max_amount, weeks_in_year }
@@ -15,6 +16,7 @@ pub type Mode =
   | editing(Form, is_new: Bool)
   | sizing_box(typed: Text)
   | searching(Search)
+  | comparing(differences: Frozen<List<Text>>)
   | confirming_quit
   | confirming_overwrite
 
@@ -133,7 +135,6 @@ fn App.change_plan(edit self, take next: Plans, selected: Size, what_happened: S
   if next == @plans.value { return }
 
   @history.push(Version { plans: @plans, running_by_name: @running_by_name, selected: @selected })
-
   @show_plan(next, selected, what_happened)
 }
 
@@ -244,6 +245,18 @@ pub fn App.remove_site(edit self) {
   others = @plan().sites().filter(site => site.name != name)
   next = Plan.of(@plan().doses_per_box, others) catch e { panic("{e.message()}") }
   @change_plan(@plans.with_on_screen(next), max(@selected - 1, 0), "Removed {name}.")
+}
+
+pub fn App.begin_comparing(edit self) {
+  if @plans.differ() {
+    @mode = :comparing(Frozen.of(differences.list(@plans)))
+  } else {
+    @notice = :plain("This plan is already in force.")
+  }
+}
+
+pub fn App.put_in_force(edit self) {
+  @change_plan(Plans.in_force_as_it_stands(@plan()), @selected, "This plan is now in force.")
 }
 
 // Searches for the selected store if it's overfull, or else for the next one that is.

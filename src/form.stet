@@ -25,7 +25,7 @@ pub fn Form.for_new_site(take supplier: Text?) -> Form {
   Form { name: "", is_store: supplier is none, supplier, numbers: ["", "4", "1", "0", ""] }
 }
 
-fn value_of(site: Site, field: Field) -> Int {
+pub fn value_of(site: Site, field: Field) -> Int {
   match field {
     :demand => site.demand
     :interval => site.interval

@@ -158,6 +158,13 @@ pub fn Plan.first_weeks(self) -> List<Weeks> { @nodes.map(node => node.site.firs
 
 pub fn Plan.find(self, name: Str) -> Size? { @nodes.find_where(node => node.site.name == name) }
 
+// Returns where each site is in another plan, or none if that has no site of its name.
+pub fn Plan.positions_in(self, other: Plan) -> List<Size?> {
+  var positions = Map<Text, Size>()
+  for at, node in other.nodes { positions[unicode.name_key(node.site.name)] = at }
+  @nodes.map(node => positions.get(unicode.name_key(node.site.name)))
+}
+
 // If the site has a new name, the sites that it supplies follow it.
 pub fn Plan.with_site(self, at: Size, site: Site) -> Plan {
   var sites = @sites()

@@ -34,6 +34,7 @@ pub fn show(edit state: App) {
   if state.has_sites() { site_keys(edit state) }
   if ui.is_pressed(:char('a')) { state.begin_adding() }
   if ui.is_pressed(:char('b')) { state.mode = :sizing_box("{state.plan().doses_per_box}") }
+  if ui.is_pressed(:char('p')) { state.begin_comparing() }
   if ui.is_pressed(:char('u')) { state.undo() }
   if ui.is_pressed(:char('w')) { state.request = :save_plan }
   if ui.is_pressed(:char('c')) { state.request = :save_calendar }
@@ -50,6 +51,7 @@ pub fn show(edit state: App) {
     :editing(typed, is_new) => form_view.site_dialog(edit state, typed, is_new)
     :sizing_box(typed) => form_view.box_dialog(edit state, typed)
     :searching(search) => search_view.dialog(edit state, search)
+    :comparing(lines) => differences_dialog(edit state, copy lines)
     :confirming_quit => quit_dialog(edit state)
     :confirming_overwrite => overwrite_dialog(edit state)
   }
@@ -112,6 +114,15 @@ fn ledger_dialog(edit state: App, row: Size) {
   title = "{state.site().name}: doses week by week"
   ui.dialog("ledger", title, width: :fill, height: :fill, () => {
     state.mode = :ledger(ledger_view.show(state.outlook, state.selected, row))
+    if ui.is_pressed(:escape, help: "close") { state.close_dialog() }
+    ui.key_help()
+  })
+}
+
+fn differences_dialog(edit state: App, lines: Frozen<List<Text>>) {
+  ui.dialog("differences", "Changes from the plan in force", width: :fixed(72), gap: 1, () => {
+    ui.scroll_list("lines", lines.size, height: :at_most(14), row => ui.text(lines[row]))
+    if ui.is_pressed(:enter, help: "put this plan in force") { state.put_in_force() }
     if ui.is_pressed(:escape, help: "close") { state.close_dialog() }
     ui.key_help()
   })
