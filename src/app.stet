@@ -3,8 +3,9 @@ import io
 import ./differences
 import ./form { Form, Mistake }
 import ./outlook { Outlook }
-import ./plan { Name, Plan, PlanError, Site, Weeks, max_amount, weeks_in_year }
+import ./plan { Plan, PlanError, Site, Weeks, max_amount, weeks_in_year }
 import ./plans { NameInForce, Plans }
+import ./replay { Replay }
 import ./search { Search }
 
 // Every mode but `tree` is a dialog about the selected site or the whole plan.
@@ -27,8 +28,8 @@ pub type Request = save_plan | overwrite_plan | save_calendar
 // screen.
 pub type Notice = plain(Text) | failed_save(io.Error)
 
-// Plans that undo can go back to, with their running weeks and the site that was selected.
-pub data Version { plans: Frozen<Plans>, running_by_name: Frozen<Map<Name, Weeks>>, selected: Size }
+// Plans that undo can go back to, with the site that was selected.
+pub data Version { plans: Frozen<Plans>, selected: Size }
 
 // What's large is frozen, because the whole state is copied at each key press.
 pub data App {
@@ -36,9 +37,6 @@ pub data App {
   outlook: Frozen<Outlook>,
   // Each site's peak before the last change, by name.
   earlier_peaks: Frozen<Map<Text, Size>> = Frozen.of(Map()),
-  // Each site's first week before any suggestion moved it. Names that are no longer in the plan
-  // stay here, and are given a new week if they come back.
-  running_by_name: Frozen<Map<Name, Weeks>>,
   history: List<Version> = [],
   selected: Size = 0,
   mode: Mode = :tree,
@@ -53,21 +51,12 @@ pub data App {
 }
 
 pub fn App.new(take opened: Plans) -> App {
-  tree = copy opened.on_screen
-  running_by_name = Frozen.of(Map.of(tree.sites(), site => (site.name, site.first_week)))
+  outlook = Frozen.of(Outlook.of(opened.on_screen))
   saved = Frozen.of(opened)
-  App { running_by_name, plans: saved, saved, outlook: Frozen.of(Outlook.of(tree)) }
+  App { plans: saved, saved, outlook }
 }
 
 pub fn App.plan(self) -> read Plan { @outlook.year.plan }
-
-pub fn App.running_weeks(self) -> List<Weeks> {
-  @plan().nodes.map(node => @running_week(node.site))
-}
-
-fn App.running_week(self, site: Site) -> Weeks {
-  @running_by_name.get(site.name) else panic("every site has a running week")
-}
 
 pub fn App.has_sites(self) -> Bool { not @plan().nodes.is_empty() }
 
@@ -134,7 +123,7 @@ fn App.change_plan(edit self, take next: Plans, selected: Size, what_happened: S
   @close_dialog()
   if next == @plans.value { return }
 
-  @history.push(Version { plans: @plans, running_by_name: @running_by_name, selected: @selected })
+  @history.push(Version { plans: @plans, selected: @selected })
   @show_plan(next, selected, what_happened)
 }
 
@@ -144,24 +133,19 @@ pub fn App.undo(edit self) {
     return
   }
 
-  @running_by_name = earlier.running_by_name
   @show_plan(earlier.plans.value, earlier.selected, "Undone.")
 }
 
 // Goes on to a plan in which the planner has added `site`, or put it in place of the selected one.
-fn App.change_site(edit self, take next: Plans, site: Site, is_new: Bool, what_happened: Str) {
-  keeps_rhythm =
-    not is_new and site.interval == @site().interval and site.first_week == @site().first_week
-  running_week = if keeps_rhythm { @running_week(@site()) } else { site.first_week }
+fn App.change_site(edit self, take next: Plans, site: Site, what_happened: Str) {
   at = next.on_screen.find(site.name) else panic("the site was just put in the plan")
   @change_plan(next, at, what_happened)
-  @running_by_name.edit_value(weeks => { weeks[site.name] = running_week })
 }
 
 // For changes that keep the site's name and kind, and give it a supplier that it may have.
 fn App.adjust_site(edit self, take site: Site, what_happened: Str) {
   next = @plan().with_site(@selected, site) catch e { panic("{e.message()}") }
-  @change_site(@plans.with_on_screen(next), site, is_new: false, what_happened)
+  @change_site(@plans.with_on_screen(next), site, what_happened)
 }
 
 pub fn App.change_interval(edit self, weeks: Int) {
@@ -225,7 +209,7 @@ pub fn App.submit_site(edit self, typed: Form, is_new: Bool) {
     }
   }
 
-  @change_site(next, site, is_new, if is_new { "Added." } else { "Changed." })
+  @change_site(next, site, if is_new { "Added." } else { "Changed." })
 }
 
 pub fn App.submit_box_size(edit self, typed: Str) {
@@ -261,9 +245,15 @@ pub fn App.put_in_force(edit self) {
 
 // Searches for the selected store if it's overfull, or else for the next one that is.
 pub fn App.begin_search(edit self) {
-  // A suggestion is measured against the plan on screen, from the weeks that are really running.
+  // A suggestion is measured against the plan on screen, from what the plan in force leaves it.
   claim if old @mode is :tree and @mode is :searching(begun) {
-    begun.before.plan == @plan() and begun.running_weeks.value == @running_weeks()
+    begun.before.plan == @plan()
+      and begun.stock.value == Replay.of(@plans.in_force.value).stock_left_for(@plan())
+  }
+
+  if @plans.in_force.nodes.is_empty() {
+    @notice = :plain("No site is in force yet, so press p first.")
+    return
   }
 
   @selected = @find_from(@selected, at => {
@@ -273,7 +263,8 @@ pub fn App.begin_search(edit self) {
     return
   }
 
-  @mode = :searching(Search.new(@outlook.year, @selected, @running_weeks()))
+  stock = Replay.of(@plans.in_force.value).stock_left_for(@plan())
+  @mode = :searching(Search.new(@outlook.year, @selected, stock))
 }
 
 pub fn App.continue_search(edit self) {
@@ -287,8 +278,8 @@ pub fn App.stop_search(edit self) {
 pub fn App.accept_shifts(edit self, found: Search) {
   claim @plan() == found.best.plan
 
-  // The shifts haven't happened yet, so the next suggestion starts from the same running weeks.
-  claim identical(@running_by_name, old @running_by_name)
+  // The shifts haven't happened yet, so the next suggestion starts from the same plan in force.
+  claim @plans.in_force.value == old @plans.in_force.value
 
   count = found.shifts().size.with_noun("shift", "shifts")
   @change_plan(@plans.with_on_screen(found.best.plan), found.store, "Made {count}.")

@@ -1,10 +1,11 @@
-// Suggestions have to be safe while the sites change from their running weeks to their new ones.
+// Suggestions have to be safe while the plan on screen takes over from the plan in force.
 import random
-import ./helpers { clinic, store }
+import ./helpers { clinic, first_weeks, store }
 import ./model { changeover_shortages }
 import ./plan { Amount, Name, Plan, Site, Weeks }
 import ./plan_file
-import ./screen { Screen, clear, down, end, escape, left, open, right, up }
+import ./plans { Plans }
+import ./screen { Screen, clear, down, end, escape, left, open, open_both, right, up }
 
 const example: [u8] = embed "../examples/rwanda.json"
 
@@ -24,7 +25,7 @@ pub fn three_levels() -> Plan {
   chain([depot("Central", 3, 200, 5), depot("District", 2, 200, 5)], 1, 100)
 }
 
-fn Screen.weeks(self) -> List<Weeks> { @state.plan().first_weeks() }
+fn Screen.weeks(self) -> List<Weeks> { first_weeks(@state.plan()) }
 
 fn Screen.choose(edit self, at: Size) { @press(up.repeat(@state.selected) + down.repeat(at)) }
 
@@ -75,11 +76,23 @@ test "two suggestions don't add up to a longer wait, even if the second is undon
   expect shown.shows("Central 6→2") and shown.weeks() is [1, 1, 1] | [2, 2, 2]
 }
 
-test "a week that was set by hand counts as running" {
+test "a week that was set by hand counts as running only once it's put in force" {
   var shown = open(three_levels())
   shown.press("{down}{down}{right}")
   shown.relieve(0)
+  expect shown.shows("Central 6→2") and shown.weeks() is [1, 1, 1] | [2, 2, 2]
+
+  shown.press("up\r")
+  shown.relieve(0)
   expect shown.shows("Made 2 shifts.") and shown.weeks() == [3, 3, 3]
+}
+
+test "while no site is in force, s only says to press p first" {
+  var shown = open(Plan.empty())
+  shown.press("aEast\t100\t\t\t\t3\rs")
+  expect shown.state.mode is :tree and shown.shows("No site is in force yet, so press p first.")
+  shown.press("p\rs")
+  expect shown.shows("Relieve East")
 }
 
 test "the example's suggestion is safe in its changeover" {
@@ -92,14 +105,14 @@ test "the example's suggestion is safe in its changeover" {
 }
 
 // Accepts a suggestion, if there is one, and has the model play the changeover with and without it.
-fn Screen.relieve_safely(edit self, at: Size, running_weeks: [Weeks]) {
+fn Screen.relieve_safely(edit self, at: Size, in_force: Plan) {
   before = copy @state.plan()
   @relieve(at)
   if @state.mode is not :tree { return @press(escape) }
   if @state.plan() == before { return }
 
-  earlier = changeover_shortages(before, running_weeks)
-  for row, now in changeover_shortages(@state.plan(), running_weeks) {
+  earlier = changeover_shortages(before, in_force)
+  for row, now in changeover_shortages(@state.plan(), in_force) {
     expect now.turned_away <= earlier[row].turned_away
     expect now.boxes_refused <= earlier[row].boxes_refused
   }
@@ -128,34 +141,43 @@ test "no run of suggestions causes or deepens a shortage in its changeover" (see
   tree = crowded_country(seed)
   var shown = open(tree)
   for at, node in reverse tree.nodes {
-    if node.site.kind is :store { shown.relieve_safely(at, tree.first_weeks()) }
+    if node.site.kind is :store { shown.relieve_safely(at, tree) }
   }
 }
 
-test "only a change by hand to a site's own rhythm makes the week on screen its running week" {
-  // A suggestion has just moved Clinic from week 1 to week 2. The weeks are in the screen's order.
-  (keys, running_weeks) = each(
-    ("", "3 2 1"),
-    ("{right}", "3 2 3"),
-    ("{left}{right}", "3 2 2"),
-    ("+", "3 2 2"),
-    ("e\t\t{clear}8\r", "3 2 2"),
-    ("e\t\t\t{clear}4\r", "3 2 4"),
-    ("{up}{right}", "3 3 1"),
-    ("e\r", "3 2 1"),
-    ("e Two\t0\t\t\t0\t0\r", "3 2 1"),
-    ("m{up}\r", "3 1 2"),
-    ("b0\r", "3 2 1"),
-    ("aAnnex\t5\t\t{clear}4\t\t9\r", "3 2 4 1"),
-    ("xaClinic\t5\t\t{clear}2\t\t9\r", "3 2 2"),
-    ("{right}u", "3 2 1"),
-    ("xu", "3 2 1"),
+test "no suggestion does from a plan in force that is unlike the one on screen" (seeds: [u32; 2]) {
+  tree = crowded_country(seeds[0])
+  in_force = crowded_country(seeds[1]).with_box_size(tree.doses_per_box)
+  var shown = open_both(Plans.new(tree, in_force))
+  for at, node in reverse tree.nodes {
+    if node.site.kind is :store { shown.relieve_safely(at, in_force) }
+  }
+}
+
+test "no change by hand moves a week in force" {
+  // A suggestion has just moved Clinic from week 1 to week 2.
+  keys = each(
+    "",
+    right,
+    "{left}{right}",
+    "+",
+    "e\t\t{clear}8\r",
+    "e\t\t\t{clear}4\r",
+    "{up}{right}",
+    "e\r",
+    "e Two\t0\t\t\t0\t0\r",
+    "m{up}\r",
+    "b0\r",
+    "aAnnex\t5\t\t{clear}4\t\t9\r",
+    "xaClinic\t5\t\t{clear}2\t\t9\r",
+    "{right}u",
+    "xu",
   )
   var shown = open(three_levels())
   shown.relieve(1)
   shown.press("{down}{keys}")
   expect shown.state.mode is :tree
-  expect shown.state.running_weeks().map(week => "{week}").join(" ") == running_weeks
+  expect first_weeks(shown.state.plans.in_force) == [3, 2, 1]
 }
 
 table Change | keys: Str {
@@ -165,41 +187,49 @@ table Change | keys: Str {
   move       | "m{end}{up}\r"
   add        | "anew\t3\t\t{clear}2\t\t99\r"
   remove     | "x"
+  enforce    | "p\r"
 }
 
-// Makes a change by hand, and works out the running weeks from the sites before and after it.
-fn Screen.change(edit self, at: Size, change: Change, edit running: Map<Name, Weeks>) {
+// Makes a change by hand, and returns the plan that should then be in force.
+fn Screen.change(edit self, at: Size, change: Change, in_force: Plan) -> Plan {
   @choose(at)
-  was = copy @state.site()
+  was = copy @state.site().name
   @press(change.keys)
-  if @state.mode is not :tree { return @press(escape) }
+  if @state.mode is not :tree { @press(escape) }
+  if change is :enforce { return @state.plan() }
+  if change is not :rename { return in_force }
 
-  now = @state.site()
-  match change {
-    :later | :lengthen | :add => running[now.name] = now.first_week
-    :rename => running[now.name] = running.get(was.name) else panic("it was in the plan")
-    :move | :remove => {}
+  var sites = in_force.sites()
+  for edit site in sites {
+    if site.name == was { site.name = @state.site().name }
+    if site.supplier == was { site.supplier = @state.site().name }
   }
+
+  Plan.of(in_force.doses_per_box, sites)
 }
 
-test "suggestions stay safe from the running weeks, with changes by hand between them" (
+test "suggestions stay safe from the plan in force, with changes and reopening between them" (
   seed: u32,
-  steps: [(u8, Change, Bool); 3],
+  steps: [(u8, Change, Bool, Bool); 3],
 ) {
-  var shown = open(crowded_country(seed))
-  var running = Map.of(shown.state.plan().sites(), site => (site.name, site.first_week))
-  for (choice, change, is_undone) in steps {
-    sites = shown.state.plan().sites()
-    weeks = sites.map(site => running.get(site.name) else panic("it has a week"))
-    expect shown.state.running_weeks() == weeks
-    shown.relieve_safely(choice % sites.size, weeks)
+  var in_force = crowded_country(seed)
+  var shown = open(in_force)
+  for (choice, change, is_undone, is_reopened) in steps {
+    at = choice % shown.state.plan().nodes.size
+    shown.relieve_safely(at, in_force)
 
-    earlier = copy running
     versions = shown.state.history.size
-    shown.change(choice % sites.size, change, edit running)
+    next = shown.change(at, change, in_force)
     if is_undone and shown.state.history.size > versions {
       shown.press("u")
-      running = earlier
+    } else {
+      in_force = next
     }
+
+    if is_reopened {
+      shown = open_both(plan_file.decode(plan_file.encode(shown.state.plans)))
+    }
+
+    expect shown.state.plans.in_force.value == in_force
   }
 }

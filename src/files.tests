@@ -3,7 +3,7 @@ import tasks
 import extra/tui
 import server/scenarios { HostProcess, becomes_true, read_file, start_command, write_file }
 import ./changeover { three_levels }
-import ./helpers { plan_of, store_and_clinic, two_districts }
+import ./helpers { first_weeks, plan_of, store_and_clinic, two_districts }
 import ./main as program
 import ./replay { Replay }
 
@@ -61,20 +61,26 @@ test "nothing is saved until w, and then the plan opens as it was left" with sce
   })
 }
 
-test "saved shifts aren't running yet, but those in a reopened plan are" with scenarios {
+test "shifts aren't running until they're put in force, even after reopening" with scenarios {
   is_reopened = each(false, true)
+  is_in_force = each(false, true)
   with_plan(() => {
     write_file("plan.json", file_of(three_levels()))
     var running = start()
     press(running, "\x1b[Bs", "make these shifts")
     press(running, "\rw", "Saved the plan.")
-    if is_reopened { running = start() }
+    if is_reopened {
+      running.type_text("q")
+      expect running.wait_for_exit(1s) == 0
+      running = start()
+    }
+
+    if is_in_force { press(running, "p\r", "now in force") }
     press(running, "\x1b[As", "make these shifts")
     press(running, "\r", "Central 6→2")
     press(running, "w", "Saved the plan.")
-    saved = saved_plans().on_screen
-    weeks = saved.first_weeks()
-    if is_reopened { expect weeks == [3, 3, 3] } else { expect weeks is [1, 1, 1] | [2, 2, 2] }
+    weeks = first_weeks(saved_plans().on_screen)
+    if is_in_force { expect weeks == [3, 3, 3] } else { expect weeks is [1, 1, 1] | [2, 2, 2] }
   })
 }
 

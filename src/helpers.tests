@@ -1,5 +1,6 @@
 // Small plans for the tests to share.
 import ./plan { Amount, Name, Plan, Site, Weeks }
+import ./replay { Replay }
 
 pub fn store(name: Name, supplier: Text? = none, interval: Weeks = 4, space: Amount = 100) -> Site {
   Site { name, kind: :store, supplier, demand: 0, interval, reserve: 0, space }
@@ -13,6 +14,11 @@ pub fn clinic(name: Name, supplier: Text?, demand: Amount = 10, first_week: Week
 pub fn plan_of(sites: [Site]) -> Plan {
   Plan.of(10, sites) catch e { panic("{e.message()}") }
 }
+
+pub fn first_weeks(tree: Plan) -> List<Weeks> { tree.nodes.map(node => node.site.first_week) }
+
+// What a plan that is in force leaves to any shift of itself.
+pub fn own_stock(tree: Plan) -> List<Size> { Replay.of(tree).stock_left_for(tree) }
 
 // Central supplies East and West. East supplies Gahini and Kabare, and West supplies Murunda.
 pub fn two_districts() -> Plan {

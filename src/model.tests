@@ -2,7 +2,7 @@
 // replay.
 import ./helpers { Sketch, clinic, plan_of, sketched, store }
 import ./journey { Journey, longest_journeys }
-import ./plan { Plan, Site, Weeks }
+import ./plan { Plan, Site }
 import ./replay { Entry, Replay }
 
 // `doses` has the week in which each dose entered the tree.
@@ -73,11 +73,9 @@ fn filled_fridges(tree: Plan) -> List<Fridge> {
   })
 }
 
-// Each site is on its running week before week 1, and on its planned week from then on.
-fn play(edit fridges: List<Fridge>, running_weeks: [Weeks], box: Int, week: Int) {
+fn play(edit fridges: List<Fridge>, box: Int, week: Int) {
   for at in 0..fridges.size {
-    first_week = if week < 1 { running_weeks[at] } else { fridges[at].site.first_week }
-    if has_delivery(first_week, fridges[at].site.interval, week) {
+    if has_delivery(fridges[at].site.first_week, fridges[at].site.interval, week) {
       deliver(edit fridges, at, box, week)
     }
 
@@ -85,19 +83,29 @@ fn play(edit fridges: List<Fridge>, running_weeks: [Weeks], box: Int, week: Int)
   }
 }
 
+// The plan in force runs for a year, and then each site of `tree` keeps the doses that it has.
+fn fridges_taken_over(tree: Plan, in_force: Plan) -> List<Fridge> {
+  var running = filled_fridges(in_force)
+  for week in -51..=0 { play(edit running, in_force.doses_per_box, week) }
+
+  sites = tree.sites()
+  sites.map(site => {
+    own = running.first_where(fridge => fridge.site.name.lower_ascii() == site.name.lower_ascii())
+    Fridge { site, full: full_stock(site, sites), doses: own?.doses else [] }
+  })
+}
+
 pub data Shortage { week: Int, name: Text, turned_away: Int, boxes_refused: Int }
 
 // Returns what every site lacks in every week of ten years.
-pub fn changeover_shortages(tree: Plan, running_weeks: [Weeks]) -> List<Shortage> {
-  var fridges = filled_fridges(tree), shortages = List<Shortage>()
-  for week in -51..=520 {
-    play(edit fridges, running_weeks, tree.doses_per_box, week)
+pub fn changeover_shortages(tree: Plan, in_force: Plan) -> List<Shortage> {
+  var fridges = fridges_taken_over(tree, in_force), shortages = List<Shortage>()
+  for week in 1..=520 {
+    play(edit fridges, tree.doses_per_box, week)
     for edit fridge in fridges {
       turned_away = replace(edit fridge.turned_away, 0)
       boxes_refused = replace(edit fridge.boxes_refused, 0)
-      if week >= 1 {
-        shortages.push(Shortage { week, name: fridge.site.name, turned_away, boxes_refused })
-      }
+      shortages.push(Shortage { week, name: fridge.site.name, turned_away, boxes_refused })
     }
   }
 
@@ -117,7 +125,7 @@ fn compare_with_model(tree: Plan) {
   longer = Replay.of(tree, 80)
   var fridges = filled_fridges(tree)
   for week in -51..=80 {
-    play(edit fridges, tree.first_weeks(), tree.doses_per_box, week)
+    play(edit fridges, tree.doses_per_box, week)
     for at, edit fridge in fridges {
       entry = longer.entry(week, at)
       if week <= 52 { expect year.entry(week, at) == entry }
@@ -134,20 +142,29 @@ test "the replay and the journeys agree with the model" (box: u8, sketches: List
   compare_with_model(sketched(box, sketches))
 }
 
+fn compare_changeover(tree: Plan, in_force: Plan) {
+  changeover = Replay.of_changeover(tree, Replay.of(in_force).stock_left_for(tree), 80)
+  var fridges = fridges_taken_over(tree, in_force)
+  for at, fridge in fridges { expect changeover.entry(1, at).opening == fridge.doses.size }
+  for week in 1..=80 {
+    play(edit fridges, tree.doses_per_box, week)
+    for at, edit fridge in fridges { fridge.compare_week(changeover.entry(week, at)) }
+  }
+}
+
 test "they agree in a changeover from any weeks" (
   box: u8,
   sketches: List<Sketch>,
   shifts: [u8; 8],
 ) {
   tree = sketched(box, sketches)
-  running_weeks =
-    List.filled_by(tree.nodes.size, at => tree.nodes[at].site.shifted(shifts[at]).first_week)
-  changeover = Replay.of_changeover(tree, running_weeks, 80)
-  var fridges = filled_fridges(tree)
-  for week in -51..=80 {
-    play(edit fridges, running_weeks, tree.doses_per_box, week)
-    for at, edit fridge in fridges { fridge.compare_week(changeover.entry(week, at)) }
-  }
+  running = List.filled_by(tree.nodes.size, at => tree.nodes[at].site.shifted(shifts[at]))
+  compare_changeover(tree, Plan.of(tree.doses_per_box, running))
+}
+
+// Sketched plans share their names, so sites are added, removed, moved and changed in every way.
+test "they agree in a changeover from any plan" (box: u8, now: List<Sketch>, was: List<Sketch>) {
+  compare_changeover(sketched(box, now), sketched(box, was))
 }
 
 test "they agree at every interval, for a store and for a clinic" {

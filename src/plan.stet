@@ -154,8 +154,6 @@ fn check_names(sites: [Site]) {
 
 pub fn Plan.sites(self) -> List<Site> { @nodes.map(node => node.site) }
 
-pub fn Plan.first_weeks(self) -> List<Weeks> { @nodes.map(node => node.site.first_week) }
-
 pub fn Plan.find(self, name: Str) -> Size? { @nodes.find_where(node => node.site.name == name) }
 
 // Returns where each site is in another plan, or none if that has no site of its name.

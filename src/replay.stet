@@ -1,7 +1,7 @@
 // Plays a plan's deliveries week by week, and keeps a ledger for every site.
-import ./plan { Node, Plan, Site, Weeks, weeks_in_year }
+import ./plan { Node, Plan, Site, weeks_in_year }
 
-// Week 1 starts with the stock that a year of deliveries leaves behind, so that the results
+// A settled year starts with the stock that a year of deliveries leaves behind, so that the results
 // depend little on a made-up opening stock. That earlier year is weeks -51 to 0.
 pub const first_played_week = 1 - weeks_in_year
 
@@ -17,34 +17,29 @@ pub data Entry {
   closing: Size,       // doses
 }
 
-// The ledger covers at least the year, and goes on to `last_week`. Until week 1 each site's
-// deliveries follow its running week, and from then on they follow the plan.
+// The ledger covers at least the year, and goes on to `last_week`. A settled replay has the earlier
+// year too, and a changeover starts in week 1.
 pub type Replay {
   pub readonly plan: Plan,
-  pub readonly running_weeks: List<Weeks>,
+  pub readonly start_week: Int,
   pub readonly last_week: Int,
   pub readonly ledger: List<List<Entry>>,
 }
-  claim @running_weeks.size == @plan.nodes.size
-  claim @last_week >= weeks_in_year and @ledger.size == @last_week + 1 - first_played_week
+  claim @start_week == first_played_week or @start_week == 1
+  claim @last_week >= weeks_in_year and @ledger.size == @last_week + 1 - @start_week
   claim every entries in @ledger { entries.size == @plan.nodes.size }
-  claim every played, entries in @ledger {
-    is_sound(@plan, @running_weeks, first_played_week + played, entries)
-  }
-  claim every played, entries in @ledger {
-    follows_orders(@plan, @running_weeks, first_played_week + played, entries)
-  }
+  claim every played, entries in @ledger { is_sound(@plan, @start_week + played, entries) }
+  claim every played, entries in @ledger { follows_orders(@plan, @start_week + played, entries) }
   // Nothing appears or disappears between one week and the next.
   claim every played in 1..@ledger.size { carries_over(@ledger[played - 1], @ledger[played]) }
-  claim starts_full(@plan, @ledger[0])
-  claim every entries in @ledger { strands_no_doses(@plan, entries) }
+  claim if @start_week == first_played_week { starts_full(@plan, @ledger[0]) }
+  // In a changeover, a site that had patients can be left with the box that it opened for them.
+  claim if @start_week == first_played_week {
+    every entries in @ledger { strands_no_doses(@plan, entries) }
+  }
 
 // The plan was already running in the year before week 1, so there is no changeover.
-pub spec fn is_settled(year: Replay) -> Bool {
-  every at in 0..year.plan.nodes.size {
-    year.running_weeks[at] == year.plan.nodes[at].site.first_week
-  }
-}
+pub spec fn is_settled(year: Replay) -> Bool { year.start_week == first_played_week }
 
 spec fn starts_full(tree: Plan, entries: [Entry]) -> Bool {
   entries.size == tree.nodes.size
@@ -70,13 +65,11 @@ spec fn carries_over(last_week: [Entry], entries: [Entry]) -> Bool {
     and every at in 0..entries.size { entries[at].opening == last_week[at].closing }
 }
 
-spec fn is_sound(tree: Plan, running_weeks: [Weeks], week: Int, entries: [Entry]) -> Bool {
-  require running_weeks.size == tree.nodes.size
-
+spec fn is_sound(tree: Plan, week: Int, entries: [Entry]) -> Bool {
   entries.size == tree.nodes.size and every at in 0..entries.size {
     adds_up(entries[at], tree.doses_per_box)
       and serves_patients(entries[at], tree.nodes[at].site)
-      and keeps_rhythm(entries[at], tree.nodes[at].site, running_weeks[at], week)
+      and keeps_rhythm(entries[at], tree.nodes[at].site, week)
       and entries[at].sent == received_from(at, tree.nodes, entries)
       and entries[at].unfilled == missed_from(at, tree.nodes, entries)
   }
@@ -101,35 +94,28 @@ spec fn serves_patients(entry: Entry, site: Site) -> Bool {
     and (entry.unmet == 0 or (entry.closing == 0 and entry.sent == 0))
 }
 
-spec fn is_delivery_week(week: Int, site: Site, running_week: Weeks) -> Bool {
-  if week < 1 {
-    (week - running_week) % site.interval == 0
-  } else {
-    (week - site.first_week) % site.interval == 0
-  }
+spec fn is_delivery_week(week: Int, site: Site) -> Bool {
+  (week - site.first_week) % site.interval == 0
 }
 
 // A site gets no more than it ordered, and orders only in its delivery weeks.
-spec fn keeps_rhythm(entry: Entry, site: Site, running_week: Weeks, week: Int) -> Bool {
-  entry.received <= entry.ordered
-    and (entry.ordered == 0 or is_delivery_week(week, site, running_week))
+spec fn keeps_rhythm(entry: Entry, site: Site, week: Int) -> Bool {
+  entry.received <= entry.ordered and (entry.ordered == 0 or is_delivery_week(week, site))
 }
 
-spec fn follows_orders(tree: Plan, running_weeks: [Weeks], week: Int, entries: [Entry]) -> Bool {
-  require running_weeks.size == tree.nodes.size
-
+spec fn follows_orders(tree: Plan, week: Int, entries: [Entry]) -> Bool {
   entries.size == tree.nodes.size and every at in 0..entries.size {
-    orders_enough(entries[at], tree, at, running_weeks[at], week)
+    orders_enough(entries[at], tree, at, week)
       and holds_nothing_back(entries[at], tree.nodes[at], tree.doses_per_box)
   }
 }
 
 // In a delivery week, a site orders the fewest boxes that would fill it up.
-spec fn orders_enough(entry: Entry, tree: Plan, at: Int, running_week: Weeks, week: Int) -> Bool {
+spec fn orders_enough(entry: Entry, tree: Plan, at: Int, week: Int) -> Bool {
   require 0 <= at < tree.nodes.size
 
   lacking = full_stock(tree.nodes, at) - entry.opening
-  if is_delivery_week(week, tree.nodes[at].site, running_week) {
+  if is_delivery_week(week, tree.nodes[at].site) {
     entry.ordered * tree.doses_per_box >= lacking
       and (entry.ordered == 0 or (entry.ordered - 1) * tree.doses_per_box < lacking)
   }
@@ -196,32 +182,52 @@ pub fn Replay.of(take tree: Plan, last_week: Int = weeks_in_year) -> Replay {
   require last_week >= weeks_in_year
   claim identical(result.plan, tree) and result.last_week == last_week and is_settled(result)
 
-  running_weeks = tree.first_weeks()
-  Replay.of_changeover(tree, running_weeks, last_week)
+  stock = first_stock(tree, top_up_targets(tree))
+  Replay.play(tree, stock, first_played_week, last_week)
 }
 
-// Plays a plan that takes over in week 1, from sites that were running on other weeks.
-pub fn Replay.of_changeover(take tree: Plan, running_weeks: [Weeks], last_week: Int) -> Replay {
-  require running_weeks.size == tree.nodes.size, last_week >= weeks_in_year
+// Plays a plan that takes over in week 1, when each site has the doses in `stock`.
+pub fn Replay.of_changeover(take tree: Plan, stock: [Size], last_week: Int) -> Replay {
+  require stock.size == tree.nodes.size, last_week >= weeks_in_year
   claim identical(result.plan, tree) and result.last_week == last_week
-  claim result.running_weeks == running_weeks
+  claim every at in 0..stock.size { result.entry(1, at).opening == stock[at] }
+
+  Replay.play(tree, stock, 1, last_week)
+}
+
+// Returns the doses with which each site of the next plan opens, if it takes over in week 1.
+pub fn Replay.stock_left_for(self, next: Plan) -> List<Size> {
+  next.positions_in(@plan)
+    .map(position => if position is some(was) { @entry(1, was).opening } else { 0 })
+}
+
+fn Replay.play(take tree: Plan, opening: [Size], start_week: Int, last_week: Int) -> Replay {
+  proved require opening.size == tree.nodes.size and last_week >= weeks_in_year
+  proved require start_week == 1
+    or (start_week == first_played_week
+      and every at in 0..opening.size { is_first_stock(opening[at], tree, at) })
+  claim identical(result.plan, tree)
+  claim result.start_week == start_week and result.last_week == last_week
+  claim every at in 0..opening.size { result.ledger[0][at].opening == opening[at] }
 
   targets = top_up_targets(tree)
-  var ledger = List<List<Entry>>(), stock = first_stock(tree, targets)
-  for played in 0..last_week + 1 - first_played_week {
+  var ledger = List<List<Entry>>(), stock = copy opening
+  for played in 0..last_week + 1 - start_week {
     invariant if played > 0 {
       every at in 0..stock.size { stock[at] == ledger[played - 1][at].closing }
     }
 
-    invariant if played == 0 {
-      every at in 0..stock.size { is_first_stock(stock[at], tree, at) }
+    invariant if played == 0 { stock == opening }
+    invariant if played > 0 {
+      every at in 0..opening.size { ledger[0][at].opening == opening[at] }
     }
 
-    invariant if played > 0 { starts_full(tree, ledger[0]) }
-    invariant every entries in ledger { strands_no_doses(tree, entries) }
+    invariant if start_week == first_played_week {
+      every entries in ledger { strands_no_doses(tree, entries) }
+    }
 
-    entries = play_week(tree, running_weeks, targets, first_played_week + played, stock)
-    prove strands_no_doses(tree, entries) by {
+    entries = play_week(tree, targets, start_week + played, stock)
+    prove if start_week == first_played_week { strands_no_doses(tree, entries) } by {
       prove every at in 0..entries.size {
         if tree.nodes[at].site.demand == 0 { entries[at].closing % tree.doses_per_box == 0 }
       } by {
@@ -233,17 +239,17 @@ pub fn Replay.of_changeover(take tree: Plan, running_weeks: [Weeks], last_week: 
     ledger.push(entries)
   }
 
-  Replay { plan: tree, running_weeks, last_week, ledger }
+  Replay { plan: tree, start_week, last_week, ledger }
 }
 
 pub fn Replay.entry(self, week: Int, at: Size) -> Entry {
-  require first_played_week <= week <= @last_week, at < @plan.nodes.size
+  require @start_week <= week <= @last_week, at < @plan.nodes.size
 
   // Other modules' claims read the ledger through this, so tie it to the right week and site.
-  claim keeps_rhythm(result, @plan.nodes[at].site, @running_weeks[at], week)
+  claim keeps_rhythm(result, @plan.nodes[at].site, week)
   claim serves_patients(result, @plan.nodes[at].site)
 
-  @ledger[week - first_played_week][at]
+  @ledger[week - @start_week][at]
 }
 
 // Returns the weekly demand of each site together with all the sites below it.
@@ -284,24 +290,15 @@ fn first_stock(tree: Plan, targets: [Size]) -> List<Size> {
   targets.map(doses => doses.round_up(tree.doses_per_box))
 }
 
-fn is_due(site: Site, running_week: Weeks, week: Int) -> Bool {
-  first_week = if week < 1 { running_week } else { site.first_week }
-  (week - first_week) % site.interval == 0
-}
+fn is_due(site: Site, week: Int) -> Bool { (week - site.first_week) % site.interval == 0 }
 
 // Suppliers come before the sites that they supply, so a box can go all the way down in one week.
-fn play_week(
-  tree: Plan,
-  running_weeks: [Weeks],
-  targets: [Size],
-  week: Int,
-  stock: [Size],
-) -> List<Entry> {
-  require stock.size == tree.nodes.size, running_weeks.size == tree.nodes.size
+fn play_week(tree: Plan, targets: [Size], week: Int, stock: [Size]) -> List<Entry> {
+  require stock.size == tree.nodes.size
   proved require targets.size == tree.nodes.size
   proved require every at in 0..targets.size { targets[at] == full_stock(tree.nodes, at) }
-  claim is_sound(tree, running_weeks, week, result)
-  claim follows_orders(tree, running_weeks, week, result)
+  claim is_sound(tree, week, result)
+  claim follows_orders(tree, week, result)
   claim every at in 0..stock.size { result[at].opening == stock[at] }
 
   box = tree.doses_per_box
@@ -312,17 +309,14 @@ fn play_week(
     invariant every i in 0..at { entries[i].opening == stock[i] }
     invariant every i in 0..at { adds_up(entries[i], box) }
     invariant every i in 0..at { serves_patients(entries[i], tree.nodes[i].site) }
-    invariant every i in 0..at {
-      keeps_rhythm(entries[i], tree.nodes[i].site, running_weeks[i], week)
-    }
-
+    invariant every i in 0..at { keeps_rhythm(entries[i], tree.nodes[i].site, week) }
     invariant every i in 0..at { entries[i].sent == received_from(i, tree.nodes, entries) }
     invariant every i in 0..at { entries[i].unfilled == missed_from(i, tree.nodes, entries) }
-    invariant every i in 0..at { orders_enough(entries[i], tree, i, running_weeks[i], week) }
+    invariant every i in 0..at { orders_enough(entries[i], tree, i, week) }
     invariant every i in 0..at { holds_nothing_back(entries[i], tree.nodes[i], box) }
 
     opening = stock[at]
-    is_wanted = opening < targets[at] and is_due(node.site, running_weeks[at], week)
+    is_wanted = opening < targets[at] and is_due(node.site, week)
     ordered = if is_wanted { (targets[at] - opening).ceil_div(box) } else { 0 }
     received = if node.supplier is some(above) {
       entries[above].ship(ordered, box)

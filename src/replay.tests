@@ -16,10 +16,15 @@ test "a clinic is topped up in its delivery weeks" {
 
 test "a clinic that changes to a later week has to wait once, and then catches up" {
   tree = plan_of([Site { ..clinic("Gahini", none, first_week: 4), reserve: 10 }])
-  year = Replay.of_changeover(tree, [2], 52)
+  year = Replay.of_changeover(tree, Replay.of(tree.with_shift(0, 1, 2)).stock_left_for(tree), 52)
   expect year.entry(1, 0).opening == 20
   expect first_weeks(year, 0, entry => entry.unmet) == [0, 0, 10, 0, 0, 0, 0, 0]
   expect first_weeks(year, 0, entry => entry.received) == [0, 0, 0, 5, 0, 0, 0, 4]
+}
+
+test "stock goes by a site's name in any case, wherever it is now, and a new site has none" {
+  next = plan_of([clinic("Annex", none), clinic("KABARE", none), store("east", none)])
+  expect Replay.of(two_districts()).stock_left_for(next) == [0, 0, 40]
 }
 
 test "a clinic with one delivery a year gets the whole year's doses in it" {

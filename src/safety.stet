@@ -1,6 +1,6 @@
 // Decides whether a change of delivery weeks may be suggested. The search can try anything, since
 // it keeps only what passes this check.
-import ./plan { Plan, Weeks, weeks_in_year }
+import ./plan { Plan, weeks_in_year }
 import ./replay { Entry, Replay }
 import ./standing
 
@@ -58,18 +58,19 @@ spec fn total_excess(year: Replay, at: Size, weeks: Int) -> Int {
   range_list(1, weeks + 1).sum(week => excess_in(year, week, at))
 }
 
-pub fn is_safe(before: Replay, after: Replay, running_weeks: [Weeks]) -> Bool {
+// `stock` has the doses that the plan in force leaves each site.
+pub fn is_safe(before: Replay, after: Replay, stock: [Size]) -> Bool {
   require after.plan.nodes.size == before.plan.nodes.size, after.last_week == before.last_week
-  require running_weeks.size == before.plan.nodes.size
+  require stock.size == before.plan.nodes.size
   claim result
     == (has_no_new_shortage(before, after)
       and has_no_new_crowding(before, after)
-      and keeps_changeover_supply(before.plan, after.plan, running_weeks)
+      and keeps_changeover_supply(before.plan, after.plan, stock)
       and keeps_later_supply(before, after))
 
   keeps_supply(before, after)
     and keeps_room(before, after)
-    and keeps_changeover_supply(before.plan, after.plan, running_weeks)
+    and keeps_changeover_supply(before.plan, after.plan, stock)
     and keeps_later_supply(before, after)
 }
 
@@ -98,16 +99,16 @@ fn keeps_later_supply(before: Replay, after: Replay) -> Bool {
 }
 
 // A site that waits longer for one delivery can run out, or then order more than its store has.
-fn keeps_changeover_supply(before: Plan, after: Plan, running_weeks: [Weeks]) -> Bool {
-  require after.nodes.size == before.nodes.size, running_weeks.size == before.nodes.size
+fn keeps_changeover_supply(before: Plan, after: Plan, stock: [Size]) -> Bool {
+  require after.nodes.size == before.nodes.size, stock.size == before.nodes.size
   claim result == has_no_new_shortage(
-    Replay.of_changeover(before, running_weeks, 10 * weeks_in_year),
-    Replay.of_changeover(after, running_weeks, 10 * weeks_in_year),
+    Replay.of_changeover(before, stock, 10 * weeks_in_year),
+    Replay.of_changeover(after, stock, 10 * weeks_in_year),
   )
 
   keeps_supply(
-    Replay.of_changeover(before, running_weeks, last_week_checked),
-    Replay.of_changeover(after, running_weeks, last_week_checked),
+    Replay.of_changeover(before, stock, last_week_checked),
+    Replay.of_changeover(after, stock, last_week_checked),
   )
 }
 

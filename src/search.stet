@@ -1,24 +1,24 @@
 // Looks for shifts of delivery weeks that relieve one overfull store. It works in short steps, so
 // that the screen stays alive on a large plan.
-import ./plan { Weeks, is_shift_of, weeks_in_year }
+import ./plan { is_shift_of, weeks_in_year }
 import ./replay { Replay, branch_demands, is_settled }
 import ./safety { Crowding, has_no_new_crowding, has_no_new_shortage, is_safe, worst_excess }
 
-// `best` is the year with all the shifts found so far. `running_weeks` has the week that each site
-// is running on until the shifts are made. The search tries each of its `movable` sites in turn,
-// and ends when the store has room, or a whole round has brought nothing.
+// `best` is the year with all the shifts found so far. `stock` has the doses that the plan in force
+// leaves each site. The search tries each of its `movable` sites in turn, and ends when the store
+// has room, or a whole round has brought nothing.
 pub type Search {
   pub readonly store: Size,
   pub readonly before: Frozen<Replay>,
   pub readonly best: Frozen<Replay>,
-  pub readonly running_weeks: Frozen<List<Weeks>>,
+  pub readonly stock: Frozen<List<Size>>,
   movable: List<Size>,
   steps: Size = 0,
   steps_since_gain: Size = 0,
 }
   claim is_shift_of(@before.plan, @best.plan)
   claim is_settled(@before.value) and is_settled(@best.value)
-  claim @running_weeks.value.size == @before.plan.nodes.size
+  claim @stock.value.size == @before.plan.nodes.size
   claim has_no_new_shortage(@before.value, @best.value)
   claim identical(@best, @before)
     or has_no_new_shortage(
@@ -27,19 +27,19 @@ pub type Search {
     )
   claim identical(@best, @before)
     or has_no_new_shortage(
-      Replay.of_changeover(@before.plan, @running_weeks.value, 10 * weeks_in_year),
-      Replay.of_changeover(@best.plan, @running_weeks.value, 10 * weeks_in_year),
+      Replay.of_changeover(@before.plan, @stock.value, 10 * weeks_in_year),
+      Replay.of_changeover(@best.plan, @stock.value, 10 * weeks_in_year),
     )
   claim has_no_new_crowding(@before.value, @best.value)
 
 // The site at `at` gets its first delivery in week `to`, and not in week `from`.
 pub data Shift { at: Size, from: Int, to: Int }
 
-pub fn Search.new(year: Replay, store: Size, take running_weeks: List<Weeks>) -> Search {
-  require running_weeks.size == year.plan.nodes.size
+pub fn Search.new(year: Replay, store: Size, take stock: List<Size>) -> Search {
+  require stock.size == year.plan.nodes.size
   proved require is_settled(year)
   claim identical(result.before.value, year) and result.store == store
-  claim result.running_weeks.value == running_weeks
+  claim result.stock.value == stock
 
   var movable: List<Size> = []
   for at, node in year.plan.nodes {
@@ -52,7 +52,7 @@ pub fn Search.new(year: Replay, store: Size, take running_weeks: List<Weeks>) ->
   movable.sort_by(at => -demands[at] * year.plan.nodes[at].site.interval)
   movable.push(store)
   before = Frozen.of(copy year)
-  Search { store, before, best: before, running_weeks: Frozen.of(running_weeks), movable }
+  Search { store, before, best: before, stock: Frozen.of(stock), movable }
 }
 
 pub fn Search.is_done(self) -> Bool {
@@ -64,9 +64,9 @@ pub fn Search.stop(edit self) { @steps_since_gain = @movable.size }
 
 // Tries one site in each of its other weeks, and keeps the best of those that are safe.
 pub fn Search.step(edit self) {
-  // Safety is always measured against the year and the running weeks that the search began with.
+  // Safety is always measured against the year and the stock that the search began with.
   claim identical(@before, old @before) and @store == old @store
-  claim identical(@running_weeks, old @running_weeks)
+  claim identical(@stock, old @stock)
 
   at = @movable[@steps % @movable.size]
   @steps += 1
@@ -88,7 +88,7 @@ fn Search.consider(edit self, take trial: Replay) {
   proved require is_shift_of(@before.plan, trial.plan) and is_settled(trial)
 
   if Crowding.of(trial, @store) >= Crowding.of(@best.value, @store) { return }
-  if not is_safe(@before.value, trial, @running_weeks.value) { return }
+  if not is_safe(@before.value, trial, @stock.value) { return }
   @best = Frozen.of(trial)
   @steps_since_gain = 0
 }

@@ -1,9 +1,9 @@
-import ./helpers { Sketch, clinic, plan_of, sketched, store }
+import ./helpers { Sketch, clinic, own_stock, plan_of, sketched, store }
 import ./plan { Plan, Site }
 import ./standing { Standing }
 
 fn finished(tree: Plan, store: Size) -> Search {
-  var search = Search.new(Replay.of(tree), store, tree.first_weeks())
+  var search = Search.new(Replay.of(tree), store, own_stock(tree))
   while not search.is_done() { search.step() }
   search
 }
@@ -39,7 +39,7 @@ test "a shift that would make room is refused if it causes a shortage" {
     clinic("Gahini", "East"),
     clinic("Kabare", "East", first_week: 4),
   ])
-  expect not is_safe(Replay.of(tree), Replay.of(tree.with_shift(2, 3, 1)), tree.first_weeks())
+  expect not is_safe(Replay.of(tree), Replay.of(tree.with_shift(2, 3, 1)), own_stock(tree))
   expect finished(tree, 0).shifts() == [Shift { at: 2, from: 4, to: 3 }]
 }
 
@@ -75,11 +75,11 @@ test "a district isn't shifted if rounding to boxes would make it more overfull"
 
   tree = Plan.of(100, sites)
   shifted = tree.with_shift(1, 42, 3)
-  expect is_safe(Replay.of(tree), Replay.of(shifted), shifted.first_weeks()) == can_help
+  expect is_safe(Replay.of(tree), Replay.of(shifted), own_stock(shifted)) == can_help
 
   // That leaves out the changeover, in which the clinics of week 1 would run out waiting for
   // week 4.
-  expect not is_safe(Replay.of(tree), Replay.of(shifted), tree.first_weeks())
+  expect not is_safe(Replay.of(tree), Replay.of(shifted), own_stock(tree))
 }
 
 test "a clinic isn't shifted if that adds to its excess over the year, though not to its peak" {
@@ -89,8 +89,7 @@ test "a clinic isn't shifted if that adds to its excess over the year, though no
     store("East", interval: 12, space: 0),
     Site { ..clinic("Gahini", "East"), interval: 12, first_week: 5, space },
   ])
-  expect is_safe(Replay.of(tree), Replay.of(tree.with_shift(1, 2, -4)), tree.first_weeks())
-    == can_help
+  expect is_safe(Replay.of(tree), Replay.of(tree.with_shift(1, 2, -4)), own_stock(tree)) == can_help
   expect finished(tree, 0).shifts().any(shift => shift.at == 1 and shift.to == 1) == can_help
 }
 
@@ -149,7 +148,7 @@ test "a search goes on until no single shift would help" (box: u8, sketches: Lis
     for weeks in 1..node.site.interval {
       trial = Replay.of(search.best.plan.with_shift(at, at + 1, weeks))
       expect Crowding.of(trial, 0) >= Crowding.of(search.best.value, 0)
-        or not is_safe(search.before.value, trial, tree.first_weeks())
+        or not is_safe(search.before.value, trial, own_stock(tree))
     }
   }
 }

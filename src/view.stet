@@ -35,6 +35,7 @@ pub fn show(edit state: App) {
   if ui.is_pressed(:char('a')) { state.begin_adding() }
   if ui.is_pressed(:char('b')) { state.mode = :sizing_box("{state.plan().doses_per_box}") }
   if ui.is_pressed(:char('p')) { state.begin_comparing() }
+  if ui.is_pressed(:char('s')) { state.begin_search() }
   if ui.is_pressed(:char('u')) { state.undo() }
   if ui.is_pressed(:char('w')) { state.request = :save_plan }
   if ui.is_pressed(:char('c')) { state.request = :save_calendar }
@@ -77,7 +78,6 @@ fn site_keys(edit state: App) {
   if ui.is_pressed(:char('-')) { state.change_interval(-1) }
   if ui.is_pressed(:right) { state.shift_deliveries(1) }
   if ui.is_pressed(:left) { state.shift_deliveries(-1) }
-  if ui.is_pressed(:char('s')) { state.begin_search() }
   if ui.is_pressed(:enter) { state.mode = :ledger(0) }
   if ui.is_pressed(:char('n')) { state.select_next_trouble() }
 }
