@@ -7,6 +7,7 @@ import ./plan { Plan, PlanError, Site, Weeks, max_amount, weeks_in_year }
 import ./plans { NameInForce, Plans }
 import ./replay { Replay }
 import ./search { Search }
+import ./years { Years }
 
 // Every mode but `tree` is a dialog about the selected site or the whole plan.
 pub type Mode =
@@ -33,8 +34,7 @@ pub data Version { plans: Frozen<Plans>, selected: Size }
 
 // What's large is frozen, because the whole state is copied at each key press.
 pub data App {
-  plans: Frozen<Plans>,
-  outlook: Frozen<Outlook>,
+  years: Frozen<Years>,
   // Each site's peak before the last change, by name.
   earlier_peaks: Frozen<Map<Text, Size>> = Frozen.of(Map()),
   history: List<Version> = [],
@@ -51,12 +51,15 @@ pub data App {
 }
 
 pub fn App.new(take opened: Plans) -> App {
-  outlook = Frozen.of(Outlook.of(opened.on_screen))
-  saved = Frozen.of(opened)
-  App { plans: saved, saved, outlook }
+  played = Frozen.of(Years.of(opened))
+  App { saved: played.plans, years: played }
 }
 
-pub fn App.plan(self) -> read Plan { @outlook.year.plan }
+pub fn App.plans(self) -> read Plans { @years.plans.value }
+
+pub fn App.plan(self) -> read Plan { @plans().on_screen }
+
+pub fn App.outlook(self) -> read Outlook { @years.settled }
 
 pub fn App.has_sites(self) -> Bool { not @plan().nodes.is_empty() }
 
@@ -72,7 +75,7 @@ fn App.find_from(self, start: Size, is_wanted: fn(Size) -> Bool) -> Size? {
 }
 
 pub fn App.select_next_trouble(edit self) {
-  standings = @outlook.standings
+  standings = @outlook().standings
   @selected = @find_from(
     @selected + 1,
     at => standings[at].is_short() or standings[at].is_overfull(),
@@ -93,22 +96,21 @@ pub fn App.close_dialog(edit self) {
 // Returns how many boxes the last change added to a site's peak.
 pub fn App.peak_change(self, at: Size) -> Int {
   earlier = @earlier_peaks.get(@plan().nodes[at].site.name) else return 0
-  @outlook.standings[at].peak - earlier
+  @outlook().standings[at].peak - earlier
 }
 
 // Replays a new plan, and says what that did to the stores, which may be off the screen.
 fn App.show_plan(edit self, take next: Plans, selected: Size, what_happened: Str) {
   var peaks = Map<Text, Size>()
-  for at, node in @plan().nodes { peaks[node.site.name] = @outlook.standings[at].peak }
+  for at, node in @plan().nodes { peaks[node.site.name] = @outlook().standings[at].peak }
   @earlier_peaks = Frozen.of(peaks)
-  @outlook = Frozen.of(Outlook.of(next.on_screen))
-  @plans = Frozen.of(next)
+  @years = Frozen.of(Years.of(next))
   @selected = selected
 
   var changes = List<Text>()
   for at, node in @plan().nodes {
     if node.site.kind is :clinic or @peak_change(at) == 0 { continue }
-    peak = @outlook.standings[at].peak
+    peak = @outlook().standings[at].peak
     changes.push("{node.site.name} {peak - @peak_change(at)}→{peak}")
   }
 
@@ -121,9 +123,9 @@ fn App.show_plan(edit self, take next: Plans, selected: Size, what_happened: Str
 
 fn App.change_plan(edit self, take next: Plans, selected: Size, what_happened: Str) {
   @close_dialog()
-  if next == @plans.value { return }
+  if next == @plans() { return }
 
-  @history.push(Version { plans: @plans, selected: @selected })
+  @history.push(Version { plans: @years.plans, selected: @selected })
   @show_plan(next, selected, what_happened)
 }
 
@@ -145,7 +147,7 @@ fn App.change_site(edit self, take next: Plans, site: Site, what_happened: Str) 
 // For changes that keep the site's name and kind, and give it a supplier that it may have.
 fn App.adjust_site(edit self, take site: Site, what_happened: Str) {
   next = @plan().with_site(@selected, site) catch e { panic("{e.message()}") }
-  @change_site(@plans.with_on_screen(next), site, what_happened)
+  @change_site(@plans().with_on_screen(next), site, what_happened)
 }
 
 pub fn App.change_interval(edit self, weeks: Int) {
@@ -199,9 +201,9 @@ pub fn App.begin_adding(edit self) {
 pub fn App.submit_site(edit self, typed: Form, is_new: Bool) {
   site = typed.site() catch e { return @refuse(e.message) }
   next = (if is_new {
-    @plans.with_on_screen(Plan.of(@plan().doses_per_box, @plan().sites() + [site]))
+    @plans().with_on_screen(Plan.of(@plan().doses_per_box, @plan().sites() + [site]))
   } else {
-    @plans.with_site(@selected, site)
+    @plans().with_site(@selected, site)
   }) catch e {
     return match e {
       PlanError(problem) => @refuse(problem.message())
@@ -214,7 +216,7 @@ pub fn App.submit_site(edit self, typed: Form, is_new: Bool) {
 
 pub fn App.submit_box_size(edit self, typed: Str) {
   doses = form.whole_number("box size", typed, 1, max_amount) catch e { return @refuse(e.message) }
-  @change_plan(@plans.with_box_size(doses), @selected, "Changed the box size.")
+  @change_plan(@plans().with_box_size(doses), @selected, "Changed the box size.")
 }
 
 fn App.refuse(edit self, reason: Str) { @mistake = "Not changed: {reason}." }
@@ -228,12 +230,12 @@ pub fn App.remove_site(edit self) {
 
   others = @plan().sites().filter(site => site.name != name)
   next = Plan.of(@plan().doses_per_box, others) catch e { panic("{e.message()}") }
-  @change_plan(@plans.with_on_screen(next), max(@selected - 1, 0), "Removed {name}.")
+  @change_plan(@plans().with_on_screen(next), max(@selected - 1, 0), "Removed {name}.")
 }
 
 pub fn App.begin_comparing(edit self) {
-  if @plans.differ() {
-    @mode = :comparing(Frozen.of(differences.list(@plans)))
+  if @plans().differ() {
+    @mode = :comparing(Frozen.of(differences.list(@plans())))
   } else {
     @notice = :plain("This plan is already in force.")
   }
@@ -248,23 +250,23 @@ pub fn App.begin_search(edit self) {
   // A suggestion is measured against the plan on screen, from what the plan in force leaves it.
   claim if old @mode is :tree and @mode is :searching(begun) {
     begun.before.plan == @plan()
-      and begun.stock.value == Replay.of(@plans.in_force.value).stock_left_for(@plan())
+      and begun.stock.value == Replay.of(@plans().in_force.value).stock_left_for(@plan())
   }
 
-  if @plans.in_force.nodes.is_empty() {
+  if @plans().in_force.nodes.is_empty() {
     @notice = :plain("No site is in force yet, so press p first.")
     return
   }
 
   @selected = @find_from(@selected, at => {
-    @plan().nodes[at].site.kind is :store and @outlook.standings[at].is_overfull()
+    @plan().nodes[at].site.kind is :store and @outlook().standings[at].is_overfull()
   }) else {
     @notice = :plain("No store is overfull.")
     return
   }
 
-  stock = Replay.of(@plans.in_force.value).stock_left_for(@plan())
-  @mode = :searching(Search.new(@outlook.year, @selected, stock))
+  stock = Replay.of(@plans().in_force.value).stock_left_for(@plan())
+  @mode = :searching(Search.new(@outlook().year, @selected, stock))
 }
 
 pub fn App.continue_search(edit self) {
@@ -279,13 +281,13 @@ pub fn App.accept_shifts(edit self, found: Search) {
   claim @plan() == found.best.plan
 
   // The shifts haven't happened yet, so the next suggestion starts from the same plan in force.
-  claim @plans.in_force.value == old @plans.in_force.value
+  claim @plans().in_force.value == old @plans().in_force.value
 
   count = found.shifts().size.with_noun("shift", "shifts")
-  @change_plan(@plans.with_on_screen(found.best.plan), found.store, "Made {count}.")
+  @change_plan(@plans().with_on_screen(found.best.plan), found.store, "Made {count}.")
 }
 
-pub fn App.has_unsaved_changes(self) -> Bool { @plans.value != @saved.value }
+pub fn App.has_unsaved_changes(self) -> Bool { @plans() != @saved.value }
 
 pub fn App.ask_to_quit(edit self) {
   @wants_to_quit = true
@@ -293,7 +295,7 @@ pub fn App.ask_to_quit(edit self) {
 }
 
 pub fn App.report_saved(edit self) {
-  @saved = @plans
+  @saved = @years.plans
   @mode = :tree
   @notice = :plain("Saved the plan.")
 }

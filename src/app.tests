@@ -69,8 +69,8 @@ test "a key changes just what it should, and the year on the screen is the new p
     if not shown.state.has_sites() { break }
     sites = shown.take_step(step, edit past)
     expected = Plan.of(tree.doses_per_box, sites)
-    expect shown.state.plan() == expected and shown.state.plans.in_force.value == tree
-    expect shown.state.outlook.value == Outlook.of(expected)
+    expect shown.state.plan() == expected and shown.state.plans().in_force.value == tree
+    expect shown.state.years.value == Years.of(Plans.new(expected, tree))
     expect shown.shows("unsaved") == (expected != tree)
   }
 }

@@ -177,7 +177,7 @@ test "no change by hand moves a week in force" {
   shown.relieve(1)
   shown.press("{down}{keys}")
   expect shown.state.mode is :tree
-  expect first_weeks(shown.state.plans.in_force) == [3, 2, 1]
+  expect first_weeks(shown.state.plans().in_force) == [3, 2, 1]
 }
 
 table Change | keys: Str {
@@ -227,9 +227,9 @@ test "suggestions stay safe from the plan in force, with changes and reopening b
     }
 
     if is_reopened {
-      shown = open_both(plan_file.decode(plan_file.encode(shown.state.plans)))
+      shown = open_both(plan_file.decode(plan_file.encode(shown.state.plans())))
     }
 
-    expect shown.state.plans.in_force.value == in_force
+    expect shown.state.plans().in_force.value == in_force
   }
 }

@@ -24,7 +24,7 @@ test "every short or overfull week has its mark" (box: u8, sketches: List<Sketch
   for at, node in tree.nodes {
     var short = List<Int>(), overfull = List<Int>()
     for week in 1..=52 {
-      entry = shown.state.outlook.year.entry(week, at)
+      entry = shown.state.outlook().year.entry(week, at)
       if entry.unmet + entry.unfilled > 0 { short.push(week) }
       if entry.closing + entry.given > node.site.space * tree.doses_per_box { overfull.push(week) }
     }
@@ -87,7 +87,7 @@ test "a bar has the warning color only in a week that is overfull" {
   // Gahini holds 4, 3, 2 and 1 boxes in turn, and three fit exactly.
   var shown = open(plan_of([Site { ..clinic("Gahini", none), space: 3 }]))
   frame = shown.session.render((edit provider) => with ui.View = edit provider {
-    show(shown.state.outlook, 0)
+    show(shown.state.outlook(), 0)
   })
 
   bottom_row = frame.runs().first_where(

@@ -62,19 +62,19 @@ test "Escape closes the list, and Enter puts the plan in force, which u undoes" 
   shown.press("p")
   expect shown.shows("Clinic: first week 2 → 4")
   shown.press(escape)
-  expect shown.state.mode is :tree and shown.state.plans.value == both
+  expect shown.state.mode is :tree and shown.state.plans() == both
 
   shown.press("p\r")
-  expect shown.state.plans.value == Plans.in_force_as_it_stands(both.on_screen)
+  expect shown.state.plans() == Plans.in_force_as_it_stands(both.on_screen)
   expect shown.shows("unsaved") and shown.shows("This plan is now in force.")
   shown.press("u")
-  expect shown.state.plans.value == both and not shown.shows("unsaved")
+  expect shown.state.plans() == both and not shown.shows("unsaved")
 }
 
 test "a plan with no sites left can be put in force" {
   var shown = open(two_districts())
   shown.press(down.repeat(5) + "xxxxxxp\r")
-  expect shown.state.plans.in_force.nodes.is_empty()
+  expect shown.state.plans().in_force.nodes.is_empty()
 }
 
 test "the list scrolls, and a long name doesn't hide its values" {

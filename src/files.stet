@@ -40,7 +40,7 @@ fn save_plan(edit state: App, path: Path, overwrites: Bool) {
       fail ChangedElsewhere {}
     }
 
-    plan_file.encode(state.plans).into_bytes()
+    plan_file.encode(state.plans()).into_bytes()
   }) catch e {
     return match e {
       ChangedElsewhere(_) => state.mode = :confirming_overwrite
@@ -65,7 +65,7 @@ fn save_calendar(edit state: App, paths: Paths) {
       and (any io.is_within(first, second) returned is_same {
         identical(first, path) and identical(second, paths.plan) and not is_same
       })
-      and contents == calendar.to_csv((old state).outlook.year).bytes
+      and contents == calendar.to_csv((old state).outlook().year).bytes
   }
 
   // A new plan has no file yet, and then only the paths can be compared.
@@ -74,7 +74,7 @@ fn save_calendar(edit state: App, paths: Paths) {
     return
   }
 
-  io.save(paths.calendar, calendar.to_csv(state.outlook.year))
+  io.save(paths.calendar, calendar.to_csv(state.outlook().year))
   state.notice = :plain("Saved the delivery calendar in {paths.calendar.display()}.")
 }
 

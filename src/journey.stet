@@ -12,34 +12,58 @@ data Batch { entered: Int, doses: Size }
 
 const before_the_replay = first_played_week - 1
 
-// Returns the longest journey to each site, or none for a site that never held a dose.
-pub fn longest_journeys(year: Replay) -> List<Journey?> {
-  nodes = year.plan.nodes
-  var shelves = List.filled(nodes.size, Deque<Batch>())
-  var longest = List<Journey?>.filled(nodes.size, none)
-  for at, edit shelf in shelves {
-    stock_up(edit shelf, before_the_replay, year.entry(first_played_week, at).opening)
-  }
+// Returns the longest journey to each site, or none for a site that never held a dose. The year
+// opens with the doses that `running` leaves, and a settled year is its own `running`.
+pub fn longest_journeys(year: Replay, running: Replay) -> List<Journey?> {
+  left = shelves_in_week_one(running)
+  var shelves = year.plan.positions_in(running.plan).map(position => {
+    if position is some(was) { left[was] } else { Deque<Batch>() }
+  })
 
-  for week in first_played_week..=weeks_in_year {
-    for at, node in nodes {
-      entry = year.entry(week, at)
-      arrived = entry.received * year.plan.doses_per_box
-      if node.supplier is some(above) {
-        for batch in take_oldest(edit shelves[above], arrived) { shelves[at].push_back(batch) }
-      } else {
-        stock_up(edit shelves[at], week, arrived)
-      }
-
-      if week >= 1 and shelves[at].first() is some(oldest) {
-        longest[at] = longer(longest[at], oldest, week)
-      }
-
-      _ = take_oldest(edit shelves[at], entry.given)
+  var longest = List<Journey?>.filled(shelves.size, none)
+  for week in 1..=weeks_in_year {
+    for at in 0..shelves.size {
+      receive(edit shelves, year, week, at)
+      if shelves[at].first() is some(oldest) { longest[at] = longer(longest[at], oldest, week) }
+      _ = take_oldest(edit shelves[at], year.entry(week, at).given)
     }
   }
 
   longest
+}
+
+fn shelves_in_week_one(settled: Replay) -> List<Deque<Batch>> {
+  var shelves = List.filled(settled.plan.nodes.size, Deque<Batch>())
+  for at, edit shelf in shelves {
+    stock_up(edit shelf, before_the_replay, settled.entry(first_played_week, at).opening)
+  }
+
+  for week in first_played_week..1 {
+    for at in 0..shelves.size {
+      receive(edit shelves, settled, week, at)
+      _ = take_oldest(edit shelves[at], settled.entry(week, at).given)
+    }
+  }
+
+  shelves
+}
+
+fn receive(edit shelves: List<Deque<Batch>>, year: Replay, week: Int, at: Size) {
+  arrived = year.entry(week, at).received * year.plan.doses_per_box
+  above = year.plan.nodes[at].supplier else return stock_up(edit shelves[at], week, arrived)
+  for batch in take_oldest(edit shelves[above], arrived) { shelve(edit shelves[at], batch) }
+}
+
+// A site that has changed its supplier can be sent doses that are older than its own.
+fn shelve(edit shelf: Deque<Batch>, batch: Batch) {
+  var place = shelf.size
+  shelf.push_back(batch)
+  while place > 0 and shelf[place - 1].entered > batch.entered {
+    shelf[place] = shelf[place - 1]
+    place -= 1
+  }
+
+  shelf[place] = batch
 }
 
 fn longer(so_far: Journey?, batch: Batch, week: Int) -> Journey {

@@ -2,7 +2,8 @@ import ./helpers { clinic, plan_of, store }
 import ./plan { Site }
 
 fn journeys(sites: [Site]) -> List<Text> {
-  longest_journeys(Replay.of(plan_of(sites))).map(longest => longest?.text() else "none")
+  year = Replay.of(plan_of(sites))
+  longest_journeys(year, year).map(longest => longest?.text() else "none")
 }
 
 test "the last dose of a four-week delivery waits three weeks" {

@@ -84,7 +84,7 @@ fn main() -> u8 {
 
   if ending is :quit { return 0 }
   if not state.has_unsaved_changes() { return interrupted }
-  rescued = files.rescue(state.plans) catch e {
+  rescued = files.rescue(state.plans()) catch e {
     return io.report(1, "vaccine-tree: the unsaved changes are lost: {e}")
   }
 

@@ -3,7 +3,9 @@
 import ./helpers { Sketch, clinic, plan_of, sketched, store }
 import ./journey { Journey, longest_journeys }
 import ./plan { Plan, Site }
+import ./plans { Plans }
 import ./replay { Entry, Replay }
+import ./years { Years }
 
 // `doses` has the week in which each dose entered the tree.
 type Fridge {
@@ -133,7 +135,7 @@ fn compare_with_model(tree: Plan) {
     }
 
     if week == 52 {
-      expect longest_journeys(year) == fridges.map(fridge => fridge.longest)
+      expect longest_journeys(year, year) == fridges.map(fridge => fridge.longest)
     }
   }
 }
@@ -144,11 +146,17 @@ test "the replay and the journeys agree with the model" (box: u8, sketches: List
 
 fn compare_changeover(tree: Plan, in_force: Plan) {
   changeover = Replay.of_changeover(tree, Replay.of(in_force).stock_left_for(tree), 80)
+  first = Years.of(Plans.new(tree, in_force)).first
+  expect first.year.ledger == changeover.ledger.first_items(52)
+
   var fridges = fridges_taken_over(tree, in_force)
   for at, fridge in fridges { expect changeover.entry(1, at).opening == fridge.doses.size }
   for week in 1..=80 {
     play(edit fridges, tree.doses_per_box, week)
     for at, edit fridge in fridges { fridge.compare_week(changeover.entry(week, at)) }
+    if week == 52 {
+      expect first.journeys == fridges.map(fridge => fridge.longest)
+    }
   }
 }
 

@@ -1,7 +1,6 @@
-// Everything that the screen shows about a plan, worked out once for each change.
+// Everything that the screen shows about one year of a plan.
 import ./journey { Journey, longest_journeys }
-import ./plan { Plan }
-import ./replay { Replay, branch_demands, is_settled }
+import ./replay { Replay, branch_demands }
 import ./standing { Standing }
 
 // Each list has an item for each of the plan's nodes.
@@ -11,22 +10,20 @@ pub type Outlook {
   pub readonly journeys: List<Journey?>,
   pub readonly demands: List<Size>,
 }
-  // The year that is shown, and saved as the calendar, has no changeover in it.
-  claim is_settled(@year)
   // The peaks and the bad weeks that are shown are those of this year, and of the right site.
   claim @standings.size == @year.plan.nodes.size
   claim every at in 0..@standings.size { @standings[at] == Standing.of(@year, at) }
-  claim @journeys == longest_journeys(@year) and @demands == branch_demands(@year.plan)
+  claim @demands == branch_demands(@year.plan)
 
 // The boxes that the sites on one level need at their peaks, and the boxes that they have room for.
 pub data Level { peak: Size = 0, space: Size = 0 }
 
-pub fn Outlook.of(take tree: Plan) -> Outlook {
-  claim identical(result.year.plan, tree)
+// The year opens with the doses that `running` leaves.
+pub fn Outlook.of(take year: Replay, running: Replay) -> Outlook {
+  claim identical(result.year, year) and result.journeys == longest_journeys(year, running)
 
-  year = Replay.of(tree)
   standings = List.filled_by(year.plan.nodes.size, at => Standing.of(year, at))
-  journeys = longest_journeys(year)
+  journeys = longest_journeys(year, running)
   demands = branch_demands(year.plan)
   Outlook { year, standings, journeys, demands }
 }

@@ -51,13 +51,13 @@ pub fn show(edit state: App) {
 
 fn cell(state: App, at: Size, column: Column) -> Run {
   site = state.plan().nodes[at].site
-  standing = state.outlook.standings[at]
+  standing = state.outlook().standings[at]
   match column {
     :site => Run {
       text: branch_lines(state.plan().nodes, at) + site.name,
       style: if site.kind is :store { styles.strong } else { styles.plain },
     }
-    :demand => Run { text: "{state.outlook.demands[at]}" }
+    :demand => Run { text: "{state.outlook().demands[at]}" }
     :interval => Run { text: "{site.interval}" }
     :first_week => Run { text: "{site.first_week}" }
     :reserve => Run { text: "{site.reserve}" }
@@ -69,7 +69,7 @@ fn cell(state: App, at: Size, column: Column) -> Run {
     :space => Run { text: "{site.space}" }
     :overfull => week_count(standing.overfull_weeks, styles.overfull)
     :short => week_count(standing.short_weeks, styles.short)
-    :journey => Run { text: state.outlook.journeys[at]?.text() else "-" }
+    :journey => Run { text: state.outlook().journeys[at]?.text() else "-" }
   }
 }
 

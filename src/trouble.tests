@@ -44,7 +44,7 @@ fn check_heading_and_table(tree: Plan) {
 
   for at, site in tree.sites() {
     tally = expected[at]
-    demand = shown.state.outlook.demands[at]
+    demand = shown.state.outlook().demands[at]
     expect shown.shows(
       "{site.name} {demand} {site.interval} {site.first_week} {site.reserve} {tally.peak} "
         + "{site.space} {weeks_cell(tally.overfull)} {weeks_cell(tally.short)}"

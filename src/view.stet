@@ -18,8 +18,8 @@ pub fn show(edit state: App) {
   heading(state)
   if state.has_sites() {
     tree_view.show(edit state)
-    levels(state.outlook)
-    chart_view.show(state.outlook, state.selected)
+    levels(state.outlook())
+    chart_view.show(state.outlook(), state.selected)
   } else {
     ui.label("Press a to add the first store.")
     ui.spacer()
@@ -98,7 +98,7 @@ fn move_dialog(edit state: App, row: Size) {
       node = state.plan().nodes[at]
       ui.row(gap: 1, () => {
         ui.label("  ".repeat(node.level) + node.site.name, width: :fill)
-        ui.label("peak {state.outlook.standings[at].peak} of {node.site.space}")
+        ui.label("peak {state.outlook().standings[at].peak} of {node.site.space}")
       })
     })
 
@@ -113,7 +113,7 @@ fn move_dialog(edit state: App, row: Size) {
 fn ledger_dialog(edit state: App, row: Size) {
   title = "{state.site().name}: doses week by week"
   ui.dialog("ledger", title, width: :fill, height: :fill, () => {
-    state.mode = :ledger(ledger_view.show(state.outlook, state.selected, row))
+    state.mode = :ledger(ledger_view.show(state.outlook(), state.selected, row))
     if ui.is_pressed(:escape, help: "close") { state.close_dialog() }
     ui.key_help()
   })
@@ -146,7 +146,7 @@ fn overwrite_dialog(edit state: App) {
 }
 
 fn heading(state: App) {
-  standings = state.outlook.standings
+  standings = state.outlook().standings
   ui.row(gap: 2, () => {
     ui.label("Vaccine Supply Tree", style: styles.strong)
     ui.label("{state.plan().doses_per_box.with_noun("dose", "doses")} a box", style: styles.muted)

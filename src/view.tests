@@ -105,7 +105,7 @@ test "any keys, on a screen of any size, can all be undone" (
   }
 
   while not shown.state.history.is_empty() { shown.state.undo() }
-  expect shown.state.plan() == troubled() and not shown.state.plans.differ()
+  expect shown.state.plan() == troubled() and not shown.state.plans().differ()
 }
 
 test "a narrow window keeps the names and the trouble, and doesn't chart part of a year" {

@@ -1,0 +1,31 @@
+// The two years that the screen can show, worked out once for each change.
+import ./journey { longest_journeys }
+import ./outlook { Outlook }
+import ./plan { weeks_in_year }
+import ./plans { Plans }
+import ./replay { Replay, is_settled }
+
+pub type Years {
+  pub readonly plans: Frozen<Plans>,
+  pub readonly settled: Outlook,
+  pub readonly first: Outlook,
+}
+  // Both are years of the plan on screen, and only the first has a changeover in it.
+  claim @settled.year.plan == @plans.on_screen and @first.year.plan == @plans.on_screen
+  claim is_settled(@settled.year)
+  claim @settled.journeys == longest_journeys(@settled.year, @settled.year)
+  claim @first.journeys == longest_journeys(@first.year, Replay.of(@plans.in_force.value))
+
+pub fn Years.of(take both: Plans) -> Years {
+  claim identical(result.plans.value, both)
+
+  settled = Replay.of(both.on_screen)
+  running = Replay.of(both.in_force.value)
+  first =
+    Replay.of_changeover(both.on_screen, running.stock_left_for(both.on_screen), weeks_in_year)
+  Years {
+    plans: Frozen.of(both),
+    settled: Outlook.of(settled, settled),
+    first: Outlook.of(first, running),
+  }
+}
