@@ -7,7 +7,7 @@ import ./plan { Plan, PlanError, Site, Weeks, max_amount, weeks_in_year }
 import ./plans { NameInForce, Plans }
 import ./replay { Replay }
 import ./search { Search }
-import ./years { Years }
+import ./years { Year, Years }
 
 // Every mode but `tree` is a dialog about the selected site or the whole plan.
 pub type Mode =
@@ -35,8 +35,10 @@ pub data Version { plans: Frozen<Plans>, selected: Size }
 // What's large is frozen, because the whole state is copied at each key press.
 pub data App {
   years: Frozen<Years>,
-  // Each site's peak before the last change, by name.
-  earlier_peaks: Frozen<Map<Text, Size>> = Frozen.of(Map()),
+  // The one that is on screen.
+  year: Year = :settled,
+  // Each site's peak in each year before the last change, by name.
+  earlier_peaks: Frozen<Map<(Year, Text), Size>> = Frozen.of(Map()),
   history: List<Version> = [],
   selected: Size = 0,
   mode: Mode = :tree,
@@ -59,7 +61,15 @@ pub fn App.plans(self) -> read Plans { @years.plans.value }
 
 pub fn App.plan(self) -> read Plan { @plans().on_screen }
 
-pub fn App.outlook(self) -> read Outlook { @years.settled }
+pub fn App.outlook(self) -> read Outlook { @years.outlook(@year) }
+
+pub fn App.other_outlook(self) -> read Outlook { @years.outlook(@year.other()) }
+
+pub fn App.show_year(edit self, year: Year) {
+  // The notice may have given the other year's peaks.
+  if year != @year { @notice = :plain("") }
+  @year = year
+}
 
 pub fn App.has_sites(self) -> Bool { not @plan().nodes.is_empty() }
 
@@ -80,7 +90,12 @@ pub fn App.select_next_trouble(edit self) {
     @selected + 1,
     at => standings[at].is_short() or standings[at].is_overfull(),
   ) else {
-    @notice = :plain("No site is ever short or overfull.")
+    @notice = if @other_outlook().short_sites() + @other_outlook().overfull_sites() == 0 {
+      :plain("No site is ever short or overfull.")
+    } else {
+      :plain("No site is short or overfull in the {@year.words}. Press f for the other.")
+    }
+
     return
   }
 }
@@ -95,14 +110,18 @@ pub fn App.close_dialog(edit self) {
 
 // Returns how many boxes the last change added to a site's peak.
 pub fn App.peak_change(self, at: Size) -> Int {
-  earlier = @earlier_peaks.get(@plan().nodes[at].site.name) else return 0
+  earlier = @earlier_peaks.get((@year, @plan().nodes[at].site.name)) else return 0
   @outlook().standings[at].peak - earlier
 }
 
 // Replays a new plan, and says what that did to the stores, which may be off the screen.
 fn App.show_plan(edit self, take next: Plans, selected: Size, what_happened: Str) {
-  var peaks = Map<Text, Size>()
-  for at, node in @plan().nodes { peaks[node.site.name] = @outlook().standings[at].peak }
+  var peaks = Map<(Year, Text), Size>()
+  for year in Year.all {
+    standings = @years.outlook(year).standings
+    for at, node in @plan().nodes { peaks[(year, node.site.name)] = standings[at].peak }
+  }
+
   @earlier_peaks = Frozen.of(peaks)
   @years = Frozen.of(Years.of(next))
   @selected = selected
@@ -245,7 +264,8 @@ pub fn App.put_in_force(edit self) {
   @change_plan(Plans.in_force_as_it_stands(@plan()), @selected, "This plan is now in force.")
 }
 
-// Searches for the selected store if it's overfull, or else for the next one that is.
+// Searches for the selected store if it's overfull in the settled year, or else for the next one
+// that is.
 pub fn App.begin_search(edit self) {
   // A suggestion is measured against the plan on screen, from what the plan in force leaves it.
   claim if old @mode is :tree and @mode is :searching(begun) {
@@ -258,6 +278,7 @@ pub fn App.begin_search(edit self) {
     return
   }
 
+  @show_year(:settled)
   @selected = @find_from(@selected, at => {
     @plan().nodes[at].site.kind is :store and @outlook().standings[at].is_overfull()
   }) else {
@@ -266,7 +287,7 @@ pub fn App.begin_search(edit self) {
   }
 
   stock = Replay.of(@plans().in_force.value).stock_left_for(@plan())
-  @mode = :searching(Search.new(@outlook().year, @selected, stock))
+  @mode = :searching(Search.new(@years.settled.year, @selected, stock))
 }
 
 pub fn App.continue_search(edit self) {

@@ -75,7 +75,8 @@ fn save_calendar(edit state: App, paths: Paths) {
   }
 
   io.save(paths.calendar, calendar.to_csv(state.outlook().year))
-  state.notice = :plain("Saved the delivery calendar in {paths.calendar.display()}.")
+  place = paths.calendar.display()
+  state.notice = :plain("Saved the delivery calendar for the {state.year.words} in {place}.")
 }
 
 // Returns the name of the new file. An earlier one may be the only copy of someone's work.

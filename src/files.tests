@@ -15,6 +15,11 @@ fn saved_plans(name: Str = "plan.json") -> Plans {
   plan_file.decode(read_file(name) else panic("there's no {name}"))
 }
 
+fn calendar_rows() -> List<Text> {
+  saved = read_file("calendar.csv") else panic("there's no calendar")
+  saved.lines()[1..].map(row => "{row}")
+}
+
 fn with_plan(scene: fn()) {
   original = file_of(two_districts())
   scenarios.run(program.main, autostart: false, files: [("plan.json", original)], scene)
@@ -218,7 +223,7 @@ test "two planners whose terminals close at once both keep their changes" with s
 test "c saves the calendar of the plan on the screen, even if that isn't saved" with scenarios {
   (arguments, name) = each(("plan.json", "calendar.csv"), ("plan.json --calendar y.csv", "y.csv"))
   with_plan(() => {
-    press(start(arguments), "+c", "Saved the delivery calendar in {name}.")
+    press(start(arguments), "+c", "Saved the delivery calendar for the settled year in {name}.")
     saved = read_file(name) else panic("it wasn't saved")
     expect saved.contains("\n6,,Central,") and not saved.contains("\n5,,Central,")
   })
@@ -237,6 +242,26 @@ test "each calendar replaces the last, and has just the deliveries of the plan b
       expect read_file("calendar.csv") == expected and expected != earlier
       earlier = expected
     }
+  })
+}
+
+test "c saves the year that is shown, and says which" with scenarios {
+  with_plan(() => {
+    write_file("plan.json", file_of(store_and_clinic()))
+    running = start()
+    press(running, "\x1b[B\x1b[C\x1b[Cfc", "calendar for the first year in calendar.csv.")
+    expect calendar_rows()[..3] == [
+      "1,,Store,4,400,0",
+      "4,Store,Clinic,5,500,0",
+      "5,,Store,5,500,0",
+    ]
+
+    press(running, "fc", "calendar for the settled year in calendar.csv.")
+    expect calendar_rows()[..3] == [
+      "1,,Store,4,400,0",
+      "4,Store,Clinic,4,400,0",
+      "5,,Store,4,400,0",
+    ]
   })
 }
 

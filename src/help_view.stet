@@ -9,6 +9,7 @@ const keys = [
   ("e  a  x", "Edit it, add a site under or beside it, or remove it"),
   ("Enter", "See its stock week by week"),
   ("s", "Suggest shifts for this overfull store, or the next one"),
+  ("f", "Show the settled year, or the first year after your changes"),
   ("p", "List the changes from the plan in force, and put them in force"),
   ("b  u", "Set the size of a box, or undo"),
   ("w  c  q", "Save the plan, save the delivery calendar, or quit"),

@@ -28,6 +28,10 @@ pub fn Outlook.of(take year: Replay, running: Replay) -> Outlook {
   Outlook { year, standings, journeys, demands }
 }
 
+pub fn Outlook.overfull_sites(self) -> Size { @standings.count(site => site.is_overfull()) }
+
+pub fn Outlook.short_sites(self) -> Size { @standings.count(site => site.is_short()) }
+
 // `level` adds up the sites at this depth, among the plan's first `count`.
 spec fn is_total_of(level: Level, depth: Int, shown: Outlook, count: Int) -> Bool {
   require count <= shown.year.plan.nodes.size

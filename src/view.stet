@@ -7,6 +7,7 @@ import ./app { App, Notice }
 import ./chart_view
 import ./form { Form }
 import ./form_view
+import ./heading_view
 import ./help_view
 import ./ledger_view
 import ./outlook { Outlook }
@@ -15,7 +16,7 @@ import ./styles
 import ./tree_view
 
 pub fn show(edit state: App) {
-  heading(state)
+  heading_view.show(state)
   if state.has_sites() {
     tree_view.show(edit state)
     levels(state.outlook())
@@ -34,6 +35,7 @@ pub fn show(edit state: App) {
   if state.has_sites() { site_keys(edit state) }
   if ui.is_pressed(:char('a')) { state.begin_adding() }
   if ui.is_pressed(:char('b')) { state.mode = :sizing_box("{state.plan().doses_per_box}") }
+  if ui.is_pressed(:char('f')) { state.show_year(state.year.other()) }
   if ui.is_pressed(:char('p')) { state.begin_comparing() }
   if ui.is_pressed(:char('s')) { state.begin_search() }
   if ui.is_pressed(:char('u')) { state.undo() }
@@ -82,8 +84,9 @@ fn site_keys(edit state: App) {
   if ui.is_pressed(:char('n')) { state.select_next_trouble() }
 }
 
+// This dialog and the ledger's cover the heading, so their titles name the year.
 fn help_dialog(edit state: App) {
-  ui.dialog("help", "Help", width: :fixed(80), () => {
+  ui.dialog("help", "Help (showing the {state.year.words})", width: :fixed(80), () => {
     help_view.show()
     if ui.is_pressed(:escape, help: "close") { state.close_dialog() }
     ui.key_help()
@@ -111,7 +114,7 @@ fn move_dialog(edit state: App, row: Size) {
 }
 
 fn ledger_dialog(edit state: App, row: Size) {
-  title = "{state.site().name}: doses week by week"
+  title = "{state.year.title} at {state.site().name}: doses week by week"
   ui.dialog("ledger", title, width: :fill, height: :fill, () => {
     state.mode = :ledger(ledger_view.show(state.outlook(), state.selected, row))
     if ui.is_pressed(:escape, help: "close") { state.close_dialog() }
@@ -143,22 +146,6 @@ fn overwrite_dialog(edit state: App) {
     if ui.is_pressed(:escape, help: "leave it") { state.close_dialog() }
     ui.key_help()
   })
-}
-
-fn heading(state: App) {
-  standings = state.outlook().standings
-  ui.row(gap: 2, () => {
-    ui.label("Vaccine Supply Tree", style: styles.strong)
-    ui.label("{state.plan().doses_per_box.with_noun("dose", "doses")} a box", style: styles.muted)
-    if state.has_unsaved_changes() { ui.label("unsaved") }
-    ui.spacer()
-    tally(standings.count(site => site.is_overfull()), "overfull", styles.overfull)
-    tally(standings.count(site => site.is_short()), "short", styles.short)
-  })
-}
-
-fn tally(sites: Size, trouble: Str, style: tui.Style) {
-  ui.label("{sites} {trouble}", style: if sites == 0 { styles.good } else { style })
 }
 
 fn levels(shown: Outlook) {

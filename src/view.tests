@@ -6,7 +6,7 @@ import ./screen { down, end, escape, left, open, right, troubled, up }
 
 test "the tree is drawn with its branches, and a total for each level" {
   shown = open(two_districts())
-  expect shown.text.lines()[2..8].map(line => line.cut_text("   ").0.trim_end()).first_items(5)
+  expect shown.text.lines()[3..9].map(line => line.cut_text("   ").0.trim_end()).first_items(5)
     == ["Central", "├ East", "│ ├ Gahini", "│ └ Kabare", "└ West"]
   expect shown.shows("Kabare 20 4 3 0 8 100 - - 5")
   expect shown.shows("Peak/space by level 1: 0/100 2: 8/200 3: 16/300")
@@ -84,6 +84,8 @@ test "? explains the keys and the columns, on one screen" {
   var shown = open(two_districts())
   shown.press("?")
   expect shown.shows("m Move it to another supplier") and shown.shows("Age The most weeks")
+  expect shown.shows("f Show the settled year, or") and shown.shows("p List the changes from")
+  expect shown.shows("escape close")
   shown.press(escape)
   expect shown.state.mode is :tree
 }

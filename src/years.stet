@@ -5,6 +5,15 @@ import ./plan { weeks_in_year }
 import ./plans { Plans }
 import ./replay { Replay, is_settled }
 
+pub table Year | title: Str     | words: Str {
+  settled      | "Settled year" | "settled year"
+  first        | "First year"   | "first year"
+}
+
+pub fn Year.other(self) -> Year {
+  if self is :settled { :first } else { :settled }
+}
+
 pub type Years {
   pub readonly plans: Frozen<Plans>,
   pub readonly settled: Outlook,
@@ -28,4 +37,8 @@ pub fn Years.of(take both: Plans) -> Years {
     settled: Outlook.of(settled, settled),
     first: Outlook.of(first, running),
   }
+}
+
+pub fn Years.outlook(self, year: Year) -> read Outlook {
+  if year is :settled { @settled } else { @first }
 }
