@@ -1,6 +1,8 @@
 import ./helpers { Sketch, clinic, plan_of, sketched, store }
 import ./plan { Site }
-import ./screen { Screen, down, open, troubled }
+import ./plans { Plans }
+import ./years { Year }
+import ./screen { Screen, down, open, open_year, troubled }
 
 // Returns the weeks that have this letter, in the row of marks with this title.
 fn marked_weeks(shown: Screen, title: Str, letter: Char, week_columns: Int = 1) -> List<Int> {
@@ -18,13 +20,24 @@ test "the chart says what the selected site needs" {
   expect shown.shows("Needs room for 4 boxes, has 100. A dose is up to 3 weeks on the way.")
 }
 
-test "every short or overfull week has its mark" (box: u8, sketches: List<Sketch>) {
+test "every short or overfull week of either year has its mark" (
+  box: u8,
+  sketches: List<Sketch>,
+  in_force: List<Sketch>,
+) {
   tree = sketched(box, sketches)
-  var shown = open(tree)
+  year = each(Year.all)
+  var shown = open_year(Plans.new(tree, sketched(box, in_force)), year)
+  played = if year is :first {
+    shown.state.years.first.year
+  } else {
+    shown.state.years.settled.year
+  }
+
   for at, node in tree.nodes {
     var short = List<Int>(), overfull = List<Int>()
     for week in 1..=52 {
-      entry = shown.state.outlook().year.entry(week, at)
+      entry = played.entry(week, at)
       if entry.unmet + entry.unfilled > 0 { short.push(week) }
       if entry.closing + entry.given > node.site.space * tree.doses_per_box { overfull.push(week) }
     }

@@ -3,6 +3,7 @@ import tasks
 import extra/tui
 import server/scenarios { HostProcess, becomes_true, read_file, start_command, write_file }
 import ./changeover { three_levels }
+import ./differences
 import ./helpers { first_weeks, plan_of, store_and_clinic, two_districts }
 import ./main as program
 import ./replay { Replay }
@@ -86,6 +87,52 @@ test "shifts aren't running until they're put in force, even after reopening" wi
     press(running, "w", "Saved the plan.")
     weeks = first_weeks(saved_plans().on_screen)
     if is_in_force { expect weeks == [3, 3, 3] } else { expect weeks is [1, 1, 1] | [2, 2, 2] }
+  })
+}
+
+test "a shifted and renamed clinic has the same first year after reopening" with scenarios {
+  with_plan(() => {
+    write_file("plan.json", file_of(store_and_clinic()))
+    first = start()
+    first.type_text("\x1b[B\x1b[C\x1b[Ce\x15Gahini\rwq")
+    expect first.wait_for_exit(1s) == 0
+    saved = saved_plans()
+    expect saved.on_screen.nodes[1].site.name == "Gahini" and first_weeks(saved.on_screen) == [1, 4]
+    expect saved.in_force.nodes[1].site.name == "Gahini" and first_weeks(saved.in_force) == [1, 2]
+
+    running = start()
+    press(running, "", "First year: 0 overfull, 1 short")
+    press(running, "f\x1b[B", "short ··S{"·".repeat(49)}")
+    press(running, "\r", "100 doses short")
+    press_escape(running)
+
+    expect differences.list(saved) == ["Gahini: first week 2 → 4"]
+    press(running, "p", "Gahini: first week 2 → 4")
+    press(running, "\r", "unsaved")
+    expect shows(running, "0 overfull  0 short")
+    press(running, "fw", "Saved the plan.")
+    expect shows(running, "0 overfull  0 short")
+    expect read_file("plan.json") is some(text) and not text.contains("in_force")
+    press(running, "u", "First year: 0 overfull, 1 short")
+    expect shows(running, "unsaved")
+  })
+}
+
+test "a new plan's store opens with nothing, until it's put in force" with scenarios {
+  with_plan(() => {
+    first = start("new.json")
+    press(first, "aEast\t100\t\t\x153\t\t3\r", "First year: 1 overfull, 1 short")
+    press(first, "s", "press p first")
+    press(first, "w", "Saved the plan.")
+    expect read_file("new.json") is some(text) and text.ends_with("],\"in_force\":[\n]}\n")
+
+    running = start("new.json")
+    press(running, "s", "press p first")
+    expect shows(running, "First year: 1 overfull, 1 short") and not shows(running, "unsaved")
+    press(running, "p\r", "now in force")
+    expect shows(running, "1 overfull  0 short")
+    press(running, "f", "Showing the first year")
+    expect shows(running, "1 overfull  0 short")
   })
 }
 

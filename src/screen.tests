@@ -5,6 +5,7 @@ import ./helpers { clinic, plan_of, store }
 import ./plan { Plan, Site }
 import ./plans { Plans }
 import ./view
+import ./years { Year }
 
 pub const up = "\x1b[A"
 pub const right = "\x1b[C"
@@ -21,6 +22,12 @@ pub fn open(opened: Plan) -> Screen { open_both(Plans.in_force_as_it_stands(open
 pub fn open_both(take opened: Plans) -> Screen {
   var screen = Screen { state: App.new(opened), session: ui.Session.new((80, 24)) }
   screen.press("")
+  screen
+}
+
+pub fn open_year(opened: Plans, year: Year) -> Screen {
+  var screen = open_both(opened)
+  if year is :first { screen.press("f") }
   screen
 }
 

@@ -1,9 +1,20 @@
-// Follows each short or overfull week from the replay to the heading, the table, `n` and the
-// ledger. What should be shown is worked out here, without `Standing`.
+// Follows each short or overfull week of either year from the replay to the heading, the table,
+// `n` and the ledger. What should be shown is worked out here, without `Standing`.
 import ./helpers { Sketch, clinic, sketched, store }
 import ./plan { Plan, Site }
+import ./plans { Plans }
 import ./replay { Replay }
-import ./screen { Screen, down, end, escape, open, spaced, troubled }
+import ./screen { Screen, down, end, escape, open, open_year, spaced }
+import ./years { Year }
+
+fn replay_of(both: Plans, year: Year) -> Replay {
+  if year is :settled { return Replay.of(both.on_screen) }
+  Replay.of_changeover(
+    both.on_screen,
+    Replay.of(both.in_force.value).stock_left_for(both.on_screen),
+    52,
+  )
+}
 
 fn boxes_in_fridge(year: Replay, week: Int, at: Size) -> Int {
   entry = year.entry(week, at)
@@ -16,9 +27,8 @@ fn boxes_over(year: Replay, week: Int, at: Size) -> Int {
 
 data Tally { peak: Int = 0, overfull: Int = 0, short: Int = 0 }
 
-fn tallies(tree: Plan) -> List<Tally> {
-  year = Replay.of(tree)
-  var found = List.filled(tree.nodes.size, Tally {})
+fn tallies(year: Replay) -> List<Tally> {
+  var found = List.filled(year.plan.nodes.size, Tally {})
   for at, edit tally in found {
     for week in 1..=52 {
       entry = year.entry(week, at)
@@ -35,14 +45,16 @@ fn weeks_cell(weeks: Int) -> Text {
   if weeks == 0 { "-" } else { "{weeks}w" }
 }
 
-fn check_heading_and_table(tree: Plan) {
-  expected = tallies(tree)
-  shown = open(tree)
+fn check_heading_and_table(both: Plans, year: Year) {
+  expected = tallies(replay_of(both, year))
+  shown = open_year(both, year)
   overfull = expected.count(tally => tally.overfull > 0)
   short = expected.count(tally => tally.short > 0)
   expect shown.shows("{overfull} overfull {short} short")
+  expect open_year(both, year.other()).shows("{year.title}: {overfull} overfull, {short} short")
+    == both.differ()
 
-  for at, site in tree.sites() {
+  for at, site in both.on_screen.sites() {
     tally = expected[at]
     demand = shown.state.outlook().demands[at]
     expect shown.shows(
@@ -52,13 +64,13 @@ fn check_heading_and_table(tree: Plan) {
   }
 }
 
-fn check_next_key(tree: Plan) {
+fn check_next_key(both: Plans, year: Year) {
   var expected = Set<Size>(), visited = Set<Size>()
-  for at, tally in tallies(tree) {
+  for at, tally in tallies(replay_of(both, year)) {
     if tally.overfull + tally.short > 0 { expected.add(at) }
   }
 
-  var shown = open(tree)
+  var shown = open_year(both, year)
   for _ in 0..expected.size {
     shown.press("n")
     visited.add(shown.state.selected)
@@ -68,8 +80,11 @@ fn check_next_key(tree: Plan) {
 
   // In an empty plan, `n` does nothing.
   shown.press("n")
-  expect shown.shows("No site is ever short or overfull.")
-    == (expected.is_empty() and not tree.nodes.is_empty())
+  is_clear = expected.is_empty() and not both.on_screen.nodes.is_empty()
+  is_other_clear =
+    tallies(replay_of(both, year.other())).all(tally => tally.overfull + tally.short == 0)
+  expect shown.shows("No site is ever short or overfull.") == (is_clear and is_other_clear)
+  expect shown.shows("No site is short or overfull in the") == (is_clear and not is_other_clear)
 }
 
 fn ledger_row(year: Replay, week: Int, at: Size) -> Text {
@@ -85,23 +100,29 @@ fn ledger_row(year: Replay, week: Int, at: Size) -> Text {
   spaced("│ {week} {doses} {boxes_in_fridge(year, week, at)} {trouble} │")
 }
 
-fn check_ledgers(tree: Plan) {
-  year = Replay.of(tree)
-  var shown = open(tree)
+fn check_ledgers(both: Plans, year: Year) {
+  played = replay_of(both, year)
+  var shown = open_year(both, year)
   shown.session.resize((120, 60))  // The whole year fits, and no row wraps.
-  for at in 0..tree.nodes.size {
+  for at in 0..played.plan.nodes.size {
     shown.press("\r")
     rows = shown.text.lines()
-    for week in 1..=52 { expect spaced(rows[1 + week]) == ledger_row(year, week, at) }
+    for week in 1..=52 {
+      expect spaced(rows[1 + week]) == ledger_row(played, week, at)
+    }
+
     shown.press(escape)
     shown.press(down)
   }
 }
 
-fn check_screens(tree: Plan) {
-  check_heading_and_table(tree)
-  check_next_key(tree)
-  check_ledgers(tree)
+fn check_screens(tree: Plan, in_force: Plan) {
+  both = Plans.new(tree, in_force)
+  for year in Year.all {
+    check_heading_and_table(both, year)
+    check_next_key(both, year)
+    check_ledgers(both, year)
+  }
 }
 
 // Each thing goes wrong once, by as little as it can: East lacks a box for Gahini, which then lacks
@@ -138,10 +159,18 @@ test "a week that is both short and overfull is shown as both" {
     Site { ..store("East", "Central", space: 0), demand: 20 },
     clinic("Gahini", "East", first_week: 2),
   ])
-  check_screens(tree)
+  check_screens(tree, tree)
   expect ledger_row(Replay.of(tree), 2, 1).contains("10 doses short, 4 boxes not sent, 1 box over")
 }
 
 test "every bad week is shown, and no good one" (box: u8, sketches: List<Sketch>) {
-  check_screens(sketched(box, sketches))
+  check_screens(sketched(box, sketches), sketched(box, sketches))
+}
+
+test "that holds in both years, whatever plan is in force" (
+  box: u8,
+  now: List<Sketch>,
+  was: List<Sketch>,
+) {
+  check_screens(sketched(box, now), sketched(box, was))
 }
