@@ -156,8 +156,27 @@ pub fn Plan.sites(self) -> List<Site> { @nodes.map(node => node.site) }
 
 pub fn Plan.find(self, name: Str) -> Size? { @nodes.find_where(node => node.site.name == name) }
 
+pub spec fn is_same_site(first: Node, second: Node) -> Bool {
+  unicode.name_key(first.site.name) == unicode.name_key(second.site.name)
+}
+
 // Returns where each site is in another plan, or none if that has no site of its name.
 pub fn Plan.positions_in(self, other: Plan) -> List<Size?> {
+  claim result.size == @nodes.size
+  claim every at in 0..result.size {
+    match result[at] {
+      some(was) => was < other.nodes.size and is_same_site(@nodes[at], other.nodes[was])
+      none => every node in other.nodes { not is_same_site(@nodes[at], node) }
+    }
+  }
+
+  // A plan has no name twice, but that's only tested. This pins the answer down without it.
+  claim every at in 0..result.size {
+    if result[at] is some(was) {
+      every later in was + 1..other.nodes.size { not is_same_site(@nodes[at], other.nodes[later]) }
+    }
+  }
+
   var positions = Map<Text, Size>()
   for at, node in other.nodes { positions[unicode.name_key(node.site.name)] = at }
   @nodes.map(node => positions.get(unicode.name_key(node.site.name)))

@@ -1,5 +1,5 @@
 // Plays a plan's deliveries week by week, and keeps a ledger for every site.
-import ./plan { Node, Plan, Site, weeks_in_year }
+import ./plan { Node, Plan, Site, is_same_site, is_shift_of, weeks_in_year }
 
 // A settled year starts with the stock that a year of deliveries leaves behind, so that the results
 // depend little on a made-up opening stock. That earlier year is weeks -51 to 0.
@@ -195,10 +195,31 @@ pub fn Replay.of_changeover(take tree: Plan, stock: [Size], last_week: Int) -> R
   Replay.play(tree, stock, 1, last_week)
 }
 
+// These are the doses with which the same site opens week 1 of `running`, or none if it's new.
+pub spec fn is_left_to(node: Node, doses: Int, running: Replay) -> Bool {
+  nodes = running.plan.nodes
+  (any was in 0..nodes.size {
+    is_same_site(node, nodes[was]) and doses == running.entry(1, was).opening
+  }) or (doses == 0 and every other in nodes { not is_same_site(node, other) })
+}
+
 // Returns the doses with which each site of the next plan opens, if it takes over in week 1.
 pub fn Replay.stock_left_for(self, next: Plan) -> List<Size> {
+  claim result.size == next.nodes.size
+  claim every at in 0..result.size { is_left_to(next.nodes[at], result[at], self) }
+
   next.positions_in(@plan)
     .map(position => if position is some(was) { @entry(1, was).opening } else { 0 })
+}
+
+// So each suggestion in a row is checked from the same stock.
+pub proof fn shifts_leave_stock_alone(running: Replay, before: Plan, after: Plan) {
+  require is_shift_of(before, after)
+  claim running.stock_left_for(after) == running.stock_left_for(before)
+
+  prove every at in 0..before.nodes.size {
+    after.positions_in(running.plan)[at] == before.positions_in(running.plan)[at]
+  }
 }
 
 fn Replay.play(take tree: Plan, opening: [Size], start_week: Int, last_week: Int) -> Replay {

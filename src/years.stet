@@ -3,7 +3,7 @@ import ./journey { longest_journeys }
 import ./outlook { Outlook }
 import ./plan { weeks_in_year }
 import ./plans { Plans }
-import ./replay { Replay, is_settled }
+import ./replay { Replay, is_left_to, is_settled }
 
 pub table Year | title: Str     | words: Str {
   settled      | "Settled year" | "settled year"
@@ -22,6 +22,10 @@ pub type Years {
   // Both are years of the plan on screen, and only the first has a changeover in it.
   claim @settled.year.plan == @plans.on_screen and @first.year.plan == @plans.on_screen
   claim is_settled(@settled.year)
+  // Every site opens the first year with exactly the doses that the plan in force leaves it.
+  claim every at, node in @first.year.plan.nodes {
+    is_left_to(node, @first.year.entry(1, at).opening, Replay.of(@plans.in_force.value))
+  }
   claim @settled.journeys == longest_journeys(@settled.year, @settled.year)
   claim @first.journeys == longest_journeys(@first.year, Replay.of(@plans.in_force.value))
 
