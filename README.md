@@ -16,24 +16,33 @@ The example's places are real and its numbers are made up. Press `s` and Enter t
 | `e`, `a`, `x` | Edit it, add a site under or beside it, or remove it |
 | Enter | See its stock week by week |
 | `s` | Suggest shifts for this overfull store, or the next one |
+| `f` | Show the settled year, or the first year after your changes |
+| `p` | List the changes from the plan in force, and with Enter put them in force |
 | `b`, `u` | Set the size of a box, or undo |
-| `w`, `c` | Save the plan, or the calendar (calendar.csv, unless you name another file) |
+| `w`, `c` | Save the plan, or the calendar of the year shown (calendar.csv, unless you name another file) |
 | `?`, `q` | Explain the keys and the columns, or quit |
 
-A plan is JSON like [the example](examples/rwanda.json), and a file that doesn't exist yet starts an empty one. Demand is in doses a week, the reserve is in doses, and space is in boxes. Ctrl-C or a closed terminal leaves any unsaved changes in unsaved-plan.json, in the working folder. If that name is taken, they go in unsaved-plan-2.json, and so on.
+A plan is JSON like [the example](examples/rwanda.json), and a file that doesn't exist yet starts an empty one. Demand is in doses a week, the reserve is in doses, and space is in boxes. While the plan on screen isn't in force, the file also has `in_force`, a list like `sites`. Ctrl-C or a closed terminal leaves any unsaved changes in unsaved-plan.json, in the working folder. If that name is taken, they go in unsaved-plan-2.json, and so on.
+
+## Checking a change in its first year
+The *plan in force* is what runs today, and the plan on screen takes over in week 1. Your changes touch only the plan on screen, except that a new box size or a rename applies to both. The *settled year* shows the plan on screen once it has been running for a year. The *first year* shows it starting from the stock that the plan in force leaves.
+
+In a fresh copy of the example, choose Muhoza, and press `m`, Down and Enter to move it to Nyagatare District. The heading counts 1 short site in the settled year, and below that it says "First year: 0 overfull, 2 short". Press `f` to see that year, Up three times for Nyagatare District, and Enter for its ledger. It opens with 400 doses, so in week 1 it can send only 4 of the 6 boxes that Muhoza orders. Escape and `c` save the first year's calendar, which has `1,Nyagatare District,Muhoza,4,400,2`.
+
+Once the move has really been made, press `p` and Enter to put it in force. A new plan has no sites in force, so its sites open the first year with nothing, and `s` waits until you've pressed `p`. There are two limits:
+- Stock is replayed and not counted. The first year opens with what the plan in force would leave, which may not be what is in your refrigerators.
+- A plan that is put in force counts as settled at once, so its first year is no longer shown or checked. Save that year's calendar first, and ask for all the shifts that will start together before you put them in force.
 
 ## Before you buy a refrigerator
 - Boxes that a store passes on in the week that they arrive need no refrigerator space, since they stay in their cold boxes. That is why shifting a delivery week can relieve a store.
-- Crowding is judged only on the 52 settled weeks shown. A store that just fits in those can be overfull during a changeover, or in a later year.
+- Suggestions judge crowding only on the settled year. A store that just fits in that can be overfull in the first year, which `f` shows, or in a later one, which isn't shown.
 
 [NOTES.md](NOTES.md) says how deliveries are worked out.
 
 ## What a suggestion covers
-Accepted shifts take effect together, in week 1. Until then each site is on its *running week*, the first delivery week that it had before any suggestion moved it. A suggestion causes or deepens no shortage, either in that changeover or once it has settled, and nor do several accepted one after another. There are limits:
+Accepted shifts take effect together, in week 1. Their *changeover* is the first year and the nine after it. A suggestion causes or deepens no shortage, either in that changeover or once it has settled, and nor do several accepted one after another, even if you save and reopen between them. There are limits:
 - Shortages are looked for over ten years. The leftovers in opened boxes can take longer than that to repeat, so a later one is possible.
-- Changes made by hand aren't checked. If you change a site's interval or first week, the week on screen counts as already running.
-- A reopened plan counts as already running, since its file has no running weeks. So ask for all the shifts that will start together before you quit.
-- The screen and the calendar show the settled year. The first deliveries after a shift can differ in size from the calendar's.
+- A suggestion is compared with the plan on screen. So it can leave a shortage that a change by hand has caused.
 
 ## What's proved
 The proofs are about calls that return. They stop short of drawing the screen and of the text in a file.
@@ -41,34 +50,35 @@ The proofs are about calls that return. They stop short of drawing the screen an
 **Stock**
 - In every week at every site, closing stock is opening stock plus what came in minus what went out. It's never negative, and it's the next week's opening stock.
 - Shipments are whole boxes. A store sends exactly what its sites receive, and they receive only in their delivery weeks, and no more than they ordered.
-- The replay starts each site with the whole boxes that would fill it from empty, and a site with no patients never holds an opened box.
+- The settled replay starts each site with the whole boxes that would fill it from empty, and in it a site with no patients never holds an opened box.
+- Every site opens the first year with as many doses as the site of its name, ignoring case, has at the start of the settled year of the plan in force. If there's no such site, it opens with none. That the doses keep their ages is only tested.
 - In a delivery week, a site orders the fewest boxes that bring it up to its reserve plus an interval of its branch's demand.
 - A store serves its own patients first, and refuses a box only if it has no whole one left. A supplier outside never refuses. Which of a store's sites goes without is only tested.
 
 **Bad weeks**
 - A site's lists of short and overfull weeks have every such week of the year, once, and nothing else. One is enough for it to count as short or overfull.
 - Its peak is the smallest refrigerator that would do, and a level's peak and space are the sums of its sites'.
-- The figures that the screen is given are those of the current plan's settled year. Drawing them is only tested.
+- The figures for both years are those of the plan on screen. Choosing the year to show, and drawing it, are only tested.
 
 **Suggestions**
-- A search keeps nothing that turns away more patients or leaves more boxes unsent, at any site in any week of the year shown or the nine after it. Nor does it add to a site's excess boxes, in its worst week or over the settled year. That's because each candidate is replayed and checked as the program runs. The check is proved right, and so is that nothing skips it.
-- Shortages are compared in that way both once settled and in the changeover from the running weeks. A search starts from the plan on screen, and accepting it leaves the running weeks alone, so suggestions accepted one after another are safe together. That the running weeks are the right ones is only tested.
+- A search keeps nothing that turns away more patients or leaves more boxes unsent, at any site in any week of the settled year or the nine after it. Nor does it add to a site's excess boxes, in its worst week or over the settled year. That's because each candidate is replayed and checked as the program runs. The check is proved right, and so is that nothing skips it.
+- Shortages are compared in that way in the changeover too. A search starts from the plan on screen and the stock that the plan in force leaves it. Accepting it changes neither the plan in force nor that stock, so suggestions accepted one after another are safe together. That this lasts through saving and reopening is only tested.
 - A search changes nothing but delivery weeks. Its list of shifts has every site that changes, with the right weeks, and accepting it gives the plan that was checked. The dialog that shows the list is only tested.
 
 **Plans and files**
 - A site's supplier is the store that it names, one level up, and no site supplies itself, even through others.
 - Arranging sites as a tree loses, alters and makes up none. That each is there just once, and that the right sites come from a file or a key, is only tested.
-- The calendar is written from a list that has each of the current plan's orders once, with the boxes sent and not sent, and nothing else. Turning that into CSV is only tested.
+- The calendar is written from a list that has each of the shown year's orders once, with the boxes sent and not sent, and nothing else. Turning that into CSV is only tested.
 - Files are written only by the library's calls that write a whole file or none of it. Unsaved changes go only to a name that is free. Nothing is saved if opening the plan failed, and the calendar is saved only after a check that it isn't the plan's file or path. That check misses a link to a plan that has never been saved.
 
 ## What's only tested
 Most of these run on generated plans of up to eight sites, with any interval.
-- Who is served first and a dose's time on the way are compared with a model that moves one dose at a time. That model also plays the changeover of accepted suggestions.
-- That each site has the right running week after opening, a change by hand, an undo or a save.
-- That each bad week reaches the heading, the table, `n`, the chart and the ledger, even a single week that is off by one dose or one box. A window of under about 60 columns, or figures in the billions, can squeeze out the table's names and cut its figures short. The ledger then leaves out the doses, and still names each bad week.
+- Who is served first and a dose's time on the way are compared with a model that moves one dose at a time. That model also plays the first year from any plan in force, and the changeover of accepted suggestions.
+- That the plan in force is the right one after opening, a change by hand, a rename, an undo or a save, and that `p` lists just the differences.
+- That each bad week of either year reaches the heading, the table, `n`, the chart and the ledger, even a single week that is off by one dose or one box, and that its site is counted while the other year is shown. A window of under about 60 columns, or figures in the billions, can squeeze out the table's names and cut its figures short. The ledger then leaves out the doses, and still names each bad week.
 - That Enter makes just the shifts that the dialog lists, that they're in the store's branch, and that they lower its peak as promised. A suggestion needn't be the best one, and the search can miss one.
 - That each key changes only what it should, and can be undone.
-- Every cell of the calendar, and that a saved plan reads back the same.
+- Every cell of the calendar, and that both saved plans read back the same.
 - Saving, which is also tried with crashes, a failing disk and two planners at once, and that a failed save shows its whole reason at 80 columns or more.
 
 Of the colors, only the bars' are tested. That no number overflows is checked as the program runs.

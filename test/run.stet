@@ -1,5 +1,5 @@
 // Types into the built program, PROGRAM, on a terminal of its own, and checks what it draws.
-// It goes through README.md's example, and then a plan the size of a whole country's.
+// It goes through README.md's examples, and then a plan the size of a whole country's.
 import exec
 import io
 import net
@@ -88,12 +88,27 @@ fn main() {
     panic("the calendar doesn't have the move")
   }
 
+  play(example, [
+    ("{"\x1b[B".repeat(9)}m\x1b[B\r", "First year: 0 overfull, 2 short"),
+    ("f\x1b[A\x1b[A\x1b[A\r", "2 boxes not sent"),
+    ("\x1b", "Settled year: 0 overfull, 1 short"),
+    ("c", "Saved the delivery calendar for the first year"),
+    ("p", "Muhoza: supplier Musanze District → Nyagatare District"),
+    ("\rw", "Saved the plan."),
+  ])
+  if not io.read_text("calendar.csv").contains("\n1,Nyagatare District,Muhoza,4,400,2") {
+    panic("the calendar isn't the first year's")
+  }
+
   play(whole_country(), [
     ("", "24 overfull"),
     ("s", "make these shifts"),
     ("\r", "23 overfull"),
     ("s", "make these shifts"),
     ("\r", "22 overfull"),
+    ("f", "Settled year: 22 overfull"),
+    ("p", "first week"),
+    ("\r", "This plan is now in force."),
     ("c", "Saved the delivery calendar"),
     ("w", "Saved the plan."),
   ])
