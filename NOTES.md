@@ -1,25 +1,26 @@
 # Notes
 
 ## Open questions
-- Is a name that differs only in case a difference between the plans? That happens if Clinic is removed and "clinic" is added. For now it's the same site, with its stock, and `p` lists the new spelling as a changed detail.
-- Should `s` also wait for `p` if every site on screen is new, and the plan in force has only removed ones? For now it waits only while the plan in force is empty.
+- Should Enter make ticked shifts that cause a shortage? Part of a safe suggestion can, as when a store is shifted and its clinic is unticked. For now rule 4 wins: the dialog says so, and Enter does nothing until the ticks are changed. Such shifts can still be made by hand.
 
 ## Rules that must always hold
 1. Shipments are whole boxes, and every box that leaves a store arrives at a site that it supplies.
 2. Stock always equals what came in minus what went out, and is never below zero.
 3. Any short or overfull week of either year is shown, and its site is counted whichever year is on screen.
-4. A suggested shift never causes or deepens a shortage at any site in any week of the next ten years, whether in the changeover or once settled.
+4. A suggested shift never causes or deepens a shortage at any site in any week of the next ten years, whether in the changeover or once settled, and whichever shifts are ticked.
 5. That also holds for several suggestions accepted one after another, even if the plan is saved and reopened between them.
 6. Every site is supplied by one store or from outside, and never by itself or a site below it.
 7. The calendar that I save has exactly the deliveries of the plan and the year on my screen.
 8. A save never leaves my plan half written, and a file that can't be read is left alone.
 9. Every site opens the first year with exactly the doses that the plan in force leaves it.
 10. Saving and reopening changes neither year.
+11. Accepting a suggestion changes nothing but the delivery weeks of the ticked sites.
+12. The peak and overfull weeks that a suggestion's dialog promises are those that the table then shows.
 
 ## Other rules
 - There is one vaccine and one size of box. Weeks are numbered 1 to 52, and have no dates.
 - The plan in force is what runs today, and the plan on screen takes over in week 1. Changes and accepted suggestions touch only the plan on screen, except that a new box size or a rename applies to both. If an edit renames a site and changes other details, only the name applies to both.
-- Sites are matched between the plans by name, ignoring case. A rename is refused if the plan in force has another site of that name. Adding a site of that name isn't refused, and makes it the same site.
+- Sites are matched between the plans by name, ignoring case. A rename is refused if the plan in force has another site of that name. Adding a site of that name isn't refused, and makes it the same site. If only the case differs, `p` lists the new spelling as a changed detail.
 - `p` lists each site added, each removed with the doses with which it would have opened week 1, and each changed detail with its old and new value. Putting the plan on screen in force is an unsaved change, which can be undone.
 - The plan's file, and a file of unsaved changes, has `in_force` only while the plans differ. A file without it is in force as it stands, and a new plan has no sites in force. A bad `in_force`, even a null, is refused with a reason that names it.
 - The settled year opens with what the same plan leaves after running for a year, from one full delivery of whole boxes at every site.
@@ -35,11 +36,13 @@
 - An opened box takes as much space as a full one. A refrigerator that is exactly full isn't overfull, and nothing is thrown away from one that is.
 - A level's peak is the sum of its sites' peaks, even if those fall in different weeks.
 - Time on the way runs from the week that a dose enters the tree, and includes its wait at the clinic. The oldest doses go first, even if they arrived last, and none expires. A `+` after an age means that the dose is older than the replay can tell.
-- A store is crowded if it's overfull in some week. A suggestion shifts that store or the sites that it supplies, with or without their own branches. It has to lower the store's peak, and may not add to any site's excess boxes, in its worst week or over the year.
-- `s` switches to the settled year, and crowding is judged only on its 52 weeks. Shortages are looked for over ten years, and no further. While no site is in force, `s` only says to press `p` first.
-- A suggestion's shifts are checked together. Accepted shifts take effect together, in week 1. Making only some of them by hand isn't covered.
+- A store is crowded if it's overfull in some week. A suggestion shifts that store or the sites that it supplies, with or without their own branches. With all its shifts ticked, it has to lower the store's peak, and may not add to any site's excess boxes, in its worst week or over the year.
+- `s` switches to the settled year, and crowding is judged only on its 52 weeks. Shortages are looked for over ten years, and no further. While no site is in force, `s` only says to press `p` first. It doesn't wait otherwise, even if every site on screen is new.
+- Every shift of a suggestion starts ticked, and Space unticks or ticks the chosen one alone. While a search is running, Space only stops it. Ticks aren't remembered or saved, and don't affect the next search.
+- Enter makes the ticked shifts as one change, and its message counts them. They needn't lower the peak, and may leave any refrigerator fuller. With nothing ticked, Enter closes the dialog and says "No shift is ticked."
+- The ticked shifts are checked together for shortages, whenever a tick changes. Accepted shifts take effect together, in week 1. Shifts that are made by hand aren't covered.
 - A plan's changeover is its first year and the nine after it. A change by hand doesn't count as running until it's put in force.
-- A suggestion may not turn away more patients, or leave more boxes unsent, than the plan on screen, at any site in any week. Their changeovers are compared, and so are their settled rhythms. A shift that fails is refused, and no bridging delivery is added.
+- Neither a suggestion nor its ticked part may turn away more patients, or leave more boxes unsent, than the plan on screen, at any site in any week. Their changeovers are compared, and so are their settled rhythms. A shift that fails is refused, and no bridging delivery is added.
 - The calendar has a row for every order, even one that can't be filled, and none for a delivery week in which nothing is needed. It replaces an earlier calendar without asking, but never the plan.
 - Saving the plan asks first if something else has changed the file.
 - At 80 columns or more, a failed save shows its whole reason. If the line is too long, the start of the path gives way to "…".
