@@ -1,25 +1,12 @@
 // Suggestions have to be safe while the plan on screen takes over from the plan in force.
-import random
-import ./helpers { clinic, first_weeks, store }
+import ./helpers { chain, crowded_country, depot, first_weeks }
 import ./model { changeover_shortages }
-import ./plan { Amount, Name, Plan, Site, Weeks }
+import ./plan { Plan, Weeks }
 import ./plan_file
 import ./plans { Plans }
 import ./screen { Screen, clear, down, end, escape, left, open, open_both, right, up }
 
 const example: [u8] = embed "../examples/rwanda.json"
-
-fn depot(name: Name, first_week: Weeks, reserve: Amount, space: Amount) -> Site {
-  Site { ..store(name), first_week, reserve, space }
-}
-
-// Each site supplies the next, and the last store supplies Clinic.
-fn chain(stores: [Site], clinic_week: Weeks, clinic_reserve: Amount) -> Plan {
-  var sites = stores
-    + [Site { ..clinic("Clinic", none, 100, clinic_week), reserve: clinic_reserve, space: 9 }]
-  for at in 1..sites.size { sites[at].supplier = sites[at - 1].name }
-  Plan.of(100, sites) catch e { panic("{e.message()}") }
-}
 
 pub fn three_levels() -> Plan {
   chain([depot("Central", 3, 200, 5), depot("District", 2, 200, 5)], 1, 100)
@@ -116,25 +103,6 @@ fn Screen.relieve_safely(edit self, at: Size, in_force: Plan) {
     expect now.turned_away <= earlier[row].turned_away
     expect now.boxes_refused <= earlier[row].boxes_refused
   }
-}
-
-// Few sketched plans get a suggestion. Here the stores are overfull, deliveries often meet, and the
-// reserves cover some waits and not others.
-fn crowded_country(seed: u32) -> Plan {
-  var rng = random.new(seed)
-  var sites: List<Site> = [store("Central"), store("East", "Central"), store("West", "Central")]
-  for n in 0..4 {
-    sites.push(clinic("c{n}", sites[rng.below(3)].name, rng.between(1, 6)))
-  }
-
-  for edit site in sites {
-    site.interval = [2, 3, 4, 4, 4, 4, 6, 8][rng.below(8)]
-    site.first_week = rng.between(1, site.interval)
-    site.reserve = rng.below(4) * if site.kind is :store { 10 } else { site.demand }
-    if site.kind is :store { site.space = 0 }
-  }
-
-  Plan.of(rng.between(1, 6), sites) catch e { panic("{e.message()}") }
 }
 
 test "no run of suggestions causes or deepens a shortage in its changeover" (seed: u32) {

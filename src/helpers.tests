@@ -1,4 +1,5 @@
 // Small plans for the tests to share.
+import random
 import ./plan { Amount, Name, Plan, Site, Weeks }
 import ./replay { Replay }
 
@@ -42,6 +43,24 @@ pub fn store_and_clinic() -> Plan {
   }
 }
 
+pub fn depot(name: Name, first_week: Weeks, reserve: Amount, space: Amount) -> Site {
+  Site { ..store(name), first_week, reserve, space }
+}
+
+// Each site supplies the next, and the last store supplies Clinic.
+pub fn chain(stores: [Site], clinic_week: Weeks, clinic_reserve: Amount) -> Plan {
+  var sites = stores
+    + [Site { ..clinic("Clinic", none, 100, clinic_week), reserve: clinic_reserve, space: 9 }]
+  for at in 1..sites.size { sites[at].supplier = sites[at - 1].name }
+  Plan.of(100, sites) catch e { panic("{e.message()}") }
+}
+
+// Central is relieved if District and Clinic both move to week 2. If District moves alone, it has
+// only its reserve of 2 boxes for Clinic's order of 4 in week 1.
+pub fn linked_shifts() -> Plan {
+  chain([depot("Central", 2, 200, 3), depot("District", 1, 200, 9)], 1, 100)
+}
+
 type Few = Int where 0 <= it <= 7
 
 // A generated site, with numbers small enough for a model to follow every dose.
@@ -81,4 +100,23 @@ pub fn sketched(doses_per_box: u8, sketches: [Sketch]) -> Plan {
   }
 
   Plan.of(doses_per_box % 6 + 1, sites) catch e { panic("{e.message()}") }
+}
+
+// Few sketched plans get a suggestion. Here the stores are overfull, deliveries often meet, and the
+// reserves cover some waits and not others.
+pub fn crowded_country(seed: u32) -> Plan {
+  var rng = random.new(seed)
+  var sites: List<Site> = [store("Central"), store("East", "Central"), store("West", "Central")]
+  for n in 0..4 {
+    sites.push(clinic("c{n}", sites[rng.below(3)].name, rng.between(1, 6)))
+  }
+
+  for edit site in sites {
+    site.interval = [2, 3, 4, 4, 4, 4, 6, 8][rng.below(8)]
+    site.first_week = rng.between(1, site.interval)
+    site.reserve = rng.below(4) * if site.kind is :store { 10 } else { site.demand }
+    if site.kind is :store { site.space = 0 }
+  }
+
+  Plan.of(rng.between(1, 6), sites) catch e { panic("{e.message()}") }
 }

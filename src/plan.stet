@@ -224,6 +224,19 @@ pub fn Plan.with_shift(self, first: Size, end: Size, weeks: Int) -> Plan {
   Plan { doses_per_box: @doses_per_box, nodes }
 }
 
+// Each site that is chosen gets the delivery weeks that it has in `shifted`.
+pub fn Plan.with_weeks_of(self, shifted: Plan, is_chosen: [Bool]) -> Plan {
+  proved require is_shift_of(self, shifted) and is_chosen.size == @nodes.size
+  claim is_shift_of(self, result)
+  claim every at in 0..@nodes.size {
+    result.nodes[at] == if is_chosen[at] { shifted.nodes[at] } else { @nodes[at] }
+  }
+
+  nodes =
+    List.filled_by(@nodes.size, at => if is_chosen[at] { shifted.nodes[at] } else { @nodes[at] })
+  Plan { doses_per_box: @doses_per_box, nodes }
+}
+
 // Returns the site with its deliveries this many weeks later, in the same rhythm.
 pub fn Site.shifted(self, weeks: Int) -> Site {
   Site { ..self, first_week: (@first_week - 1 + weeks).floor_mod(@interval) + 1 }

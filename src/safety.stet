@@ -68,8 +68,19 @@ pub fn is_safe(before: Replay, after: Replay, stock: [Size]) -> Bool {
       and keeps_changeover_supply(before.plan, after.plan, stock)
       and keeps_later_supply(before, after))
 
+  keeps_room(before, after) and causes_no_shortage(before, after, stock)
+}
+
+// The part of `is_safe` that the planner can't waive, unlike crowding.
+pub fn causes_no_shortage(before: Replay, after: Replay, stock: [Size]) -> Bool {
+  require after.plan.nodes.size == before.plan.nodes.size, after.last_week == before.last_week
+  require stock.size == before.plan.nodes.size
+  claim result
+    == (has_no_new_shortage(before, after)
+      and keeps_changeover_supply(before.plan, after.plan, stock)
+      and keeps_later_supply(before, after))
+
   keeps_supply(before, after)
-    and keeps_room(before, after)
     and keeps_changeover_supply(before.plan, after.plan, stock)
     and keeps_later_supply(before, after)
 }
