@@ -7,6 +7,7 @@ import ./plan { Plan, PlanError, Site, Weeks, max_amount, weeks_in_year }
 import ./plans { NameInForce, Plans }
 import ./replay { Replay }
 import ./search { Search }
+import ./suggestion { Suggestion }
 import ./years { Year, Years }
 
 // Every mode but `tree` is a dialog about the selected site or the whole plan.
@@ -18,6 +19,7 @@ pub type Mode =
   | editing(Form, is_new: Bool)
   | sizing_box(typed: Text)
   | searching(Search)
+  | ticking(Suggestion, row: Size)
   | comparing(differences: Frozen<List<Text>>)
   | confirming_quit
   | confirming_overwrite
@@ -292,20 +294,41 @@ pub fn App.begin_search(edit self) {
 
 pub fn App.continue_search(edit self) {
   if edit @mode is :searching(running) { running.step() }
+  @offer_shifts_if_done()
 }
 
 pub fn App.stop_search(edit self) {
   if edit @mode is :searching(running) { running.stop() }
+  @offer_shifts_if_done()
 }
 
-pub fn App.accept_shifts(edit self, found: Search) {
-  claim @plan() == found.best.plan
+fn App.offer_shifts_if_done(edit self) {
+  if @mode is :searching(found) and found.is_done() and found.lowers_peak() {
+    @mode = :ticking(Suggestion.new(found), 0)
+  }
+}
+
+pub fn App.toggle_shift(edit self, at: Size) {
+  if edit @mode is :ticking(offer, _) { offer.toggle(at) }
+}
+
+pub fn App.accept_shifts(edit self, offer: Suggestion) {
+  require offer.search.before.plan == @plan()
+  proved require not offer.causes_shortage
+  claim @plan() == offer.year.plan
 
   // The shifts haven't happened yet, so the next suggestion starts from the same plan in force.
   claim @plans().in_force.value == old @plans().in_force.value
 
-  count = found.shifts().size.with_noun("shift", "shifts")
-  @change_plan(@plans().with_on_screen(found.best.plan), found.store, "Made {count}.")
+  count = offer.ticked_shifts().size
+  if count == 0 {
+    @close_dialog()
+    @notice = :plain("No shift is ticked.")
+    return
+  }
+
+  what_happened = "Made {count.with_noun("shift", "shifts")}."
+  @change_plan(@plans().with_on_screen(offer.year.plan), offer.search.store, what_happened)
 }
 
 pub fn App.has_unsaved_changes(self) -> Bool { @plans() != @saved.value }

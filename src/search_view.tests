@@ -1,20 +1,21 @@
-import ./helpers { Sketch, clinic, plan_of, sketched, store, two_districts }
+import ./helpers {
+  Sketch, clinic, first_weeks, linked_shifts, plan_of, sketched, store, two_districts,
+}
 import ./plan { Plan, Site }
 import ./replay { Replay }
 import ./screen { Screen, down, escape, open, right, spaced, troubled }
 
 // Reads the dialog as a planner would, scrolling to its end, and returns each site's new week.
 fn Screen.read_shifts(edit self) -> Map<Text, Int> {
-  var weeks = Map<Text, Int>(), last_page = ""
-  while @text != last_page {
+  var weeks = Map<Text, Int>()
+  for _ in 0..@state.plan().nodes.size {
     for site in @state.plan().sites() {
       for week in 1..=site.interval {
-        row = "{site.name} every {site.interval} weeks from week {week}, not {site.first_week}"
+        row = "[x] {site.name} every {site.interval} weeks from week {week}, not {site.first_week}"
         if spaced(@text.replace("┃", " ")).contains("│ {row} │") { weeks[site.name] = week }
       }
     }
 
-    last_page = @text
     @press(down)
   }
 
@@ -107,6 +108,37 @@ test "Space ends a search early, and keeps what it has found" {
   expect shown.shows("Made 1 shift. Peaks: East 12→4")
 }
 
+test "the Space that ends a search unticks nothing, and the next one does" {
+  var shown = open(plan_of([
+    store("East", space: 0),
+    clinic("Gahini", "East", first_week: 2),
+    clinic("Kabare", "East", demand: 20, first_week: 3),
+  ]))
+  shown.press("s")
+  shown.session.advance(1ms)
+  shown.press("")
+  shown.press(" ")
+  expect shown.shows("[x] Kabare") and shown.shows("Peak 12→4 boxes,")
+  shown.press(" ")
+  expect shown.shows("[ ] Kabare") and shown.shows("Peak 12→12 boxes,")
+}
+
+test "Enter doesn't make ticked shifts that would cause a shortage" {
+  var shown = open(linked_shifts())
+  shown.press("s")
+  shown.finish_search()
+  shown.press("{down} \r")
+  expect shown.shows("[x] District") and shown.shows("[ ] Clinic")
+  expect shown.shows("The ticked shifts would cause a shortage") and shown.shows("Enter won't make")
+  expect not shown.shows("cause no shortage") and not shown.shows("make these shifts")
+  expect shown.state.plan() == linked_shifts() and shown.state.history.is_empty()
+
+  shown.press(" ")
+  expect shown.shows("cause no shortage") and not shown.shows("would cause a shortage")
+  shown.press("\r")
+  expect shown.shows("Made 2 shifts.") and first_weeks(shown.state.plan()) == [2, 2, 2]
+}
+
 test "every shift is listed, even if the list has to scroll" {
   count = each(2, 10, 11, 25)
   clinics = List.filled_by(count, n => clinic("c{n}", "East", first_week: 2 + n % 3))
@@ -137,6 +169,16 @@ test "the plan can't be changed under a search, and Enter waits for its list" {
   if each(true, false) { shown.finish_search() }
   shown.press(each("+", "-", right, "u", "x", "m"))
   expect shown.state.mode is :searching(_) and shown.state.plan() == before
+}
+
+test "neither the plan nor the year shown can be changed under a list of shifts" {
+  var shown = open(troubled())
+  shown.press("{down}{down}{right}s")
+  before = copy shown.state.plan()
+  shown.finish_search()
+  shown.press(each("+", "-", right, "u", "x", "m", "f"))
+  expect shown.state.mode is :ticking(_, _) and shown.state.plan() == before
+  expect shown.state.year is :settled
 }
 
 test "s relieves the selected store if it's overfull, and never a clinic" {

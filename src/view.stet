@@ -53,7 +53,8 @@ pub fn show(edit state: App) {
     :moving(row) => move_dialog(edit state, row)
     :editing(typed, is_new) => form_view.site_dialog(edit state, typed, is_new)
     :sizing_box(typed) => form_view.box_dialog(edit state, typed)
-    :searching(search) => search_view.dialog(edit state, search)
+    :searching(search) => search_view.search_dialog(edit state, search)
+    :ticking(offer, row) => search_view.suggestion_dialog(edit state, offer, row)
     :comparing(lines) => differences_dialog(edit state, copy lines)
     :confirming_quit => quit_dialog(edit state)
     :confirming_overwrite => overwrite_dialog(edit state)
