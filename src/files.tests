@@ -4,7 +4,7 @@ import extra/tui
 import server/scenarios { HostProcess, becomes_true, read_file, start_command, write_file }
 import ./changeover { three_levels }
 import ./differences
-import ./helpers { first_weeks, plan_of, store_and_clinic, two_districts }
+import ./helpers { first_weeks, plan_of, store_and_clinic, three_clinics, two_districts }
 import ./main as program
 import ./replay { Replay }
 
@@ -87,6 +87,22 @@ test "shifts aren't running until they're put in force, even after reopening" wi
     press(running, "w", "Saved the plan.")
     weeks = first_weeks(saved_plans().on_screen)
     if is_in_force { expect weeks == [3, 3, 3] } else { expect weeks is [1, 1, 1] | [2, 2, 2] }
+  })
+}
+
+test "an unticked shift is offered again after reopening, and ticked" with scenarios {
+  with_plan(() => {
+    write_file("plan.json", file_of(three_clinics()))
+    first = start()
+    press(first, "s", "make these shifts")
+    press(first, "\x1b[B \r", "Made 2 shifts.")
+    first.type_text("wq")
+    expect first.wait_for_exit(1s) == 0
+
+    running = start()
+    press(running, "s", "[x] Kabare")
+    expect shows(running, "Peak 20→12 boxes") and shows(running, "Overfull weeks 13→0.")
+    expect not shows(running, "] Gahini") and not shows(running, "] Rukara")
   })
 }
 

@@ -61,6 +61,17 @@ pub fn linked_shifts() -> Plan {
   chain([depot("Central", 2, 200, 3), depot("District", 1, 200, 9)], 1, 100)
 }
 
+// Store is relieved if all three of its clinics move to week 1.
+pub fn three_clinics() -> Plan {
+  clinics = [("Gahini", 300, 3), ("Kabare", 200, 2), ("Rukara", 100, 2)].map(
+    ((name, demand, week)) => {
+      Site { ..clinic(name, "Store", demand, week), reserve: demand, space: 20 }
+    }
+  )
+
+  Plan.of(100, clinics + [depot("Store", 1, 1200, 13)]) catch e { panic("{e.message()}") }
+}
+
 type Few = Int where 0 <= it <= 7
 
 // A generated site, with numbers small enough for a model to follow every dose.
