@@ -317,6 +317,9 @@ pub fn App.accept_shifts(edit self, offer: Suggestion) {
   proved require not offer.causes_shortage
   claim @plan() == offer.year.plan
 
+  // The table's figures come from the same year as the dialog's.
+  claim @years.settled.year == offer.year.value
+
   // The shifts haven't happened yet, so the next suggestion starts from the same plan in force.
   claim @plans().in_force.value == old @plans().in_force.value
 

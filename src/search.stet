@@ -18,6 +18,7 @@ pub type Search {
 }
   claim is_shift_of(@before.plan, @best.plan)
   claim is_settled(@before.value) and is_settled(@best.value)
+  claim identical(@best, @before) or @best.value == Replay.of(@best.plan)
   claim @stock.value.size == @before.plan.nodes.size
   claim has_no_new_shortage(@before.value, @best.value)
   claim identical(@best, @before)
@@ -86,6 +87,7 @@ pub fn Search.step(edit self) {
 
 fn Search.consider(edit self, take trial: Replay) {
   proved require is_shift_of(@before.plan, trial.plan) and is_settled(trial)
+  proved require trial == Replay.of(trial.plan)
 
   if Crowding.of(trial, @store) >= Crowding.of(@best.value, @store) { return }
   if not is_safe(@before.value, trial, @stock.value) { return }

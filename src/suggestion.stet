@@ -1,6 +1,7 @@
 // The shifts that a search found, and what the ones that are ticked would do.
+import ./plan { is_shift_of, weeks_in_year }
 import ./replay { Replay }
-import ./safety { causes_no_shortage }
+import ./safety { causes_no_shortage, has_no_new_shortage }
 import ./search { Search, Shift }
 
 // `ticks` has an item for each site, which matters only if the search shifted it. `year` is the
@@ -12,10 +13,29 @@ pub type Suggestion {
   pub readonly causes_shortage: Bool,
 }
   claim @ticks.size == @search.before.plan.nodes.size
+  // Only delivery weeks change. A ticked site gets the suggested ones, and any other keeps its own.
+  claim is_shift_of(@search.before.plan, @year.plan)
+  claim every at in 0..@ticks.size {
+    @year.plan.nodes[at]
+      == if @ticks[at] { @search.best.plan.nodes[at] } else { @search.before.plan.nodes[at] }
+  }
+  claim @year.value == Replay.of(@year.plan)
+  // A shortage is reported if there is one, and never for crowding.
+  claim @causes_shortage
+    == not (has_no_new_shortage(@search.before.value, @year.value)
+      and has_no_new_shortage(
+        Replay.of(@search.before.plan, 10 * weeks_in_year),
+        Replay.of(@year.plan, 10 * weeks_in_year),
+      )
+      and has_no_new_shortage(
+        Replay.of_changeover(@search.before.plan, @search.stock.value, 10 * weeks_in_year),
+        Replay.of_changeover(@year.plan, @search.stock.value, 10 * weeks_in_year),
+      ))
 
 // Every shift starts ticked, and the search has already checked them together.
 pub fn Suggestion.new(take search: Search) -> Suggestion {
   require search.lowers_peak()
+  claim identical(result.search, search) and every is_ticked in result.ticks { is_ticked }
 
   ticks = List.filled(search.before.plan.nodes.size, true)
   Suggestion { year: search.best, search, ticks, causes_shortage: false }
@@ -24,6 +44,8 @@ pub fn Suggestion.new(take search: Search) -> Suggestion {
 // Unticks the shift of the site at `at`, or ticks it again.
 pub fn Suggestion.toggle(edit self, at: Size) {
   require at < @ticks.size
+  claim identical(@search, old @search)
+  claim every site in 0..@ticks.size { (@ticks[site] != (old @ticks)[site]) == (site == at) }
 
   @ticks[at] = not @ticks[at]
   @year = Frozen.of(Replay.of(@search.before.plan.with_weeks_of(@search.best.plan, @ticks)))

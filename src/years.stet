@@ -21,7 +21,7 @@ pub type Years {
 }
   // Both are years of the plan on screen, and only the first has a changeover in it.
   claim @settled.year.plan == @plans.on_screen and @first.year.plan == @plans.on_screen
-  claim is_settled(@settled.year)
+  claim is_settled(@settled.year) and @settled.year == Replay.of(@plans.on_screen)
   // Every site opens the first year with exactly the doses that the plan in force leaves it.
   claim every at, node in @first.year.plan.nodes {
     is_left_to(node, @first.year.entry(1, at).opening, Replay.of(@plans.in_force.value))
