@@ -15,7 +15,7 @@ The example's places are real and its numbers are made up. Press `s` and Enter t
 | `+` `-`, ← → | Lengthen or shorten its interval, or shift its delivery weeks |
 | `e`, `a`, `x` | Edit it, add a site under or beside it, or remove it |
 | Enter | See its stock week by week |
-| `s` | Suggest shifts for this overfull store, or the next one |
+| `s` | Suggest shifts for this overfull store, or the next one. Space unticks any that you can't make |
 | `f` | Show the settled year, or the first year after your changes |
 | `p` | List the changes from the plan in force, and with Enter put them in force |
 | `b`, `u` | Set the size of a box, or undo |
@@ -39,8 +39,22 @@ Once the move has really been made, press `p` and Enter to put it in force. A ne
 
 [NOTES.md](NOTES.md) says how deliveries are worked out.
 
+## Making only some of a suggestion's shifts
+Every shift in the list starts ticked, as `[x]`. If a site can't change its week, untick it, and the dialog's peak and overfull weeks follow. Ticks aren't remembered or saved, so the next `s` may offer that shift again.
+
+| Key | What it does in the list |
+|-|-|
+| ↑ ↓ | Choose a row |
+| Space | Untick that row alone, or tick it again. While the search is still running, it only stops the search |
+| Enter | Make the ticked shifts as one change, which one `u` undoes. With nothing ticked, it only closes the list |
+| Escape | Close the list, and change nothing |
+
+How much relief is enough is your choice. The ticked shifts needn't lower the peak, and may leave a refrigerator fuller, even one that the dialog doesn't show.
+
+They may not cause a shortage, though. A shift can be safe only along with another, as when a district and its clinic move together. If your ticks would cause or deepen a shortage, the dialog says so, and Enter does nothing until you change them.
+
 ## What a suggestion covers
-Accepted shifts take effect together, in week 1. Their *changeover* is the first year and the nine after it. A suggestion causes or deepens no shortage, either in that changeover or once it has settled, and nor do several accepted one after another, even if you save and reopen between them. There are limits:
+Accepted shifts take effect together, in week 1. Their *changeover* is the first year and the nine after it. Whichever of them you ticked, they cause or deepen no shortage, either in that changeover or once it has settled, and nor do several suggestions accepted one after another, even if you save and reopen between them. There are limits:
 - Shortages are looked for over ten years. The leftovers in opened boxes can take longer than that to repeat, so a later one is possible.
 - A suggestion is compared with the plan on screen. So it can leave a shortage that a change by hand has caused.
 
@@ -63,7 +77,9 @@ The proofs are about calls that return. They stop short of drawing the screen an
 **Suggestions**
 - A search keeps nothing that turns away more patients or leaves more boxes unsent, at any site in any week of the settled year or the nine after it. Nor does it add to a site's excess boxes, in its worst week or over the settled year. That's because each candidate is replayed and checked as the program runs. The check is proved right, and so is that nothing skips it.
 - Shortages are compared in that way in the changeover too. A search starts from the plan on screen and the stock that the plan in force leaves it. Accepting it changes neither the plan in force nor that stock, so suggestions accepted one after another are safe together. That this lasts through saving and reopening is only tested.
-- A search changes nothing but delivery weeks. Its list of shifts has every site that changes, with the right weeks, and accepting it gives the plan that was checked. The dialog that shows the list is only tested.
+- A search changes nothing but delivery weeks. Its list of shifts has every site that changes, with the right weeks.
+- Every site starts ticked, and changing one's tick changes no other's. Accepting gives the ticked sites their suggested weeks, and changes nothing else in the plan. The settled year is then the very one that was replayed for the dialog's figures. Drawing the dialog, and which site a row's Space reaches, are only tested.
+- Ticked shifts can't be accepted if they cause or deepen a shortage in any of those ten years, settled or in the changeover, and they're never said to cause one if they don't. That's because they're replayed and checked again at each change of a tick.
 
 **Plans and files**
 - A site's supplier is the store that it names, one level up, and no site supplies itself, even through others.
@@ -76,11 +92,11 @@ Most of these run on generated plans of up to eight sites, with any interval.
 - Who is served first and a dose's time on the way are compared with a model that moves one dose at a time. That model also plays the first year from any plan in force, and the changeover of accepted suggestions.
 - That the plan in force is the right one after opening, a change by hand, a rename, an undo or a save, and that `p` lists just the differences.
 - That each bad week of either year reaches the heading, the table, `n`, the chart and the ledger, even a single week that is off by one dose or one box, and that its site is counted while the other year is shown. A window of under about 60 columns, or figures in the billions, can squeeze out the table's names and cut its figures short. The ledger then leaves out the doses, and still names each bad week.
-- That Enter makes just the shifts that the dialog lists, that they're in the store's branch, and that they lower its peak as promised. A suggestion needn't be the best one, and the search can miss one.
+- That Enter makes and counts just the shifts that the dialog shows ticked, with the peak and overfull weeks that it shows. That the shifts are in the store's branch, and that all together they lower its peak. A suggestion needn't be the best one, and the search can miss one.
 - That each key changes only what it should, and can be undone.
 - Every cell of the calendar, and that both saved plans read back the same.
 - Saving, which is also tried with crashes, a failing disk and two planners at once, and that a failed save shows its whole reason at 80 columns or more.
 
 Of the colors, only the bars' are tested. That no number overflows is checked as the program runs.
 
-With 1,846 sites in 45 districts, a change replays in under 0.1 s, and a search takes one to three seconds and 200 MB. With yearly intervals, or all those sites under one store, it can take minutes and keep a key waiting for seconds. Space stops it with what it has found.
+With 1,846 sites in 45 districts, a change replays in under 0.1 s, a tick is checked in about as long, and a search takes one to three seconds and 200 MB. With yearly intervals, or all those sites under one store, it can take minutes and keep a key waiting for seconds. Space stops it with what it has found.

@@ -103,6 +103,10 @@ fn main() {
   play(whole_country(), [
     ("", "24 overfull"),
     ("s", "make these shifts"),
+    ("\x1b[B ", "[ ]"),
+    ("\r", "Made "),
+    ("u", "Undone."),
+    ("s", "make these shifts"),
     ("\r", "23 overfull"),
     ("s", "make these shifts"),
     ("\r", "22 overfull"),
