@@ -59,33 +59,41 @@ Accepted shifts take effect together, in week 1. Their *changeover* is the first
 - A suggestion is compared with the plan on screen. So it can leave a shortage that a change by hand has caused.
 
 ## What's proved
-The proofs are about calls that return. They stop short of drawing the screen and of the text in a file.
+The proofs cover how the figures are worked out. They don't cover what a key does, what the screen draws or the text in a file, and they don't say that the program always finishes.
 
 **Stock**
 - In every week at every site, closing stock is opening stock plus what came in minus what went out. It's never negative, and it's the next week's opening stock.
 - Shipments are whole boxes. A store sends exactly what its sites receive, and they receive only in their delivery weeks, and no more than they ordered.
-- The settled replay starts each site with the whole boxes that would fill it from empty, and in it a site with no patients never holds an opened box.
-- Every site opens the first year with as many doses as the site of its name, ignoring case, has at the start of the settled year of the plan in force. If there's no such site, it opens with none. That the doses keep their ages is only tested.
-- In a delivery week, a site orders the fewest boxes that bring it up to its reserve plus an interval of its branch's demand.
+- In a delivery week, a site orders the fewest boxes that bring it up to its reserve plus one interval of demand, its own and that of every site below it.
 - A store serves its own patients first, and refuses a box only if it has no whole one left. A supplier outside never refuses. Which of a store's sites goes without is only tested.
+- A year before the settled year, each site starts with the whole boxes that it would order if it were empty. From then to the end of the settled year, a site with no patients never holds an opened box.
+- Every site opens the first year with the doses that it has at the start of the settled year of the plan in force. Sites are matched by name, ignoring case, and a new one opens with none. The doses' ages, in either year, are only tested.
 
 **Bad weeks**
-- A site's lists of short and overfull weeks have every such week of the year, once, and nothing else. One is enough for it to count as short or overfull.
-- Its peak is the smallest refrigerator that would do, and a level's peak and space are the sums of its sites'.
-- The figures for both years are those of the plan on screen. Choosing the year to show, and drawing it, are only tested.
+
+These cover the 52 weeks of each of the two years. A site with no bad week in either can still be short or overfull in a later year, which isn't shown.
+- Every short or overfull week of a site is found, and counted once, and no other week is. One is enough for the site to count as short or overfull.
+- A site's peak is the most boxes that it holds in any week, counted once that week's deliveries have come and gone, and before its patients are served. A level's peak and space are the sums of its sites'.
+- Both years' peaks and bad weeks are those of the plan on screen. The +/- column isn't proved.
 
 **Suggestions**
-- A search keeps nothing that turns away more patients or leaves more boxes unsent, at any site in any week of the settled year or the nine after it. Nor does it add to a site's excess boxes, in its worst week or over the settled year. That's because each candidate is replayed and checked as the program runs. The check is proved right, and so is that nothing skips it.
-- Shortages are compared in that way in the changeover too. A search starts from the plan on screen and the stock that the plan in force leaves it. Accepting it changes neither the plan in force nor that stock, so suggestions accepted one after another are safe together. That this lasts through saving and reopening is only tested.
-- A search changes nothing but delivery weeks. Its list of shifts has every site that changes, with the right weeks.
-- Every site starts ticked, and changing one's tick changes no other's. Accepting gives the ticked sites their suggested weeks, and changes nothing else in the plan. The settled year is then the very one that was replayed for the dialog's figures. Drawing the dialog, and which site a row's Space reaches, are only tested.
-- Ticked shifts can't be accepted if they cause or deepen a shortage in any of those ten years, settled or in the changeover, and they're never said to cause one if they don't. That's because they're replayed and checked again at each change of a tick.
+
+Here a *new shortage* is a week in which some site turns away more patients, or leaves more boxes unsent, than it would with the plan on screen. It's looked for over ten years, both in the changeover and once settled.
+- A suggestion causes no new shortage. That's because each one is replayed and checked as the program runs. The check is proved right, and so is that no search skips it. That a search finds anything is only tested.
+- The ticked shifts are checked in the same way at each change of a tick. They can't be accepted if they cause a new shortage, and the check never reports one that isn't there.
+- Suggestions accepted one after another cause no new shortage together, if you change nothing else and don't put the plan in force between them. That this lasts through saving and reopening is only tested.
+- With every shift ticked, no site has more boxes that don't fit, in its worst week or over the settled year. That doesn't hold for the first year or a later one, or once you untick a shift.
+- A suggestion changes nothing but delivery weeks. Its list of shifts has every site that changes, with the right weeks.
+- Every shift starts ticked, and changing one tick changes no other. Accepting gives the ticked sites their suggested weeks, and changes nothing else in either plan. The settled year is then the same one that the dialog's figures came from.
 
 **Plans and files**
 - A site's supplier is the store that it names, one level up, and no site supplies itself, even through others.
-- Arranging sites as a tree loses, alters and makes up none. That each is there just once, and that the right sites come from a file or a key, is only tested.
-- The calendar is written from a list that has each of the shown year's orders once, with the boxes sent and not sent, and nothing else. Turning that into CSV is only tested.
-- Files are written only by the library's calls that write a whole file or none of it. Unsaved changes go only to a name that is free. Nothing is saved if opening the plan failed, and the calendar is saved only after a check that it isn't the plan's file or path. That check misses a link to a plan that has never been saved.
+- Arranging sites as a tree loses, alters and makes up none. That each is there just once, and that the sites and the box size are the ones in your file or that you typed, is only tested.
+- The calendar is written from a list that has each of a year's orders once, with the boxes sent and not sent, and nothing else. That it's the year on screen, and turning the list into CSV, are only tested.
+- A file is written whole or not at all.
+- Nothing is saved if opening the plan failed. That a spoiled file does fail to open is only tested.
+- Unsaved changes that are kept at Ctrl-C or a closed terminal never replace another file. That they're kept at all is only tested, and closing the terminal during a slow search can lose them ([REVIEWS.md](REVIEWS.md)).
+- The calendar is saved only after a check that it wouldn't replace the plan. That check misses a link to a plan that has never been saved.
 
 ## What's only tested
 Most of these run on generated plans of up to eight sites, with any interval.
