@@ -1,6 +1,6 @@
 // Small plans for the tests to share.
 import random
-import ./plan { Amount, Name, Plan, Site, Weeks }
+import ./plan { Amount, Kind, Name, Plan, Site, Weeks }
 import ./replay { Replay }
 
 pub fn store(name: Name, supplier: Text? = none, interval: Weeks = 4, space: Amount = 100) -> Site {
@@ -45,6 +45,13 @@ pub fn store_and_clinic() -> Plan {
 
 pub fn depot(name: Name, first_week: Weeks, reserve: Amount, space: Amount) -> Site {
   Site { ..store(name), first_week, reserve, space }
+}
+
+// The figures are the demand, interval, first week, reserve and space. With no demand, it's a store.
+pub fn site_of(name: Name, supplier: Text?, figures: (Amount, Weeks, Weeks, Amount, Amount)) -> Site {
+  (demand, interval, first_week, reserve, space) = figures
+  kind: Kind = if demand == 0 { :store } else { :clinic }
+  Site { name, kind, supplier, demand, interval, first_week, reserve, space }
 }
 
 // Each site supplies the next, and the last store supplies Clinic.
