@@ -7,6 +7,10 @@ import ./plans { Plans }
 import ./replay { Entry, Replay }
 import ./years { Years }
 
+// A plan has run for three years before week 1, from a first stock that is a week older.
+const first_week_run = -155
+const first_stock_week = -156
+
 // `doses` has the week in which each dose entered the tree.
 type Fridge {
   site: Site,
@@ -28,7 +32,7 @@ fn full_stock(site: Site, sites: [Site]) -> Int {
 }
 
 fn has_delivery(first_week: Int, interval: Int, week: Int) -> Bool {
-  var next = first_week - 60 * interval
+  var next = first_week - 160 * interval
   while next < week { next += interval }
   next == week
 }
@@ -56,7 +60,7 @@ fn Fridge.vaccinate(edit self, week: Int) {
   if week >= 1 and @doses.min() is some(entered) {
     @longest = Journey {
       weeks: max(@longest?.weeks else 0, week - entered),
-      may_be_longer: (@longest?.may_be_longer else false) or entered == -52,
+      may_be_longer: (@longest?.may_be_longer else false) or entered == first_stock_week,
     }
   }
 
@@ -70,7 +74,7 @@ fn filled_fridges(tree: Plan) -> List<Fridge> {
   sites.map(site => {
     full = full_stock(site, sites)
     var doses = List<Int>()
-    while doses.size < full { doses.grow_by(tree.doses_per_box, -52) }
+    while doses.size < full { doses.grow_by(tree.doses_per_box, first_stock_week) }
     Fridge { site, full, doses }
   })
 }
@@ -85,10 +89,10 @@ fn play(edit fridges: List<Fridge>, box: Int, week: Int) {
   }
 }
 
-// The plan in force runs for a year, and then each site of `tree` keeps the doses that it has.
+// The plan in force runs for three years, and then each site of `tree` keeps the doses that it has.
 fn fridges_taken_over(tree: Plan, in_force: Plan) -> List<Fridge> {
   var running = filled_fridges(in_force)
-  for week in -51..=0 { play(edit running, in_force.doses_per_box, week) }
+  for week in first_week_run..=0 { play(edit running, in_force.doses_per_box, week) }
 
   sites = tree.sites()
   sites.map(site => {
@@ -126,7 +130,7 @@ fn compare_with_model(tree: Plan) {
   year = Replay.of(tree)
   longer = Replay.of(tree, 80)
   var fridges = filled_fridges(tree)
-  for week in -51..=80 {
+  for week in first_week_run..=80 {
     play(edit fridges, tree.doses_per_box, week)
     for at, edit fridge in fridges {
       entry = longer.entry(week, at)

@@ -38,8 +38,8 @@ pub type Replay {
     every entries in @ledger { strands_no_doses(@plan, entries) }
   }
 
-// The plan was already running in the year before week 1, so there is no changeover.
-pub spec fn is_settled(year: Replay) -> Bool { year.start_week == first_played_week }
+// The plan has run for three years before week 1, so there is no changeover.
+pub spec fn is_settled(year: Replay) -> Bool { year.start_week == 1 - 3 * weeks_in_year }
 
 spec fn starts_full(tree: Plan, entries: [Entry]) -> Bool {
   entries.size == tree.nodes.size

@@ -1,7 +1,7 @@
 // The settled year has to be the plan's own, even if its deliveries are slow.
 import ./calendar
 import ./helpers { site_of }
-import ./plan { Plan }
+import ./plan { Plan, Weeks }
 import ./screen { Screen, down, left, open }
 
 fn Screen.ages(self) -> List<Text> {
@@ -39,4 +39,26 @@ test "an age has a + only if some of the first stock is left after three years" 
   (reserve, age) = each((10_000, "103"), (30_000, "208+"))
   shown = open(Plan.of(100, [site_of("Clinic", none, (100, 4, 1, reserve, 999))]))
   expect shown.ages() == [age] and shown.shows("A dose is up to {age} weeks on the way.")
+}
+
+const yearly_rhythms: [Weeks] = [1, 2, 4, 13, 26, 52]
+
+// With these intervals, and a demand of a whole box, nothing but the first stock can make one year
+// differ from the next.
+test "a plan whose rhythm repeats each year buys what its patients use, if nobody is short" (
+  choices: [(u8, u8, u8); 3],
+) {
+  names: [Text] = ["Central", "District", "Clinic"]
+  sites = List.filled_by(3, at => {
+    (rhythm, week, boxes) = choices[at]
+    interval = yearly_rhythms[rhythm % yearly_rhythms.size]
+    demand = if at == 2 { 100 } else { 0 }
+    figures = (demand, interval, week % interval + 1, Int(boxes) % 60 * 100, 999)
+    site_of(names[at], names.get(at - 1), figures)
+  })
+
+  shown = open(Plan.of(100, sites))
+  if shown.state.outlook().short_sites() > 0 { return }
+  year = shown.state.outlook().year
+  expect List.filled_by(52, week => year.entry(week + 1, 0).received).sum() == 52
 }
