@@ -16,6 +16,7 @@
 10. Saving and reopening changes neither year.
 11. Accepting a suggestion changes nothing but the delivery weeks of the ticked sites.
 12. The peak and overfull weeks that a suggestion's dialog promises are those that the table then shows.
+13. An age without a `+` is the real age of the oldest dose held there that year, in a plan that has run for three years.
 
 ## Other rules
 - There is one vaccine and one size of box. Weeks are numbered 1 to 52, and have no dates.
@@ -23,7 +24,7 @@
 - Sites are matched between the plans by name, ignoring case. A rename is refused if the plan in force has another site of that name. Adding a site of that name isn't refused, and makes it the same site. If only the case differs, `p` lists the new spelling as a changed detail.
 - `p` lists each site added, each removed with the doses with which it would have opened week 1, and each changed detail with its old and new value. Putting the plan on screen in force is an unsaved change, which can be undone.
 - The plan's file, and a file of unsaved changes, has `in_force` only while the plans differ. A file without it is in force as it stands, and a new plan has no sites in force. A bad `in_force`, even a null, is refused with a reason that names it.
-- The settled year opens with what the same plan leaves after running for a year, from one full delivery of whole boxes at every site.
+- The settled year opens with what the same plan leaves after running for three years, from a first stock of one full delivery of whole boxes at every site.
 - The first year is the plan on screen, played from the stock with which the plan in force opens its own settled year. Doses keep their ages. A site that isn't in force opens with nothing, and a removed site's doses leave with it.
 - The heading's counts, table, levels, chart, ledger, `n` and calendar are of the year shown, which is the settled year on opening. Switching isn't a change, and undo doesn't switch back. The +/- column compares the year shown, before and after the last change.
 - The screen always names the year shown, and so does the message for a saved calendar. While the plans differ, the heading also counts the other year's overfull and short sites.
@@ -35,9 +36,9 @@
 - A site is short in a week if its patients lack a dose, or it can't send a box that was ordered. Dipping into the reserve isn't a shortage.
 - An opened box takes as much space as a full one. A refrigerator that is exactly full isn't overfull, and nothing is thrown away from one that is.
 - A level's peak is the sum of its sites' peaks, even if those fall in different weeks.
-- Time on the way runs from the week that a dose enters the tree, and includes its wait at the clinic. The oldest doses go first, even if they arrived last, and none expires. A `+` after an age means that the dose is older than the replay can tell.
+- Time on the way runs from the week that a dose enters the tree, and includes its wait at the clinic. The oldest doses go first, even if they arrived last, and none expires. An age has a `+` only if the site holds a dose of the first stock at some time in the year shown. Such a dose counts as having entered the week before the three years began.
 - A store is crowded if it's overfull in some week. A suggestion shifts that store or the sites that it supplies, with or without their own branches. With all its shifts ticked, it has to lower the store's peak, and may not add to any site's excess boxes, in its worst week or over the year.
-- `s` switches to the settled year, and crowding is judged only on its 52 weeks. Shortages are looked for over ten years, and no further. While no site is in force, `s` only says to press `p` first. It doesn't wait otherwise, even if every site on screen is new.
+- `s` switches to the settled year, and crowding is judged only on its 52 weeks. Shortages are looked for over ten years from week 1, and no further. While no site is in force, `s` only says to press `p` first. It doesn't wait otherwise, even if every site on screen is new.
 - Every shift of a suggestion starts ticked, and Space unticks or ticks the chosen one alone. While a search is running, Space only stops it. Ticks aren't remembered or saved, and don't affect the next search.
 - Enter makes the ticked shifts as one change, and its message counts them. They needn't lower the peak, and may leave any refrigerator fuller. With nothing ticked, Enter closes the dialog and says "No shift is ticked."
 - The ticked shifts are checked together for shortages, whenever a tick changes. Accepted shifts take effect together, in week 1. Shifts that are made by hand aren't covered.

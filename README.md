@@ -25,13 +25,18 @@ The example's places are real and its numbers are made up. Press `s` and Enter t
 A plan is JSON like [the example](examples/rwanda.json), and a file that doesn't exist yet starts an empty one. Demand is in doses a week, the reserve is in doses, and space is in boxes. While the plan on screen isn't in force, the file also has `in_force`, a list like `sites`. Ctrl-C or a closed terminal leaves any unsaved changes in unsaved-plan.json, in the working folder. If that name is taken, they go in unsaved-plan-2.json, and so on.
 
 ## Checking a change in its first year
-The *plan in force* is what runs today, and the plan on screen takes over in week 1. Your changes touch only the plan on screen, except that a new box size or a rename applies to both. The *settled year* shows the plan on screen once it has been running for a year. The *first year* shows it starting from the stock that the plan in force leaves.
+The *plan in force* is what runs today, and the plan on screen takes over in week 1. Your changes touch only the plan on screen, except that a new box size or a rename applies to both. The *settled year* shows the plan on screen once it has been running for three years. The *first year* shows it starting from the stock that the plan in force leaves.
 
-In a fresh copy of the example, choose Muhoza, and press `m`, Down and Enter to move it to Nyagatare District. The heading counts 1 short site in the settled year, and below that it says "First year: 0 overfull, 2 short". Press `f` to see that year, Up three times for Nyagatare District, and Enter for its ledger. It opens with 400 doses, so in week 1 it can send only 4 of the 6 boxes that Muhoza orders. Escape and `c` save the first year's calendar, which has `1,Nyagatare District,Muhoza,4,400,2`.
+In a fresh copy of the example, choose Karangazi, and press `m`, Down and Enter to move it to Rusizi District. The heading counts 1 short site in the settled year, and below that it says "First year: 1 overfull, 2 short". Press `f` to see that year, Up three times for Rusizi District, and Enter for its ledger. It opens with 1,000 doses and not the settled year's 1,900, so in week 2 it can send only 6 of the 9 boxes that Karangazi orders. Escape and `c` save the first year's calendar, which has `2,Rusizi District,Karangazi,6,600,3`.
 
 Once the move has really been made, press `p` and Enter to put it in force. A new plan has no sites in force, so its sites open the first year with nothing, and `s` waits until you've pressed `p`. There are two limits:
 - Stock is replayed and not counted. The first year opens with what the plan in force would leave, which may not be what is in your refrigerators.
 - A plan that is put in force counts as settled at once, so its first year is no longer shown or checked. Save that year's calendar first, and ask for all the shifts that will start together before you put them in force.
+
+## How settled the settled year is
+The three years before it start from a made-up *first stock*, which is one full delivery at every site. With a very large reserve, or slow deliveries at many levels, that may not be long enough:
+- An age has a `+` where a dose of the first stock is still there in the year shown. Such an age is unknown, and the real one could be shorter or longer. An age without a `+` is the real one, for a plan that has run for three years.
+- While the first stock lasts, the calendar can order less than a later year will need.
 
 ## Before you buy a refrigerator
 - Boxes that a store passes on in the week that they arrive need no refrigerator space, since they stay in their cold boxes. That is why shifting a delivery week can relieve a store.
@@ -66,7 +71,7 @@ The proofs cover how the figures are worked out. They don't cover what a key doe
 - Shipments are whole boxes. A store sends exactly what its sites receive, and they receive only in their delivery weeks, and no more than they ordered.
 - In a delivery week, a site orders the fewest boxes that bring it up to its reserve plus one interval of demand, its own and that of every site below it.
 - A store serves its own patients first, and refuses a box only if it has no whole one left. A supplier outside never refuses. Which of a store's sites goes without is only tested.
-- A year before the settled year, each site starts with the whole boxes that it would order if it were empty. From then to the end of the settled year, a site with no patients never holds an opened box.
+- Three years before the settled year, each site starts with the whole boxes that it would order if it were empty. From then to the end of the settled year, a site with no patients never holds an opened box.
 - Every site opens the first year with the doses that it has at the start of the settled year of the plan in force. Sites are matched by name, ignoring case, and a new one opens with none. The doses' ages, in either year, are only tested.
 
 **Bad weeks**

@@ -66,14 +66,14 @@ test "a new box size and a rename leave the two years alike" {
 
 test "a district can't fill the first order of a clinic that has moved to it" {
   var shown = open_both(plan_file.decode(example))
-  shown.press("{down.repeat(9)}m{down}\r")
-  expect shown.shows("0 overfull 1 short") and shown.shows("First year: 0 overfull, 2 short")
-  expect shown.calendar().lines().has("1,Nyagatare District,Muhoza,6,600,0")
+  shown.press("{down.repeat(12)}m{down}\r")
+  expect shown.shows("1 overfull 1 short") and shown.shows("First year: 1 overfull, 2 short")
+  expect shown.calendar().lines().has("2,Rusizi District,Karangazi,9,900,0")
   shown.press("f")
-  expect shown.calendar().lines().has("1,Nyagatare District,Muhoza,4,400,2")
+  expect shown.calendar().lines().has("2,Rusizi District,Karangazi,6,600,3")
 }
 
-test "24 of the example's 67 shifts by hand leave a site short only in the first year" {
+test "23 of the example's 67 shifts by hand leave a site short only in the first year" {
   opened = plan_file.decode(example)
   var shifts = 0, hidden = 0
   for at, node in opened.on_screen.nodes {
@@ -92,5 +92,5 @@ test "24 of the example's 67 shifts by hand leave a site short only in the first
     }
   }
 
-  expect (hidden, shifts) == (24, 67)
+  expect (hidden, shifts) == (23, 67)
 }

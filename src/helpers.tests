@@ -47,8 +47,13 @@ pub fn depot(name: Name, first_week: Weeks, reserve: Amount, space: Amount) -> S
   Site { ..store(name), first_week, reserve, space }
 }
 
-// The figures are the demand, interval, first week, reserve and space. With no demand, it's a store.
-pub fn site_of(name: Name, supplier: Text?, figures: (Amount, Weeks, Weeks, Amount, Amount)) -> Site {
+// The figures are the demand, interval, first week, reserve and space. With no demand, it's a
+// store.
+pub fn site_of(
+  name: Name,
+  supplier: Text?,
+  figures: (Amount, Weeks, Weeks, Amount, Amount),
+) -> Site {
   (demand, interval, first_week, reserve, space) = figures
   kind: Kind = if demand == 0 { :store } else { :clinic }
   Site { name, kind, supplier, demand, interval, first_week, reserve, space }

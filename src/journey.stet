@@ -3,9 +3,9 @@
 import ./plan { weeks_in_year }
 import ./replay { Replay, first_played_week }
 
-// The age of the oldest dose that a site held during the year. If `may_be_longer`, it held a dose
-// that was already in the tree when the replay began, and whose true age isn't known.
-pub data Journey { weeks: Size, may_be_longer: Bool = false }
+// The age of the oldest dose that a site held during the year. If `is_unknown`, it held a dose of
+// the made-up first stock, so the real age could be shorter or longer.
+pub data Journey { weeks: Size, is_unknown: Bool = false }
 
 // Doses that entered the tree in the same week.
 data Batch { entered: Int, doses: Size }
@@ -70,7 +70,7 @@ fn longer(so_far: Journey?, batch: Batch, week: Int) -> Journey {
   known = so_far else Journey { weeks: 0 }
   Journey {
     weeks: max(known.weeks, week - batch.entered),
-    may_be_longer: known.may_be_longer or batch.entered == before_the_replay,
+    is_unknown: known.is_unknown or batch.entered == before_the_replay,
   }
 }
 
@@ -95,5 +95,5 @@ fn take_oldest(edit shelf: Deque<Batch>, doses: Size) -> List<Batch> {
 }
 
 pub fn Journey.text(self) -> Text {
-  if @may_be_longer { "{@weeks}+" } else { "{@weeks}" }
+  if @is_unknown { "{@weeks}+" } else { "{@weeks}" }
 }

@@ -19,8 +19,8 @@ test "the wait in a store counts toward the clinic's journey" {
   expect journeys([store("East"), clinic("Gahini", "East", first_week: 3)]) == ["2", "5"]
 }
 
-test "a dose that is never used is older than the replay can tell" {
-  expect journeys([Site { ..clinic("Gahini", none, demand: 0), reserve: 1 }]) == ["104+"]
+test "a dose that is never used has an age that the replay can't tell" {
+  expect journeys([Site { ..clinic("Gahini", none, demand: 0), reserve: 1 }]) == ["208+"]
 }
 
 test "a site that holds nothing has no journey" { expect journeys([store("East")]) == ["none"] }

@@ -60,7 +60,7 @@ fn Fridge.vaccinate(edit self, week: Int) {
   if week >= 1 and @doses.min() is some(entered) {
     @longest = Journey {
       weeks: max(@longest?.weeks else 0, week - entered),
-      may_be_longer: (@longest?.may_be_longer else false) or entered == first_stock_week,
+      is_unknown: (@longest?.is_unknown else false) or entered == first_stock_week,
     }
   }
 

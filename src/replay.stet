@@ -1,9 +1,9 @@
 // Plays a plan's deliveries week by week, and keeps a ledger for every site.
 import ./plan { Node, Plan, Site, is_same_site, is_shift_of, weeks_in_year }
 
-// A settled year starts with the stock that a year of deliveries leaves behind, so that the results
-// depend little on a made-up opening stock. That earlier year is weeks -51 to 0.
-pub const first_played_week = 1 - weeks_in_year
+// A settled year starts with the stock that three years of deliveries leave behind, so that the
+// results depend little on a made-up first stock. Those earlier years are weeks -155 to 0.
+pub const first_played_week = 1 - 3 * weeks_in_year
 
 // One site's week.
 pub data Entry {
@@ -18,7 +18,7 @@ pub data Entry {
 }
 
 // The ledger covers at least the year, and goes on to `last_week`. A settled replay has the earlier
-// year too, and a changeover starts in week 1.
+// years too, and a changeover starts in week 1.
 pub type Replay {
   pub readonly plan: Plan,
   pub readonly start_week: Int,

@@ -36,7 +36,7 @@ test "a shift that was safe along with another isn't safe alone" {
 
 test "a shortage is found if it's only in the changeover, only once settled, or in a later year" {
   (seed, at, changeover_week, settled_week): (u32, Size, Int?, Int?) =
-    each((3, 2, 4, none), (448, 4, none, 3), (462, 1, 105, 105))
+    each((14, 5, 8, none), (3297, 1, none, 13), (13944, 6, 105, 105))
   tree = crowded_country(seed)
   var offer = suggested(tree, tree, 0) else panic("there's no suggestion")
   offer.toggle(at)

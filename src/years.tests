@@ -18,8 +18,7 @@ test "a clinic that moves uses its oldest doses first, even if they arrive last"
   gahini = Site { ..clinic("Gahini", none), reserve: 20 }
   was = plan_of([west, gahini])
   now = plan_of([Site { ..west, reserve: 0 }, Site { ..gahini, supplier: "West" }])
-  expect Years.of(Plans.new(now, was)).first.journeys[1]
-    == Journey { weeks: 56, may_be_longer: true }
+  expect Years.of(Plans.new(now, was)).first.journeys[1] == Journey { weeks: 160, is_unknown: true }
 }
 
 test "a site that no longer has patients keeps the box that it opened" {

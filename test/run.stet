@@ -89,14 +89,14 @@ fn main() {
   }
 
   play(example, [
-    ("{"\x1b[B".repeat(9)}m\x1b[B\r", "First year: 0 overfull, 2 short"),
-    ("f\x1b[A\x1b[A\x1b[A\r", "2 boxes not sent"),
-    ("\x1b", "Settled year: 0 overfull, 1 short"),
+    ("{"\x1b[B".repeat(12)}m\x1b[B\r", "First year: 1 overfull, 2 short"),
+    ("f\x1b[A\x1b[A\x1b[A\r", "3 boxes not sent"),
+    ("\x1b", "Settled year: 1 overfull, 1 short"),
     ("c", "Saved the delivery calendar for the first year"),
-    ("p", "Muhoza: supplier Musanze District → Nyagatare District"),
+    ("p", "Karangazi: supplier Nyagatare District → Rusizi District"),
     ("\rw", "Saved the plan."),
   ])
-  if not io.read_text("calendar.csv").contains("\n1,Nyagatare District,Muhoza,4,400,2") {
+  if not io.read_text("calendar.csv").contains("\n2,Rusizi District,Karangazi,6,600,3") {
     panic("the calendar isn't the first year's")
   }
 
