@@ -1,78 +1,33 @@
 // Types into the built program, PROGRAM, on a terminal of its own, and checks what it draws.
 // It goes through README.md's examples, and then a plan the size of a whole country's.
-import exec
 import io
-import net
-import settings
-import tasks
-import extra/tui
+import ./driver { plan_of, site }
 
 const example: [u8] = embed "../examples/rwanda.json"
 
-// Plays the program's output on `screen`, which is a terminal emulator, until that shows `text`.
-fn wait_for(terminal: net.Conn, edit screen: tui.Pane, text: Str) {
-  while not screen.frame(0).text().contains(text) {
-    output = tasks.limit_waits(60s, () => terminal.next()) catch _ { none }
-    _ = screen.push(output else panic("it didn't show {text}, but {screen.frame(0).text()}"))
-  }
-}
-
-fn site(name: Str, supplier: Str, demand: Int, first_week: Int, reserve: Int, space: Int) -> Text {
-  kind = if demand == 0 { "store" } else { "clinic" }
-  `{"name":"`
-    + name
-    + `","kind":"`
-    + kind
-    + `","supplier":`
-    + supplier
-    + ",\"demand\":{demand},\"interval\":4,\"first_week\":{first_week}"
-    + ",\"reserve\":{reserve},\"space\":{space}}"
-}
-
 // One central store, 45 districts and 1,800 clinics. Central and every other district are overfull.
 fn whole_country() -> Text {
-  var sites: List<Text> = [site("Central", "null", 0, 1, 300_000, 9_000)]
+  var sites: List<Text> = [site("Central", none, (0, 4, 1, 300_000, 9_000))]
   for district in 0..45 {
     name = "District {district}"
-    sites.push(
-      site(name, `"Central"`, 0, district % 4 + 1, 6_000, if district % 2 == 0 { 160 } else { 400 })
-    )
+    space = if district % 2 == 0 { 160 } else { 400 }
+    sites.push(site(name, "Central", (0, 4, district % 4 + 1, 6_000, space)))
     for clinic in 0..40 {
       sites.push(
-        site("Clinic {district}-{clinic}", "\"{name}\"", 50 + 5 * clinic, clinic % 4 + 1, 200, 20)
+        site("Clinic {district}-{clinic}", name, (50 + 5 * clinic, 4, clinic % 4 + 1, 200, 20))
       )
     }
   }
 
-  `{"doses_per_box":100,"sites":[` + sites.join(",") + "]}"
+  plan_of(sites)
 }
 
 // Opens a plan, types each step's keys and waits for its text, and then quits.
 fn play(plan: [u8], steps: [(Str, Str)]) {
-  program = settings.program("PROGRAM") else panic("PROGRAM isn't set")
-  options = exec.Start {
-    input: :terminal,
-    output: :terminal,
-    rows: 24,
-    columns: 80,
-    input_permit: exec.any_input(),
-  }
-
-  io.save("plan.json", plan)
-  :started(child) = exec.start("{program} plan.json", options) else panic("it didn't start")
-  terminal = Exec.stream(child, :input) else panic("it has no terminal")
-  var screen = tui.Pane.new(80, 24, 0)
-  wait_for(terminal, edit screen, "Vaccine Supply Tree")
-  for (keys, text) in steps {
-    terminal.add(keys.bytes)
-    wait_for(terminal, edit screen, text)
-  }
-
-  terminal.add("q".bytes)
-
-  // Read to the end, since it can't end while the terminal's buffer is full.
-  while tasks.limit_waits(10s, () => terminal.next()) is not none {}
-  if not exec.wait_for_end(child) is :exited(0) { panic("it didn't end cleanly") }
+  var running = driver.start(plan)
+  for (keys, text) in steps { running.press(keys, text) }
+  running.press("q", "")
+  if not running.wait_for_end() is :exited(0) { panic("it didn't end cleanly") }
 }
 
 fn main() {

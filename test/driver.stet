@@ -1,0 +1,57 @@
+// Runs the built program, PROGRAM, on a terminal of its own, for the scripts beside this file.
+import exec
+import io
+import net
+import settings
+import tasks
+import extra/tui
+
+// `screen` is a terminal emulator, which the program's output is played on.
+pub data Running { child: exec.Child, terminal: net.ConnId, screen: tui.Pane }
+
+// Saves the plan as plan.json, and opens that.
+pub fn start(plan: [u8]) -> Running {
+  program = settings.program("PROGRAM") else panic("PROGRAM isn't set")
+  options = exec.Start {
+    input: :terminal,
+    output: :terminal,
+    rows: 24,
+    columns: 80,
+    input_permit: exec.any_input(),
+  }
+
+  io.save("plan.json", plan)
+  :started(child) = exec.start("{program} plan.json", options) else panic("it didn't start")
+  terminal = Exec.stream(child, :input) else panic("it has no terminal")
+  var running = Running { child, terminal, screen: tui.Pane.new(80, 24, 0) }
+  running.press("", "Vaccine Supply Tree")
+  running
+}
+
+// Types the keys, and waits for the screen to show the text.
+pub fn Running.press(edit self, keys: Str, text: Str) {
+  @terminal.add(keys.bytes)
+  while not @screen.frame(0).text().contains(text) {
+    output = tasks.limit_waits(60s, () => @terminal.next()) catch _ { none }
+    _ = @screen.push(output else panic("it didn't show {text}, but {@screen.frame(0).text()}"))
+  }
+}
+
+pub fn Running.wait_for_end(self) -> exec.StopResult {
+  // Read to the end, since it can't end while the terminal's buffer is full.
+  while tasks.limit_waits(60s, () => @terminal.next()) is not none {}
+  exec.wait_for_end(@child)
+}
+
+// The figures are the demand, interval, first week, reserve and space. With no demand, it's a
+// store.
+pub fn site(name: Str, supplier: Str?, figures: (Int, Int, Int, Int, Int)) -> Text {
+  (demand, interval, first_week, reserve, space) = figures
+  kind = if demand == 0 { "store" } else { "clinic" }
+  above = if supplier is some(store) { "\"{store}\"" } else { "null" }
+  "\{\"name\":\"{name}\",\"kind\":\"{kind}\",\"supplier\":{above}"
+    + ",\"demand\":{demand},\"interval\":{interval},\"first_week\":{first_week}"
+    + ",\"reserve\":{reserve},\"space\":{space}}"
+}
+
+pub fn plan_of(sites: [Text]) -> Text { `{"doses_per_box":100,"sites":[` + sites.join(",") + "]}" }
