@@ -32,15 +32,19 @@ pub fn start(plan: [u8]) -> Running {
 pub fn Running.press(edit self, keys: Str, text: Str) {
   @terminal.add(keys.bytes)
   while not @screen.frame(0).text().contains(text) {
-    output = tasks.limit_waits(60s, () => @terminal.next()) catch _ { none }
-    _ = @screen.push(output else panic("it didn't show {text}, but {@screen.frame(0).text()}"))
+    _ = @screen.push(@output() else panic("it didn't show {text}, but {@screen.frame(0).text()}"))
   }
 }
 
 pub fn Running.wait_for_end(self) -> exec.StopResult {
   // Read to the end, since it can't end while the terminal's buffer is full.
-  while tasks.limit_waits(60s, () => @terminal.next()) is not none {}
-  exec.wait_for_end(@child)
+  while @output() is not none {}
+  tasks.limit_waits(60s, () => exec.wait_for_end(@child))
+}
+
+// Returns none if the terminal has closed, or stays silent for a minute.
+fn Running.output(self) -> List<u8>? {
+  tasks.limit_waits(60s, () => @terminal.next()) catch _ { none }
 }
 
 // The figures are the demand, interval, first week, reserve and space. With no demand, it's a

@@ -1,0 +1,60 @@
+// Closes the built program's terminal, or sends it a signal, while it's busy. The tests in src/
+// can't do this, since work takes none of their simulated time.
+import io
+import tasks
+import ./driver { Running, plan_of, site }
+
+type Stop = close_terminal | terminate
+
+// Central is overfull, and a search tries 51 other weeks for each district.
+fn yearly_country(districts: Int) -> Text {
+  var sites: List<Text> = [site("Central", none, (0, 52, 2, 300_000, 9_000))]
+  for district in 0..districts {
+    name = "District {district}"
+    sites.push(site(name, "Central", (0, 52, 1, 0, 99_999)))
+    for clinic in 0..40 {
+      figures = (50 + 5 * clinic, 4, clinic % 4 + 1, 200, 999)
+      sites.push(site("Clinic {district}-{clinic}", name, figures))
+    }
+  }
+
+  plan_of(sites)
+}
+
+// Lengthens the first clinic's interval, and goes back to Central.
+fn start_with_a_change(plan: Str) -> Running {
+  io.remove("unsaved-plan.json")
+  var running = driver.start(plan.bytes)
+  running.press("\x1b[B\x1b[B+", "Every 5 weeks.")
+  running.press("\x1b[H", "╭ Central")
+  running
+}
+
+fn stop(running: Running, how: Stop) {
+  match how {
+    :close_terminal => Net.close(running.terminal.into_owner())
+    :terminate => _ = Exec.signal(running.child, :term, false)
+  }
+}
+
+fn check_that_change_is_kept(running: Running, plan: Str, what_happened: Str) {
+  if running.wait_for_end() is :timed_out { panic("it didn't end: {what_happened}") }
+  if not io.exists("unsaved-plan.json") { panic("the change was lost: {what_happened}") }
+  unsaved = io.read_text("unsaved-plan.json")
+  clinic = unsaved.lines().first_where(line => line.contains(`"Clinic 0-0"`))
+  if not (clinic else "").contains(`"interval":5,`) { panic("it isn't there: {what_happened}") }
+  if io.read_text("plan.json") != plan { panic("the plan's file changed: {what_happened}") }
+}
+
+fn stop_a_slow_search(how: Stop) {
+  plan = yearly_country(150)
+  var running = start_with_a_change(plan)
+  running.press("s", "Trying delivery weeks")
+  _ = tasks.sleep(500ms)
+  stop(running, how)
+  check_that_change_is_kept(running, plan, "{how.name} during a slow search")
+}
+
+fn main() {
+  for how in Stop.all { stop_a_slow_search(how) }
+}
