@@ -4,12 +4,14 @@ import io
 import tasks
 import ./driver { Running, plan_of, site }
 
+const right = "\x1b[C"
+
 type Stop = close_terminal | terminate
 
 // Central is overfull, and a search tries 51 other weeks for each district.
-fn yearly_country(districts: Int) -> Text {
+fn yearly_country() -> Text {
   var sites: List<Text> = [site("Central", none, (0, 52, 2, 300_000, 9_000))]
-  for district in 0..districts {
+  for district in 0..150 {
     name = "District {district}"
     sites.push(site(name, "Central", (0, 52, 1, 0, 99_999)))
     for clinic in 0..40 {
@@ -47,14 +49,38 @@ fn check_that_change_is_kept(running: Running, plan: Str, what_happened: Str) {
 }
 
 fn stop_a_slow_search(how: Stop) {
-  plan = yearly_country(150)
+  plan = yearly_country()
   var running = start_with_a_change(plan)
   running.press("s", "Trying delivery weeks")
   _ = tasks.sleep(500ms)
+  stopped = Clock.monotonic()
   stop(running, how)
   check_that_change_is_kept(running, plan, "{how.name} during a slow search")
+
+  // Whatever sent the signal may not wait for ever. Saving takes a hundredth of this time.
+  if Clock.monotonic() - stopped > 3s { panic("it waited for the search: {how.name}") }
+}
+
+// A key that's held down queues its changes, and they're made with no pause in which to see a
+// signal. So this stands for any work that isn't dropped, such as one change to a huge plan.
+fn stop_other_slow_work(how: Stop) {
+  plan = yearly_country()
+  var running = start_with_a_change(plan)
+
+  // However fast this machine is, queue about ten seconds of them.
+  started = Clock.monotonic()
+  running.press(right.repeat(5), "From week 7.")
+  presses = 5 * 10_000 / (Clock.monotonic() - started).ms()
+  running.press(right.repeat(presses), "")
+
+  _ = tasks.sleep(500ms)
+  stop(running, how)
+  check_that_change_is_kept(running, plan, "{how.name} while a key was held down")
 }
 
 fn main() {
-  for how in Stop.all { stop_a_slow_search(how) }
+  for how in Stop.all {
+    stop_other_slow_work(how)
+    stop_a_slow_search(how)
+  }
 }
