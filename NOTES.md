@@ -17,6 +17,7 @@
 11. Accepting a suggestion changes nothing but the delivery weeks of the ticked sites.
 12. The peak and overfull weeks that a suggestion's dialog promises are those that the table then shows.
 13. An age without a `+` is the real age of the oldest dose held there that year, in a plan that has run for three years.
+14. Closing the terminal keeps my unsaved changes, even during a search.
 
 ## Other rules
 - There is one vaccine and one size of box. Weeks are numbered 1 to 52, and have no dates.
@@ -45,6 +46,7 @@
 - A plan's changeover is its first year and the nine after it. A change by hand doesn't count as running until it's put in force.
 - Neither a suggestion nor its ticked part may turn away more patients, or leave more boxes unsent, than the plan on screen, at any site in any week. Their changeovers are compared, and so are their settled rhythms. A shift that fails is refused, and no bridging delivery is added.
 - The calendar has a row for every order, even one that can't be filled, and none for a delivery week in which nothing is needed. It replaces an earlier calendar without asking, but never the plan.
+- A closed terminal or a signal such as SIGTERM drops a running search at once. Any other work that has begun is finished first, however long that takes, and then the unsaved changes are kept. If the terminal has frozen, the program waits until it thaws or closes.
 - Saving the plan asks first if something else has changed the file.
 - At 80 columns or more, a failed save shows its whole reason. If the line is too long, the start of the path gives way to "…".
 - An interval is 1 to 52 weeks, and the first delivery falls within the first interval. Other numbers go up to 999,999,999.

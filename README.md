@@ -22,7 +22,7 @@ The example's places are real and its numbers are made up. Press `s` and Enter t
 | `w`, `c` | Save the plan, or the calendar of the year shown (calendar.csv, unless you name another file) |
 | `?`, `q` | Explain the keys and the columns, or quit |
 
-A plan is JSON like [the example](examples/rwanda.json), and a file that doesn't exist yet starts an empty one. Demand is in doses a week, the reserve is in doses, and space is in boxes. While the plan on screen isn't in force, the file also has `in_force`, a list like `sites`. Ctrl-C or a closed terminal leaves any unsaved changes in unsaved-plan.json, in the working folder. If that name is taken, they go in unsaved-plan-2.json, and so on.
+A plan is JSON like [the example](examples/rwanda.json), and a file that doesn't exist yet starts an empty one. Demand is in doses a week, the reserve is in doses, and space is in boxes. While the plan on screen isn't in force, the file also has `in_force`, a list like `sites`. Ctrl-C, SIGTERM or a closed terminal leaves any unsaved changes in unsaved-plan.json, in the working folder, even during a search. If that name is taken, they go in unsaved-plan-2.json, and so on.
 
 ## Checking a change in its first year
 The *plan in force* is what runs today, and the plan on screen takes over in week 1. Your changes touch only the plan on screen, except that a new box size or a rename applies to both. The *settled year* shows the plan on screen once it has been running for three years. The *first year* shows it starting from the stock that the plan in force leaves.
@@ -97,7 +97,7 @@ Here a *new shortage* is a week in which some site turns away more patients, or 
 - The calendar is written from a list that has each of a year's orders once, with the boxes sent and not sent, and nothing else. That it's the year on screen, and turning the list into CSV, are only tested.
 - A file is written whole or not at all.
 - Nothing is saved if opening the plan failed. That a spoiled file does fail to open is only tested.
-- Unsaved changes that are kept at Ctrl-C or a closed terminal never replace another file. That they're kept at all is only tested, and closing the terminal during a slow search can lose them ([REVIEWS.md](REVIEWS.md)).
+- Unsaved changes that are kept at Ctrl-C or a closed terminal never replace another file. That they're kept at all, even during a slow search, is only tested.
 - The calendar is saved only after a check that it wouldn't replace the plan. That check misses a link to a plan that has never been saved.
 
 ## What's only tested

@@ -1,4 +1,5 @@
-// The state of the interface, and what the planner can do to it. Nothing here uses a port.
+// The state of the interface, and what the planner can do to it. Nothing here reads or saves.
+import cores
 import io
 import ./differences
 import ./form { Form, Mistake }
@@ -292,8 +293,16 @@ pub fn App.begin_search(edit self) {
   @mode = :searching(Search.new(@years.settled.year, @selected, stock))
 }
 
+// A step can take minutes, so it runs on another thread, and a signal drops it at once.
 pub fn App.continue_search(edit self) {
-  if edit @mode is :searching(running) { running.step() }
+  :searching(running) = @mode else return
+  next = cores.compute(() => {
+    var stepped = copy running
+    stepped.step()
+    stepped
+  }) else return
+
+  @mode = :searching(next)
   @offer_shifts_if_done()
 }
 

@@ -20,8 +20,9 @@ data Options {
 
 Options is cli.Cli { plan as "PLAN" }
 
-// How long the program has to finish after a signal such as SIGTERM.
-const time_to_stop = 5s
+// How long the program has to finish after a signal such as SIGTERM. Any limit would lose the
+// unsaved changes if the work in hand took longer.
+const time_to_stop = forever
 
 // The exit code with which a shell reports Ctrl-C.
 const interrupted: u8 = 130
