@@ -1,6 +1,7 @@
 // Follows each short or overfull week of either year from the replay to the heading, the table,
 // `n` and the ledger. What should be shown is worked out here, without `Standing`.
-import ./helpers { Sketch, clinic, sketched, store }
+import ./helpers { Sketch, clinic, site_of, sketched, store }
+import ./model { changeover_shortages }
 import ./plan { Plan, Site }
 import ./plans { Plans }
 import ./replay { Replay }
@@ -161,6 +162,19 @@ test "a week that is both short and overfull is shown as both" {
   ])
   check_screens(tree, tree)
   expect ledger_row(Replay.of(tree), 2, 1).contains("10 doses short, 4 boxes not sent, 1 box over")
+}
+
+test "n doesn't promise that a plan is never short, since this one is in week 108" {
+  tree = Plan.of(100, [
+    site_of("Store", none, (0, 4, 2, 2000, 37)),
+    site_of("A", "Store", (100, 12, 4, 200, 99)),
+    site_of("B", "Store", (200, 13, 7, 400, 99)),
+  ])
+  expect changeover_shortages(tree, tree).first_where(row => row.turned_away > 0)?.week == 108
+
+  var shown = open(tree)
+  shown.press("n")
+  expect shown.shows("No site is short or overfull in weeks 1 to 52. Later weeks aren't shown.")
 }
 
 test "every bad week is shown, and no good one" (box: u8, sketches: List<Sketch>) {
