@@ -84,8 +84,17 @@ fn check_next_key(both: Plans, year: Year) {
   is_clear = expected.is_empty() and not both.on_screen.nodes.is_empty()
   is_other_clear =
     tallies(replay_of(both, year.other())).all(tally => tally.overfull + tally.short == 0)
-  expect shown.shows("No site is ever short or overfull.") == (is_clear and is_other_clear)
-  expect shown.shows("No site is short or overfull in the") == (is_clear and not is_other_clear)
+  expect shown.text.lines()[22].trim() == all_clear(is_clear, is_other_clear, year)
+}
+
+// What `n` may say. It has to name the weeks that it looked at, and speak for no others.
+fn all_clear(is_clear: Bool, is_other_clear: Bool, year: Year) -> Text {
+  if not is_clear { return "" }
+  if is_other_clear {
+    "No site is short or overfull in weeks 1 to 52. Later weeks aren't shown."
+  } else {
+    "No site is short or overfull in the {year.words}. Press f for the other."
+  }
 }
 
 fn ledger_row(year: Replay, week: Int, at: Size) -> Text {
@@ -175,6 +184,14 @@ test "n doesn't promise that a plan is never short, since this one is in week 10
   var shown = open(tree)
   shown.press("n")
   expect shown.shows("No site is short or overfull in weeks 1 to 52. Later weeks aren't shown.")
+}
+
+// Few sketched plans are free of trouble, so these have room to spare, and larger reserves.
+test "n says which weeks are clear, in any plan" (box: u8, now: List<Sketch>, was: List<Sketch>) {
+  on_screen = sketched(box, now)
+  roomy = on_screen.sites().map(site => Site { ..site, reserve: site.reserve * 10, space: 9999 })
+  tree = Plan.of(on_screen.doses_per_box, roomy)
+  check_next_key(Plans.new(tree, each(tree, sketched(box, was))), each(Year.all))
 }
 
 test "every bad week is shown, and no good one" (box: u8, sketches: List<Sketch>) {
