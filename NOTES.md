@@ -28,6 +28,7 @@
 - The settled year opens with what the same plan leaves after running for three years, from a first stock of one full delivery of whole boxes at every site.
 - The first year is the plan on screen, played from the stock with which the plan in force opens its own settled year. Doses keep their ages. A site that isn't in force opens with nothing, and a removed site's doses leave with it.
 - The heading's counts, table, levels, chart, ledger, `n` and calendar are of the year shown, which is the settled year on opening. Switching isn't a change, and undo doesn't switch back. The +/- column compares the year shown, before and after the last change.
+- If neither year has a bad week, `n` says so of weeks 1 to 52 alone, and that later weeks aren't shown.
 - The screen always names the year shown, and so does the message for a saved calendar. While the plans differ, the heading also counts the other year's overfull and short sites.
 - A shipment arrives in the week that it leaves, so a box can go down the whole tree in one week.
 - Boxes that a store passes on in the week that they arrive need no refrigerator space.

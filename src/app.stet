@@ -94,7 +94,9 @@ pub fn App.select_next_trouble(edit self) {
     at => standings[at].is_short() or standings[at].is_overfull(),
   ) else {
     @notice = if @other_outlook().short_sites() + @other_outlook().overfull_sites() == 0 {
-      :plain("No site is ever short or overfull.")
+      :plain(
+        "No site is short or overfull in weeks 1 to {weeks_in_year}. Later weeks aren't shown."
+      )
     } else {
       :plain("No site is short or overfull in the {@year.words}. Press f for the other.")
     }
