@@ -1,4 +1,7 @@
-import ./helpers { Sketch, clinic, plan_of, sketched, store, store_and_clinic, two_districts }
+import ./helpers {
+  Sketch, clinic, plan_of, site_of, sketched, store, store_and_clinic, two_districts,
+}
+import ./plan { Plan }
 import ./screen { clear, down, end, escape, open, open_both, right }
 
 test "each changed detail is listed with its old and new value" {
@@ -69,6 +72,23 @@ test "Escape closes the list, and Enter puts the plan in force, which u undoes" 
   expect shown.shows("unsaved") and shown.shows("This plan is now in force.")
   shown.press("u")
   expect shown.state.plans() == both and not shown.shows("unsaved")
+}
+
+test "p warns that the first year's shortage will be hidden, from either year" {
+  var shown = open(Plan.of(100, [
+    site_of("Store", none, (0, 4, 1, 400, 99)),
+    site_of("Clinic", "Store", (100, 4, 1, 0, 99)),
+  ]))
+  shown.press("{down}{right}")
+  expect shown.shows("0 overfull 0 short") and shown.state.years.first.year.entry(1, 1).unmet == 100
+
+  shown.press(each("p", "fp"))
+  expect shown.shows("Clinic: first week 1 → 2")
+  expect shown.shows("Put this in force only once it is running.")
+  expect shown.shows("Its first year (0 overfull, 1 short) will no longer be shown or checked.")
+
+  shown.press("\rp")
+  expect shown.shows("This plan is already in force.") and not shown.shows("Put this in force")
 }
 
 test "a plan with no sites left can be put in force" {
