@@ -205,3 +205,35 @@ test "that holds in both years, whatever plan is in force" (
 ) {
   check_screens(sketched(box, now), sketched(box, was))
 }
+
+test "p counts the trouble that it would hide, from either year and with a list of any length" (
+  box: u8,
+  now: List<Sketch>,
+  was: List<Sketch>,
+  extra: List<u8>,
+) {
+  // Each of these adds a line to the list, and a long name wraps. A new site may be short at first.
+  added = List.filled_by(min(extra.size * 3, 40), n => {
+    letters = extra[n / 3]
+    clinic("new {n}{"x".repeat(letters)}", none, demand: 1, first_week: letters % 2 + 1)
+  })
+
+  sketch = sketched(box, now)
+  both = Plans.new(Plan.of(sketch.doses_per_box, sketch.sites() + added), sketched(box, was))
+  if not both.differ() { return }
+  first = tallies(replay_of(both, :first))
+  overfull = first.count(tally => tally.overfull > 0)
+  short = first.count(tally => tally.short > 0)
+
+  year = each(Year.all)
+  var shown = open_year(both, year)
+  for keys in ["p", end] {
+    shown.press(keys)
+    expect shown.shows("Put this in force only once it is running.")
+    expect shown.shows(
+      "Its first year ({overfull} overfull, {short} short) will no longer be shown or checked."
+    )
+    expect shown.shows("enter put this plan in force escape close")
+    expect shown.shows("Showing the {year.words}")
+  }
+}
