@@ -24,6 +24,7 @@
 - The plan in force is what runs today, and the plan on screen takes over in week 1. Changes and accepted suggestions touch only the plan on screen, except that a new box size or a rename applies to both. If an edit renames a site and changes other details, only the name applies to both.
 - Sites are matched between the plans by name, ignoring case. A rename is refused if the plan in force has another site of that name. Adding a site of that name isn't refused, and makes it the same site. If only the case differs, `p` lists the new spelling as a changed detail.
 - `p` lists each site added, each removed with the doses with which it would have opened week 1, and each changed detail with its old and new value. Putting the plan on screen in force is an unsaved change, which can be undone.
+- Whenever `p` lists changes, it warns that the first year will no longer be shown or checked, and counts that year's overfull and short sites, whichever year is on screen. The warning can be read whole at 80 by 24, however long the list.
 - The plan's file, and a file of unsaved changes, has `in_force` only while the plans differ. A file without it is in force as it stands, and a new plan has no sites in force. A bad `in_force`, even a null, is refused with a reason that names it.
 - The settled year opens with what the same plan leaves after running for three years, from a first stock of one full delivery of whole boxes at every site.
 - The first year is the plan on screen, played from the stock with which the plan in force opens its own settled year. Doses keep their ages. A site that isn't in force opens with nothing, and a removed site's doses leave with it.

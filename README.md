@@ -31,7 +31,7 @@ In a fresh copy of the example, choose Karangazi, and press `m`, Down and Enter 
 
 Once the move has really been made, press `p` and Enter to put it in force. A new plan has no sites in force, so its sites open the first year with nothing, and `s` waits until you've pressed `p`. There are two limits:
 - Stock is replayed and not counted. The first year opens with what the plan in force would leave, which may not be what is in your refrigerators.
-- A plan that is put in force counts as settled at once, so its first year is no longer shown or checked. Save that year's calendar first, and ask for all the shifts that will start together before you put them in force.
+- A plan that is put in force counts as settled at once, so its first year is no longer shown or checked. `p` warns of that, and counts that year's overfull and short sites. Save that year's calendar first, and ask for all the shifts that will start together before you put them in force.
 
 ## How settled the settled year is
 The three years before it start from a made-up *first stock*, which is one full delivery at every site. With a very large reserve, or slow deliveries at many levels, that may not be long enough:
@@ -103,7 +103,7 @@ Here a *new shortage* is a week in which some site turns away more patients, or 
 ## What's only tested
 Most of these run on generated plans of up to eight sites, with any interval.
 - Who is served first and a dose's time on the way are compared with a model that moves one dose at a time. That model also plays the first year from any plan in force, and the changeover of accepted suggestions.
-- That the plan in force is the right one after opening, a change by hand, a rename, an undo or a save, and that `p` lists just the differences.
+- That the plan in force is the right one after opening, a change by hand, a rename, an undo or a save, that `p` lists just the differences, and that its warning has the first year's counts.
 - That each bad week of either year reaches the heading, the table, `n`, the chart and the ledger, even a single week that is off by one dose or one box, and that its site is counted while the other year is shown. A window of under about 60 columns, or figures in the billions, can squeeze out the table's names and cut its figures short. The ledger then leaves out the doses, and still names each bad week.
 - That Enter makes and counts just the shifts that the dialog shows ticked, with the peak and overfull weeks that it shows. That the shifts are in the store's branch, and that all together they lower its peak. A suggestion needn't be the best one, and the search can miss one.
 - That each key changes only what it should, and can be undone.
