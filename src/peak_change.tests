@@ -1,9 +1,13 @@
 // The +/- column and the "Peaks:" message follow a site, whatever it's called.
-import ./helpers { site_of, three_clinics }
-import ./plan { Plan }
-import ./screen { Screen, clear, down, escape, open }
+import ./helpers { crowded_country, site_of, three_clinics }
+import ./plan { Plan, Site }
+import ./screen { Screen, clear, down, end, escape, open, right, up }
+import ./years { Year, Years }
 
-fn Screen.notice(self) -> Str { @text.lines()[22].trim() }
+fn Screen.notice(self) -> Str {
+  lines = @text.lines()
+  lines[lines.size - 2].trim()
+}
 
 test "an edit that renames a store shows what happened to its peak, and so does undoing it" {
   var shown = open(three_clinics())
@@ -34,4 +38,77 @@ test "a new name alone can change a peak, since it changes who is served first" 
   expect shown.shows("Busogo 100 12 2 0 8 99")
   shown.press("{down}e{clear}Poste Busogo\r")
   expect shown.shows("Poste Busogo 100 12 2 0 4 -4 99") and shown.shows("Kinigi 100 4 2 0 4 99")
+}
+
+// With so few, a name is often reused, refused, or changed only in its case.
+const names = ["Annex", "ANNEX", "c0", "C1", "East", "Zone"]
+
+type Step =
+  | change(name: u8, reserve: u8)
+  | add(name: u8)
+  | shift
+  | move
+  | remove
+  | put_in_force
+  | undo
+
+// No two sites have the same space, and no step changes one. So that tells which site is which.
+fn keys_for(step: Step, unused_space: Int) -> Text {
+  match step {
+    :change(name, reserve) => "e{clear}{names[name % names.size]}\t\t\t\t{clear}{reserve}\r"
+    :add(name) => "a{names[name % names.size]}\t3\t\t\t\t{unused_space}\r"
+    :shift => right
+    :move => "m{end}{up}\r"
+    :remove => "x"
+    :put_in_force => "p\r"
+    :undo => "u"
+  }
+}
+
+// Returns none for a site that the last change added.
+fn earlier_peak(before: Years, year: Year, site: Site) -> Size? {
+  at = try before.plans.on_screen.nodes.find_where(node => node.site.space == site.space)
+  before.outlook(year).standings[at].peak
+}
+
+// Checks each row's +/-, and returns the changes that a message should give.
+fn Screen.check_changes(self, before: Years) -> List<Text> {
+  var stores = List<Text>()
+  for at, site in @state.plan().sites() {
+    peak = @state.outlook().standings[at].peak
+    was = earlier_peak(before, @state.year, site) else peak
+    cell = if peak == was { "" } else if peak > was { "+{peak - was} " } else { "{peak - was} " }
+    rhythm = "{@state.outlook().demands[at]} {site.interval} {site.first_week} {site.reserve}"
+    expect @shows("{site.name} {rhythm} {peak} {cell}{site.space}")
+    if site.kind is :store and peak != was { stores.push("{site.name} {was}→{peak}") }
+  }
+
+  stores
+}
+
+test "+/- is a site's peak less its peak before the last change, whatever it was called then" (
+  seed: u32,
+  steps: [(u8, Step); 8],
+) {
+  tree = crowded_country(seed)
+  sites = List.filled_by(tree.nodes.size, at => Site { ..tree.nodes[at].site, space: 1000 + at })
+  var shown = open(Plan.of(tree.doses_per_box, sites))
+  shown.session.resize((120, 40))
+  var before = shown.state.years
+  for number, (choice, step) in steps {
+    if not shown.state.has_sites() { break }
+    latest = shown.state.years
+    shown.state.selected = choice % shown.state.plan().nodes.size
+    shown.press(keys_for(step, 2000 + number))
+    if shown.state.mode is not :tree { shown.press(escape) }
+
+    if shown.state.plans() != latest.plans.value {
+      before = latest
+      stores = shown.check_changes(before.value)
+      expect (shown.notice().cut_text(" Peaks: ").1 else "") == stores.join(", ")
+    }
+
+    shown.press("f")
+    _ = shown.check_changes(before.value)
+  }
 }
