@@ -18,6 +18,7 @@
 12. The peak and overfull weeks that a suggestion's dialog promises are those that the table then shows.
 13. An age without a `+` is the real age of the oldest dose held there that year, in a plan that has run for three years.
 14. Closing the terminal keeps my unsaved changes, even during a search.
+15. The +/- column is each site's peak now, less its peak before the last change, whatever it was called then.
 
 ## Other rules
 - There is one vaccine and one size of box. Weeks are numbered 1 to 52, and have no dates.
@@ -28,7 +29,7 @@
 - The plan's file, and a file of unsaved changes, has `in_force` only while the plans differ. A file without it is in force as it stands, and a new plan has no sites in force. A bad `in_force`, even a null, is refused with a reason that names it.
 - The settled year opens with what the same plan leaves after running for three years, from a first stock of one full delivery of whole boxes at every site.
 - The first year is the plan on screen, played from the stock with which the plan in force opens its own settled year. Doses keep their ages. A site that isn't in force opens with nothing, and a removed site's doses leave with it.
-- The heading's counts, table, levels, chart, ledger, `n` and calendar are of the year shown, which is the settled year on opening. Switching isn't a change, and undo doesn't switch back. The +/- column compares the year shown, before and after the last change.
+- The heading's counts, table, levels, chart, ledger, `n` and calendar are of the year shown, which is the settled year on opening. Switching isn't a change, and undo doesn't switch back. The +/- column compares the year shown, before and after the last change, and an undo counts as one. It's blank for a site that the change added. The message of peaks lists the stores whose +/- isn't blank, under the names now on screen.
 - If neither year has a bad week, `n` says so of weeks 1 to 52 alone, and that later weeks aren't shown.
 - The screen always names the year shown, and so does the message for a saved calendar. While the plans differ, the heading also counts the other year's overfull and short sites.
 - A shipment arrives in the week that it leaves, so a box can go down the whole tree in one week.

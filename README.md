@@ -106,7 +106,7 @@ Most of these run on generated plans of up to eight sites, with any interval.
 - That the plan in force is the right one after opening, a change by hand, a rename, an undo or a save, that `p` lists just the differences, and that its warning has the first year's counts.
 - That each bad week of either year reaches the heading, the table, `n`, the chart and the ledger, even a single week that is off by one dose or one box, and that its site is counted while the other year is shown. A window of under about 60 columns, or figures in the billions, can squeeze out the table's names and cut its figures short. The ledger then leaves out the doses, and still names each bad week.
 - That Enter makes and counts just the shifts that the dialog shows ticked, with the peak and overfull weeks that it shows. That the shifts are in the store's branch, and that all together they lower its peak. A suggestion needn't be the best one, and the search can miss one.
-- That each key changes only what it should, and can be undone.
+- That each key changes only what it should, and can be undone. That +/- and the message of peaks follow each site through any change, even a rename or its undoing.
 - Every cell of the calendar, and that both saved plans read back the same.
 - Saving, which is also tried with crashes, a failing disk and two planners at once, and that a failed save shows its whole reason at 80 columns or more.
 

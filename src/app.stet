@@ -32,15 +32,18 @@ pub type Request = save_plan | overwrite_plan | save_calendar
 // screen.
 pub type Notice = plain(Text) | failed_save(io.Error)
 
-// Plans that undo can go back to, with the site that was selected.
-pub data Version { plans: Frozen<Plans>, selected: Size }
+// A site is known by its name, so a change that gives it another has to say so.
+pub data Rename { from: Text, to: Text }
+
+// Plans that undo can go back to, with the site that was selected, and any name that goes back.
+pub data Version { plans: Frozen<Plans>, selected: Size, rename: Rename? }
 
 // What's large is frozen, because the whole state is copied at each key press.
 pub data App {
   years: Frozen<Years>,
   // The one that is on screen.
   year: Year = :settled,
-  // Each site's peak in each year before the last change, by name.
+  // Each site's peak in each year before the last change, by the name that it has now.
   earlier_peaks: Frozen<Map<(Year, Text), Size>> = Frozen.of(Map()),
   history: List<Version> = [],
   selected: Size = 0,
@@ -120,11 +123,15 @@ pub fn App.peak_change(self, at: Size) -> Int {
 }
 
 // Replays a new plan, and says what that did to the stores, which may be off the screen.
-fn App.show_plan(edit self, take next: Plans, selected: Size, what_happened: Str) {
+fn App.show_plan(edit self, take next: Plans, selected: Size, what_happened: Str, rename: Rename?) {
   var peaks = Map<(Year, Text), Size>()
   for year in Year.all {
     standings = @years.outlook(year).standings
-    for at, node in @plan().nodes { peaks[(year, node.site.name)] = standings[at].peak }
+    for at, node in @plan().nodes {
+      was = node.site.name
+      name = if rename is some(names) and names.from == was { names.to } else { was }
+      peaks[(year, name)] = standings[at].peak
+    }
   }
 
   @earlier_peaks = Frozen.of(peaks)
@@ -145,12 +152,19 @@ fn App.show_plan(edit self, take next: Plans, selected: Size, what_happened: Str
   }
 }
 
-fn App.change_plan(edit self, take next: Plans, selected: Size, what_happened: Str) {
+fn App.change_plan(
+  edit self,
+  take next: Plans,
+  selected: Size,
+  what_happened: Str,
+  rename: Rename? = none,
+) {
   @close_dialog()
   if next == @plans() { return }
 
-  @history.push(Version { plans: @years.plans, selected: @selected })
-  @show_plan(next, selected, what_happened)
+  back = rename.map(names => Rename { from: names.to, to: names.from })
+  @history.push(Version { plans: @years.plans, selected: @selected, rename: back })
+  @show_plan(next, selected, what_happened, rename)
 }
 
 pub fn App.undo(edit self) {
@@ -159,13 +173,19 @@ pub fn App.undo(edit self) {
     return
   }
 
-  @show_plan(earlier.plans.value, earlier.selected, "Undone.")
+  @show_plan(earlier.plans.value, earlier.selected, "Undone.", earlier.rename)
 }
 
 // Goes on to a plan in which the planner has added `site`, or put it in place of the selected one.
-fn App.change_site(edit self, take next: Plans, site: Site, what_happened: Str) {
+fn App.change_site(
+  edit self,
+  take next: Plans,
+  site: Site,
+  what_happened: Str,
+  rename: Rename? = none,
+) {
   at = next.on_screen.find(site.name) else panic("the site was just put in the plan")
-  @change_plan(next, at, what_happened)
+  @change_plan(next, at, what_happened, rename)
 }
 
 // For changes that keep the site's name and kind, and give it a supplier that it may have.
@@ -235,7 +255,11 @@ pub fn App.submit_site(edit self, typed: Form, is_new: Bool) {
     }
   }
 
-  @change_site(next, site, if is_new { "Added." } else { "Changed." })
+  if is_new {
+    @change_site(next, site, "Added.")
+  } else {
+    @change_site(next, site, "Changed.", Rename { from: @site().name, to: site.name })
+  }
 }
 
 pub fn App.submit_box_size(edit self, typed: Str) {
