@@ -1,7 +1,7 @@
 # Notes
 
 ## Open questions
-- Should Enter make ticked shifts that cause a shortage? Part of a safe suggestion can, as when a store is shifted and its clinic is unticked. For now rule 4 wins: the dialog says so, and Enter does nothing until the ticks are changed. Such shifts can still be made by hand.
+None.
 
 ## Rules that must always hold
 1. Shipments are whole boxes, and every box that leaves a store arrives at a site that it supplies.
@@ -45,7 +45,8 @@
 - `s` switches to the settled year, and crowding is judged only on its 52 weeks. Shortages are looked for over ten years from week 1, and no further. While no site is in force, `s` only says to press `p` first. It doesn't wait otherwise, even if every site on screen is new.
 - Every shift of a suggestion starts ticked, and Space unticks or ticks the chosen one alone. While a search is running, Space only stops it. Ticks aren't remembered or saved, and don't affect the next search.
 - Enter makes the ticked shifts as one change, and its message counts them. They needn't lower the peak, and may leave any refrigerator fuller. With nothing ticked, Enter closes the dialog and says "No shift is ticked."
-- The ticked shifts are checked together for shortages, whenever a tick changes. Accepted shifts take effect together, in week 1. Shifts that are made by hand aren't covered.
+- The ticked shifts are checked together for shortages, whenever a tick changes. If they would cause one, the dialog says so, and Enter does nothing until the ticks are changed. Such shifts can still be made by hand.
+- Accepted shifts take effect together, in week 1. Shifts that are made by hand aren't covered.
 - A plan's changeover is its first year and the nine after it. A change by hand doesn't count as running until it's put in force.
 - Neither a suggestion nor its ticked part may turn away more patients, or leave more boxes unsent, than the plan on screen, at any site in any week. Their changeovers are compared, and so are their settled rhythms. A shift that fails is refused, and no bridging delivery is added.
 - The calendar has a row for every order, even one that can't be filled, and none for a delivery week in which nothing is needed. It replaces an earlier calendar without asking, but never the plan.
