@@ -112,4 +112,4 @@ Most of these run on generated plans of up to eight sites, with any interval.
 
 Of the colors, only the bars' are tested. That no number overflows is checked as the program runs.
 
-With 1,846 sites in 45 districts, a change replays in under 0.1 s, a tick is checked in about as long, and a search takes one to three seconds and 200 MB. With yearly intervals, or all those sites under one store, it can take minutes and keep a key waiting for seconds. Space stops it with what it has found.
+With 1,846 sites in 45 districts, a change replays in under 0.1 s, a tick is checked in about as long, and a search takes about a second and 300 MB. With yearly intervals, or all those sites under one store, it can take minutes and keep a key waiting for seconds. Space stops it with what it has found, and SIGTERM or a closed terminal doesn't wait for it. With 15,211 sites, a change takes half a second and 900 MB.
