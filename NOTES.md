@@ -1,7 +1,7 @@
 # Notes
 
 ## Open questions
-None.
+- Should the calendar warn while the first stock still lasts? With four levels that all deliver yearly in week 1 and keep no reserve, the settled year orders nothing from outside, though patients use 52 boxes. For now the only signs are the `+` after each age, and README.md's warning.
 
 ## Rules that must always hold
 1. Shipments are whole boxes, and every box that leaves a store arrives at a site that it supplies.
