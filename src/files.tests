@@ -4,7 +4,7 @@ import extra/tui
 import server/scenarios { HostProcess, becomes_true, read_file, start_command, write_file }
 import ./changeover { three_levels }
 import ./differences
-import ./helpers { first_weeks, plan_of, store_and_clinic, three_clinics, two_districts }
+import ./helpers { first_weeks, plan_of, site_of, store_and_clinic, three_clinics, two_districts }
 import ./main as program
 import ./replay { Replay }
 
@@ -226,6 +226,18 @@ test "a file whose in_force lacks a supplier is refused and left alone" with sce
   })
 }
 
+test "a file that spells a supplier in another case is refused and left alone" with scenarios {
+  sites = [site_of("Store", none, (0, 4, 1, 0, 9)), site_of("A", "Store", (100, 4, 1, 0, 9))]
+  misspelled = file_of(Plan.of(100, sites)).replace(`"supplier":"Store"`, `"supplier":"store"`)
+  with_plan(() => {
+    write_file("plan.json", misspelled)
+    running = start_command("plan.json", has_terminal: true)
+    expect running.wait_for_exit(1s) == 1 and read_file("plan.json") == misspelled
+    expect running.terminal_output()
+      .contains("can't read the plan: there is no supplier called store")
+  })
+}
+
 test "a file that was spoiled meanwhile isn't overwritten without asking" with scenarios {
   with_plan(() => {
     running = start()
@@ -268,6 +280,24 @@ test "a rescue replaces no earlier one, even if that is the plan that's open" wi
     expect central_interval(rescue_name) == 5
     expect central_interval("unsaved-plan-2.json") == interval
     expect second.terminal_output().contains("the unsaved changes are in ./unsaved-plan-2.json")
+  })
+}
+
+test "a rescue takes the first name that is free" with scenarios {
+  others = [
+    ("plan.json", file_of(three_clinics())),
+    ("unsaved-plan.json", "first"),
+    ("unsaved-plan-2.json", "second"),
+  ]
+  with_plan(() => {
+    for (name, contents) in others { write_file(name, contents) }
+    running = start()
+    press(running, "+", "unsaved")
+    running.type_text("\x03")
+    expect running.wait_for_exit(10s) == 130
+    expect running.terminal_output().contains("the unsaved changes are in ./unsaved-plan-3.json")
+    expect central_interval("unsaved-plan-3.json") == 5
+    for (name, contents) in others { expect read_file(name) == contents }
   })
 }
 
@@ -325,6 +355,15 @@ test "c saves the year that is shown, and says which" with scenarios {
       "4,Store,Clinic,4,400,0",
       "5,,Store,4,400,0",
     ]
+  })
+}
+
+test "c replaces any other file that --calendar names, without asking" with scenarios {
+  with_plan(() => {
+    for name in ["plan.json", "other.json"] { write_file(name, file_of(three_clinics())) }
+    running = start("plan.json --calendar other.json")
+    press(running, "c", "Saved the delivery calendar for the settled year in other.json.")
+    expect read_file("other.json") is some(saved) and saved.lines()[1] == "1,,Store,24,2400,0"
   })
 }
 

@@ -29,6 +29,19 @@ test "an edit that renames a store shows what happened to its peak, and so does 
   }
 }
 
+test "two renames in a row are followed back, one undo at a time" {
+  var shown = open(three_clinics())
+  shown.press("eX\t\t\t\t{clear}2400\reY\t\t\t\t{clear}1800\r")
+  expect shown.notice() == "Changed. Peaks: StoreXY 48→42"
+  expect shown.shows("StoreXY 600 4 1 1800 42 -6 13")
+  shown.press("u")
+  expect shown.notice() == "Undone. Peaks: StoreX 42→48"
+  expect shown.shows("StoreX 600 4 1 2400 48 +6 13")
+  shown.press("u")
+  expect shown.notice() == "Undone. Peaks: Store 48→36"
+  expect shown.shows("Store 600 4 1 1200 36 -12 13")
+}
+
 test "a new name alone can change a peak, since it changes who is served first" {
   var shown = open(Plan.of(100, [
     site_of("Store", none, (0, 4, 1, 0, 99)),

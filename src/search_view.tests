@@ -1,5 +1,6 @@
 import ./helpers {
-  Sketch, clinic, first_weeks, linked_shifts, plan_of, sketched, store, two_districts,
+  Sketch, clinic, first_weeks, linked_shifts, plan_of, site_of, sketched, store, three_clinics,
+  two_districts,
 }
 import ./plan { Plan, Site }
 import ./replay { Replay }
@@ -108,6 +109,16 @@ test "Space ends a search early, and keeps what it has found" {
   expect shown.shows("Made 1 shift. Peaks: East 12→4")
 }
 
+test "a search that is stopped at once has found no shift, and the next one starts afresh" {
+  var shown = open(three_clinics())
+  shown.press("s ")
+  expect shown.shows("No shift was found")
+  shown.press(escape)
+  shown.press("s")
+  shown.finish_search()
+  expect shown.shows("Peak 36→12 boxes, with space for 13.") and shown.read_shifts().size == 3
+}
+
 test "the Space that ends a search unticks nothing, and the next one does" {
   var shown = open(plan_of([
     store("East", space: 0),
@@ -146,6 +157,19 @@ test "every shift is listed, even if the list has to scroll" {
   shown.press("s")
   shown.finish_search()
   expect shown.accept_as_listed() == count
+}
+
+test "the list cuts long names, however wide the window" {
+  var shown = open(Plan.of(100, [
+    site_of("Store", none, (0, 4, 1, 1200, 13)),
+    site_of("Centre de Santé de Nyarugenge Secteur 1", "Store", (300, 4, 3, 300, 20)),
+    site_of("Centre de Santé de Nyarugenge Secteur 2", "Store", (300, 4, 3, 300, 20)),
+  ]))
+  shown.session.resize((each(80, 160), 24))
+  shown.press("s")
+  shown.finish_search()
+  row = "[x] Centre de Santé de Nyarugenge… every 4 weeks from week 1, not 3"
+  expect shown.text.lines().count(line => spaced(line).contains(row)) == 2
 }
 
 test "Enter makes just what the dialog lists, in any plan" (box: u8, sketches: List<Sketch>) {

@@ -41,6 +41,21 @@ test "an age has a + only if some of the first stock is left after three years" 
   expect shown.ages() == [age] and shown.shows("A dose is up to {age} weeks on the way.")
 }
 
+test "with four yearly levels the first stock still lasts, so nothing is ordered from outside" {
+  shown = open(Plan.of(100, [
+    site_of("Central", none, (0, 52, 1, 0, 99)),
+    site_of("Province", "Central", (0, 52, 1, 0, 99)),
+    site_of("District", "Province", (0, 52, 1, 0, 99)),
+    site_of("Clinic", "District", (100, 52, 1, 0, 99)),
+  ]))
+  expect shown.ages() == ["157+", "157+", "157+", "208+"]
+  expect calendar.to_csv(shown.state.outlook().year).lines()[1..] == [
+    "1,Central,Province,52,5200,0",
+    "1,Province,District,52,5200,0",
+    "1,District,Clinic,52,5200,0",
+  ]
+}
+
 const yearly_rhythms: [Weeks] = [1, 2, 4, 13, 26, 52]
 
 // With these intervals, and a demand of a whole box, nothing but the first stock can make one year

@@ -1,6 +1,7 @@
 import io
 import system { FsError }
-import ./helpers { plan_of, store, two_districts }
+import ./differences
+import ./helpers { plan_of, site_of, store, two_districts }
 import ./plan { Plan }
 import ./screen { down, end, escape, left, open, right, troubled, up }
 
@@ -70,6 +71,16 @@ test "single keys change a site's rhythm" {
   expect shown.state.site().interval == 6 and shown.state.site().first_week == 6
   shown.press("{right}------")
   expect shown.state.site().interval == 1 and shown.shows("An interval is from 1 to 52 weeks.")
+}
+
+test "- moves the first week to 1 if it's outside the new interval, and + doesn't move it back" {
+  var shown = open(Plan.of(100, [site_of("A", none, (100, 4, 4, 100, 99))]))
+  shown.press("-")
+  expect shown.shows("Every 3 weeks.") and shown.shows("A 100 3 1 100 4 -1 99")
+  shown.press("+")
+  expect shown.shows("A 100 4 1 100 5 +1 99")
+  shown.press("p")
+  expect shown.shows("A: first week 4 → 1") and differences.list(shown.state.plans()).size == 1
 }
 
 test "undo goes back through every change" {
