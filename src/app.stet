@@ -316,7 +316,7 @@ pub fn App.begin_search(edit self) {
   }
 
   stock = Replay.of(@plans().in_force.value).stock_left_for(@plan())
-  @mode = :searching(Search.new(@years.settled.year, @selected, stock))
+  @mode = :searching(Search.new(@years.settled.replay, @selected, stock))
 }
 
 // A step can take minutes, so it runs on another thread, and a signal drops it at once.
@@ -350,10 +350,10 @@ pub fn App.toggle_shift(edit self, at: Size) {
 pub fn App.accept_shifts(edit self, offer: Suggestion) {
   require offer.search.before.plan == @plan()
   proved require not offer.causes_shortage
-  claim @plan() == offer.year.plan
+  claim @plan() == offer.replay.plan
 
   // The table's figures come from the same year as the dialog's.
-  claim @years.settled.year == offer.year.value
+  claim @years.settled.replay == offer.replay.value
 
   // The shifts haven't happened yet, so the next suggestion starts from the same plan in force.
   claim @plans().in_force.value == old @plans().in_force.value
@@ -366,7 +366,7 @@ pub fn App.accept_shifts(edit self, offer: Suggestion) {
   }
 
   what_happened = "Made {count.with_noun("shift", "shifts")}."
-  @change_plan(@plans().with_on_screen(offer.year.plan), offer.search.store, what_happened)
+  @change_plan(@plans().with_on_screen(offer.replay.plan), offer.search.store, what_happened)
 }
 
 pub fn App.has_unsaved_changes(self) -> Bool { @plans() != @saved.value }

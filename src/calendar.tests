@@ -12,9 +12,9 @@ Row is csv.Csv {
 }
 
 test "the calendar lists each week's deliveries from the top down, with any shortfall" {
-  year = Replay.of(plan_of([store("East", interval: 2), clinic("Gahini", "East")]))
-  expect to_csv(year).starts_with("\u{feff}")
-  expect to_csv(year).lines().first_items(4) == [
+  replay = Replay.of(plan_of([store("East", interval: 2), clinic("Gahini", "East")]))
+  expect to_csv(replay).starts_with("\u{feff}")
+  expect to_csv(replay).lines().first_items(4) == [
     "Week,From,To,Boxes,Doses,Boxes short",
     "1,East,Gahini,2,20,2",
     "3,,East,2,20,0",
@@ -32,31 +32,31 @@ test "a delivery week in which nothing is needed has no row" {
 }
 
 test "the rows are exactly the year's orders" (box: u8, sketches: List<Sketch>) {
-  year = Replay.of(sketched(box, sketches))
+  replay = Replay.of(sketched(box, sketches))
   var expected = List<Row>()
   for week in 1..=52 {
-    for at, site in year.plan.sites() {
-      boxes = year.entry(week, at).received
-      doses = boxes * year.plan.doses_per_box
-      short = year.entry(week, at).ordered - boxes
+    for at, site in replay.plan.sites() {
+      boxes = replay.entry(week, at).received
+      doses = boxes * replay.plan.doses_per_box
+      short = replay.entry(week, at).ordered - boxes
       expected.push(Row { week, from: site.supplier else "", to: site.name, boxes, doses, short })
     }
   }
 
-  expect csv.decode<Row>(to_csv(year), ',') == expected.filter(row => row.boxes + row.short > 0)
+  expect csv.decode<Row>(to_csv(replay), ',') == expected.filter(row => row.boxes + row.short > 0)
 }
 
 test "a name can't break a row, or run as a formula" {
-  year = Replay.of(plan_of([clinic("=Gahini, old", none)]))
-  expect to_csv(year).lines()[1] == `"1","","'=Gahini, old","4","40","0"`
+  replay = Replay.of(plan_of([clinic("=Gahini, old", none)]))
+  expect to_csv(replay).lines()[1] == `"1","","'=Gahini, old","4","40","0"`
 }
 
 test "the calendar alone accounts for every site's stock" (box: u8, sketches: List<Sketch>) {
-  year = Replay.of(sketched(box, sketches))
-  rows = csv.decode<Row>(to_csv(year), ',')
-  expect rows.all(row => 1 <= row.week <= 52 and row.doses == row.boxes * year.plan.doses_per_box)
-  for at, site in year.plan.sites() {
-    var stock: Int = year.entry(1, at).opening
+  replay = Replay.of(sketched(box, sketches))
+  rows = csv.decode<Row>(to_csv(replay), ',')
+  expect rows.all(row => 1 <= row.week <= 52 and row.doses == row.boxes * replay.plan.doses_per_box)
+  for at, site in replay.plan.sites() {
+    var stock: Int = replay.entry(1, at).opening
     for week in 1..=52 {
       stock += rows.sum(row => if row.week == week and row.to == site.name { row.doses } else { 0 })
       stock -= rows.sum(row => if row.week == week and row.from == site.name {
@@ -65,8 +65,8 @@ test "the calendar alone accounts for every site's stock" (box: u8, sketches: Li
         0
       })
 
-      stock -= year.entry(week, at).given
-      expect stock == year.entry(week, at).closing
+      stock -= replay.entry(week, at).given
+      expect stock == replay.entry(week, at).closing
     }
   }
 }

@@ -13,7 +13,7 @@ const too_narrow = "No room for the chart. Enter lists the weeks."
 const eighths = [" ", "▁", "▂", "▃", "▄", "▅", "▆", "▇", "█"]
 
 pub fn show(shown: Outlook, at: Size) {
-  ui.panel(shown.year.plan.nodes[at].site.name, height: :percent(42), padding: (1, 0), () => {
+  ui.panel(shown.replay.plan.nodes[at].site.name, height: :percent(42), padding: (1, 0), () => {
     ui.label(summary(shown, at))
     ui.canvas((edit frame) => {
       // Part of a year would hide the trouble in the rest of it.
@@ -27,7 +27,7 @@ pub fn show(shown: Outlook, at: Size) {
 
 fn summary(shown: Outlook, at: Size) -> Text {
   peak = shown.standings[at].peak.with_noun("box", "boxes")
-  room = "Needs room for {peak}, has {shown.year.plan.nodes[at].site.space}."
+  room = "Needs room for {peak}, has {shown.replay.plan.nodes[at].site.space}."
   longest = shown.journeys[at] else return room
   unit = if longest.weeks == 1 { "week" } else { "weeks" }
   "{room} A dose is up to {longest.text()} {unit} on the way."
@@ -37,7 +37,7 @@ fn draw_bars(edit frame: Frame, shown: Outlook, at: Size, week_columns: Int) {
   rows = frame.rows - rows_below_bars
   if rows < 1 { return }
 
-  space = shown.year.plan.nodes[at].site.space
+  space = shown.replay.plan.nodes[at].site.space
   top = max(max(shown.standings[at].peak, space), 1)
   put_if_whole(edit frame, 0, label_columns, 0, "{top} ".pad_start(label_columns))
   if rows > 1 {
@@ -51,7 +51,7 @@ fn draw_bars(edit frame: Frame, shown: Outlook, at: Size, week_columns: Int) {
   put_if_whole(edit frame, line_end, frame.columns, full_row, " space {space}")
 
   for week in 1..=weeks_in_year {
-    boxes = boxes_kept(shown.year, week, at)
+    boxes = boxes_kept(shown.replay, week, at)
     height = (boxes * rows * 8).ceil_div(top)
     style = if boxes > space { styles.overfull } else { styles.stock }
     for row in 0..height.ceil_div(8) {

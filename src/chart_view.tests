@@ -29,9 +29,9 @@ test "every short or overfull week of either year has its mark" (
   year = each(Year.all)
   var shown = open_year(Plans.new(tree, sketched(box, in_force)), year)
   played = if year is :first {
-    shown.state.years.first.year
+    shown.state.years.first.replay
   } else {
-    shown.state.years.settled.year
+    shown.state.years.settled.replay
   }
 
   for at, node in tree.nodes {

@@ -80,7 +80,8 @@ test "p warns that the first year's shortage will be hidden, from either year" {
     site_of("Clinic", "Store", (100, 4, 1, 0, 99)),
   ]))
   shown.press("{down}{right}")
-  expect shown.shows("0 overfull 0 short") and shown.state.years.first.year.entry(1, 1).unmet == 100
+  expect shown.shows("0 overfull 0 short")
+    and shown.state.years.first.replay.entry(1, 1).unmet == 100
 
   shown.press(each("p", "fp"))
   expect shown.shows("Clinic: first week 1 → 2")

@@ -65,7 +65,7 @@ fn save_calendar(edit state: App, paths: Paths) {
       and (any io.is_within(first, second) returned is_same {
         identical(first, path) and identical(second, paths.plan) and not is_same
       })
-      and contents == calendar.to_csv((old state).outlook().year).bytes
+      and contents == calendar.to_csv((old state).outlook().replay).bytes
   }
 
   // A new plan has no file yet, and then only the paths can be compared.
@@ -74,7 +74,7 @@ fn save_calendar(edit state: App, paths: Paths) {
     return
   }
 
-  io.save(paths.calendar, calendar.to_csv(state.outlook().year))
+  io.save(paths.calendar, calendar.to_csv(state.outlook().replay))
   place = paths.calendar.display()
   state.notice = :plain("Saved the delivery calendar for the {state.year.words} in {place}.")
 }

@@ -6,7 +6,7 @@ import ./screen { Screen, clear, down, escape, open, open_both, right }
 
 const example: [u8] = embed "../examples/rwanda.json"
 
-fn Screen.calendar(self) -> Text { calendar.to_csv(@state.outlook().year) }
+fn Screen.calendar(self) -> Text { calendar.to_csv(@state.outlook().replay) }
 
 test "a clinic that is shifted later runs out once, which only the first year shows" {
   var shown = open(store_and_clinic())
@@ -46,7 +46,7 @@ test "a new site opens with nothing, and a removed one's doses leave with it" {
   var shown = open(store_and_clinic())
   shown.press("{down}xaPost\t100\t\t{clear}3\t{clear}100\t5\rf")
   expect shown.state.outlook().standings[1].short_weeks == [1, 2]
-  expect shown.state.outlook().year.entry(1, 0).opening == 400
+  expect shown.state.outlook().replay.entry(1, 0).opening == 400
   shown.press("\r")
   expect shown.shows("1 0 0 0 0 0 0 100 doses short")
     and shown.shows("2 0 0 0 0 0 0 100 doses short")

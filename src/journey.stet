@@ -14,18 +14,18 @@ const before_the_replay = first_played_week - 1
 
 // Returns the longest journey to each site, or none for a site that never held a dose. The year
 // opens with the doses that `running` leaves, and a settled year is its own `running`.
-pub fn longest_journeys(year: Replay, running: Replay) -> List<Journey?> {
+pub fn longest_journeys(replay: Replay, running: Replay) -> List<Journey?> {
   left = shelves_in_week_one(running)
-  var shelves = year.plan.positions_in(running.plan).map(position => {
+  var shelves = replay.plan.positions_in(running.plan).map(position => {
     if position is some(was) { left[was] } else { Deque<Batch>() }
   })
 
   var longest = List<Journey?>.filled(shelves.size, none)
   for week in 1..=weeks_in_year {
     for at in 0..shelves.size {
-      receive(edit shelves, year, week, at)
+      receive(edit shelves, replay, week, at)
       if shelves[at].first() is some(oldest) { longest[at] = longer(longest[at], oldest, week) }
-      _ = take_oldest(edit shelves[at], year.entry(week, at).given)
+      _ = take_oldest(edit shelves[at], replay.entry(week, at).given)
     }
   }
 
@@ -48,9 +48,9 @@ fn shelves_in_week_one(settled: Replay) -> List<Deque<Batch>> {
   shelves
 }
 
-fn receive(edit shelves: List<Deque<Batch>>, year: Replay, week: Int, at: Size) {
-  arrived = year.entry(week, at).received * year.plan.doses_per_box
-  above = year.plan.nodes[at].supplier else return stock_up(edit shelves[at], week, arrived)
+fn receive(edit shelves: List<Deque<Batch>>, replay: Replay, week: Int, at: Size) {
+  arrived = replay.entry(week, at).received * replay.plan.doses_per_box
+  above = replay.plan.nodes[at].supplier else return stock_up(edit shelves[at], week, arrived)
   for batch in take_oldest(edit shelves[above], arrived) { shelve(edit shelves[at], batch) }
 }
 

@@ -2,8 +2,8 @@ import ./helpers { clinic, plan_of, store }
 import ./plan { Site }
 
 fn journeys(sites: [Site]) -> List<Text> {
-  year = Replay.of(plan_of(sites))
-  longest_journeys(year, year).map(longest => longest?.text() else "none")
+  replay = Replay.of(plan_of(sites))
+  longest_journeys(replay, replay).map(longest => longest?.text() else "none")
 }
 
 test "the last dose of a four-week delivery waits three weeks" {

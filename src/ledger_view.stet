@@ -47,15 +47,15 @@ fn figures_that_fit(shown: Outlook, at: Size, width: Int) -> List<Int> {
 
 // Stock is in doses, so that each row can be added up.
 fn figures(shown: Outlook, week: Int, at: Size) -> [Int; 7] {
-  entry = shown.year.entry(week, at)
-  box = shown.year.plan.doses_per_box
-  boxes = boxes_kept(shown.year, week, at)
+  entry = shown.replay.entry(week, at)
+  box = shown.replay.plan.doses_per_box
+  boxes = boxes_kept(shown.replay, week, at)
   [week, entry.opening, entry.received * box, entry.sent * box, entry.given, entry.closing, boxes]
 }
 
 fn trouble(shown: Outlook, week: Int, at: Size) -> Text {
-  entry = shown.year.entry(week, at)
-  excess = boxes_kept(shown.year, week, at) - shown.year.plan.nodes[at].site.space
+  entry = shown.replay.entry(week, at)
+  excess = boxes_kept(shown.replay, week, at) - shown.replay.plan.nodes[at].site.space
   var parts = List<Text>()
   if entry.unmet > 0 { parts.push("{entry.unmet.with_noun("dose", "doses")} short") }
   if entry.unfilled > 0 {

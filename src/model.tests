@@ -127,19 +127,19 @@ fn Fridge.compare_week(edit self, entry: Entry) {
 }
 
 fn compare_with_model(tree: Plan) {
-  year = Replay.of(tree)
+  replay = Replay.of(tree)
   longer = Replay.of(tree, 80)
   var fridges = filled_fridges(tree)
   for week in first_week_run..=80 {
     play(edit fridges, tree.doses_per_box, week)
     for at, edit fridge in fridges {
       entry = longer.entry(week, at)
-      if week <= 52 { expect year.entry(week, at) == entry }
+      if week <= 52 { expect replay.entry(week, at) == entry }
       fridge.compare_week(entry)
     }
 
     if week == 52 {
-      expect longest_journeys(year, year) == fridges.map(fridge => fridge.longest)
+      expect longest_journeys(replay, replay) == fridges.map(fridge => fridge.longest)
     }
   }
 }
@@ -151,7 +151,7 @@ test "the replay and the journeys agree with the model" (box: u8, sketches: List
 fn compare_changeover(tree: Plan, in_force: Plan) {
   changeover = Replay.of_changeover(tree, Replay.of(in_force).stock_left_for(tree), 80)
   first = Years.of(Plans.new(tree, in_force)).first
-  expect first.year.ledger == changeover.ledger.first_items(52)
+  expect first.replay.ledger == changeover.ledger.first_items(52)
 
   var fridges = fridges_taken_over(tree, in_force)
   for at, fridge in fridges { expect changeover.entry(1, at).opening == fridge.doses.size }

@@ -39,7 +39,7 @@ pub type Replay {
   }
 
 // The plan has run for three years before week 1, so there is no changeover.
-pub spec fn is_settled(year: Replay) -> Bool { year.start_week == 1 - 3 * weeks_in_year }
+pub spec fn is_settled(replay: Replay) -> Bool { replay.start_week == 1 - 3 * weeks_in_year }
 
 spec fn starts_full(tree: Plan, entries: [Entry]) -> Bool {
   entries.size == tree.nodes.size

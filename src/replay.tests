@@ -1,7 +1,7 @@
 import ./helpers { clinic, plan_of, store, two_districts }
 
-fn first_weeks(year: Replay, at: Size, field: fn(Entry) -> Int) -> List<Int> {
-  List.filled_by(8, week => field(year.entry(week + 1, at)))
+fn first_weeks(replay: Replay, at: Size, field: fn(Entry) -> Int) -> List<Int> {
+  List.filled_by(8, week => field(replay.entry(week + 1, at)))
 }
 
 test "a store's demand takes in its whole branch" {
@@ -9,17 +9,17 @@ test "a store's demand takes in its whole branch" {
 }
 
 test "a clinic is topped up in its delivery weeks" {
-  year = Replay.of(plan_of([Site { ..clinic("Gahini", none, first_week: 2), reserve: 20 }]))
-  expect first_weeks(year, 0, entry => entry.received) == [0, 4, 0, 0, 0, 4, 0, 0]
-  expect first_weeks(year, 0, entry => entry.closing) == [20, 50, 40, 30, 20, 50, 40, 30]
+  replay = Replay.of(plan_of([Site { ..clinic("Gahini", none, first_week: 2), reserve: 20 }]))
+  expect first_weeks(replay, 0, entry => entry.received) == [0, 4, 0, 0, 0, 4, 0, 0]
+  expect first_weeks(replay, 0, entry => entry.closing) == [20, 50, 40, 30, 20, 50, 40, 30]
 }
 
 test "a clinic that changes to a later week has to wait once, and then catches up" {
   tree = plan_of([Site { ..clinic("Gahini", none, first_week: 4), reserve: 10 }])
-  year = Replay.of_changeover(tree, Replay.of(tree.with_shift(0, 1, 2)).stock_left_for(tree), 52)
-  expect year.entry(1, 0).opening == 20
-  expect first_weeks(year, 0, entry => entry.unmet) == [0, 0, 10, 0, 0, 0, 0, 0]
-  expect first_weeks(year, 0, entry => entry.received) == [0, 0, 0, 5, 0, 0, 0, 4]
+  replay = Replay.of_changeover(tree, Replay.of(tree.with_shift(0, 1, 2)).stock_left_for(tree), 52)
+  expect replay.entry(1, 0).opening == 20
+  expect first_weeks(replay, 0, entry => entry.unmet) == [0, 0, 10, 0, 0, 0, 0, 0]
+  expect first_weeks(replay, 0, entry => entry.received) == [0, 0, 0, 5, 0, 0, 0, 4]
 }
 
 test "stock goes by a site's name in any case, wherever it is now, and a new site has none" {
@@ -28,28 +28,28 @@ test "stock goes by a site's name in any case, wherever it is now, and a new sit
 }
 
 test "a clinic with one delivery a year gets the whole year's doses in it" {
-  year = Replay.of(plan_of([Site { ..clinic("Gahini", none), interval: 52, reserve: 20 }]))
-  expect year.entry(1, 0).received == 52 and year.entry(52, 0).closing == 20
+  replay = Replay.of(plan_of([Site { ..clinic("Gahini", none), interval: 52, reserve: 20 }]))
+  expect replay.entry(1, 0).received == 52 and replay.entry(52, 0).closing == 20
 }
 
 test "an order is rounded up to whole boxes, and what's left over makes a later one smaller" {
-  year = Replay.of(plan_of([Site { ..clinic("Gahini", none, demand: 15), interval: 1 }]))
-  expect first_weeks(year, 0, entry => entry.received) == [2, 1, 2, 1, 2, 1, 2, 1]
-  expect first_weeks(year, 0, entry => entry.closing) == [5, 0, 5, 0, 5, 0, 5, 0]
+  replay = Replay.of(plan_of([Site { ..clinic("Gahini", none, demand: 15), interval: 1 }]))
+  expect first_weeks(replay, 0, entry => entry.received) == [2, 1, 2, 1, 2, 1, 2, 1]
+  expect first_weeks(replay, 0, entry => entry.closing) == [5, 0, 5, 0, 5, 0, 5, 0]
 }
 
 test "a store that gets two weeks' stock can't fill an order for four" {
-  year = Replay.of(plan_of([store("East", interval: 2), clinic("Gahini", "East")]))
-  expect first_weeks(year, 0, entry => entry.unfilled) == [2, 0, 0, 0, 2, 0, 0, 0]
-  expect first_weeks(year, 1, entry => entry.received) == [2, 0, 0, 0, 2, 0, 0, 0]
-  expect first_weeks(year, 1, entry => entry.unmet) == [0, 0, 10, 10, 0, 0, 10, 10]
+  replay = Replay.of(plan_of([store("East", interval: 2), clinic("Gahini", "East")]))
+  expect first_weeks(replay, 0, entry => entry.unfilled) == [2, 0, 0, 0, 2, 0, 0, 0]
+  expect first_weeks(replay, 1, entry => entry.received) == [2, 0, 0, 0, 2, 0, 0, 0]
+  expect first_weeks(replay, 1, entry => entry.unmet) == [0, 0, 10, 10, 0, 0, 10, 10]
 }
 
 test "a short store serves its own patients, and then its clinics in order" {
   east = Site { ..store("East", interval: 1), demand: 10 }
-  year = Replay.of(plan_of([east, clinic("B", "East"), clinic("A", "East")]))
-  expect year.entry(1, 0).given == 10
-  expect year.entry(1, 1).received == 2 and year.entry(1, 2).received == 0
+  replay = Replay.of(plan_of([east, clinic("B", "East"), clinic("A", "East")]))
+  expect replay.entry(1, 0).given == 10
+  expect replay.entry(1, 1).received == 2 and replay.entry(1, 2).received == 0
 }
 
 test "an empty plan has nothing to play" {
@@ -59,8 +59,8 @@ test "an empty plan has nothing to play" {
 test "a store with a small demand has a whole box to send" {
   // East is topped up to 80 doses, which takes one box. Gahini needs one every five weeks.
   tree = Plan.of(100, [store("East"), Site { ..clinic("Gahini", "East", demand: 20), reserve: 20 }])
-  year = Replay.of(tree)
+  replay = Replay.of(tree)
   for week in 1..=52 {
-    expect year.entry(week, 0).unfilled == 0 and year.entry(week, 1).unmet == 0
+    expect replay.entry(week, 0).unfilled == 0 and replay.entry(week, 1).unmet == 0
   }
 }

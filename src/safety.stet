@@ -34,28 +34,28 @@ pub spec fn has_no_new_crowding(before: Replay, after: Replay) -> Bool {
   }
 }
 
-spec fn excess_in(year: Replay, week: Int, at: Size) -> Int {
-  require 1 <= week <= weeks_in_year, at < year.plan.nodes.size
+spec fn excess_in(replay: Replay, week: Int, at: Size) -> Int {
+  require 1 <= week <= weeks_in_year, at < replay.plan.nodes.size
 
-  boxes = standing.doses_kept(year, week, at).ceil_div(year.plan.doses_per_box)
-  max(boxes - year.plan.nodes[at].site.space, 0)
+  boxes = standing.doses_kept(replay, week, at).ceil_div(replay.plan.doses_per_box)
+  max(boxes - replay.plan.nodes[at].site.space, 0)
 }
 
 // The most boxes that don't fit in any of the year's first `weeks`.
-pub spec fn worst_excess(year: Replay, at: Size, weeks: Int) -> Int {
-  require weeks <= weeks_in_year, at < year.plan.nodes.size
+pub spec fn worst_excess(replay: Replay, at: Size, weeks: Int) -> Int {
+  require weeks <= weeks_in_year, at < replay.plan.nodes.size
 
   if weeks <= 0 {
     0
   } else {
-    max(worst_excess(year, at, weeks - 1), excess_in(year, weeks, at))
+    max(worst_excess(replay, at, weeks - 1), excess_in(replay, weeks, at))
   }
 }
 
-spec fn total_excess(year: Replay, at: Size, weeks: Int) -> Int {
-  require weeks <= weeks_in_year, at < year.plan.nodes.size
+spec fn total_excess(replay: Replay, at: Size, weeks: Int) -> Int {
+  require weeks <= weeks_in_year, at < replay.plan.nodes.size
 
-  range_list(1, weeks + 1).sum(week => excess_in(year, week, at))
+  range_list(1, weeks + 1).sum(week => excess_in(replay, week, at))
 }
 
 // `stock` has the doses that the plan in force leaves each site.
@@ -147,17 +147,17 @@ pub data Crowding { worst: Size = 0, total: Size = 0 }
 
 pub Crowding is Ordered
 
-pub fn Crowding.of(year: Replay, at: Size) -> Crowding {
-  require at < year.plan.nodes.size
-  claim result.worst == worst_excess(year, at, weeks_in_year)
-  claim result.total == total_excess(year, at, weeks_in_year)
+pub fn Crowding.of(replay: Replay, at: Size) -> Crowding {
+  require at < replay.plan.nodes.size
+  claim result.worst == worst_excess(replay, at, weeks_in_year)
+  claim result.total == total_excess(replay, at, weeks_in_year)
 
   var crowding = Crowding {}
   for week in 1..weeks_in_year + 1 {
-    invariant crowding.worst == worst_excess(year, at, week - 1)
-    invariant crowding.total == total_excess(year, at, week - 1)
+    invariant crowding.worst == worst_excess(replay, at, week - 1)
+    invariant crowding.total == total_excess(replay, at, week - 1)
 
-    excess = max(standing.boxes_kept(year, week, at) - year.plan.nodes[at].site.space, 0)
+    excess = max(standing.boxes_kept(replay, week, at) - replay.plan.nodes[at].site.space, 0)
     crowding.worst = max(crowding.worst, excess)
     crowding.total += excess
   }

@@ -36,23 +36,23 @@ pub type Search {
 // The site at `at` gets its first delivery in week `to`, and not in week `from`.
 pub data Shift { at: Size, from: Int, to: Int }
 
-pub fn Search.new(year: Replay, store: Size, take stock: List<Size>) -> Search {
-  require stock.size == year.plan.nodes.size
-  proved require is_settled(year)
-  claim identical(result.before.value, year) and result.store == store
+pub fn Search.new(replay: Replay, store: Size, take stock: List<Size>) -> Search {
+  require stock.size == replay.plan.nodes.size
+  proved require is_settled(replay)
+  claim identical(result.before.value, replay) and result.store == store
   claim result.stock.value == stock
 
   var movable: List<Size> = []
-  for at, node in year.plan.nodes {
+  for at, node in replay.plan.nodes {
     if node.supplier == store { movable.push(at) }
   }
 
   // Trying the largest deliveries first tends to need the fewest shifts. The store's own week comes
   // last, since that also changes its supplier's year.
-  demands = branch_demands(year.plan)
-  movable.sort_by(at => -demands[at] * year.plan.nodes[at].site.interval)
+  demands = branch_demands(replay.plan)
+  movable.sort_by(at => -demands[at] * replay.plan.nodes[at].site.interval)
   movable.push(store)
-  before = Frozen.of(copy year)
+  before = Frozen.of(copy replay)
   Search { store, before, best: before, stock: Frozen.of(stock), movable }
 }
 

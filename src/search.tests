@@ -46,8 +46,8 @@ test "a shift that would make room is refused if it causes a shortage" {
 // Returns the weeks of the next six years in which a site is short.
 fn short_weeks_ahead(tree: Plan, at: Size) -> List<Int> {
   List.filled_by(6, years => 52 * years).flat_map(weeks_gone => {
-    year = Replay.of(tree.with_shift(0, tree.nodes.size, -weeks_gone))
-    Standing.of(year, at).short_weeks.map(week => weeks_gone + week)
+    replay = Replay.of(tree.with_shift(0, tree.nodes.size, -weeks_gone))
+    Standing.of(replay, at).short_weeks.map(week => weeks_gone + week)
   })
 }
 

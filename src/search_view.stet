@@ -53,8 +53,8 @@ pub fn suggestion_dialog(edit state: App, offer: Suggestion, row: Size) {
 fn promises(offer: Suggestion) {
   store = offer.search.store
   was = Standing.of(offer.search.before.value, store)
-  now = Standing.of(offer.year.value, store)
-  space = offer.year.plan.nodes[store].site.space
+  now = Standing.of(offer.replay.value, store)
+  space = offer.replay.plan.nodes[store].site.space
   ui.column(() => {
     ui.label("Peak {was.peak}→{now.peak} boxes, with space for {space}.", style: styles.strong)
     ui.label("Overfull weeks {was.overfull_weeks.size}→{now.overfull_weeks.size}.")
@@ -74,7 +74,7 @@ fn promises(offer: Suggestion) {
 }
 
 fn shift_row(offer: Suggestion, shift: Shift) {
-  site = offer.year.plan.nodes[shift.at].site
+  site = offer.replay.plan.nodes[shift.at].site
   ui.row(gap: 1, () => {
     ui.label(if offer.ticks[shift.at] { "[x]" } else { "[ ]" })
     ui.label(site.name, width: :fill)

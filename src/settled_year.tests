@@ -30,7 +30,7 @@ test "a yearly plan's calendar buys the 52 boxes that its patients use" {
     site_of("District", "Central", (0, 13, 1, 400, 99)),
     site_of("Clinic", "District", (100, 4, 1, 400, 99)),
   ]))
-  rows = calendar.to_csv(shown.state.outlook().year)
+  rows = calendar.to_csv(shown.state.outlook().replay)
   expect rows.lines().filter(row => row.contains(",,")) == ["1,,Central,52,5200,0"]
   expect shown.ages() == ["52", "60", "64"]
 }
@@ -49,7 +49,7 @@ test "with four yearly levels the first stock still lasts, so nothing is ordered
     site_of("Clinic", "District", (100, 52, 1, 0, 99)),
   ]))
   expect shown.ages() == ["157+", "157+", "157+", "208+"]
-  expect calendar.to_csv(shown.state.outlook().year).lines()[1..] == [
+  expect calendar.to_csv(shown.state.outlook().replay).lines()[1..] == [
     "1,Central,Province,52,5200,0",
     "1,Province,District,52,5200,0",
     "1,District,Clinic,52,5200,0",
@@ -74,6 +74,6 @@ test "a plan whose rhythm repeats each year buys what its patients use, if nobod
 
   shown = open(Plan.of(100, sites))
   if shown.state.outlook().short_sites() > 0 { return }
-  year = shown.state.outlook().year
-  expect List.filled_by(52, week => year.entry(week + 1, 0).received).sum() == 52
+  replay = shown.state.outlook().replay
+  expect List.filled_by(52, week => replay.entry(week + 1, 0).received).sum() == 52
 }

@@ -10,90 +10,94 @@ pub data Standing {
 
 // The doses that have to be kept cold in a week: all that was there or arrived, less what was sent
 // straight on.
-pub spec fn doses_kept(year: Replay, week: Int, at: Size) -> Int {
-  require 1 <= week <= weeks_in_year, at < year.plan.nodes.size
+pub spec fn doses_kept(replay: Replay, week: Int, at: Size) -> Int {
+  require 1 <= week <= weeks_in_year, at < replay.plan.nodes.size
 
-  entry = year.entry(week, at)
-  entry.opening + entry.received * year.plan.doses_per_box - entry.sent * year.plan.doses_per_box
+  entry = replay.entry(week, at)
+  entry.opening
+    + entry.received * replay.plan.doses_per_box
+    - entry.sent * replay.plan.doses_per_box
 }
 
-pub spec fn fits(year: Replay, week: Int, at: Size, boxes: Int) -> Bool {
-  require 1 <= week <= weeks_in_year, at < year.plan.nodes.size
+pub spec fn fits(replay: Replay, week: Int, at: Size, boxes: Int) -> Bool {
+  require 1 <= week <= weeks_in_year, at < replay.plan.nodes.size
 
-  doses_kept(year, week, at) <= boxes * year.plan.doses_per_box
+  doses_kept(replay, week, at) <= boxes * replay.plan.doses_per_box
 }
 
 // A patient or a site below asked for doses, and didn't get them.
-spec fn runs_short(year: Replay, week: Int, at: Size) -> Bool {
-  require 1 <= week <= weeks_in_year, at < year.plan.nodes.size
+spec fn runs_short(replay: Replay, week: Int, at: Size) -> Bool {
+  require 1 <= week <= weeks_in_year, at < replay.plan.nodes.size
 
-  year.entry(week, at).given < year.plan.nodes[at].site.demand or year.entry(week, at).unfilled > 0
+  replay.entry(week, at).given < replay.plan.nodes[at].site.demand
+    or replay.entry(week, at).unfilled > 0
 }
 
-spec fn short_weeks_before(end: Int, year: Replay, at: Size) -> Int {
-  require end <= weeks_in_year + 1, at < year.plan.nodes.size
+spec fn short_weeks_before(end: Int, replay: Replay, at: Size) -> Int {
+  require end <= weeks_in_year + 1, at < replay.plan.nodes.size
 
-  range_list(1, end).count(week => runs_short(year, week, at))
+  range_list(1, end).count(week => runs_short(replay, week, at))
 }
 
-spec fn overfull_weeks_before(end: Int, year: Replay, at: Size) -> Int {
-  require end <= weeks_in_year + 1, at < year.plan.nodes.size
+spec fn overfull_weeks_before(end: Int, replay: Replay, at: Size) -> Int {
+  require end <= weeks_in_year + 1, at < replay.plan.nodes.size
 
-  range_list(1, end).count(week => not fits(year, week, at, year.plan.nodes[at].site.space))
+  range_list(1, end).count(week => not fits(replay, week, at, replay.plan.nodes[at].site.space))
 }
 
 // An opened box takes as much room as a full one.
-pub fn boxes_kept(year: Replay, week: Int, at: Size) -> Size {
-  require 1 <= week <= weeks_in_year, at < year.plan.nodes.size
-  claim fits(year, week, at, result) and not fits(year, week, at, result - 1)
+pub fn boxes_kept(replay: Replay, week: Int, at: Size) -> Size {
+  require 1 <= week <= weeks_in_year, at < replay.plan.nodes.size
+  claim fits(replay, week, at, result) and not fits(replay, week, at, result - 1)
 
-  entry = year.entry(week, at)
-  (entry.closing + entry.given).ceil_div(year.plan.doses_per_box)
+  entry = replay.entry(week, at)
+  (entry.closing + entry.given).ceil_div(replay.plan.doses_per_box)
 }
 
-pub fn Standing.of(year: Replay, at: Size) -> Standing {
-  require at < year.plan.nodes.size
+pub fn Standing.of(replay: Replay, at: Size) -> Standing {
+  require at < replay.plan.nodes.size
 
   // Every week that goes wrong is listed, and no other week of the year is.
   claim every week in 1..=weeks_in_year {
-    result.short_weeks.has(week) == runs_short(year, week, at)
+    result.short_weeks.has(week) == runs_short(replay, week, at)
   }
 
   claim every week in 1..=weeks_in_year {
-    result.overfull_weeks.has(week) == not fits(year, week, at, year.plan.nodes[at].site.space)
+    result.overfull_weeks.has(week) == not fits(replay, week, at, replay.plan.nodes[at].site.space)
   }
 
   // The table shows the lists' sizes, so they hold nothing else, and no week twice.
-  claim result.short_weeks.size == short_weeks_before(weeks_in_year + 1, year, at)
-  claim result.overfull_weeks.size == overfull_weeks_before(weeks_in_year + 1, year, at)
+  claim result.short_weeks.size == short_weeks_before(weeks_in_year + 1, replay, at)
+  claim result.overfull_weeks.size == overfull_weeks_before(weeks_in_year + 1, replay, at)
 
   // A single bad week is enough for the heading to count the site, and for `n` to stop at it.
-  claim result.is_short() == any week in 1..=weeks_in_year { runs_short(year, week, at) }
-  claim result.is_overfull()
-    == any week in 1..=weeks_in_year { not fits(year, week, at, year.plan.nodes[at].site.space) }
+  claim result.is_short() == any week in 1..=weeks_in_year { runs_short(replay, week, at) }
+  claim result.is_overfull() == any week in 1..=weeks_in_year {
+    not fits(replay, week, at, replay.plan.nodes[at].site.space)
+  }
 
   // The peak is the smallest refrigerator that would do all year.
-  claim every week in 1..=weeks_in_year { fits(year, week, at, result.peak) }
-  claim any week in 1..=weeks_in_year { not fits(year, week, at, result.peak - 1) }
+  claim every week in 1..=weeks_in_year { fits(replay, week, at, result.peak) }
+  claim any week in 1..=weeks_in_year { not fits(replay, week, at, result.peak - 1) }
 
   var standing = Standing {}
   for week in 1..weeks_in_year + 1 {
     // The prover can find this by itself, but it takes far longer.
     invariant every done in 1..=weeks_in_year {
-      standing.short_weeks.has(done) == (done < week and runs_short(year, done, at))
+      standing.short_weeks.has(done) == (done < week and runs_short(replay, done, at))
         and standing.overfull_weeks.has(done)
-          == (done < week and not fits(year, done, at, year.plan.nodes[at].site.space))
+          == (done < week and not fits(replay, done, at, replay.plan.nodes[at].site.space))
     }
 
     // Each list has just the bad weeks so far.
-    invariant standing.short_weeks.size == short_weeks_before(week, year, at)
-    invariant standing.overfull_weeks.size == overfull_weeks_before(week, year, at)
+    invariant standing.short_weeks.size == short_weeks_before(week, replay, at)
+    invariant standing.overfull_weeks.size == overfull_weeks_before(week, replay, at)
 
-    entry = year.entry(week, at)
-    boxes = boxes_kept(year, week, at)
+    entry = replay.entry(week, at)
+    boxes = boxes_kept(replay, week, at)
     standing.peak = max(standing.peak, boxes)
     if entry.unmet > 0 or entry.unfilled > 0 { standing.short_weeks.push(week) }
-    if boxes > year.plan.nodes[at].site.space { standing.overfull_weeks.push(week) }
+    if boxes > replay.plan.nodes[at].site.space { standing.overfull_weeks.push(week) }
   }
 
   standing

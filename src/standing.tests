@@ -22,7 +22,7 @@ test "boxes that go straight on need no room in the store" {
 }
 
 test "a store is short when it can't fill an order, and its clinic when it runs dry" {
-  year = Replay.of(plan_of([store("East", interval: 2), clinic("Gahini", "East")]))
-  expect Standing.of(year, 0).short_weeks.first_items(3) == [1, 5, 9]
-  expect Standing.of(year, 1).short_weeks.first_items(3) == [3, 4, 7]
+  replay = Replay.of(plan_of([store("East", interval: 2), clinic("Gahini", "East")]))
+  expect Standing.of(replay, 0).short_weeks.first_items(3) == [1, 5, 9]
+  expect Standing.of(replay, 1).short_weeks.first_items(3) == [3, 4, 7]
 }

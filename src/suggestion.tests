@@ -24,14 +24,14 @@ fn first_worse_week(before: Plan, after: Plan, ran_before: Plan, ran_after: Plan
 test "a shift that was safe along with another isn't safe alone" {
   tree = linked_shifts()
   var offer = suggested(tree, tree, 0) else panic("there's no suggestion")
-  expect first_weeks(offer.year.plan) == [2, 2, 2] and not offer.causes_shortage
+  expect first_weeks(offer.replay.plan) == [2, 2, 2] and not offer.causes_shortage
 
   offer.toggle(2)
   expect offer.ticked_shifts() == [Shift { at: 1, from: 1, to: 2 }]
-  expect first_weeks(offer.year.plan) == [2, 2, 1] and offer.causes_shortage
+  expect first_weeks(offer.replay.plan) == [2, 2, 1] and offer.causes_shortage
 
   offer.toggle(1)
-  expect offer.ticked_shifts() == [] and offer.year.plan == tree and not offer.causes_shortage
+  expect offer.ticked_shifts() == [] and offer.replay.plan == tree and not offer.causes_shortage
 }
 
 test "a shortage is found if it's only in the changeover, only once settled, or in a later year" {
@@ -40,7 +40,7 @@ test "a shortage is found if it's only in the changeover, only once settled, or 
   tree = crowded_country(seed)
   var offer = suggested(tree, tree, 0) else panic("there's no suggestion")
   offer.toggle(at)
-  ticked = offer.year.plan
+  ticked = offer.replay.plan
   expect first_worse_week(tree, ticked, tree, tree) == changeover_week
   expect first_worse_week(tree, ticked, tree, ticked) == settled_week
   expect offer.causes_shortage
@@ -65,7 +65,7 @@ test "any ticks cause a shortage just if the model finds one" (
   }
 
   by_hand = Plan.of(tree.doses_per_box, sites)
-  expect offer.year.value == Replay.of(by_hand)
+  expect offer.replay.value == Replay.of(by_hand)
   expect offer.causes_shortage
     == (first_worse_week(tree, by_hand, in_force, in_force) is not none
       or first_worse_week(tree, by_hand, tree, by_hand) is not none)

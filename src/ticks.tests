@@ -43,7 +43,7 @@ test "an unticked clinic keeps its week, and one u undoes the others' shifts" {
   expect differences.list(shown.state.plans())
     == ["Gahini: first week 3 → 1", "Rukara: first week 2 → 1"]
 
-  rows = calendar.to_csv(shown.state.outlook().year)
+  rows = calendar.to_csv(shown.state.outlook().replay)
   expect rows.lines().has("1,Store,Gahini,12,1200,0") and rows.lines().has("2,Store,Kabare,8,800,0")
   shown.press("u")
   expect shown.state.plan() == three_clinics() and not shown.shows("unsaved")

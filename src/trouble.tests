@@ -17,24 +17,24 @@ fn replay_of(both: Plans, year: Year) -> Replay {
   )
 }
 
-fn boxes_in_fridge(year: Replay, week: Int, at: Size) -> Int {
-  entry = year.entry(week, at)
-  entry.opening.ceil_div(year.plan.doses_per_box) + entry.received - entry.sent
+fn boxes_in_fridge(replay: Replay, week: Int, at: Size) -> Int {
+  entry = replay.entry(week, at)
+  entry.opening.ceil_div(replay.plan.doses_per_box) + entry.received - entry.sent
 }
 
-fn boxes_over(year: Replay, week: Int, at: Size) -> Int {
-  max(boxes_in_fridge(year, week, at) - year.plan.nodes[at].site.space, 0)
+fn boxes_over(replay: Replay, week: Int, at: Size) -> Int {
+  max(boxes_in_fridge(replay, week, at) - replay.plan.nodes[at].site.space, 0)
 }
 
 data Tally { peak: Int = 0, overfull: Int = 0, short: Int = 0 }
 
-fn tallies(year: Replay) -> List<Tally> {
-  var found = List.filled(year.plan.nodes.size, Tally {})
+fn tallies(replay: Replay) -> List<Tally> {
+  var found = List.filled(replay.plan.nodes.size, Tally {})
   for at, edit tally in found {
     for week in 1..=52 {
-      entry = year.entry(week, at)
-      tally.peak = max(tally.peak, boxes_in_fridge(year, week, at))
-      if boxes_over(year, week, at) > 0 { tally.overfull += 1 }
+      entry = replay.entry(week, at)
+      tally.peak = max(tally.peak, boxes_in_fridge(replay, week, at))
+      if boxes_over(replay, week, at) > 0 { tally.overfull += 1 }
       if entry.unmet + entry.unfilled > 0 { tally.short += 1 }
     }
   }
@@ -97,17 +97,17 @@ fn all_clear(is_clear: Bool, is_other_clear: Bool, year: Year) -> Text {
   }
 }
 
-fn ledger_row(year: Replay, week: Int, at: Size) -> Text {
-  entry = year.entry(week, at)
-  box = year.plan.doses_per_box
+fn ledger_row(replay: Replay, week: Int, at: Size) -> Text {
+  entry = replay.entry(week, at)
+  box = replay.plan.doses_per_box
   troubles = [
     "{entry.unmet.with_noun("dose", "doses")} short",
     "{entry.unfilled.with_noun("box", "boxes")} not sent",
-    "{boxes_over(year, week, at).with_noun("box", "boxes")} over",
+    "{boxes_over(replay, week, at).with_noun("box", "boxes")} over",
   ]
   trouble = troubles.filter(part => not part.starts_with("0 ")).join(", ")
   doses = "{entry.opening} {entry.received * box} {entry.sent * box} {entry.given} {entry.closing}"
-  spaced("│ {week} {doses} {boxes_in_fridge(year, week, at)} {trouble} │")
+  spaced("│ {week} {doses} {boxes_in_fridge(replay, week, at)} {trouble} │")
 }
 
 fn check_ledgers(both: Plans, year: Year) {

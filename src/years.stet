@@ -20,14 +20,14 @@ pub type Years {
   pub readonly first: Outlook,
 }
   // Both are years of the plan on screen, and only the first has a changeover in it.
-  claim @settled.year.plan == @plans.on_screen and @first.year.plan == @plans.on_screen
-  claim is_settled(@settled.year) and @settled.year == Replay.of(@plans.on_screen)
+  claim @settled.replay.plan == @plans.on_screen and @first.replay.plan == @plans.on_screen
+  claim is_settled(@settled.replay) and @settled.replay == Replay.of(@plans.on_screen)
   // Every site opens the first year with exactly the doses that the plan in force leaves it.
-  claim every at, node in @first.year.plan.nodes {
-    is_left_to(node, @first.year.entry(1, at).opening, Replay.of(@plans.in_force.value))
+  claim every at, node in @first.replay.plan.nodes {
+    is_left_to(node, @first.replay.entry(1, at).opening, Replay.of(@plans.in_force.value))
   }
-  claim @settled.journeys == longest_journeys(@settled.year, @settled.year)
-  claim @first.journeys == longest_journeys(@first.year, Replay.of(@plans.in_force.value))
+  claim @settled.journeys == longest_journeys(@settled.replay, @settled.replay)
+  claim @first.journeys == longest_journeys(@first.replay, Replay.of(@plans.in_force.value))
 
 pub fn Years.of(take both: Plans) -> Years {
   claim identical(result.plans.value, both)

@@ -7,7 +7,7 @@ test "a plan in force has a first year just like its settled one" (
   sketches: List<Sketch>,
 ) {
   both = Years.of(Plans.in_force_as_it_stands(sketched(box, sketches)))
-  expect both.first.year.ledger == both.settled.year.ledger.last_items(52)
+  expect both.first.replay.ledger == both.settled.replay.ledger.last_items(52)
   expect both.first.journeys == both.settled.journeys
 }
 
@@ -25,6 +25,6 @@ test "a site that no longer has patients keeps the box that it opened" {
   was = plan_of([clinic("Gahini", none, demand: 3, first_week: 2)])
   both = Years.of(Plans.new(plan_of([clinic("Gahini", none, demand: 0)]), was))
   left = Replay.of(was).entry(1, 0).opening
-  expect left % 10 != 0 and both.first.year.entry(52, 0).closing == left
+  expect left % 10 != 0 and both.first.replay.entry(52, 0).closing == left
   expect both.first.standings[0].peak == left.ceil_div(10)
 }
