@@ -321,9 +321,9 @@ pub fn App.begin_search(edit self) {
 
 // A step can take minutes, so it runs on another thread, and a signal drops it at once.
 pub fn App.continue_search(edit self) {
-  :searching(running) = @mode else return
+  :searching(search) = @mode else return
   next = cores.compute(() => {
-    var stepped = copy running
+    var stepped = copy search
     stepped.step()
     stepped
   }) else return
@@ -333,7 +333,7 @@ pub fn App.continue_search(edit self) {
 }
 
 pub fn App.stop_search(edit self) {
-  if edit @mode is :searching(running) { running.stop() }
+  if edit @mode is :searching(search) { search.stop() }
   @offer_shifts_if_done()
 }
 

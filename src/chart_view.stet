@@ -12,33 +12,33 @@ const rows_below_bars = 3
 const too_narrow = "No room for the chart. Enter lists the weeks."
 const eighths = [" ", "▁", "▂", "▃", "▄", "▅", "▆", "▇", "█"]
 
-pub fn show(shown: Outlook, at: Size) {
-  ui.panel(shown.replay.plan.nodes[at].site.name, height: :percent(42), padding: (1, 0), () => {
-    ui.label(summary(shown, at))
+pub fn show(outlook: Outlook, at: Size) {
+  ui.panel(outlook.replay.plan.nodes[at].site.name, height: :percent(42), padding: (1, 0), () => {
+    ui.label(summary(outlook, at))
     ui.canvas((edit frame) => {
       // Part of a year would hide the trouble in the rest of it.
       week_columns = (frame.columns - label_columns) / weeks_in_year
       if week_columns < 1 { return frame.put(0, 0, too_narrow, styles.muted) }
-      draw_bars(edit frame, shown, at, week_columns)
-      draw_marks(edit frame, shown, at, week_columns)
+      draw_bars(edit frame, outlook, at, week_columns)
+      draw_marks(edit frame, outlook, at, week_columns)
     })
   })
 }
 
-fn summary(shown: Outlook, at: Size) -> Text {
-  peak = shown.standings[at].peak.with_noun("box", "boxes")
-  room = "Needs room for {peak}, has {shown.replay.plan.nodes[at].site.space}."
-  longest = shown.journeys[at] else return room
+fn summary(outlook: Outlook, at: Size) -> Text {
+  peak = outlook.standings[at].peak.with_noun("box", "boxes")
+  room = "Needs room for {peak}, has {outlook.replay.plan.nodes[at].site.space}."
+  longest = outlook.journeys[at] else return room
   unit = if longest.weeks == 1 { "week" } else { "weeks" }
   "{room} A dose is up to {longest.text()} {unit} on the way."
 }
 
-fn draw_bars(edit frame: Frame, shown: Outlook, at: Size, week_columns: Int) {
+fn draw_bars(edit frame: Frame, outlook: Outlook, at: Size, week_columns: Int) {
   rows = frame.rows - rows_below_bars
   if rows < 1 { return }
 
-  space = shown.replay.plan.nodes[at].site.space
-  top = max(max(shown.standings[at].peak, space), 1)
+  space = outlook.replay.plan.nodes[at].site.space
+  top = max(max(outlook.standings[at].peak, space), 1)
   put_if_whole(edit frame, 0, label_columns, 0, "{top} ".pad_start(label_columns))
   if rows > 1 {
     frame.put(0, rows - 1, "boxes".pad_start(label_columns - 1), styles.muted)
@@ -51,7 +51,7 @@ fn draw_bars(edit frame: Frame, shown: Outlook, at: Size, week_columns: Int) {
   put_if_whole(edit frame, line_end, frame.columns, full_row, " space {space}")
 
   for week in 1..=weeks_in_year {
-    boxes = boxes_kept(shown.replay, week, at)
+    boxes = boxes_kept(outlook.replay, week, at)
     height = (boxes * rows * 8).ceil_div(top)
     style = if boxes > space { styles.overfull } else { styles.stock }
     for row in 0..height.ceil_div(8) {
@@ -66,13 +66,13 @@ fn put_if_whole(edit frame: Frame, start: Int, end: Int, row: Int, label: Str) {
   if start + label.size <= end { frame.put(start, row, label, styles.muted) }
 }
 
-fn draw_marks(edit frame: Frame, shown: Outlook, at: Size, week_columns: Int) {
+fn draw_marks(edit frame: Frame, outlook: Outlook, at: Size, week_columns: Int) {
   first_row = max(frame.rows - rows_below_bars, 0)
   for row, title in ["overfull", "short", "week"] {
     frame.put(0, first_row + row, title.pad_start(label_columns - 1), styles.muted)
   }
 
-  standing = shown.standings[at]
+  standing = outlook.standings[at]
   for week in 1..=weeks_in_year {
     column = column_of(week, week_columns)
     mark(edit frame, column, first_row, standing.overfull_weeks.has(week), "O", styles.overfull)

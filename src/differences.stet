@@ -15,10 +15,10 @@ pub fn list(both: Plans) -> List<Text> {
     }
   }
 
-  running = Replay.of(both.in_force.value)
+  replay_in_force = Replay.of(both.in_force.value)
   for was, position in both.in_force.positions_in(both.on_screen) {
     if position is not none { continue }
-    doses = running.entry(1, was).opening.with_noun("dose", "doses")
+    doses = replay_in_force.entry(1, was).opening.with_noun("dose", "doses")
     removed.push("{both.in_force.nodes[was].site.name}: removed with {doses}")
   }
 

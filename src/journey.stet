@@ -13,10 +13,10 @@ data Batch { entered: Int, doses: Size }
 const before_the_replay = first_played_week - 1
 
 // Returns the longest journey to each site, or none for a site that never held a dose. The year
-// opens with the doses that `running` leaves, and a settled year is its own `running`.
-pub fn longest_journeys(replay: Replay, running: Replay) -> List<Journey?> {
-  left = shelves_in_week_one(running)
-  var shelves = replay.plan.positions_in(running.plan).map(position => {
+// opens with the doses that `replay_in_force` leaves, so a settled year is passed as both.
+pub fn longest_journeys(replay: Replay, replay_in_force: Replay) -> List<Journey?> {
+  left = shelves_in_week_one(replay_in_force)
+  var shelves = replay.plan.positions_in(replay_in_force.plan).map(position => {
     if position is some(was) { left[was] } else { Deque<Batch>() }
   })
 

@@ -11,21 +11,26 @@ const titles = ["Week", "Opening", "In", "Sent", "Given", "Closing", "Boxes"]
 const min_trouble_width = 14
 
 // Returns the row that is selected after any key or click.
-pub fn show(shown: Outlook, at: Size, selected: Size) -> Size {
+pub fn show(outlook: Outlook, at: Size, selected: Size) -> Size {
   var chosen = selected
   ui.with_size((width, _) => {
-    kept = figures_that_fit(shown, at, width)
+    kept = figures_that_fit(outlook, at, width)
     var columns =
       kept.map(figure => ui.TableColumn { title: titles[figure], width: :fit, align: :right })
     columns.push(ui.TableColumn { title: "Trouble" })
     chosen = ui.table_list("ledger", columns, weeks_in_year, selected, (row, column) => {
       week = row + 1
       if column < kept.size {
-        return ui.label("{figures(shown, week, at)[kept[column]]}", align: :right)
+        return ui.label("{figures(outlook, week, at)[kept[column]]}", align: :right)
       }
 
-      style = if shown.standings[at].short_weeks.has(week) { styles.short } else { styles.overfull }
-      ui.text(trouble(shown, week, at), style: style)
+      style = if outlook.standings[at].short_weeks.has(week) {
+        styles.short
+      } else {
+        styles.overfull
+      }
+
+      ui.text(trouble(outlook, week, at), style: style)
     })
   })
 
@@ -33,10 +38,10 @@ pub fn show(shown: Outlook, at: Size, selected: Size) -> Size {
 }
 
 // Returns positions in `titles`. If the doses would squeeze out the trouble, they're left out.
-fn figures_that_fit(shown: Outlook, at: Size, width: Int) -> List<Int> {
+fn figures_that_fit(outlook: Outlook, at: Size, width: Int) -> List<Int> {
   var widths = titles.map(title => title.size)
   for week in 1..=weeks_in_year {
-    for column, figure in figures(shown, week, at) {
+    for column, figure in figures(outlook, week, at) {
       widths[column] = max(widths[column], "{figure}".size)
     }
   }
@@ -46,16 +51,16 @@ fn figures_that_fit(shown: Outlook, at: Size, width: Int) -> List<Int> {
 }
 
 // Stock is in doses, so that each row can be added up.
-fn figures(shown: Outlook, week: Int, at: Size) -> [Int; 7] {
-  entry = shown.replay.entry(week, at)
-  box = shown.replay.plan.doses_per_box
-  boxes = boxes_kept(shown.replay, week, at)
+fn figures(outlook: Outlook, week: Int, at: Size) -> [Int; 7] {
+  entry = outlook.replay.entry(week, at)
+  box = outlook.replay.plan.doses_per_box
+  boxes = boxes_kept(outlook.replay, week, at)
   [week, entry.opening, entry.received * box, entry.sent * box, entry.given, entry.closing, boxes]
 }
 
-fn trouble(shown: Outlook, week: Int, at: Size) -> Text {
-  entry = shown.replay.entry(week, at)
-  excess = boxes_kept(shown.replay, week, at) - shown.replay.plan.nodes[at].site.space
+fn trouble(outlook: Outlook, week: Int, at: Size) -> Text {
+  entry = outlook.replay.entry(week, at)
+  excess = boxes_kept(outlook.replay, week, at) - outlook.replay.plan.nodes[at].site.space
   var parts = List<Text>()
   if entry.unmet > 0 { parts.push("{entry.unmet.with_noun("dose", "doses")} short") }
   if entry.unfilled > 0 {

@@ -91,12 +91,12 @@ fn play(edit fridges: List<Fridge>, box: Int, week: Int) {
 
 // The plan in force runs for three years, and then each site of `tree` keeps the doses that it has.
 fn fridges_taken_over(tree: Plan, in_force: Plan) -> List<Fridge> {
-  var running = filled_fridges(in_force)
-  for week in first_week_run..=0 { play(edit running, in_force.doses_per_box, week) }
+  var earlier = filled_fridges(in_force)
+  for week in first_week_run..=0 { play(edit earlier, in_force.doses_per_box, week) }
 
   sites = tree.sites()
   sites.map(site => {
-    own = running.first_where(fridge => fridge.site.name.lower_ascii() == site.name.lower_ascii())
+    own = earlier.first_where(fridge => fridge.site.name.lower_ascii() == site.name.lower_ascii())
     Fridge { site, full: full_stock(site, sites), doses: own?.doses else [] }
   })
 }
@@ -170,8 +170,8 @@ test "they agree in a changeover from any weeks" (
   shifts: [u8; 8],
 ) {
   tree = sketched(box, sketches)
-  running = List.filled_by(tree.nodes.size, at => tree.nodes[at].site.shifted(shifts[at]))
-  compare_changeover(tree, Plan.of(tree.doses_per_box, running))
+  in_force = List.filled_by(tree.nodes.size, at => tree.nodes[at].site.shifted(shifts[at]))
+  compare_changeover(tree, Plan.of(tree.doses_per_box, in_force))
 }
 
 // Sketched plans share their names, so sites are added, removed, moved and changed in every way.

@@ -18,12 +18,13 @@ pub type Outlook {
 // The boxes that the sites on one level need at their peaks, and the boxes that they have room for.
 pub data Level { peak: Size = 0, space: Size = 0 }
 
-// The year opens with the doses that `running` leaves.
-pub fn Outlook.of(take replay: Replay, running: Replay) -> Outlook {
-  claim identical(result.replay, replay) and result.journeys == longest_journeys(replay, running)
+// The year opens with the doses that `replay_in_force` leaves.
+pub fn Outlook.of(take replay: Replay, replay_in_force: Replay) -> Outlook {
+  claim identical(result.replay, replay)
+    and result.journeys == longest_journeys(replay, replay_in_force)
 
   standings = List.filled_by(replay.plan.nodes.size, at => Standing.of(replay, at))
-  journeys = longest_journeys(replay, running)
+  journeys = longest_journeys(replay, replay_in_force)
   demands = branch_demands(replay.plan)
   Outlook { replay, standings, journeys, demands }
 }
@@ -33,12 +34,13 @@ pub fn Outlook.overfull_sites(self) -> Size { @standings.count(site => site.is_o
 pub fn Outlook.short_sites(self) -> Size { @standings.count(site => site.is_short()) }
 
 // `level` adds up the sites at this depth, among the plan's first `count`.
-spec fn is_total_of(level: Level, depth: Int, shown: Outlook, count: Int) -> Bool {
-  require count <= shown.replay.plan.nodes.size
+spec fn is_total_of(level: Level, depth: Int, outlook: Outlook, count: Int) -> Bool {
+  require count <= outlook.replay.plan.nodes.size
 
-  nodes = shown.replay.plan.nodes
+  nodes = outlook.replay.plan.nodes
   sites = range_list(0, count)
-  level.peak == sites.sum(at => if nodes[at].level == depth { shown.standings[at].peak } else { 0 })
+  level.peak
+      == sites.sum(at => if nodes[at].level == depth { outlook.standings[at].peak } else { 0 })
     and level.space
       == sites.sum(at => if nodes[at].level == depth { nodes[at].site.space } else { 0 })
 }

@@ -195,11 +195,11 @@ pub fn Replay.of_changeover(take tree: Plan, stock: [Size], last_week: Int) -> R
   Replay.play(tree, stock, 1, last_week)
 }
 
-// These are the doses with which the same site opens week 1 of `running`, or none if it's new.
-pub spec fn is_left_to(node: Node, doses: Int, running: Replay) -> Bool {
-  nodes = running.plan.nodes
+// These are the doses with which the same site opens week 1 of that replay, or none if it's new.
+pub spec fn is_left_to(node: Node, doses: Int, replay_in_force: Replay) -> Bool {
+  nodes = replay_in_force.plan.nodes
   (any was in 0..nodes.size {
-    is_same_site(node, nodes[was]) and doses == running.entry(1, was).opening
+    is_same_site(node, nodes[was]) and doses == replay_in_force.entry(1, was).opening
   }) or (doses == 0 and every other in nodes { not is_same_site(node, other) })
 }
 
@@ -213,12 +213,12 @@ pub fn Replay.stock_left_for(self, next: Plan) -> List<Size> {
 }
 
 // So each suggestion in a row is checked from the same stock.
-pub proof fn shifts_leave_stock_alone(running: Replay, before: Plan, after: Plan) {
+pub proof fn shifts_leave_stock_alone(replay_in_force: Replay, before: Plan, after: Plan) {
   require is_shift_of(before, after)
-  claim running.stock_left_for(after) == running.stock_left_for(before)
+  claim replay_in_force.stock_left_for(after) == replay_in_force.stock_left_for(before)
 
   prove every at in 0..before.nodes.size {
-    after.positions_in(running.plan)[at] == before.positions_in(running.plan)[at]
+    after.positions_in(replay_in_force.plan)[at] == before.positions_in(replay_in_force.plan)[at]
   }
 }
 

@@ -16,12 +16,12 @@ fn dialog(edit state: App, search: Search, content: fn(edit App)) {
 }
 
 pub fn search_dialog(edit state: App, search: Search) {
-  dialog(edit state, search, (edit shown) => {
+  dialog(edit state, search, (edit draft) => {
     if not search.is_done() {
       peak = Standing.of(search.best.value, search.store).peak
       ui.spinner(title: "Trying delivery weeks. The lowest peak so far is {peak}.")
-      if ui.is_pressed(:char(' '), help: "stop here") { shown.stop_search() }
-      if ui.every("step", 1ms) { shown.continue_search() }
+      if ui.is_pressed(:char(' '), help: "stop here") { draft.stop_search() }
+      if ui.every("step", 1ms) { draft.continue_search() }
     } else {
       ui.text(
         "No shift was found that lowers its peak without a shortage or more crowding somewhere. "
@@ -33,19 +33,19 @@ pub fn search_dialog(edit state: App, search: Search) {
 }
 
 pub fn suggestion_dialog(edit state: App, offer: Suggestion, row: Size) {
-  dialog(edit state, offer.search, (edit shown) => {
+  dialog(edit state, offer.search, (edit draft) => {
     promises(offer)
     shifts = offer.search.shifts()
     chosen = ui.list("shifts", shifts.size, row, height: :at_most(10), item => {
       shift_row(offer, shifts[item])
     })
 
-    shown.mode = :ticking(offer, chosen)
+    draft.mode = :ticking(offer, chosen)
 
     ui.label("↑ ↓ choose a shift. Only the ticked ones are made.", style: styles.muted)
-    if ui.is_pressed(:char(' '), help: "tick or untick") { shown.toggle_shift(shifts[chosen].at) }
+    if ui.is_pressed(:char(' '), help: "tick or untick") { draft.toggle_shift(shifts[chosen].at) }
     if not offer.causes_shortage and ui.is_pressed(:enter, help: "make these shifts") {
-      shown.accept_shifts(offer)
+      draft.accept_shifts(offer)
     }
   })
 }

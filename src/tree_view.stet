@@ -27,8 +27,8 @@ const max_width = 100
 
 pub fn show(edit state: App) {
   ui.with_size((width, _) => {
-    shown = Column.all.filter(column => column.is_essential or width >= full_width)
-    columns = shown.map(column => match column {
+    columns = Column.all.filter(column => column.is_essential or width >= full_width)
+    headings = columns.map(column => match column {
       :site => ui.TableColumn { title: column.title }
       else => ui.TableColumn { title: column.title, width: :fit, align: :right }
     })
@@ -37,13 +37,13 @@ pub fn show(edit state: App) {
     table_width: ui.Length = :fixed(min(width, max_width))
     state.selected = ui.table_list(
       "tree",
-      columns,
+      headings,
       count,
       state.selected,
       width: table_width,
       (row, column) => {
-        content = cell(state, row, shown[column])
-        ui.label(content.text, style: content.style, align: columns[column].align)
+        content = cell(state, row, columns[column])
+        ui.label(content.text, style: content.style, align: headings[column].align)
       },
     )
   })

@@ -160,9 +160,9 @@ fn overwrite_dialog(edit state: App) {
   })
 }
 
-fn levels(shown: Outlook) {
+fn levels(outlook: Outlook) {
   var runs: List<Run> = [Run { text: "Peak/space by level", style: styles.muted }]
-  for depth, level in shown.levels() {
+  for depth, level in outlook.levels() {
     style = if level.peak > level.space { styles.overfull } else { styles.stock }
     runs.push(Run { text: "   {depth + 1}: " })
     runs.push(Run { text: "{level.peak}/{level.space}", style })

@@ -33,13 +33,13 @@ pub fn Years.of(take both: Plans) -> Years {
   claim identical(result.plans.value, both)
 
   settled = Replay.of(both.on_screen)
-  running = Replay.of(both.in_force.value)
-  first =
-    Replay.of_changeover(both.on_screen, running.stock_left_for(both.on_screen), weeks_in_year)
+  replay_in_force = Replay.of(both.in_force.value)
+  stock = replay_in_force.stock_left_for(both.on_screen)
+  first = Replay.of_changeover(both.on_screen, stock, weeks_in_year)
   Years {
     plans: Frozen.of(both),
     settled: Outlook.of(settled, settled),
-    first: Outlook.of(first, running),
+    first: Outlook.of(first, replay_in_force),
   }
 }
 
