@@ -6,7 +6,7 @@ import ./safety { Crowding, has_no_new_crowding, has_no_new_shortage, is_safe, w
 
 // `best` is the year with all the shifts found so far. `stock` has the doses that the plan in force
 // leaves each site. The search tries each of its `movable` sites in turn, and ends when the store
-// has room, or a whole round has brought nothing.
+// has room, a whole round has brought nothing, or the planner stops it.
 pub type Search {
   pub readonly store: Size,
   pub readonly before: Frozen<Replay>,
@@ -15,6 +15,7 @@ pub type Search {
   movable: List<Size>,
   steps: Size = 0,
   steps_since_gain: Size = 0,
+  is_stopped: Bool = false,
 }
   claim is_shift_of(@before.plan, @best.plan)
   claim is_settled(@before.value) and is_settled(@best.value)
@@ -57,11 +58,11 @@ pub fn Search.new(replay: Replay, store: Size, take stock: List<Size>) -> Search
 }
 
 pub fn Search.is_done(self) -> Bool {
-  @steps_since_gain >= @movable.size or Crowding.of(@best.value, @store).worst == 0
+  @is_stopped or @steps_since_gain >= @movable.size or Crowding.of(@best.value, @store).worst == 0
 }
 
 // Ends the search early. What it has found so far is as safe as a finished search's shifts.
-pub fn Search.stop(edit self) { @steps_since_gain = @movable.size }
+pub fn Search.stop(edit self) { @is_stopped = true }
 
 // Tries one site in each of its other weeks, and keeps the best of those that are safe.
 pub fn Search.step(edit self) {
