@@ -38,7 +38,8 @@ pub type Replay {
     every entries in @ledger { strands_no_doses(@plan, entries) }
   }
 
-// The plan has run for three years before week 1, so there is no changeover.
+// The plan has run for three years before week 1, so there is no changeover. This repeats
+// `first_played_week` on purpose: if it used that constant, a wrong one would still be proved.
 pub spec fn is_settled(replay: Replay) -> Bool { replay.start_week == 1 - 3 * weeks_in_year }
 
 spec fn starts_full(tree: Plan, entries: [Entry]) -> Bool {

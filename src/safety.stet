@@ -8,8 +8,32 @@ import ./standing
 // looking ahead has to stop somewhere.
 const last_week_checked = 10 * weeks_in_year
 
+// How far ahead the planner is promised no new shortage. Only the rule below uses this. Keep it
+// apart from `last_week_checked`, so that a check that stopped sooner would fail its proof.
+const last_week_promised = 10 * weeks_in_year
+
+// The rule that every suggestion keeps, whichever of its shifts are ticked. `before` and `after`
+// are settled years, and `stock` has the doses that the plan in force leaves each site.
+//
+// It compares the settled year, ten years of the changeover, and ten settled years. The first of
+// those looks redundant, but its 52 weeks are the replay that the planner sees, and it's only
+// tested that a longer replay begins with the same weeks.
+pub spec fn has_no_new_shortage(before: Replay, after: Replay, stock: [Size]) -> Bool {
+  require after.plan.nodes.size == before.plan.nodes.size, stock.size == before.plan.nodes.size
+
+  never_lacks_more(before, after)
+    and never_lacks_more(
+      Replay.of_changeover(before.plan, stock, last_week_promised),
+      Replay.of_changeover(after.plan, stock, last_week_promised),
+    )
+    and never_lacks_more(
+      Replay.of(before.plan, last_week_promised),
+      Replay.of(after.plan, last_week_promised),
+    )
+}
+
 // No site, in any week that was played, turns away more patients or leaves more boxes unsent.
-pub spec fn has_no_new_shortage(before: Replay, after: Replay) -> Bool {
+spec fn never_lacks_more(before: Replay, after: Replay) -> Bool {
   after.plan.nodes.size == before.plan.nodes.size
     and after.last_week == before.last_week
     and every week in 1..=before.last_week {
@@ -20,10 +44,10 @@ pub spec fn has_no_new_shortage(before: Replay, after: Replay) -> Bool {
     }
 }
 
-// Suggestions that are accepted one after another are safe together.
+// Suggestions that are accepted one after another are safe together, in each of the comparisons.
 pub proof fn safe_shifts_add_up(first: Replay, second: Replay, third: Replay) {
-  require has_no_new_shortage(first, second), has_no_new_shortage(second, third)
-  claim has_no_new_shortage(first, third)
+  require never_lacks_more(first, second), never_lacks_more(second, third)
+  claim never_lacks_more(first, third)
 }
 
 // No site has more boxes that don't fit, in its worst week or over the year.
@@ -62,11 +86,7 @@ spec fn total_excess(replay: Replay, at: Size, weeks: Int) -> Int {
 pub fn is_safe(before: Replay, after: Replay, stock: [Size]) -> Bool {
   require after.plan.nodes.size == before.plan.nodes.size, after.last_week == before.last_week
   require stock.size == before.plan.nodes.size
-  claim result
-    == (has_no_new_shortage(before, after)
-      and has_no_new_crowding(before, after)
-      and keeps_changeover_supply(before.plan, after.plan, stock)
-      and keeps_later_supply(before, after))
+  claim result == (has_no_new_crowding(before, after) and has_no_new_shortage(before, after, stock))
 
   keeps_room(before, after) and causes_no_shortage(before, after, stock)
 }
@@ -75,11 +95,9 @@ pub fn is_safe(before: Replay, after: Replay, stock: [Size]) -> Bool {
 pub fn causes_no_shortage(before: Replay, after: Replay, stock: [Size]) -> Bool {
   require after.plan.nodes.size == before.plan.nodes.size, after.last_week == before.last_week
   require stock.size == before.plan.nodes.size
-  claim result
-    == (has_no_new_shortage(before, after)
-      and keeps_changeover_supply(before.plan, after.plan, stock)
-      and keeps_later_supply(before, after))
+  claim result == has_no_new_shortage(before, after, stock)
 
+  // The settled years are already played, so they can refuse a shift without a ten-year replay.
   keeps_supply(before, after)
     and keeps_changeover_supply(before.plan, after.plan, stock)
     and keeps_later_supply(before, after)
@@ -87,7 +105,7 @@ pub fn causes_no_shortage(before: Replay, after: Replay, stock: [Size]) -> Bool 
 
 fn keeps_supply(before: Replay, after: Replay) -> Bool {
   require after.plan.nodes.size == before.plan.nodes.size, after.last_week == before.last_week
-  claim result == has_no_new_shortage(before, after)
+  claim result == never_lacks_more(before, after)
 
   for week in 1..before.last_week + 1 {
     for at in 0..before.plan.nodes.size {
@@ -98,29 +116,21 @@ fn keeps_supply(before: Replay, after: Replay) -> Bool {
   true
 }
 
-// The next year isn't a copy of this one, so a shift's shortage can fall after week 52.
-fn keeps_later_supply(before: Replay, after: Replay) -> Bool {
-  require after.plan.nodes.size == before.plan.nodes.size
-  claim result == has_no_new_shortage(
-    Replay.of(before.plan, 10 * weeks_in_year),
-    Replay.of(after.plan, 10 * weeks_in_year),
-  )
-
-  keeps_supply(Replay.of(before.plan, last_week_checked), Replay.of(after.plan, last_week_checked))
-}
-
 // A site that waits longer for one delivery can run out, or then order more than its store has.
 fn keeps_changeover_supply(before: Plan, after: Plan, stock: [Size]) -> Bool {
   require after.nodes.size == before.nodes.size, stock.size == before.nodes.size
-  claim result == has_no_new_shortage(
-    Replay.of_changeover(before, stock, 10 * weeks_in_year),
-    Replay.of_changeover(after, stock, 10 * weeks_in_year),
-  )
 
   keeps_supply(
     Replay.of_changeover(before, stock, last_week_checked),
     Replay.of_changeover(after, stock, last_week_checked),
   )
+}
+
+// The next year isn't a copy of this one, so a shift's shortage can fall after week 52.
+fn keeps_later_supply(before: Replay, after: Replay) -> Bool {
+  require after.plan.nodes.size == before.plan.nodes.size
+
+  keeps_supply(Replay.of(before.plan, last_week_checked), Replay.of(after.plan, last_week_checked))
 }
 
 fn lacks_more(now: Entry, was: Entry) -> Bool {

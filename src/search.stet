@@ -21,17 +21,7 @@ pub type Search {
   claim is_settled(@before.value) and is_settled(@best.value)
   claim identical(@best, @before) or @best.value == Replay.of(@best.plan)
   claim @stock.value.size == @before.plan.nodes.size
-  claim has_no_new_shortage(@before.value, @best.value)
-  claim identical(@best, @before)
-    or has_no_new_shortage(
-      Replay.of(@before.plan, 10 * weeks_in_year),
-      Replay.of(@best.plan, 10 * weeks_in_year),
-    )
-  claim identical(@best, @before)
-    or has_no_new_shortage(
-      Replay.of_changeover(@before.plan, @stock.value, 10 * weeks_in_year),
-      Replay.of_changeover(@best.plan, @stock.value, 10 * weeks_in_year),
-    )
+  claim identical(@best, @before) or has_no_new_shortage(@before.value, @best.value, @stock.value)
   claim has_no_new_crowding(@before.value, @best.value)
 
 // The site at `at` gets its first delivery in week `to`, and not in week `from`.

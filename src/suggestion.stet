@@ -1,5 +1,5 @@
 // The shifts that a search found, and what the ones that are ticked would do.
-import ./plan { is_shift_of, weeks_in_year }
+import ./plan { is_shift_of }
 import ./replay { Replay }
 import ./safety { causes_no_shortage, has_no_new_shortage }
 import ./search { Search, Shift }
@@ -22,15 +22,7 @@ pub type Suggestion {
   claim @replay.value == Replay.of(@replay.plan)
   // A shortage is reported if there is one, and never for crowding.
   claim @causes_shortage
-    == not (has_no_new_shortage(@search.before.value, @replay.value)
-      and has_no_new_shortage(
-        Replay.of(@search.before.plan, 10 * weeks_in_year),
-        Replay.of(@replay.plan, 10 * weeks_in_year),
-      )
-      and has_no_new_shortage(
-        Replay.of_changeover(@search.before.plan, @search.stock.value, 10 * weeks_in_year),
-        Replay.of_changeover(@replay.plan, @search.stock.value, 10 * weeks_in_year),
-      ))
+    == not has_no_new_shortage(@search.before.value, @replay.value, @search.stock.value)
 
 // Every shift starts ticked, and the search has already checked them together.
 pub fn Suggestion.new(take search: Search) -> Suggestion {
