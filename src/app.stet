@@ -4,6 +4,7 @@ import io
 import ./differences
 import ./form { Form, Mistake }
 import ./outlook { Outlook }
+import ./peak_change { PeakChanges }
 import ./plan { Plan, PlanError, Site, Weeks, max_amount, weeks_in_year }
 import ./plans { NameInForce, Plans }
 import ./replay { Replay }
@@ -32,19 +33,15 @@ pub type Request = save_plan | overwrite_plan | save_calendar
 // screen.
 pub type Notice = plain(Text) | failed_save(io.Error)
 
-// A site is known by its name, so a change that gives it another has to say so.
-pub data Rename { from: Text, to: Text }
-
-// Plans that undo can go back to, with the site that was selected, and any name that goes back.
-pub data Version { plans: Frozen<Plans>, selected: Size, rename: Rename? }
+// Plans that undo can go back to, with the site that was selected.
+pub data Version { plans: Frozen<Plans>, selected: Size }
 
 // What's large is frozen, because the whole state is copied at each key press.
 pub data App {
   years: Frozen<Years>,
   // The one that is on screen.
   year: Year = :settled,
-  // Each site's peak in each year before the last change, by the name that it has now.
-  earlier_peaks: Frozen<Map<(Year, Text), Size>> = Frozen.of(Map()),
+  peak_changes: Frozen<PeakChanges> = Frozen.of(PeakChanges.empty()),
   history: List<Version> = [],
   selected: Size = 0,
   mode: Mode = :tree,
@@ -117,54 +114,23 @@ pub fn App.close_dialog(edit self) {
 }
 
 // Returns how many boxes the last change added to a site's peak.
-pub fn App.peak_change(self, at: Size) -> Int {
-  earlier = @earlier_peaks.get((@year, @plan().nodes[at].site.name)) else return 0
-  @outlook().standings[at].peak - earlier
-}
+pub fn App.peak_change(self, at: Size) -> Int { @peak_changes.added_to(@year, at) }
 
-// Replays a new plan, and says what that did to the stores, which may be off the screen.
-fn App.show_plan(edit self, take next: Plans, selected: Size, what_happened: Str, rename: Rename?) {
-  var peaks = Map<(Year, Text), Size>()
-  for year in Year.all {
-    standings = @years.outlook(year).standings
-    for at, node in @plan().nodes {
-      was = node.site.name
-      name = if rename is some(names) and names.from == was { names.to } else { was }
-      peaks[(year, name)] = standings[at].peak
-    }
-  }
-
-  @earlier_peaks = Frozen.of(peaks)
-  @years = Frozen.of(Years.of(next))
+// Both a change and an undo end here.
+fn App.switch_to(edit self, take next: Plans, selected: Size, what_happened: Str) {
+  before = replace(edit @years, Frozen.of(Years.of(next)))
   @selected = selected
-
-  var changes = List<Text>()
-  for at, node in @plan().nodes {
-    if node.site.kind is :clinic or @peak_change(at) == 0 { continue }
-    peak = @outlook().standings[at].peak
-    changes.push("{node.site.name} {peak - @peak_change(at)}→{peak}")
-  }
-
-  @notice = if changes.is_empty() {
-    :plain(what_happened)
-  } else {
-    :plain("{what_happened} Peaks: {changes.join(", ")}")
-  }
+  @peak_changes = Frozen.of(PeakChanges.between(before.value, @years.value))
+  @notice = :plain(@peak_changes.message(what_happened, @years.value, @year))
 }
 
-fn App.change_plan(
-  edit self,
-  take next: Plans,
-  selected: Size,
-  what_happened: Str,
-  rename: Rename? = none,
-) {
+// `next` may add, remove or rename one site at most, which is how `PeakChanges` follows a rename.
+fn App.change_plan(edit self, take next: Plans, selected: Size, what_happened: Str) {
   @close_dialog()
   if next == @plans() { return }
 
-  back = rename.map(names => Rename { from: names.to, to: names.from })
-  @history.push(Version { plans: @years.plans, selected: @selected, rename: back })
-  @show_plan(next, selected, what_happened, rename)
+  @history.push(Version { plans: @years.plans, selected: @selected })
+  @switch_to(next, selected, what_happened)
 }
 
 pub fn App.undo(edit self) {
@@ -173,19 +139,13 @@ pub fn App.undo(edit self) {
     return
   }
 
-  @show_plan(earlier.plans.value, earlier.selected, "Undone.", earlier.rename)
+  @switch_to(earlier.plans.value, earlier.selected, "Undone.")
 }
 
 // Goes on to a plan in which the planner has added `site`, or put it in place of the selected one.
-fn App.change_site(
-  edit self,
-  take next: Plans,
-  site: Site,
-  what_happened: Str,
-  rename: Rename? = none,
-) {
+fn App.change_site(edit self, take next: Plans, site: Site, what_happened: Str) {
   at = next.on_screen.find(site.name) else panic("the site was just put in the plan")
-  @change_plan(next, at, what_happened, rename)
+  @change_plan(next, at, what_happened)
 }
 
 // For changes that keep the site's name and kind, and give it a supplier that it may have.
@@ -255,11 +215,7 @@ pub fn App.submit_site(edit self, typed: Form, is_new: Bool) {
     }
   }
 
-  if is_new {
-    @change_site(next, site, "Added.")
-  } else {
-    @change_site(next, site, "Changed.", Rename { from: @site().name, to: site.name })
-  }
+  @change_site(next, site, if is_new { "Added." } else { "Changed." })
 }
 
 pub fn App.submit_box_size(edit self, typed: Str) {

@@ -2,7 +2,6 @@
 import ./helpers { crowded_country, site_of, three_clinics }
 import ./plan { Plan, Site }
 import ./screen { Screen, clear, down, end, escape, open, right, up }
-import ./years { Year, Years }
 
 fn Screen.notice(self) -> Str {
   lines = @text.lines()
