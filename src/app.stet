@@ -18,7 +18,8 @@ pub type Mode =
   | help
   | ledger(row: Size)
   | moving(row: Size)
-  | editing(Form, is_new: Bool)
+  | adding(Form)
+  | editing(Form)
   | sizing_box(typed: Text)
   | searching(Search)
   | ticking(Suggestion, row: Size)
@@ -199,23 +200,28 @@ pub fn App.begin_adding(edit self) {
     supplier = if @site().kind is :store { @site().name } else { @site().supplier }
   }
 
-  @mode = :editing(Form.for_new_site(supplier), true)
+  @mode = :adding(Form.for_new_site(supplier))
 }
 
-pub fn App.submit_site(edit self, typed: Form, is_new: Bool) {
+pub fn App.submit_new_site(edit self, typed: Form) {
   site = typed.site() catch e { return @refuse(e.message) }
-  next = (if is_new {
-    @plans().with_on_screen(Plan.of(@plan().doses_per_box, @plan().sites() + [site]))
-  } else {
-    @plans().with_site(@selected, site)
-  }) catch e {
+  next = Plan.of(@plan().doses_per_box, @plan().sites() + [site]) catch e {
+    return @refuse(e.message())
+  }
+
+  @change_site(@plans().with_on_screen(next), site, "Added.")
+}
+
+pub fn App.submit_edit(edit self, typed: Form) {
+  site = typed.site() catch e { return @refuse(e.message) }
+  next = @plans().with_site(@selected, site) catch e {
     return match e {
       PlanError(problem) => @refuse(problem.message())
       NameInForce(other) => @refuse("the plan in force has another site called {other.name}")
     }
   }
 
-  @change_site(next, site, if is_new { "Added." } else { "Changed." })
+  @change_site(next, site, "Changed.")
 }
 
 pub fn App.submit_box_size(edit self, typed: Str) {

@@ -6,32 +6,21 @@ import ./styles
 
 const dialog_width = 72
 
-pub fn site_dialog(edit state: App, take typed: Form, is_new: Bool) {
-  title = if not is_new {
-    "Edit {state.site().name}"
-  } else if typed.supplier is some(supplier) {
-    "New site under {supplier}"
-  } else {
-    "New site"
-  }
-
+pub fn add_dialog(edit state: App, take typed: Form) {
+  title = if typed.supplier is some(supplier) { "New site under {supplier}" } else { "New site" }
   ui.dialog("site", title, width: :fixed(dialog_width), () => {
-    var is_entered = text_field("Name", edit typed.name, 48, "")
-    for at, field in Field.all {
-      if text_field(field.title, edit typed.numbers[at], 11, field.unit) { is_entered = true }
-    }
+    is_entered = site_fields(edit typed)
+    state.mode = :adding(typed)
+    if is_entered { state.submit_new_site(typed) }
+    footer(edit state)
+  })
+}
 
-    // Enter saves here too, as it does in the other fields.
-    ui.intercept_keys(event => {
-      if event is not :key(:enter, _) { return false }
-      is_entered = true
-      true
-    })
-
-    ui.checkbox("is_store", "A store, which can supply other sites (Space)", edit typed.is_store)
-
-    state.mode = :editing(typed, is_new)
-    if is_entered { state.submit_site(typed, is_new) }
+pub fn edit_dialog(edit state: App, take typed: Form) {
+  ui.dialog("site", "Edit {state.site().name}", width: :fixed(dialog_width), () => {
+    is_entered = site_fields(edit typed)
+    state.mode = :editing(typed)
+    if is_entered { state.submit_edit(typed) }
     footer(edit state)
   })
 }
@@ -43,6 +32,24 @@ pub fn box_dialog(edit state: App, take typed: Text) {
     if is_entered { state.submit_box_size(typed) }
     footer(edit state)
   })
+}
+
+// Returns true at Enter.
+fn site_fields(edit typed: Form) -> Bool {
+  var is_entered = text_field("Name", edit typed.name, 48, "")
+  for at, field in Field.all {
+    if text_field(field.title, edit typed.numbers[at], 11, field.unit) { is_entered = true }
+  }
+
+  // Enter saves here too, as it does in the other fields.
+  ui.intercept_keys(event => {
+    if event is not :key(:enter, _) { return false }
+    is_entered = true
+    true
+  })
+
+  ui.checkbox("is_store", "A store, which can supply other sites (Space)", edit typed.is_store)
+  is_entered
 }
 
 // Returns true at Enter.

@@ -51,7 +51,8 @@ pub fn show(edit state: App) {
     :help => help_dialog(edit state)
     :ledger(row) => ledger_dialog(edit state, row)
     :moving(row) => move_dialog(edit state, row)
-    :editing(typed, is_new) => form_view.site_dialog(edit state, typed, is_new)
+    :adding(typed) => form_view.add_dialog(edit state, typed)
+    :editing(typed) => form_view.edit_dialog(edit state, typed)
     :sizing_box(typed) => form_view.box_dialog(edit state, typed)
     :searching(search) => search_view.search_dialog(edit state, search)
     :ticking(offer, row) => search_view.suggestion_dialog(edit state, offer, row)
@@ -75,7 +76,7 @@ fn notice_line(notice: Notice, columns: Size) -> Text {
 
 fn site_keys(edit state: App) {
   if ui.is_pressed(:char('m')) { state.begin_move() }
-  if ui.is_pressed(:char('e')) { state.mode = :editing(Form.of(state.site()), false) }
+  if ui.is_pressed(:char('e')) { state.mode = :editing(Form.of(state.site())) }
   if ui.is_pressed(:char('x')) { state.remove_site() }
   if ui.is_pressed(:char('+')) { state.change_interval(1) }
   if ui.is_pressed(:char('-')) { state.change_interval(-1) }
