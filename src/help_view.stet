@@ -1,5 +1,6 @@
 // What the keys do, and what the columns mean.
 import extra/term_ui as ui
+import ./app { App }
 import ./styles
 
 const keys = [
@@ -33,10 +34,15 @@ pub fn reminder() {
   )
 }
 
-pub fn show() {
-  section("Keys", keys)
-  ui.separator()
-  section("Columns", columns)
+// This dialog covers the heading, so its title names the year.
+pub fn dialog(edit state: App) {
+  ui.dialog("help", "Help (showing the {state.year.words})", width: :fixed(80), () => {
+    section("Keys", keys)
+    ui.separator()
+    section("Columns", columns)
+    if ui.is_pressed(:escape, help: "close") { state.close_dialog() }
+    ui.key_help()
+  })
 }
 
 fn section(title: Str, entries: [(Str, Str)]) {

@@ -1,5 +1,6 @@
 // One site's ledger, with a row for each week.
 import extra/term_ui as ui
+import ./app { App }
 import ./outlook { Outlook }
 import ./plan { weeks_in_year }
 import ./standing { boxes_kept }
@@ -10,8 +11,18 @@ const titles = ["Week", "Opening", "In", "Sent", "Given", "Closing", "Boxes"]
 // The trouble wraps, but it needs about this many columns, with the scroll bar's.
 const min_trouble_width = 14
 
+// This dialog covers the heading, so its title names the year.
+pub fn dialog(edit state: App, row: Size) {
+  title = "{state.year.title} at {state.site().name}: doses week by week"
+  ui.dialog("ledger", title, width: :fill, height: :fill, () => {
+    state.mode = :ledger(weeks_table(state.outlook(), state.selected, row))
+    if ui.is_pressed(:escape, help: "close") { state.close_dialog() }
+    ui.key_help()
+  })
+}
+
 // Returns the row that is selected after any key or click.
-pub fn show(outlook: Outlook, at: Size, selected: Size) -> Size {
+fn weeks_table(outlook: Outlook, at: Size, selected: Size) -> Size {
   var chosen = selected
   ui.with_size((width, _) => {
     kept = figures_that_fit(outlook, at, width)
