@@ -2,12 +2,13 @@
 import unicode
 import ./plan { Name, Site, max_amount, weeks_in_year }
 
-pub table Field | title: Str   | unit: Str {
-  demand        | "Demand"     | "doses a week, for its own patients"
-  interval      | "Interval"   | "weeks between deliveries"
-  first_week    | "First week" | "of the year with a delivery"
-  reserve       | "Reserve"    | "doses"
-  space         | "Space"      | "boxes in the refrigerator"
+// `default` is what a new site's form starts with. The demand and the space have no sensible one.
+pub table Field | title: Str   | default: Str | unit: Str {
+  demand        | "Demand"     | ""           | "doses a week, for its own patients"
+  interval      | "Interval"   | "4"          | "weeks between deliveries"
+  first_week    | "First week" | "1"          | "of the year with a delivery"
+  reserve       | "Reserve"    | "0"          | "doses"
+  space         | "Space"      | ""           | "boxes in the refrigerator"
 }
 
 // `numbers` has what was typed for each field, in the order of `Field.all`.
@@ -20,9 +21,9 @@ pub fn Form.of(site: Site) -> Form {
   Form { name: site.name, is_store: site.kind is :store, supplier: site.supplier, numbers }
 }
 
-// The demand and the space have no sensible default, so they start blank.
 pub fn Form.for_new_site(take supplier: Text?) -> Form {
-  Form { name: "", is_store: supplier is none, supplier, numbers: ["", "4", "1", "0", ""] }
+  numbers = Field.all.map(field => "{field.default}")
+  Form { name: "", is_store: supplier is none, supplier, numbers }
 }
 
 pub fn value_of(site: Site, field: Field) -> Int {

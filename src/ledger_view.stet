@@ -6,7 +6,16 @@ import ./plan { weeks_in_year }
 import ./standing { boxes_kept }
 import ./styles
 
-const titles = ["Week", "Opening", "In", "Sent", "Given", "Closing", "Boxes"]
+// The columns before the trouble.
+table Column | title: Str | is_essential: Bool {
+  week       | "Week"     | true
+  opening    | "Opening"  | false
+  received   | "In"       | false
+  sent       | "Sent"     | false
+  given      | "Given"    | false
+  closing    | "Closing"  | false
+  boxes      | "Boxes"    | true
+}
 
 // The trouble wraps, but it needs about this many columns, with the scroll bar's.
 const min_trouble_width = 14
@@ -25,48 +34,56 @@ pub fn dialog(edit state: App, row: Size) {
 fn weeks_table(outlook: Outlook, at: Size, selected: Size) -> Size {
   var chosen = selected
   ui.with_size((width, _) => {
-    kept = figures_that_fit(outlook, at, width)
-    var columns =
-      kept.map(figure => ui.TableColumn { title: titles[figure], width: :fit, align: :right })
-    columns.push(ui.TableColumn { title: "Trouble" })
-    chosen = ui.table_list("ledger", columns, weeks_in_year, selected, (row, column) => {
+    columns = columns_that_fit(outlook, at, width)
+    var headings =
+      columns.map(column => ui.TableColumn { title: column.title, width: :fit, align: :right })
+    headings.push(ui.TableColumn { title: "Trouble" })
+    chosen = ui.table_list("ledger", headings, weeks_in_year, selected, (row, column) => {
       week = row + 1
-      if column < kept.size {
-        return ui.label("{figures(outlook, week, at)[kept[column]]}", align: :right)
+      if column < columns.size {
+        return ui.label("{figure(outlook, week, at, columns[column])}", align: :right)
       }
 
-      style = if outlook.standings[at].short_weeks.has(week) {
-        styles.short
-      } else {
-        styles.overfull
-      }
-
-      ui.text(trouble(outlook, week, at), style: style)
+      is_short = outlook.standings[at].short_weeks.has(week)
+      ui.text(
+        trouble(outlook, week, at),
+        style: if is_short { styles.short } else { styles.overfull },
+      )
     })
   })
 
   chosen
 }
 
-// Returns positions in `titles`. If the doses would squeeze out the trouble, they're left out.
-fn figures_that_fit(outlook: Outlook, at: Size, width: Int) -> List<Int> {
-  var widths = titles.map(title => title.size)
+// If the doses would squeeze out the trouble, they're left out.
+fn columns_that_fit(outlook: Outlook, at: Size, width: Int) -> List<Column> {
+  // Each column has a gap after it.
+  needed = Column.all.sum(column => width_of(outlook, at, column) + 1) + min_trouble_width
+  Column.all.filter(column => column.is_essential or needed <= width)
+}
+
+fn width_of(outlook: Outlook, at: Size, column: Column) -> Size {
+  var width = column.title.size
   for week in 1..=weeks_in_year {
-    for column, figure in figures(outlook, week, at) {
-      widths[column] = max(widths[column], "{figure}".size)
-    }
+    width = max(width, "{figure(outlook, week, at, column)}".size)
   }
 
-  if widths.sum() + titles.size + min_trouble_width > width { return [0, titles.size - 1] }
-  List.filled_by(titles.size, column => column)
+  width
 }
 
 // Stock is in doses, so that each row can be added up.
-fn figures(outlook: Outlook, week: Int, at: Size) -> [Int; 7] {
+fn figure(outlook: Outlook, week: Int, at: Size, column: Column) -> Int {
   entry = outlook.replay.entry(week, at)
   box = outlook.replay.plan.doses_per_box
-  boxes = boxes_kept(outlook.replay, week, at)
-  [week, entry.opening, entry.received * box, entry.sent * box, entry.given, entry.closing, boxes]
+  match column {
+    :week => week
+    :opening => entry.opening
+    :received => entry.received * box
+    :sent => entry.sent * box
+    :given => entry.given
+    :closing => entry.closing
+    :boxes => boxes_kept(outlook.replay, week, at)
+  }
 }
 
 fn trouble(outlook: Outlook, week: Int, at: Size) -> Text {
