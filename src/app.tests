@@ -1,5 +1,5 @@
 // Makes each change both by its keys and in a plain list of sites.
-import ./helpers { Sketch, sketched }
+import ./helpers { Sketch, plan_of, sketched }
 import ./screen { Screen, down, end, left, open, right, up }
 
 type Step = choose_next | lengthen | shorten | earlier | later | move(u8) | remove | undo
@@ -68,7 +68,7 @@ test "a key changes just what it should, and the year on the screen is the new p
   for step in steps.first_items(20) {
     if not shown.state.has_sites() { break }
     sites = shown.take_step(step, edit past)
-    expected = Plan.of(tree.doses_per_box, sites)
+    expected = plan_of(tree.doses_per_box, sites)
     expect shown.state.plan() == expected and shown.state.plans().in_force.value == tree
     expect shown.state.years.value == Years.of(Plans.new(expected, tree))
     expect shown.shows("unsaved") == (expected != tree)

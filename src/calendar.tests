@@ -12,7 +12,7 @@ Row is csv.Csv {
 }
 
 test "the calendar lists each week's deliveries from the top down, with any shortfall" {
-  replay = Replay.of(plan_of([store("East", interval: 2), clinic("Gahini", "East")]))
+  replay = Replay.of(plan_of(10, [store("East", interval: 2), clinic("Gahini", "East")]))
   expect to_csv(replay).starts_with("\u{feff}")
   expect to_csv(replay).lines().first_items(4) == [
     "Week,From,To,Boxes,Doses,Boxes short",
@@ -23,12 +23,13 @@ test "the calendar lists each week's deliveries from the top down, with any shor
 }
 
 test "an order that gets no box at all is listed" {
-  tree = plan_of([store("East", interval: 2), clinic("Gahini", "East"), clinic("Kabare", "East")])
+  tree =
+    plan_of(10, [store("East", interval: 2), clinic("Gahini", "East"), clinic("Kabare", "East")])
   expect to_csv(Replay.of(tree)).lines()[1..3] == ["1,East,Gahini,4,40,0", "1,East,Kabare,0,0,4"]
 }
 
 test "a delivery week in which nothing is needed has no row" {
-  expect to_csv(Replay.of(plan_of([clinic("Gahini", none, demand: 0)]))).lines().size == 1
+  expect to_csv(Replay.of(plan_of(10, [clinic("Gahini", none, demand: 0)]))).lines().size == 1
 }
 
 test "the rows are exactly the year's orders" (box: u8, sketches: List<Sketch>) {
@@ -47,7 +48,7 @@ test "the rows are exactly the year's orders" (box: u8, sketches: List<Sketch>) 
 }
 
 test "a name can't break a row, or run as a formula" {
-  replay = Replay.of(plan_of([clinic("=Gahini, old", none)]))
+  replay = Replay.of(plan_of(10, [clinic("=Gahini, old", none)]))
   expect to_csv(replay).lines()[1] == `"1","","'=Gahini, old","4","40","0"`
 }
 

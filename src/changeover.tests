@@ -1,5 +1,5 @@
 // Suggestions have to be safe while the plan on screen takes over from the plan in force.
-import ./helpers { chain, crowded_country, depot, first_weeks }
+import ./helpers { clinic, crowded_country, first_weeks, plan_of, store }
 import ./model { changeover_shortages }
 import ./plan { Plan, Weeks }
 import ./plan_file
@@ -9,7 +9,11 @@ import ./screen { Screen, clear, down, end, escape, left, open, open_both, right
 const example: [u8] = embed "../examples/rwanda.json"
 
 pub fn three_levels() -> Plan {
-  chain([depot("Central", 3, 200, 5), depot("District", 2, 200, 5)], 1, 100)
+  plan_of(100, [
+    store("Central", first_week: 3, reserve: 200, space: 5),
+    store("District", "Central", first_week: 2, reserve: 200, space: 5),
+    clinic("Clinic", "District", demand: 100, reserve: 100, space: 9),
+  ])
 }
 
 fn Screen.weeks(self) -> List<Weeks> { first_weeks(@state.plan()) }
@@ -25,25 +29,38 @@ fn Screen.relieve(edit self, at: Size) {
 }
 
 test "a clinic isn't made to wait longer than its doses last" {
-  var shown = open(chain([depot("Store", 4, 200, 5)], 2, 100))
+  var shown = open(plan_of(100, [
+    store("Store", first_week: 4, reserve: 200, space: 5),
+    clinic("Clinic", "Store", demand: 100, first_week: 2, reserve: 100, space: 9),
+  ]))
   shown.relieve(0)
   expect shown.shows("Peaks: Store 6→2") and shown.weeks() is [1, 1] | [2, 2] | [3, 3]
 }
 
 test "a clinic with just enough doses to wait is still shifted alone" {
-  var shown = open(chain([depot("Store", 4, 200, 5)], 2, 200))
+  var shown = open(plan_of(100, [
+    store("Store", first_week: 4, reserve: 200, space: 5),
+    clinic("Clinic", "Store", demand: 100, first_week: 2, reserve: 200, space: 9),
+  ]))
   shown.relieve(0)
   expect shown.shows("Made 1 shift. Peaks: Store 6→2") and shown.weeks() == [4, 4]
 }
 
 test "a clinic isn't made to wait until its order is more than its store has" {
-  var shown = open(chain([depot("Store", 4, 0, 3)], 2, 200))
+  var shown = open(plan_of(100, [
+    store("Store", first_week: 4, space: 3),
+    clinic("Clinic", "Store", demand: 100, first_week: 2, reserve: 200, space: 9),
+  ]))
   shown.relieve(0)
   expect shown.shows("Peaks: Store 4→0") and shown.weeks() is [1, 1] | [2, 2]
 }
 
 test "nothing is suggested if every shift that helps has a shortage in its changeover" {
-  tree = chain([depot("Central", 4, 0, 0), depot("District", 4, 0, 3)], 1, 0)
+  tree = plan_of(100, [
+    store("Central", first_week: 4, space: 0),
+    store("District", "Central", first_week: 4, space: 3),
+    clinic("Clinic", "District", demand: 100, space: 9),
+  ])
   var shown = open(tree)
   shown.relieve(1)
   shown.press("\r")
@@ -173,7 +190,7 @@ fn Screen.change(edit self, at: Size, change: Change, in_force: Plan) -> Plan {
     if site.supplier == was { site.supplier = @state.site().name }
   }
 
-  Plan.of(in_force.doses_per_box, sites)
+  plan_of(in_force.doses_per_box, sites)
 }
 
 test "suggestions stay safe from the plan in force, with changes and reopening between them" (

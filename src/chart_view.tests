@@ -1,8 +1,7 @@
 import ./helpers { Sketch, clinic, plan_of, sketched, store }
-import ./plan { Site }
 import ./plans { Plans }
-import ./years { Year }
 import ./screen { Screen, down, open, open_year, troubled }
+import ./years { Year }
 
 // Returns the weeks that have this letter, in the row of marks with this title.
 fn marked_weeks(shown: Screen, title: Str, letter: Char, week_columns: Int = 1) -> List<Int> {
@@ -50,8 +49,7 @@ test "every short or overfull week of either year has its mark" (
 
 test "at any width, the chart marks the whole year or says that it has no room" {
   // Gahini gets half of what it orders, so it's overfull in weeks 1 and 2, and short in 3 and 4.
-  var shown =
-    open(plan_of([store("East", interval: 2), Site { ..clinic("Gahini", "East"), space: 0 }]))
+  var shown = open(plan_of(10, [store("East", interval: 2), clinic("Gahini", "East", space: 0)]))
   shown.press(down)
   weeks = List.filled_by(52, n => n + 1)
   rows = each(12, 24, 50)
@@ -67,7 +65,7 @@ test "at any width, the chart marks the whole year or says that it has no room" 
 }
 
 test "a bar is as tall as its week's stock, and the dotted line is at the space" {
-  shown = open(plan_of([Site { ..clinic("Gahini", none), space: 3 }]))
+  shown = open(plan_of(10, [clinic("Gahini", none, space: 3)]))
   expect shown.shows("│ 4 {"█ ".repeat(13)}│")
   expect shown.shows("│ {"██┄┄".repeat(13)} space 3 │")
   expect shown.shows("│ {"███ ".repeat(13)}│")
@@ -75,7 +73,7 @@ test "a bar is as tall as its week's stock, and the dotted line is at the space"
 }
 
 test "the line's label isn't cut to a smaller number" {
-  var shown = open(plan_of([Site { ..clinic("Gahini", none), space: 420 }]))
+  var shown = open(plan_of(10, [clinic("Gahini", none, space: 420)]))
   shown.session.resize((126, 24))
   shown.press("")
   expect not shown.shows("space 42")
@@ -83,7 +81,7 @@ test "the line's label isn't cut to a smaller number" {
 
 test "at any width, a figure beside the bars is whole or left out" {
   space = each(7, 420, 12_345_678, 987_654_321)
-  var shown = open(plan_of([Site { ..clinic("Gahini", none), space }]))
+  var shown = open(plan_of(10, [clinic("Gahini", none, space: space)]))
   for columns in 65..=190 {
     shown.session.resize((columns, 24))
     shown.press("")
@@ -98,7 +96,7 @@ test "at any width, a figure beside the bars is whole or left out" {
 
 test "a bar has the warning color only in a week that is overfull" {
   // Gahini holds 4, 3, 2 and 1 boxes in turn, and three fit exactly.
-  var shown = open(plan_of([Site { ..clinic("Gahini", none), space: 3 }]))
+  var shown = open(plan_of(10, [clinic("Gahini", none, space: 3)]))
   frame = shown.session.render((edit provider) => with ui.View = edit provider {
     show(shown.state.outlook(), 0)
   })

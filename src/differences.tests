@@ -1,12 +1,9 @@
-import ./helpers {
-  Sketch, clinic, plan_of, site_of, sketched, store, store_and_clinic, two_districts,
-}
-import ./plan { Plan }
+import ./helpers { Sketch, clinic, plan_of, sketched, store, store_and_clinic, two_districts }
 import ./screen { clear, down, end, escape, open, open_both, right }
 
 test "each changed detail is listed with its old and new value" {
-  was = plan_of([store("East"), clinic("Gahini", "East")])
-  now = plan_of([
+  was = plan_of(10, [store("East"), clinic("Gahini", "East")])
+  now = plan_of(10, [
     store("East"),
     Site {
       name: "Gahini",
@@ -30,8 +27,8 @@ test "each changed detail is listed with its old and new value" {
 }
 
 test "a store whose name is in another case is the same store, and still supplies its clinics" {
-  was = plan_of([store("Hôpital"), clinic("Gahini", "Hôpital")])
-  now = plan_of([store("HÔPITAL"), clinic("Gahini", "HÔPITAL")])
+  was = plan_of(10, [store("Hôpital"), clinic("Gahini", "Hôpital")])
+  now = plan_of(10, [store("HÔPITAL"), clinic("Gahini", "HÔPITAL")])
   expect list(Plans.new(now, was)) == ["HÔPITAL: name Hôpital → HÔPITAL"]
 }
 
@@ -75,9 +72,9 @@ test "Escape closes the list, and Enter puts the plan in force, which u undoes" 
 }
 
 test "p warns that the first year's shortage will be hidden, from either year" {
-  var shown = open(Plan.of(100, [
-    site_of("Store", none, (0, 4, 1, 400, 99)),
-    site_of("Clinic", "Store", (100, 4, 1, 0, 99)),
+  var shown = open(plan_of(100, [
+    store("Store", reserve: 400, space: 99),
+    clinic("Clinic", "Store", demand: 100, space: 99),
   ]))
   shown.press("{down}{right}")
   expect shown.shows("0 overfull 0 short")
@@ -101,8 +98,9 @@ test "a plan with no sites left can be put in force" {
 test "the list scrolls, and a long name doesn't hide its values" {
   long = "Z".repeat(60)
   sites = List.filled_by(40, n => clinic("c{n}", none))
-  was = plan_of([clinic("{long} Post", none)])
-  var shown = open_both(Plans.new(plan_of(sites + [clinic("{long} Post", none, 77)]), was))
+  was = plan_of(10, [clinic("{long} Post", none)])
+  var shown =
+    open_both(Plans.new(plan_of(10, sites + [clinic("{long} Post", none, demand: 77)]), was))
   shown.press("p")
   expect shown.shows("c0: added") and not shown.text.contains("→ 77")
   shown.press(end)

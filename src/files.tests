@@ -4,7 +4,9 @@ import extra/tui
 import server/scenarios { HostProcess, becomes_true, read_file, start_command, write_file }
 import ./changeover { three_levels }
 import ./differences
-import ./helpers { first_weeks, plan_of, site_of, store_and_clinic, three_clinics, two_districts }
+import ./helpers {
+  clinic, first_weeks, plan_of, store, store_and_clinic, three_clinics, two_districts,
+}
 import ./main as program
 import ./replay { Replay }
 
@@ -204,7 +206,7 @@ test "of two planners who save at once, one is asked before overwriting the othe
 test "a file in which only in_force was changed isn't overwritten without asking" with scenarios {
   with_plan(() => {
     running = start()
-    write_file("plan.json", plan_file.encode(Plans.new(two_districts(), plan_of([]))))
+    write_file("plan.json", plan_file.encode(Plans.new(two_districts(), plan_of(10, []))))
     press(running, "+w", "Something else has changed the file")
   })
 }
@@ -227,8 +229,8 @@ test "a file whose in_force lacks a supplier is refused and left alone" with sce
 }
 
 test "a file that spells a supplier in another case is refused and left alone" with scenarios {
-  sites = [site_of("Store", none, (0, 4, 1, 0, 9)), site_of("A", "Store", (100, 4, 1, 0, 9))]
-  misspelled = file_of(Plan.of(100, sites)).replace(`"supplier":"Store"`, `"supplier":"store"`)
+  sites = [store("Store", space: 9), clinic("A", "Store", demand: 100, space: 9)]
+  misspelled = file_of(plan_of(100, sites)).replace(`"supplier":"Store"`, `"supplier":"store"`)
   with_plan(() => {
     write_file("plan.json", misspelled)
     running = start_command("plan.json", has_terminal: true)

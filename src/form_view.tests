@@ -32,7 +32,7 @@ test "a site that is added at a clinic shares its supplier" {
 test "adding a site leaves the other sites and the size of a box alone" {
   var shown = open(two_districts())
   shown.press("{down}aRwinkwavu\t10\t\t\t\t100\r")
-  expect shown.state.plan() == plan_of(two_districts().sites() + [clinic("Rwinkwavu", "East")])
+  expect shown.state.plan() == plan_of(10, two_districts().sites() + [clinic("Rwinkwavu", "East")])
 }
 
 test "a mistake is explained, and the form stays open to mend it" {

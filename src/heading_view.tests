@@ -25,8 +25,8 @@ test "the year is named whatever dialog is open" {
 
 test "both years' counts fit at 80 by 24, for a whole country" {
   // Every clinic waits for its first delivery, which doesn't fit.
-  sites = List.filled_by(1000, n => Site { ..clinic("c{n}", none, first_week: 2), space: 0 })
-  var shown = open_both(Plans.new(plan_of(sites), plan_of([])))
+  sites = List.filled_by(1000, n => clinic("c{n}", none, first_week: 2, space: 0))
+  var shown = open_both(Plans.new(plan_of(10, sites), plan_of(10, [])))
   expect shown.shows("Showing the settled year") and shown.shows("1000 overfull 0 short")
   expect shown.shows("First year: 1000 overfull, 1000 short")
   shown.press("f")
@@ -52,7 +52,7 @@ test "s switches to the settled year and judges crowding there, unless no site i
   shown.press("fs")
   expect shown.shows("No store is overfull.") and shown.shows("First year: 1 overfull, 0 short")
 
-  shown = open_both(Plans.new(troubled(), plan_of([])))
+  shown = open_both(Plans.new(troubled(), plan_of(10, [])))
   shown.press("fs")
   expect shown.text.contains("press p first") and shown.shows("Showing the first year")
 }

@@ -1,19 +1,35 @@
 // Small plans for the tests to share.
 import random
-import ./plan { Amount, Kind, Name, Plan, Site, Weeks }
+import ./plan { Amount, BoxSize, Name, Plan, Site, Weeks }
 import ./replay { Replay }
 
-pub fn store(name: Name, supplier: Text? = none, interval: Weeks = 4, space: Amount = 100) -> Site {
-  Site { name, kind: :store, supplier, demand: 0, interval, reserve: 0, space }
+pub fn store(
+  name: Name,
+  supplier: Text? = none,
+  demand: Amount = 0,
+  interval: Weeks = 4,
+  first_week: Weeks = 1,
+  reserve: Amount = 0,
+  space: Amount = 100,
+) -> Site {
+  Site { name, kind: :store, supplier, demand, interval, first_week, reserve, space }
 }
 
-pub fn clinic(name: Name, supplier: Text?, demand: Amount = 10, first_week: Weeks = 1) -> Site {
-  Site { name, kind: :clinic, supplier, demand, interval: 4, first_week, reserve: 0, space: 100 }
+pub fn clinic(
+  name: Name,
+  supplier: Text?,
+  demand: Amount = 10,
+  interval: Weeks = 4,
+  first_week: Weeks = 1,
+  reserve: Amount = 0,
+  space: Amount = 100,
+) -> Site {
+  Site { name, kind: :clinic, supplier, demand, interval, first_week, reserve, space }
 }
 
-// A box holds ten doses.
-pub fn plan_of(sites: [Site]) -> Plan {
-  Plan.of(10, sites) catch e { panic("{e.message()}") }
+// For sites that are known to form a tree.
+pub fn plan_of(doses_per_box: BoxSize, sites: [Site]) -> Plan {
+  Plan.of(doses_per_box, sites) catch e { panic("{e.message()}") }
 }
 
 pub fn first_weeks(tree: Plan) -> List<Weeks> { tree.nodes.map(node => node.site.first_week) }
@@ -23,7 +39,7 @@ pub fn own_stock(tree: Plan) -> List<Size> { Replay.of(tree).stock_left_for(tree
 
 // Central supplies East and West. East supplies Gahini and Kabare, and West supplies Murunda.
 pub fn two_districts() -> Plan {
-  plan_of([
+  plan_of(10, [
     clinic("Murunda", "West"),
     clinic("Kabare", "East", demand: 20, first_week: 3),
     store("West", "Central"),
@@ -35,53 +51,30 @@ pub fn two_districts() -> Plan {
 
 // Store opens week 1 with 400 doses, and Clinic with 200.
 pub fn store_and_clinic() -> Plan {
-  Plan.of(100, [
-    Site { ..store("Store", space: 9), reserve: 400 },
-    Site { ..clinic("Clinic", "Store", 100, first_week: 2), reserve: 100, space: 5 },
-  ]) catch e {
-    panic("{e.message()}")
-  }
-}
-
-pub fn depot(name: Name, first_week: Weeks, reserve: Amount, space: Amount) -> Site {
-  Site { ..store(name), first_week, reserve, space }
-}
-
-// The figures are the demand, interval, first week, reserve and space. With no demand, it's a
-// store.
-pub fn site_of(
-  name: Name,
-  supplier: Text?,
-  figures: (Amount, Weeks, Weeks, Amount, Amount),
-) -> Site {
-  (demand, interval, first_week, reserve, space) = figures
-  kind: Kind = if demand == 0 { :store } else { :clinic }
-  Site { name, kind, supplier, demand, interval, first_week, reserve, space }
-}
-
-// Each site supplies the next, and the last store supplies Clinic.
-pub fn chain(stores: [Site], clinic_week: Weeks, clinic_reserve: Amount) -> Plan {
-  var sites = stores
-    + [Site { ..clinic("Clinic", none, 100, clinic_week), reserve: clinic_reserve, space: 9 }]
-  for at in 1..sites.size { sites[at].supplier = sites[at - 1].name }
-  Plan.of(100, sites) catch e { panic("{e.message()}") }
+  plan_of(100, [
+    store("Store", reserve: 400, space: 9),
+    clinic("Clinic", "Store", demand: 100, first_week: 2, reserve: 100, space: 5),
+  ])
 }
 
 // Central is relieved if District and Clinic both move to week 2. If District moves alone, it has
 // only its reserve of 2 boxes for Clinic's order of 4 in week 1.
 pub fn linked_shifts() -> Plan {
-  chain([depot("Central", 2, 200, 3), depot("District", 1, 200, 9)], 1, 100)
+  plan_of(100, [
+    store("Central", first_week: 2, reserve: 200, space: 3),
+    store("District", "Central", reserve: 200, space: 9),
+    clinic("Clinic", "District", demand: 100, reserve: 100, space: 9),
+  ])
 }
 
 // Store is relieved if all three of its clinics move to week 1.
 pub fn three_clinics() -> Plan {
-  clinics = [("Gahini", 300, 3), ("Kabare", 200, 2), ("Rukara", 100, 2)].map(
-    ((name, demand, week)) => {
-      Site { ..clinic(name, "Store", demand, week), reserve: demand, space: 20 }
-    }
-  )
-
-  Plan.of(100, clinics + [depot("Store", 1, 1200, 13)]) catch e { panic("{e.message()}") }
+  plan_of(100, [
+    store("Store", reserve: 1200, space: 13),
+    clinic("Gahini", "Store", demand: 300, first_week: 3, reserve: 300, space: 20),
+    clinic("Kabare", "Store", demand: 200, first_week: 2, reserve: 200, space: 20),
+    clinic("Rukara", "Store", demand: 100, first_week: 2, reserve: 100, space: 20),
+  ])
 }
 
 type Few = Int where 0 <= it <= 7
@@ -122,7 +115,7 @@ pub fn sketched(doses_per_box: u8, sketches: [Sketch]) -> Plan {
     })
   }
 
-  Plan.of(doses_per_box % 6 + 1, sites) catch e { panic("{e.message()}") }
+  plan_of(doses_per_box % 6 + 1, sites)
 }
 
 // Few sketched plans get a suggestion. Here the stores are overfull, deliveries often meet, and the
@@ -131,7 +124,7 @@ pub fn crowded_country(seed: u32) -> Plan {
   var rng = random.new(seed)
   var sites: List<Site> = [store("Central"), store("East", "Central"), store("West", "Central")]
   for n in 0..4 {
-    sites.push(clinic("c{n}", sites[rng.below(3)].name, rng.between(1, 6)))
+    sites.push(clinic("c{n}", sites[rng.below(3)].name, demand: rng.between(1, 6)))
   }
 
   for edit site in sites {
@@ -141,5 +134,5 @@ pub fn crowded_country(seed: u32) -> Plan {
     if site.kind is :store { site.space = 0 }
   }
 
-  Plan.of(rng.between(1, 6), sites) catch e { panic("{e.message()}") }
+  plan_of(rng.between(1, 6), sites)
 }

@@ -2,7 +2,7 @@ import ./helpers { clinic, plan_of, store }
 import ./plan { Site }
 
 fn journeys(sites: [Site]) -> List<Text> {
-  replay = Replay.of(plan_of(sites))
+  replay = Replay.of(plan_of(10, sites))
   longest_journeys(replay, replay).map(longest => longest?.text() else "none")
 }
 
@@ -11,7 +11,7 @@ test "the last dose of a four-week delivery waits three weeks" {
 }
 
 test "a reserve adds the weeks that it would last" {
-  expect journeys([Site { ..clinic("Gahini", none), reserve: 20 }]) == ["5"]
+  expect journeys([clinic("Gahini", none, reserve: 20)]) == ["5"]
 }
 
 test "the wait in a store counts toward the clinic's journey" {
@@ -20,7 +20,7 @@ test "the wait in a store counts toward the clinic's journey" {
 }
 
 test "a dose that is never used has an age that the replay can't tell" {
-  expect journeys([Site { ..clinic("Gahini", none, demand: 0), reserve: 1 }]) == ["208+"]
+  expect journeys([clinic("Gahini", none, demand: 0, reserve: 1)]) == ["208+"]
 }
 
 test "a site that holds nothing has no journey" { expect journeys([store("East")]) == ["none"] }

@@ -1,5 +1,4 @@
-import ./helpers { clinic }
-import ./plan { Plan, Site }
+import ./helpers { clinic, plan_of }
 import ./screen { end, escape, open, spaced, troubled }
 
 test "the ledger has each week's figures, and says what went wrong" {
@@ -15,7 +14,7 @@ test "the ledger has each week's figures, and says what went wrong" {
 }
 
 test "a window that is too narrow for the chart still says which weeks go wrong" {
-  var shown = open(Plan.of(100, [Site { ..clinic("Gahini", none, demand: 10_000), space: 399 }]))
+  var shown = open(plan_of(100, [clinic("Gahini", none, demand: 10_000, space: 399)]))
   shown.session.resize((50, 24))
   shown.press("")
   expect shown.shows("Enter lists the weeks.")
@@ -25,7 +24,7 @@ test "a window that is too narrow for the chart still says which weeks go wrong"
 
 test "a bad week is named in a window of any width, however large the figures" {
   demand = each(1, 999, 99_999, 9_999_999, 999_999_999)
-  var shown = open(Plan.of(1, [Site { ..clinic("Gahini", none, demand), space: 0 }]))
+  var shown = open(plan_of(1, [clinic("Gahini", none, demand: demand, space: 0)]))
   for columns in 40..=120 {
     shown.session.resize((columns, 24))
     shown.press("\r")

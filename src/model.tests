@@ -171,7 +171,7 @@ test "they agree in a changeover from any weeks" (
 ) {
   tree = sketched(box, sketches)
   in_force = List.filled_by(tree.nodes.size, at => tree.nodes[at].site.shifted(shifts[at]))
-  compare_changeover(tree, Plan.of(tree.doses_per_box, in_force))
+  compare_changeover(tree, plan_of(tree.doses_per_box, in_force))
 }
 
 // Sketched plans share their names, so sites are added, removed, moved and changed in every way.
@@ -181,10 +181,10 @@ test "they agree in a changeover from any plan" (box: u8, now: List<Sketch>, was
 
 test "they agree at every interval, for a store and for a clinic" {
   for interval in 1..=52 {
-    compare_with_model(plan_of([
-      Site { ..store("East", interval: interval), first_week: interval },
-      Site { ..clinic("Gahini", "East", demand: 3), interval: 53 - interval },
-      Site { ..clinic("Kabare", "East", demand: 2), reserve: 5 },
+    compare_with_model(plan_of(10, [
+      store("East", interval: interval, first_week: interval),
+      clinic("Gahini", "East", demand: 3, interval: 53 - interval),
+      clinic("Kabare", "East", demand: 2, reserve: 5),
     ]))
   }
 }

@@ -1,5 +1,5 @@
 import ./helpers { clinic, plan_of, two_districts }
-import ./plan { Plan, Site }
+import ./plan { Plan }
 
 fn settled(tree: Plan) -> Outlook { Outlook.of(Replay.of(tree), Replay.of(tree)) }
 
@@ -12,6 +12,6 @@ test "a level adds up the peaks and the space of its sites" {
 }
 
 test "a level counts the boxes that don't fit too" {
-  tree = plan_of([Site { ..clinic("Gahini", none), space: 1 }])
+  tree = plan_of(10, [clinic("Gahini", none, space: 1)])
   expect settled(tree).levels() == [Level { peak: 4, space: 1 }]
 }

@@ -1,6 +1,6 @@
 // The +/- column and the "Peaks:" message follow a site, whatever it's called.
-import ./helpers { crowded_country, site_of, three_clinics }
-import ./plan { Plan, Site }
+import ./helpers { clinic, crowded_country, plan_of, store, three_clinics }
+import ./plan { Site }
 import ./screen { Screen, clear, down, end, escape, open, right, up }
 
 fn Screen.notice(self) -> Str {
@@ -42,10 +42,10 @@ test "two renames in a row are followed back, one undo at a time" {
 }
 
 test "a new name alone can change a peak, since it changes who is served first" {
-  var shown = open(Plan.of(100, [
-    site_of("Store", none, (0, 4, 1, 0, 99)),
-    site_of("Busogo", "Store", (100, 12, 2, 0, 99)),
-    site_of("Kinigi", "Store", (100, 4, 2, 0, 99)),
+  var shown = open(plan_of(100, [
+    store("Store", space: 99),
+    clinic("Busogo", "Store", demand: 100, interval: 12, first_week: 2, space: 99),
+    clinic("Kinigi", "Store", demand: 100, first_week: 2, space: 99),
   ]))
   expect shown.shows("Busogo 100 12 2 0 8 99")
   shown.press("{down}e{clear}Poste Busogo\r")
@@ -104,7 +104,7 @@ test "+/- is a site's peak less its peak before the last change, whatever it was
 ) {
   tree = crowded_country(seed)
   sites = List.filled_by(tree.nodes.size, at => Site { ..tree.nodes[at].site, space: 1000 + at })
-  var shown = open(Plan.of(tree.doses_per_box, sites))
+  var shown = open(plan_of(tree.doses_per_box, sites))
   shown.session.resize((120, 40))
   var before = shown.state.years
   for number, (choice, step) in steps {

@@ -1,4 +1,4 @@
-import ./helpers { Sketch, sketched }
+import ./helpers { Sketch, plan_of, sketched }
 
 const one_clinic = """
   \{"doses_per_box": 10, "sites": [
@@ -61,7 +61,7 @@ test "saved plans read back the same, and have in_force only if they differ" (
   site: Site,
 ) {
   tree = sketched(box, sketches)
-  alone = Plan.of(tree.doses_per_box, [Site { ..site, supplier: none }])
+  alone = plan_of(tree.doses_per_box, [Site { ..site, supplier: none }])
   for on_screen in [tree, alone] {
     for in_force in [tree, alone, sketched(box, earlier)] {
       both = Plans.new(on_screen, in_force)

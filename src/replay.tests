@@ -9,13 +9,13 @@ test "a store's demand takes in its whole branch" {
 }
 
 test "a clinic is topped up in its delivery weeks" {
-  replay = Replay.of(plan_of([Site { ..clinic("Gahini", none, first_week: 2), reserve: 20 }]))
+  replay = Replay.of(plan_of(10, [clinic("Gahini", none, first_week: 2, reserve: 20)]))
   expect first_weeks(replay, 0, entry => entry.received) == [0, 4, 0, 0, 0, 4, 0, 0]
   expect first_weeks(replay, 0, entry => entry.closing) == [20, 50, 40, 30, 20, 50, 40, 30]
 }
 
 test "a clinic that changes to a later week has to wait once, and then catches up" {
-  tree = plan_of([Site { ..clinic("Gahini", none, first_week: 4), reserve: 10 }])
+  tree = plan_of(10, [clinic("Gahini", none, first_week: 4, reserve: 10)])
   replay = Replay.of_changeover(tree, Replay.of(tree.with_shift(0, 1, 2)).stock_left_for(tree), 52)
   expect replay.entry(1, 0).opening == 20
   expect first_weeks(replay, 0, entry => entry.unmet) == [0, 0, 10, 0, 0, 0, 0, 0]
@@ -23,31 +23,31 @@ test "a clinic that changes to a later week has to wait once, and then catches u
 }
 
 test "stock goes by a site's name in any case, wherever it is now, and a new site has none" {
-  next = plan_of([clinic("Annex", none), clinic("KABARE", none), store("east", none)])
+  next = plan_of(10, [clinic("Annex", none), clinic("KABARE", none), store("east", none)])
   expect Replay.of(two_districts()).stock_left_for(next) == [0, 0, 40]
 }
 
 test "a clinic with one delivery a year gets the whole year's doses in it" {
-  replay = Replay.of(plan_of([Site { ..clinic("Gahini", none), interval: 52, reserve: 20 }]))
+  replay = Replay.of(plan_of(10, [clinic("Gahini", none, interval: 52, reserve: 20)]))
   expect replay.entry(1, 0).received == 52 and replay.entry(52, 0).closing == 20
 }
 
 test "an order is rounded up to whole boxes, and what's left over makes a later one smaller" {
-  replay = Replay.of(plan_of([Site { ..clinic("Gahini", none, demand: 15), interval: 1 }]))
+  replay = Replay.of(plan_of(10, [clinic("Gahini", none, demand: 15, interval: 1)]))
   expect first_weeks(replay, 0, entry => entry.received) == [2, 1, 2, 1, 2, 1, 2, 1]
   expect first_weeks(replay, 0, entry => entry.closing) == [5, 0, 5, 0, 5, 0, 5, 0]
 }
 
 test "a store that gets two weeks' stock can't fill an order for four" {
-  replay = Replay.of(plan_of([store("East", interval: 2), clinic("Gahini", "East")]))
+  replay = Replay.of(plan_of(10, [store("East", interval: 2), clinic("Gahini", "East")]))
   expect first_weeks(replay, 0, entry => entry.unfilled) == [2, 0, 0, 0, 2, 0, 0, 0]
   expect first_weeks(replay, 1, entry => entry.received) == [2, 0, 0, 0, 2, 0, 0, 0]
   expect first_weeks(replay, 1, entry => entry.unmet) == [0, 0, 10, 10, 0, 0, 10, 10]
 }
 
 test "a short store serves its own patients, and then its clinics in order" {
-  east = Site { ..store("East", interval: 1), demand: 10 }
-  replay = Replay.of(plan_of([east, clinic("B", "East"), clinic("A", "East")]))
+  east = store("East", demand: 10, interval: 1)
+  replay = Replay.of(plan_of(10, [east, clinic("B", "East"), clinic("A", "East")]))
   expect replay.entry(1, 0).given == 10
   expect replay.entry(1, 1).received == 2 and replay.entry(1, 2).received == 0
 }
@@ -58,7 +58,7 @@ test "an empty plan has nothing to play" {
 
 test "a store with a small demand has a whole box to send" {
   // East is topped up to 80 doses, which takes one box. Gahini needs one every five weeks.
-  tree = Plan.of(100, [store("East"), Site { ..clinic("Gahini", "East", demand: 20), reserve: 20 }])
+  tree = plan_of(100, [store("East"), clinic("Gahini", "East", demand: 20, reserve: 20)])
   replay = Replay.of(tree)
   for week in 1..=52 {
     expect replay.entry(week, 0).unfilled == 0 and replay.entry(week, 1).unmet == 0

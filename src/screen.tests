@@ -2,7 +2,7 @@
 import extra/term_ui as ui
 import ./app { App }
 import ./helpers { clinic, plan_of, store }
-import ./plan { Plan, Site }
+import ./plan { Plan }
 import ./plans { Plans }
 import ./view
 import ./years { Year }
@@ -55,11 +55,11 @@ pub fn spaced(line: Str) -> Text { line.words().list().join(" ") }
 
 // East is overfull while it waits for Kabare's week, and West can't fill Murunda's order.
 pub fn troubled() -> Plan {
-  plan_of([
+  plan_of(10, [
     store("East", space: 5),
     clinic("Gahini", "East"),
     clinic("Kabare", "East", demand: 20, first_week: 3),
     store("West", interval: 2),
-    Site { ..clinic("Murunda", "West"), reserve: 5 },
+    clinic("Murunda", "West", reserve: 5),
   ])
 }

@@ -10,7 +10,7 @@ fn finished(tree: Plan, store: Size) -> Search {
 
 test "the largest clinic is brought into its store's week, and no more is shifted than is needed" {
   search = finished(
-    plan_of([
+    plan_of(10, [
       store("East", space: 5),
       clinic("Gahini", "East", first_week: 2),
       clinic("Kabare", "East", demand: 20, first_week: 3),
@@ -22,9 +22,9 @@ test "the largest clinic is brought into its store's week, and no more is shifte
 
 test "a district takes its clinics along, if it has no room to wait for them" {
   search = finished(
-    plan_of([
+    plan_of(10, [
       store("Central", space: 0),
-      Site { ..store("East", "Central", space: 0), first_week: 2 },
+      store("East", "Central", first_week: 2, space: 0),
       clinic("Gahini", "East", first_week: 2),
     ]),
     0,
@@ -34,7 +34,7 @@ test "a district takes its clinics along, if it has no room to wait for them" {
 
 test "a shift that would make room is refused if it causes a shortage" {
   // East is topped up with four boxes every two weeks, which is enough for one clinic at a time.
-  tree = plan_of([
+  tree = plan_of(10, [
     store("East", interval: 2, space: 3),
     clinic("Gahini", "East"),
     clinic("Kabare", "East", first_week: 4),
@@ -54,10 +54,10 @@ fn short_weeks_ahead(tree: Plan, at: Size) -> List<Int> {
 test "a shift is refused if its shortage only comes after the year on the screen" {
   // These once left the clinic short in weeks 54, 65 and 133.
   (gahini, first_week, kabare, at) = each((3, 1, 12, 1), (13, 13, 12, 2), (6, 2, 4, 2))
-  tree = plan_of([
+  tree = plan_of(10, [
     store("East", interval: 26, space: 0),
-    Site { ..clinic("Gahini", "East"), interval: gahini, first_week },
-    Site { ..clinic("Kabare", "East"), interval: kabare },
+    clinic("Gahini", "East", interval: gahini, first_week: first_week),
+    clinic("Kabare", "East", interval: kabare),
   ])
   expect short_weeks_ahead(tree, at) == []
   expect short_weeks_ahead(finished(tree, 0).best.plan, at) == []
@@ -66,14 +66,14 @@ test "a shift is refused if its shortage only comes after the year on the screen
 test "a district isn't shifted if rounding to boxes would make it more overfull" {
   (space, can_help) = each((160, false), (400, true))
   var sites: List<Site> = [
-    Site { ..store("Central", space: 0), reserve: 30_000 },
-    Site { ..store("East", "Central", space: space), reserve: 6_000, first_week: 2 },
+    store("Central", reserve: 30_000, space: 0),
+    store("East", "Central", first_week: 2, reserve: 6_000, space: space),
   ]
   for n in 0..40 {
-    sites.push(Site { ..clinic("c{n}", "East", 50 + 5 * n, n % 4 + 1), reserve: 200 })
+    sites.push(clinic("c{n}", "East", demand: 50 + 5 * n, first_week: n % 4 + 1, reserve: 200))
   }
 
-  tree = Plan.of(100, sites)
+  tree = plan_of(100, sites)
   shifted = tree.with_shift(1, 42, 3)
   expect is_safe(Replay.of(tree), Replay.of(shifted), own_stock(shifted)) == can_help
 
@@ -85,21 +85,21 @@ test "a district isn't shifted if rounding to boxes would make it more overfull"
 test "a clinic isn't shifted if that adds to its excess over the year, though not to its peak" {
   // From week 5 Gahini has four deliveries in the year, and from week 1 it has five.
   (space, can_help) = each((11, false), (12, true))
-  tree = plan_of([
+  tree = plan_of(10, [
     store("East", interval: 12, space: 0),
-    Site { ..clinic("Gahini", "East"), interval: 12, first_week: 5, space },
+    clinic("Gahini", "East", interval: 12, first_week: 5, space: space),
   ])
   expect is_safe(Replay.of(tree), Replay.of(tree.with_shift(1, 2, -4)), own_stock(tree)) == can_help
   expect finished(tree, 0).shifts().any(shift => shift.at == 1 and shift.to == 1) == can_help
 }
 
 test "a store that is too small for its reserve can't be helped" {
-  tree = plan_of([Site { ..store("East", space: 1), reserve: 50 }, clinic("Gahini", "East")])
+  tree = plan_of(10, [store("East", reserve: 50, space: 1), clinic("Gahini", "East")])
   expect not finished(tree, 0).lowers_peak()
 }
 
 test "pushing an overfull week into next year isn't relief" {
-  tree = plan_of([Site { ..store("East", interval: 12, space: 11), demand: 10 }])
+  tree = plan_of(10, [store("East", demand: 10, interval: 12, space: 11)])
   expect not finished(tree, 0).lowers_peak()
 }
 
@@ -114,7 +114,7 @@ test "a search changes only delivery weeks, and harms no site" (box: u8, sketche
     // The shifts are made by hand, as they're listed, and the year is played again.
     var sites = tree.sites()
     for shift in search.shifts() { sites[shift.at].first_week = shift.to }
-    after = Replay.of(Plan.of(tree.doses_per_box, sites))
+    after = Replay.of(plan_of(tree.doses_per_box, sites))
     expect after.plan == search.best.plan
     for at, site in sites {
       was = Standing.of(before, at)
@@ -130,9 +130,9 @@ test "a search changes only delivery weeks, and harms no site" (box: u8, sketche
 
 test "a store is shifted to its clinic's week, if the clinic can't come to the store's" {
   search = finished(
-    plan_of([
+    plan_of(10, [
       store("East", interval: 12, space: 0),
-      Site { ..clinic("Gahini", "East"), interval: 12, first_week: 5, space: 11 },
+      clinic("Gahini", "East", interval: 12, first_week: 5, space: 11),
     ]),
     0,
   )
@@ -155,10 +155,10 @@ test "a search goes on until no single shift would help" (box: u8, sketches: Lis
 
 test "a shift is refused if its shortage comes later, as leftovers in opened boxes build up" {
   // The delivery weeks repeat every four weeks. This once left East a box short in week 100.
-  tree = Plan.of(100, [
-    Site { ..store("East", space: 12), first_week: 2 },
-    Site { ..clinic("Gahini", "East", demand: 184), interval: 2, reserve: 184 },
-    Site { ..clinic("Kabare", "East", demand: 276), reserve: 276 },
+  tree = plan_of(100, [
+    store("East", first_week: 2, space: 12),
+    clinic("Gahini", "East", demand: 184, interval: 2, reserve: 184),
+    clinic("Kabare", "East", demand: 276, reserve: 276),
   ])
   expect later_short_weeks(tree) == []
   expect later_short_weeks(finished(tree, 0).best.plan) == []

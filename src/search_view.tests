@@ -1,8 +1,8 @@
 import ./helpers {
-  Sketch, clinic, first_weeks, linked_shifts, plan_of, site_of, sketched, store, three_clinics,
+  Sketch, clinic, first_weeks, linked_shifts, plan_of, sketched, store, three_clinics,
   two_districts,
 }
-import ./plan { Plan, Site }
+import ./plan { Site }
 import ./replay { Replay }
 import ./screen { Screen, down, escape, open, right, spaced, troubled }
 
@@ -31,7 +31,7 @@ fn Screen.accept_as_listed(edit self) -> Size {
   dialog = copy @text
   sites = before.sites()
     .map(site => Site { ..site, first_week: weeks.get(site.name) else site.first_week })
-  by_hand = Plan.of(before.doses_per_box, sites)
+  by_hand = plan_of(before.doses_per_box, sites)
 
   @press("\r")
   expect @state.plan() == by_hand
@@ -61,9 +61,9 @@ test "s finds an overfull store, and Enter makes the shifts that it lists" {
 
 test "a suggestion says that its changeover is safe" {
   // Gahini's last delivery lasts five weeks, and a shift to East's week would make it wait six.
-  var shown = open(Plan.of(100, [
-    Site { ..store("East", space: 10), first_week: 4, reserve: 600 },
-    Site { ..clinic("Gahini", "East", demand: 200, first_week: 2), reserve: 200 },
+  var shown = open(plan_of(100, [
+    store("East", first_week: 4, reserve: 600, space: 10),
+    clinic("Gahini", "East", demand: 200, first_week: 2, reserve: 200),
   ]))
   shown.press("s")
   shown.finish_search()
@@ -81,7 +81,7 @@ test "a search can be stopped, and its suggestion declined" {
 }
 
 test "it says so if no shift helps, and then Enter does nothing" {
-  tree = plan_of([Site { ..store("East", space: 1), reserve: 50 }, clinic("Gahini", "East")])
+  tree = plan_of(10, [store("East", reserve: 50, space: 1), clinic("Gahini", "East")])
   var shown = open(tree)
   shown.press("s")
   shown.finish_search()
@@ -96,7 +96,7 @@ test "it says so if no store is overfull" {
 }
 
 test "Space ends a search early, and keeps what it has found" {
-  var shown = open(plan_of([
+  var shown = open(plan_of(10, [
     store("East", space: 0),
     clinic("Gahini", "East", first_week: 2),
     clinic("Kabare", "East", demand: 20, first_week: 3),
@@ -120,7 +120,7 @@ test "a search that is stopped at once has found no shift, and the next one star
 }
 
 test "the Space that ends a search unticks nothing, and the next one does" {
-  var shown = open(plan_of([
+  var shown = open(plan_of(10, [
     store("East", space: 0),
     clinic("Gahini", "East", first_week: 2),
     clinic("Kabare", "East", demand: 20, first_week: 3),
@@ -153,17 +153,31 @@ test "Enter doesn't make ticked shifts that would cause a shortage" {
 test "every shift is listed, even if the list has to scroll" {
   count = each(2, 10, 11, 25)
   clinics = List.filled_by(count, n => clinic("c{n}", "East", first_week: 2 + n % 3))
-  var shown = open(plan_of(clinics + [store("East", space: 0)]))
+  var shown = open(plan_of(10, clinics + [store("East", space: 0)]))
   shown.press("s")
   shown.finish_search()
   expect shown.accept_as_listed() == count
 }
 
 test "the list cuts long names, however wide the window" {
-  var shown = open(Plan.of(100, [
-    site_of("Store", none, (0, 4, 1, 1200, 13)),
-    site_of("Centre de Santé de Nyarugenge Secteur 1", "Store", (300, 4, 3, 300, 20)),
-    site_of("Centre de Santé de Nyarugenge Secteur 2", "Store", (300, 4, 3, 300, 20)),
+  var shown = open(plan_of(100, [
+    store("Store", reserve: 1200, space: 13),
+    clinic(
+      "Centre de Santé de Nyarugenge Secteur 1",
+      "Store",
+      demand: 300,
+      first_week: 3,
+      reserve: 300,
+      space: 20,
+    ),
+    clinic(
+      "Centre de Santé de Nyarugenge Secteur 2",
+      "Store",
+      demand: 300,
+      first_week: 3,
+      reserve: 300,
+      space: 20,
+    ),
   ]))
   shown.session.resize((each(80, 160), 24))
   shown.press("s")
@@ -207,10 +221,10 @@ test "neither the plan nor the year shown can be changed under a list of shifts"
 
 test "s relieves the selected store if it's overfull, and never a clinic" {
   (steps, name) = each((0, "East"), (1, "West"), (2, "West"))
-  var shown = open(plan_of([
-    Site { ..store("East", space: 0), reserve: 10 },
-    Site { ..clinic("Gahini", "East"), space: 0 },
-    Site { ..store("West", space: 0), reserve: 10 },
+  var shown = open(plan_of(10, [
+    store("East", reserve: 10, space: 0),
+    clinic("Gahini", "East", space: 0),
+    store("West", reserve: 10, space: 0),
   ]))
   shown.press("{down.repeat(steps)}s")
   expect shown.shows("Relieve {name}")

@@ -1,4 +1,4 @@
-import ./helpers { crowded_country, first_weeks, linked_shifts }
+import ./helpers { crowded_country, first_weeks, linked_shifts, plan_of }
 import ./model { changeover_shortages }
 import ./plan { Plan }
 
@@ -64,7 +64,7 @@ test "any ticks cause a shortage just if the model finds one" (
     }
   }
 
-  by_hand = Plan.of(tree.doses_per_box, sites)
+  by_hand = plan_of(tree.doses_per_box, sites)
   expect offer.replay.value == Replay.of(by_hand)
   expect offer.causes_shortage
     == (first_worse_week(tree, by_hand, in_force, in_force) is not none

@@ -2,9 +2,9 @@
 import extra/term_ui as ui
 import ./calendar
 import ./differences
-import ./helpers { chain, clinic, crowded_country, depot, first_weeks, three_clinics }
+import ./helpers { clinic, crowded_country, first_weeks, plan_of, store, three_clinics }
 import ./model { changeover_shortages }
-import ./plan { Plan, Site }
+import ./plan { Plan }
 import ./screen { Screen, down, escape, open, spaced, up }
 import ./view
 
@@ -73,7 +73,11 @@ test "with nothing ticked, Enter closes the dialog and changes nothing" {
 }
 
 test "a district can be shifted without its clinic, though that leaves it overfull" {
-  var shown = asked(chain([depot("Central", 1, 800, 9), depot("District", 2, 800, 9)], 2, 100))
+  var shown = asked(plan_of(100, [
+    store("Central", reserve: 800, space: 9),
+    store("District", "Central", first_week: 2, reserve: 800, space: 9),
+    clinic("Clinic", "District", demand: 100, first_week: 2, reserve: 100, space: 9),
+  ]))
   expect shown.ticks() == ["District", "Clinic"]
   shown.press("{down} ")
   expect shown.ticks() == ["District"] and shown.promises("12→8", "13→0")
@@ -84,10 +88,10 @@ test "a district can be shifted without its clinic, though that leaves it overfu
 
 test "the list scrolls with the chosen row, and the dialog fits with its keys" {
   clinics = List.filled_by(12, n => {
-    Site { ..clinic("C{(n + 1).zero_pad(2)}", "Store", 100, 2), reserve: 100, space: 9 }
+    clinic("C{(n + 1).zero_pad(2)}", "Store", demand: 100, first_week: 2, reserve: 100, space: 9)
   })
 
-  var shown = asked(Plan.of(100, clinics + [depot("Store", 1, 2400, 24)]))
+  var shown = asked(plan_of(100, clinics + [store("Store", reserve: 2400, space: 24)]))
   expect not shown.shows("[x] C12")
   shown.press("{down.repeat(11)} ")
   expect shown.shows("[ ] C12") and shown.promises("72→28", "13→13")
@@ -143,7 +147,7 @@ fn Screen.accept_some(edit self, rows: [u8]) {
   }
 
   now = @table_figures(store)
-  expect @state.plan() == Plan.of(before.doses_per_box, sites)
+  expect @state.plan() == plan_of(before.doses_per_box, sites)
   expect dialog.contains("Peak {was.0}→{now.0} boxes")
   expect dialog.contains("Overfull weeks {was.1}→{now.1}.")
   if not names.is_empty() {

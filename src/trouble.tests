@@ -1,11 +1,11 @@
 // Follows each short or overfull week of either year from the replay to the heading, the table,
 // `n` and the ledger. What should be shown is worked out here, without `Standing`.
-import ./helpers { Sketch, clinic, site_of, sketched, store }
+import ./helpers { Sketch, clinic, plan_of, sketched, store }
 import ./model { changeover_shortages }
 import ./plan { Plan, Site }
 import ./plans { Plans }
 import ./replay { Replay }
-import ./screen { Screen, down, end, escape, open, open_year, spaced }
+import ./screen { down, end, escape, open, open_year, spaced }
 import ./years { Year }
 
 fn replay_of(both: Plans, year: Year) -> Replay {
@@ -138,10 +138,10 @@ fn check_screens(tree: Plan, in_force: Plan) {
 // Each thing goes wrong once, by as little as it can: East lacks a box for Gahini, which then lacks
 // a dose in week 52, and Kabare has a box too many in that week.
 fn barely_troubled() -> Plan {
-  Plan.of(1, [
+  plan_of(1, [
     store("East", interval: 51),
-    Site { ..clinic("Gahini", "East", demand: 1), interval: 52 },
-    Site { ..clinic("Kabare", none, demand: 1), interval: 52, first_week: 52, space: 51 },
+    clinic("Gahini", "East", demand: 1, interval: 52),
+    clinic("Kabare", none, demand: 1, interval: 52, first_week: 52, space: 51),
   ])
 }
 
@@ -164,9 +164,9 @@ test "one week that is off by one dose or one box is shown" {
 }
 
 test "a week that is both short and overfull is shown as both" {
-  tree = Plan.of(10, [
+  tree = plan_of(10, [
     store("Central", interval: 1),
-    Site { ..store("East", "Central", space: 0), demand: 20 },
+    store("East", "Central", demand: 20, space: 0),
     clinic("Gahini", "East", first_week: 2),
   ])
   check_screens(tree, tree)
@@ -174,10 +174,10 @@ test "a week that is both short and overfull is shown as both" {
 }
 
 test "n doesn't promise that a plan is never short, since this one is in week 108" {
-  tree = Plan.of(100, [
-    site_of("Store", none, (0, 4, 2, 2000, 37)),
-    site_of("A", "Store", (100, 12, 4, 200, 99)),
-    site_of("B", "Store", (200, 13, 7, 400, 99)),
+  tree = plan_of(100, [
+    store("Store", first_week: 2, reserve: 2000, space: 37),
+    clinic("A", "Store", demand: 100, interval: 12, first_week: 4, reserve: 200, space: 99),
+    clinic("B", "Store", demand: 200, interval: 13, first_week: 7, reserve: 400, space: 99),
   ])
   expect changeover_shortages(tree, tree).first_where(row => row.turned_away > 0)?.week == 108
 
@@ -190,7 +190,7 @@ test "n doesn't promise that a plan is never short, since this one is in week 10
 test "n says which weeks are clear, in any plan" (box: u8, now: List<Sketch>, was: List<Sketch>) {
   on_screen = sketched(box, now)
   roomy = on_screen.sites().map(site => Site { ..site, reserve: site.reserve * 10, space: 9999 })
-  tree = Plan.of(on_screen.doses_per_box, roomy)
+  tree = plan_of(on_screen.doses_per_box, roomy)
   check_next_key(Plans.new(tree, each(tree, sketched(box, was))), each(Year.all))
 }
 
@@ -219,7 +219,7 @@ test "p counts the trouble that it would hide, from either year and with a list 
   })
 
   sketch = sketched(box, now)
-  both = Plans.new(Plan.of(sketch.doses_per_box, sketch.sites() + added), sketched(box, was))
+  both = Plans.new(plan_of(sketch.doses_per_box, sketch.sites() + added), sketched(box, was))
   if not both.differ() { return }
   first = tallies(replay_of(both, :first))
   overfull = first.count(tally => tally.overfull > 0)

@@ -1,7 +1,7 @@
 import io
 import system { FsError }
 import ./differences
-import ./helpers { plan_of, site_of, store, two_districts }
+import ./helpers { clinic, plan_of, store, two_districts }
 import ./plan { Plan }
 import ./screen { down, end, escape, left, open, right, troubled, up }
 
@@ -74,7 +74,8 @@ test "single keys change a site's rhythm" {
 }
 
 test "- moves the first week to 1 if it's outside the new interval, and + doesn't move it back" {
-  var shown = open(Plan.of(100, [site_of("A", none, (100, 4, 4, 100, 99))]))
+  var shown =
+    open(plan_of(100, [clinic("A", none, demand: 100, first_week: 4, reserve: 100, space: 99)]))
   shown.press("-")
   expect shown.shows("Every 3 weeks.") and shown.shows("A 100 3 1 100 4 -1 99")
   shown.press("+")
@@ -130,7 +131,7 @@ test "a narrow window keeps the names and the trouble, and doesn't chart part of
 
 test "a very deep tree leaves room for the table" {
   sites = List.filled_by(200, n => store("s{n}", if n == 0 { none } else { "s{n - 1}" }))
-  expect open(plan_of(sites)).shows("s3 0 4 1")
+  expect open(plan_of(10, sites)).shows("s3 0 4 1")
 }
 
 test "every reason for a failed save is whole, as the window is resized" (name: Text) {
