@@ -1,5 +1,6 @@
 // Makes each change both by its keys and in a plain list of sites.
-import ./helpers { Sketch, plan_of, sketched }
+import ./helpers { plan_of }
+import ./samples { Sketch, sketched }
 import ./screen { Screen, down, end, left, open, right, up }
 
 type Step = choose_next | lengthen | shorten | earlier | later | move(u8) | remove | undo

@@ -1,4 +1,5 @@
-import ./helpers { Sketch, clinic, plan_of, sketched, store }
+import ./helpers { clinic, plan_of, store }
+import ./samples { Sketch, sketched }
 
 data Row { week: Int, from: Text, to: Text, boxes: Int, doses: Int, short: Int }
 

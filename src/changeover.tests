@@ -1,20 +1,11 @@
 // Suggestions have to be safe while the plan on screen takes over from the plan in force.
-import ./helpers { clinic, crowded_country, first_weeks, plan_of, store }
+import ./helpers { clinic, first_weeks, plan_of, store }
 import ./model { changeover_shortages }
 import ./plan { Plan, Weeks }
 import ./plan_file
 import ./plans { Plans }
+import ./samples { crowded_country, example_file, three_levels }
 import ./screen { Screen, clear, down, end, escape, left, open, open_both, right, up }
-
-const example: [u8] = embed "../examples/rwanda.json"
-
-pub fn three_levels() -> Plan {
-  plan_of(100, [
-    store("Central", first_week: 3, reserve: 200, space: 5),
-    store("District", "Central", first_week: 2, reserve: 200, space: 5),
-    clinic("Clinic", "District", demand: 100, reserve: 100, space: 9),
-  ])
-}
 
 fn Screen.weeks(self) -> List<Weeks> { first_weeks(@state.plan()) }
 
@@ -100,7 +91,7 @@ test "while no site is in force, s only says to press p first" {
 }
 
 test "the example's suggestion is safe in its changeover" {
-  var shown = open(plan_file.decode(example).on_screen)
+  var shown = open(plan_file.decode(example_file).on_screen)
   shown.press("s")
   shown.finish_search()
   expect shown.shows("Busogo every 4 weeks from week 1, not 3")

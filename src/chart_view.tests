@@ -1,6 +1,7 @@
-import ./helpers { Sketch, clinic, plan_of, sketched, store }
+import ./helpers { clinic, plan_of, store }
 import ./plans { Plans }
-import ./screen { Screen, down, open, open_year, troubled }
+import ./samples { Sketch, sketched, troubled }
+import ./screen { Screen, down, open, open_year }
 import ./years { Year }
 
 // Returns the weeks that have this letter, in the row of marks with this title.

@@ -1,4 +1,5 @@
-import ./helpers { Sketch, clinic, plan_of, sketched, store, store_and_clinic, two_districts }
+import ./helpers { clinic, plan_of, store }
+import ./samples { Sketch, sketched, store_and_clinic, two_districts }
 import ./screen { clear, down, end, escape, open, open_both, right }
 
 test "each changed detail is listed with its old and new value" {

@@ -2,15 +2,11 @@
 import tasks
 import extra/tui
 import server/scenarios { HostProcess, becomes_true, read_file, start_command, write_file }
-import ./changeover { three_levels }
 import ./differences
-import ./helpers {
-  clinic, first_weeks, plan_of, store, store_and_clinic, three_clinics, two_districts,
-}
+import ./helpers { clinic, first_weeks, plan_of, store }
 import ./main as program
 import ./replay { Replay }
-
-const example: [u8] = embed "../examples/rwanda.json"
+import ./samples { example_file, store_and_clinic, three_clinics, three_levels, two_districts }
 
 fn file_of(tree: Plan) -> Text { plan_file.encode(Plans.in_force_as_it_stands(tree)) }
 
@@ -380,7 +376,7 @@ test "a calendar that can't be saved is reported, and never replaces the plan" w
 test "a long path doesn't hide why the calendar wasn't saved" with scenarios {
   path = "Documents/immunization/planning/2027/northern-province/calendar.csv"
   with_plan(() => {
-    write_file("plan.json", example)
+    write_file("plan.json", example_file)
     running = start("plan.json --calendar {path}")
     press(running, "c", "Not saved")
     expect shows(running, "no such file or folder")

@@ -1,10 +1,8 @@
 // Changes by hand, and what the planner then sees of their first year.
 import ./calendar
-import ./helpers { store_and_clinic }
 import ./plan_file
+import ./samples { example_file, store_and_clinic }
 import ./screen { Screen, clear, down, escape, open, open_both, right }
-
-const example: [u8] = embed "../examples/rwanda.json"
 
 fn Screen.calendar(self) -> Text { calendar.to_csv(@state.outlook().replay) }
 
@@ -65,7 +63,7 @@ test "a new box size and a rename leave the two years alike" {
 }
 
 test "a district can't fill the first order of a clinic that has moved to it" {
-  var shown = open_both(plan_file.decode(example))
+  var shown = open_both(plan_file.decode(example_file))
   shown.press("{down.repeat(12)}m{down}\r")
   expect shown.shows("1 overfull 1 short") and shown.shows("First year: 1 overfull, 2 short")
   expect shown.calendar().lines().has("2,Rusizi District,Karangazi,9,900,0")
@@ -74,7 +72,7 @@ test "a district can't fill the first order of a clinic that has moved to it" {
 }
 
 test "23 of the example's 67 shifts by hand leave a site short only in the first year" {
-  opened = plan_file.decode(example)
+  opened = plan_file.decode(example_file)
   var shifts = 0, hidden = 0
   for at, node in opened.on_screen.nodes {
     var shown = open_both(opened)

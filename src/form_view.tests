@@ -1,5 +1,6 @@
-import ./helpers { clinic, plan_of, two_districts }
+import ./helpers { clinic, plan_of }
 import ./plan { Plan, Site }
+import ./samples { two_districts }
 import ./screen { clear, down, escape, open }
 
 test "a tree can be built from nothing" {

@@ -1,7 +1,8 @@
-import ./helpers { clinic, plan_of, store_and_clinic }
+import ./helpers { clinic, plan_of }
 import ./plan { Site }
 import ./plans { Plans }
-import ./screen { down, open, open_both, right, troubled }
+import ./samples { store_and_clinic, troubled }
+import ./screen { down, open, open_both, right }
 
 test "f switches the year, which isn't a change" {
   var shown = open(troubled())

@@ -1,5 +1,6 @@
 import ./helpers { clinic, plan_of }
-import ./screen { end, escape, open, spaced, troubled }
+import ./samples { troubled }
+import ./screen { end, escape, open, spaced }
 
 test "the ledger has each week's figures, and says what went wrong" {
   var shown = open(troubled())

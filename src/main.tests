@@ -2,12 +2,11 @@
 import sockets { FakeSignals }
 import system { FakeDisk, FakeEnv, FakeLog, FakeStdin, FakeStdout }
 import unix { FakeTerminal }
-
-const example: [u8] = embed "../examples/rwanda.json"
+import ./samples { example_file }
 
 fn disk_with_example() -> FakeDisk {
   var disk = FakeDisk.new()
-  disk.files["plan.json"] = copy example
+  disk.files["plan.json"] = copy example_file
   disk
 }
 

@@ -1,10 +1,11 @@
 // A slow model, written from NOTES.md, that moves one dose at a time. It shares no code with the
 // replay.
-import ./helpers { Sketch, clinic, plan_of, sketched, store }
+import ./helpers { clinic, plan_of, store }
 import ./journey { Journey, longest_journeys }
 import ./plan { Plan, Site }
 import ./plans { Plans }
 import ./replay { Entry, Replay }
+import ./samples { Sketch, sketched }
 import ./years { Years }
 
 // A plan has run for three years before week 1, from a first stock that is a week older.

@@ -1,5 +1,6 @@
-import ./helpers { clinic, plan_of, two_districts }
+import ./helpers { clinic, plan_of }
 import ./plan { Plan }
+import ./samples { two_districts }
 
 fn settled(tree: Plan) -> Outlook { Outlook.of(Replay.of(tree), Replay.of(tree)) }
 

@@ -1,6 +1,7 @@
 // The +/- column and the "Peaks:" message follow a site, whatever it's called.
-import ./helpers { clinic, crowded_country, plan_of, store, three_clinics }
+import ./helpers { clinic, plan_of, store }
 import ./plan { Site }
+import ./samples { crowded_country, three_clinics }
 import ./screen { Screen, clear, down, end, escape, open, right, up }
 
 fn Screen.notice(self) -> Str {

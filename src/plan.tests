@@ -1,4 +1,5 @@
-import ./helpers { Sketch, clinic, sketched, store, two_districts }
+import ./helpers { clinic, store }
+import ./samples { Sketch, sketched, two_districts }
 
 test "sites are put in tree order, whatever order they came in" {
   nodes = two_districts().nodes

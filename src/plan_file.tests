@@ -1,4 +1,5 @@
-import ./helpers { Sketch, plan_of, sketched }
+import ./helpers { plan_of }
+import ./samples { Sketch, sketched }
 
 const one_clinic = """
   \{"doses_per_box": 10, "sites": [

@@ -1,4 +1,4 @@
-import ./helpers { store_and_clinic, two_districts }
+import ./samples { store_and_clinic, two_districts }
 import ./screen { clear, down, escape, open, right, up }
 
 test "a new box size or a rename applies to both plans, and so does undoing it" {

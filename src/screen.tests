@@ -1,7 +1,6 @@
 // Runs the view with no terminal, for the tests of each part of it.
 import extra/term_ui as ui
 import ./app { App }
-import ./helpers { clinic, plan_of, store }
 import ./plan { Plan }
 import ./plans { Plans }
 import ./view
@@ -52,14 +51,3 @@ pub fn Screen.shows(self, words: Str) -> Bool {
 
 // Returns a line's words with one space between them.
 pub fn spaced(line: Str) -> Text { line.words().list().join(" ") }
-
-// East is overfull while it waits for Kabare's week, and West can't fill Murunda's order.
-pub fn troubled() -> Plan {
-  plan_of(10, [
-    store("East", space: 5),
-    clinic("Gahini", "East"),
-    clinic("Kabare", "East", demand: 20, first_week: 3),
-    store("West", interval: 2),
-    clinic("Murunda", "West", reserve: 5),
-  ])
-}

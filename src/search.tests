@@ -1,5 +1,6 @@
-import ./helpers { Sketch, clinic, own_stock, plan_of, sketched, store }
+import ./helpers { clinic, own_stock, plan_of, store }
 import ./plan { Plan, Site }
+import ./samples { Sketch, sketched }
 import ./standing { Standing }
 
 fn finished(tree: Plan, store: Size) -> Search {

@@ -1,10 +1,8 @@
-import ./helpers {
-  Sketch, clinic, first_weeks, linked_shifts, plan_of, sketched, store, three_clinics,
-  two_districts,
-}
+import ./helpers { clinic, first_weeks, plan_of, store }
 import ./plan { Site }
 import ./replay { Replay }
-import ./screen { Screen, down, escape, open, right, spaced, troubled }
+import ./samples { Sketch, linked_shifts, sketched, three_clinics, troubled, two_districts }
+import ./screen { Screen, down, escape, open, right, spaced }
 
 // Reads the dialog as a planner would, scrolling to its end, and returns each site's new week.
 fn Screen.read_shifts(edit self) -> Map<Text, Int> {

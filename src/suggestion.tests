@@ -1,6 +1,7 @@
-import ./helpers { crowded_country, first_weeks, linked_shifts, plan_of }
+import ./helpers { first_weeks, plan_of }
 import ./model { changeover_shortages }
 import ./plan { Plan }
+import ./samples { crowded_country, linked_shifts }
 
 fn suggested(tree: Plan, in_force: Plan, store: Size) -> Suggestion? {
   var search = Search.new(Replay.of(tree), store, Replay.of(in_force).stock_left_for(tree))

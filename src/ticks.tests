@@ -2,9 +2,10 @@
 import extra/term_ui as ui
 import ./calendar
 import ./differences
-import ./helpers { clinic, crowded_country, first_weeks, plan_of, store, three_clinics }
+import ./helpers { clinic, first_weeks, plan_of, store }
 import ./model { changeover_shortages }
 import ./plan { Plan }
+import ./samples { crowded_country, three_clinics }
 import ./screen { Screen, down, escape, open, spaced, up }
 import ./view
 

@@ -1,10 +1,11 @@
 // Follows each short or overfull week of either year from the replay to the heading, the table,
 // `n` and the ledger. What should be shown is worked out here, without `Standing`.
-import ./helpers { Sketch, clinic, plan_of, sketched, store }
+import ./helpers { clinic, plan_of, store }
 import ./model { changeover_shortages }
 import ./plan { Plan, Site }
 import ./plans { Plans }
 import ./replay { Replay }
+import ./samples { Sketch, sketched }
 import ./screen { down, end, escape, open, open_year, spaced }
 import ./years { Year }
 

@@ -1,9 +1,10 @@
 import io
 import system { FsError }
 import ./differences
-import ./helpers { clinic, plan_of, store, two_districts }
+import ./helpers { clinic, plan_of, store }
 import ./plan { Plan }
-import ./screen { down, end, escape, left, open, right, troubled, up }
+import ./samples { troubled, two_districts }
+import ./screen { down, end, escape, left, open, right, up }
 
 test "the tree is drawn with its branches, and a total for each level" {
   shown = open(two_districts())

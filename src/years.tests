@@ -1,6 +1,7 @@
-import ./helpers { Sketch, clinic, plan_of, sketched, store }
+import ./helpers { clinic, plan_of, store }
 import ./journey { Journey }
 import ./plan { Site }
+import ./samples { Sketch, sketched }
 
 test "a plan in force has a first year just like its settled one" (
   box: u8,
