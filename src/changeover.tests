@@ -1,6 +1,6 @@
 // Suggestions have to be safe while the plan on screen takes over from the plan in force.
 import ./helpers { clinic, first_weeks, plan_of, store }
-import ./model { changeover_shortages }
+import ./model { changeover_shortages, first_worse_week }
 import ./plan { Plan, Weeks }
 import ./plan_file
 import ./plans { Plans }
@@ -11,11 +11,10 @@ fn Screen.weeks(self) -> List<Weeks> { first_weeks(@state.plan()) }
 
 fn Screen.choose(edit self, at: Size) { @press(up.repeat(@state.selected) + down.repeat(at)) }
 
-// Asks for a suggestion, and accepts it if there is one.
+// Chooses a store, asks for a suggestion, and accepts it if there is one.
 fn Screen.relieve(edit self, at: Size) {
   @choose(at)
-  @press("s")
-  @finish_search()
+  @ask()
   if @text.contains("make these shifts") { @press("\r") }
 }
 
@@ -92,8 +91,7 @@ test "while no site is in force, s only says to press p first" {
 
 test "the example's suggestion is safe in its changeover" {
   var shown = open(plan_file.decode(example_file).on_screen)
-  shown.press("s")
-  shown.finish_search()
+  shown.ask()
   expect shown.shows("Busogo every 4 weeks from week 1, not 3")
   shown.press("\r")
   expect shown.shows("Made 1 shift. Peaks: Musanze District 31→23")
@@ -107,10 +105,7 @@ fn Screen.relieve_safely(edit self, at: Size, in_force: Plan) {
   if @state.plan() == before { return }
 
   earlier = changeover_shortages(before, in_force)
-  for row, now in changeover_shortages(@state.plan(), in_force) {
-    expect now.turned_away <= earlier[row].turned_away
-    expect now.boxes_refused <= earlier[row].boxes_refused
-  }
+  expect first_worse_week(earlier, changeover_shortages(@state.plan(), in_force)) is none
 }
 
 test "no run of suggestions causes or deepens a shortage in its changeover" (seed: u32) {

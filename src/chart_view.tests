@@ -55,8 +55,7 @@ test "at any width, the chart marks the whole year or says that it has no room" 
   weeks = List.filled_by(52, n => n + 1)
   rows = each(12, 24, 50)
   for columns in 50..=180 {
-    shown.session.resize((columns, rows))
-    shown.press("")
+    shown.resize(columns, rows)
     week_columns = (columns - 13) / 52
     expect shown.shows("No room for the chart.") == (week_columns == 0)
     if week_columns == 0 { continue }
@@ -75,8 +74,7 @@ test "a bar is as tall as its week's stock, and the dotted line is at the space"
 
 test "the line's label isn't cut to a smaller number" {
   var shown = open(plan_of(10, [clinic("Gahini", none, space: 420)]))
-  shown.session.resize((126, 24))
-  shown.press("")
+  shown.resize(126, 24)
   expect not shown.shows("space 42")
 }
 
@@ -84,8 +82,7 @@ test "at any width, a figure beside the bars is whole or left out" {
   space = each(7, 420, 12_345_678, 987_654_321)
   var shown = open(plan_of(10, [clinic("Gahini", none, space: space)]))
   for columns in 65..=190 {
-    shown.session.resize((columns, 24))
-    shown.press("")
+    shown.resize(columns, 24)
 
     // The top of the scale and the dotted line are both at the space, so they share a row.
     row = shown.text.lines().first_where(line => line.contains("┄")) else panic("there's no line")

@@ -43,8 +43,8 @@ test "n doesn't say that all is well if the other year has trouble" {
 
 test "s switches to the settled year and judges crowding there, unless no site is in force" {
   var shown = open(troubled())
-  shown.press("fs")
-  shown.finish_search()
+  shown.press("f")
+  shown.ask()
   expect shown.shows("Relieve East") and shown.shows("Showing the settled year")
 
   // Store is overfull only while it holds the reserve that it used to have.

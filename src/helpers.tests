@@ -1,6 +1,7 @@
 // Ways for the tests to make a plan, and to read one.
 import ./plan { Amount, BoxSize, Name, Plan, Site, Weeks }
 import ./replay { Replay }
+import ./search { Search }
 
 pub fn store(
   name: Name,
@@ -35,3 +36,11 @@ pub fn first_weeks(tree: Plan) -> List<Weeks> { tree.nodes.map(node => node.site
 
 // What a plan that is in force leaves to any shift of itself.
 pub fn own_stock(tree: Plan) -> List<Size> { Replay.of(tree).stock_left_for(tree) }
+
+// Runs a search for the store at `at` to its end. Unless another is given, the plan is in force.
+pub fn finished_search(tree: Plan, at: Size, in_force: Plan? = none) -> Search {
+  stock = Replay.of(in_force else tree).stock_left_for(tree)
+  var search = Search.new(Replay.of(tree), at, stock)
+  while not search.is_done() { search.step() }
+  search
+}

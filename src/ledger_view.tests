@@ -16,8 +16,7 @@ test "the ledger has each week's figures, and says what went wrong" {
 
 test "a window that is too narrow for the chart still says which weeks go wrong" {
   var shown = open(plan_of(100, [clinic("Gahini", none, demand: 10_000, space: 399)]))
-  shown.session.resize((50, 24))
-  shown.press("")
+  shown.resize(50, 24)
   expect shown.shows("Enter lists the weeks.")
   shown.press("\r")
   expect shown.shows("400 1 box over")
@@ -27,7 +26,7 @@ test "a bad week is named in a window of any width, however large the figures" {
   demand = each(1, 999, 99_999, 9_999_999, 999_999_999)
   var shown = open(plan_of(1, [clinic("Gahini", none, demand: demand, space: 0)]))
   for columns in 40..=120 {
-    shown.session.resize((columns, 24))
+    shown.resize(columns, 24)
     shown.press("\r")
 
     // The trouble may wrap, and its next line has nothing else on it.

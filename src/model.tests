@@ -119,6 +119,22 @@ pub fn changeover_shortages(tree: Plan, in_force: Plan) -> List<Shortage> {
   shortages
 }
 
+// A plan that takes over from itself is already settled.
+pub fn settled_shortages(tree: Plan) -> List<Shortage> { changeover_shortages(tree, tree) }
+
+// Returns the first week in which some site lacks more than it did. Both lists are of the same
+// sites.
+pub fn first_worse_week(before: [Shortage], after: [Shortage]) -> Int? {
+  for row, now in after {
+    was = before[row]
+    if now.turned_away > was.turned_away or now.boxes_refused > was.boxes_refused {
+      return now.week
+    }
+  }
+
+  none
+}
+
 // Also clears the week's counts.
 fn Fridge.compare_week(edit self, entry: Entry) {
   expect entry.closing == @doses.size

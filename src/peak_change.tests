@@ -106,7 +106,7 @@ test "+/- is a site's peak less its peak before the last change, whatever it was
   tree = crowded_country(seed)
   sites = List.filled_by(tree.nodes.size, at => Site { ..tree.nodes[at].site, space: 1000 + at })
   var shown = open(plan_of(tree.doses_per_box, sites))
-  shown.session.resize((120, 40))
+  shown.resize(120, 40)
   var before = shown.state.years
   for number, (choice, step) in steps {
     if not shown.state.has_sites() { break }

@@ -37,6 +37,18 @@ pub fn Screen.press(edit self, keys: Str) {
     .text()
 }
 
+pub fn Screen.resize(edit self, columns: Size, rows: Size) {
+  @session.resize((columns, rows))
+  @press("")
+}
+
+// Asks for a suggestion, and waits for the search to end.
+pub fn Screen.ask(edit self) {
+  @press("s")
+  @finish_search()
+}
+
+// For a test that does something between `s` and the search's end.
 pub fn Screen.finish_search(edit self) {
   while @text.contains("Trying delivery weeks") {
     @session.advance(1ms)

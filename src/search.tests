@@ -1,16 +1,10 @@
-import ./helpers { clinic, own_stock, plan_of, store }
+import ./helpers { clinic, finished_search, own_stock, plan_of, store }
 import ./plan { Plan, Site }
 import ./samples { Sketch, sketched }
 import ./standing { Standing }
 
-fn finished(tree: Plan, store: Size) -> Search {
-  var search = Search.new(Replay.of(tree), store, own_stock(tree))
-  while not search.is_done() { search.step() }
-  search
-}
-
 test "the largest clinic is brought into its store's week, and no more is shifted than is needed" {
-  search = finished(
+  search = finished_search(
     plan_of(10, [
       store("East", space: 5),
       clinic("Gahini", "East", first_week: 2),
@@ -22,7 +16,7 @@ test "the largest clinic is brought into its store's week, and no more is shifte
 }
 
 test "a district takes its clinics along, if it has no room to wait for them" {
-  search = finished(
+  search = finished_search(
     plan_of(10, [
       store("Central", space: 0),
       store("East", "Central", first_week: 2, space: 0),
@@ -41,7 +35,7 @@ test "a shift that would make room is refused if it causes a shortage" {
     clinic("Kabare", "East", first_week: 4),
   ])
   expect not is_safe(Replay.of(tree), Replay.of(tree.with_shift(2, 3, 1)), own_stock(tree))
-  expect finished(tree, 0).shifts() == [Shift { at: 2, from: 4, to: 3 }]
+  expect finished_search(tree, 0).shifts() == [Shift { at: 2, from: 4, to: 3 }]
 }
 
 // Returns the weeks of the next six years in which a site is short.
@@ -61,7 +55,7 @@ test "a shift is refused if its shortage only comes after the year on the screen
     clinic("Kabare", "East", interval: kabare),
   ])
   expect short_weeks_ahead(tree, at) == []
-  expect short_weeks_ahead(finished(tree, 0).best.plan, at) == []
+  expect short_weeks_ahead(finished_search(tree, 0).best.plan, at) == []
 }
 
 test "a district isn't shifted if rounding to boxes would make it more overfull" {
@@ -91,17 +85,17 @@ test "a clinic isn't shifted if that adds to its excess over the year, though no
     clinic("Gahini", "East", interval: 12, first_week: 5, space: space),
   ])
   expect is_safe(Replay.of(tree), Replay.of(tree.with_shift(1, 2, -4)), own_stock(tree)) == can_help
-  expect finished(tree, 0).shifts().any(shift => shift.at == 1 and shift.to == 1) == can_help
+  expect finished_search(tree, 0).shifts().any(shift => shift.at == 1 and shift.to == 1) == can_help
 }
 
 test "a store that is too small for its reserve can't be helped" {
   tree = plan_of(10, [store("East", reserve: 50, space: 1), clinic("Gahini", "East")])
-  expect not finished(tree, 0).lowers_peak()
+  expect not finished_search(tree, 0).lowers_peak()
 }
 
 test "pushing an overfull week into next year isn't relief" {
   tree = plan_of(10, [store("East", demand: 10, interval: 12, space: 11)])
-  expect not finished(tree, 0).lowers_peak()
+  expect not finished_search(tree, 0).lowers_peak()
 }
 
 test "a search changes only delivery weeks, and harms no site" (box: u8, sketches: List<Sketch>) {
@@ -109,7 +103,7 @@ test "a search changes only delivery weeks, and harms no site" (box: u8, sketche
   before = Replay.of(tree)
   for crowded, node in tree.nodes {
     if node.site.kind is :clinic { continue }
-    search = finished(tree, crowded)
+    search = finished_search(tree, crowded)
     expect search.shifts().all(shift => crowded <= shift.at < tree.branch_end(crowded))
 
     // The shifts are made by hand, as they're listed, and the year is played again.
@@ -130,7 +124,7 @@ test "a search changes only delivery weeks, and harms no site" (box: u8, sketche
 }
 
 test "a store is shifted to its clinic's week, if the clinic can't come to the store's" {
-  search = finished(
+  search = finished_search(
     plan_of(10, [
       store("East", interval: 12, space: 0),
       clinic("Gahini", "East", interval: 12, first_week: 5, space: 11),
@@ -143,7 +137,7 @@ test "a store is shifted to its clinic's week, if the clinic can't come to the s
 test "a search goes on until no single shift would help" (box: u8, sketches: List<Sketch>) {
   tree = sketched(box, sketches)
   if tree.nodes.is_empty() { return }
-  search = finished(tree, 0)
+  search = finished_search(tree, 0)
   for at, node in tree.nodes {
     if at != 0 and node.supplier != 0 { continue }
     for weeks in 1..node.site.interval {
@@ -162,7 +156,7 @@ test "a shift is refused if its shortage comes later, as leftovers in opened box
     clinic("Kabare", "East", demand: 276, reserve: 276),
   ])
   expect later_short_weeks(tree) == []
-  expect later_short_weeks(finished(tree, 0).best.plan) == []
+  expect later_short_weeks(finished_search(tree, 0).best.plan) == []
 }
 
 // Returns the weeks after the first year, up to the end of the tenth, in which any site is short.

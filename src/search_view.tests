@@ -45,8 +45,8 @@ fn Screen.accept_as_listed(edit self) -> Size {
 
 test "s finds an overfull store, and Enter makes the shifts that it lists" {
   var shown = open(troubled())
-  shown.press("{down}{down}{down}s")
-  shown.finish_search()
+  shown.press("{down}{down}{down}")
+  shown.ask()
   expect shown.shows("Peak 8→0 boxes, with space for 5.")
   expect shown.shows("Kabare every 4 weeks from week 1, not 3")
   expect shown.state.plan() == troubled()
@@ -63,8 +63,7 @@ test "a suggestion says that its changeover is safe" {
     store("East", first_week: 4, reserve: 600, space: 10),
     clinic("Gahini", "East", demand: 200, first_week: 2, reserve: 200),
   ]))
-  shown.press("s")
-  shown.finish_search()
+  shown.ask()
   expect shown.shows("Peak 14→6 boxes,") and not shown.shows("Gahini every 4 weeks from week 4,")
   expect shown.shows("Made together in week 1, these shifts cause no shortage for ten")
   expect shown.shows("years, changeover included.") and not shown.text.contains("isn't checked")
@@ -81,8 +80,7 @@ test "a search can be stopped, and its suggestion declined" {
 test "it says so if no shift helps, and then Enter does nothing" {
   tree = plan_of(10, [store("East", reserve: 50, space: 1), clinic("Gahini", "East")])
   var shown = open(tree)
-  shown.press("s")
-  shown.finish_search()
+  shown.ask()
   shown.press("\r")
   expect shown.text.contains("No shift was found") and shown.state.plan() == tree
 }
@@ -112,8 +110,7 @@ test "a search that is stopped at once has found no shift, and the next one star
   shown.press("s ")
   expect shown.shows("No shift was found")
   shown.press(escape)
-  shown.press("s")
-  shown.finish_search()
+  shown.ask()
   expect shown.shows("Peak 36→12 boxes, with space for 13.") and shown.read_shifts().size == 3
 }
 
@@ -134,8 +131,7 @@ test "the Space that ends a search unticks nothing, and the next one does" {
 
 test "Enter doesn't make ticked shifts that would cause a shortage" {
   var shown = open(linked_shifts())
-  shown.press("s")
-  shown.finish_search()
+  shown.ask()
   shown.press("{down} \r")
   expect shown.shows("[x] District") and shown.shows("[ ] Clinic")
   expect shown.shows("The ticked shifts would cause a shortage") and shown.shows("Enter won't make")
@@ -152,8 +148,7 @@ test "every shift is listed, even if the list has to scroll" {
   count = each(2, 10, 11, 25)
   clinics = List.filled_by(count, n => clinic("c{n}", "East", first_week: 2 + n % 3))
   var shown = open(plan_of(10, clinics + [store("East", space: 0)]))
-  shown.press("s")
-  shown.finish_search()
+  shown.ask()
   expect shown.accept_as_listed() == count
 }
 
@@ -177,9 +172,8 @@ test "the list cuts long names, however wide the window" {
       space: 20,
     ),
   ]))
-  shown.session.resize((each(80, 160), 24))
-  shown.press("s")
-  shown.finish_search()
+  shown.resize(each(80, 160), 24)
+  shown.ask()
   row = "[x] Centre de Santé de Nyarugenge… every 4 weeks from week 1, not 3"
   expect shown.text.lines().count(line => spaced(line).contains(row)) == 2
 }
@@ -187,8 +181,7 @@ test "the list cuts long names, however wide the window" {
 test "Enter makes just what the dialog lists, in any plan" (box: u8, sketches: List<Sketch>) {
   tree = sketched(box, sketches)
   var shown = open(tree)
-  shown.press("s")
-  shown.finish_search()
+  shown.ask()
   if shown.text.contains("make these shifts") {
     expect shown.accept_as_listed() > 0
   } else {
@@ -209,9 +202,9 @@ test "the plan can't be changed under a search, and Enter waits for its list" {
 
 test "neither the plan nor the year shown can be changed under a list of shifts" {
   var shown = open(troubled())
-  shown.press("{down}{down}{right}s")
+  shown.press("{down}{down}{right}")
   before = copy shown.state.plan()
-  shown.finish_search()
+  shown.ask()
   shown.press(each("+", "-", right, "u", "x", "m", "f"))
   expect shown.state.mode is :ticking(_, _) and shown.state.plan() == before
   expect shown.state.year is :settled

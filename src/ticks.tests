@@ -3,22 +3,10 @@ import extra/term_ui as ui
 import ./calendar
 import ./differences
 import ./helpers { clinic, first_weeks, plan_of, store }
-import ./model { changeover_shortages }
-import ./plan { Plan }
+import ./model { changeover_shortages, first_worse_week }
 import ./samples { crowded_country, three_clinics }
 import ./screen { Screen, down, escape, open, spaced, up }
 import ./view
-
-fn Screen.ask(edit self) {
-  @press("s")
-  @finish_search()
-}
-
-fn asked(tree: Plan) -> Screen {
-  var shown = open(tree)
-  shown.ask()
-  shown
-}
 
 fn Screen.promises(self, peak: Str, overfull_weeks: Str) -> Bool {
   @shows("Peak {peak} boxes,") and @shows("Overfull weeks {overfull_weeks}.")
@@ -29,14 +17,16 @@ fn Screen.ticks(self) -> List<Text> {
 }
 
 test "every shift starts ticked, and Enter at once makes them all" {
-  var shown = asked(three_clinics())
+  var shown = open(three_clinics())
+  shown.ask()
   expect shown.ticks() == ["Gahini", "Kabare", "Rukara"] and shown.promises("36→12", "26→0")
   shown.press("\r")
   expect shown.shows("Made 3 shifts.") and first_weeks(shown.state.plan()) == [1, 1, 1, 1]
 }
 
 test "an unticked clinic keeps its week, and one u undoes the others' shifts" {
-  var shown = asked(three_clinics())
+  var shown = open(three_clinics())
+  shown.ask()
   shown.press("{down} ")
   expect shown.shows("[ ] Kabare") and shown.promises("36→20", "26→13")
   shown.press("\r")
@@ -51,7 +41,8 @@ test "an unticked clinic keeps its week, and one u undoes the others' shifts" {
 }
 
 test "the figures follow the ticks, and Escape forgets them" {
-  var shown = asked(three_clinics())
+  var shown = open(three_clinics())
+  shown.ask()
   shown.press(" {down}{down} ")
   expect shown.ticks() == ["Kabare"] and shown.promises("36→28", "26→26")
   shown.press("{up}{up} ")
@@ -63,7 +54,8 @@ test "the figures follow the ticks, and Escape forgets them" {
 }
 
 test "with nothing ticked, Enter closes the dialog and changes nothing" {
-  var shown = asked(three_clinics())
+  var shown = open(three_clinics())
+  shown.ask()
   shown.press(" {down} {down} ")
   expect shown.ticks() == [] and shown.promises("36→36", "26→26")
   shown.press("\r")
@@ -74,11 +66,12 @@ test "with nothing ticked, Enter closes the dialog and changes nothing" {
 }
 
 test "a district can be shifted without its clinic, though that leaves it overfull" {
-  var shown = asked(plan_of(100, [
+  var shown = open(plan_of(100, [
     store("Central", reserve: 800, space: 9),
     store("District", "Central", first_week: 2, reserve: 800, space: 9),
     clinic("Clinic", "District", demand: 100, first_week: 2, reserve: 100, space: 9),
   ]))
+  shown.ask()
   expect shown.ticks() == ["District", "Clinic"]
   shown.press("{down} ")
   expect shown.ticks() == ["District"] and shown.promises("12→8", "13→0")
@@ -92,7 +85,8 @@ test "the list scrolls with the chosen row, and the dialog fits with its keys" {
     clinic("C{(n + 1).zero_pad(2)}", "Store", demand: 100, first_week: 2, reserve: 100, space: 9)
   })
 
-  var shown = asked(plan_of(100, clinics + [store("Store", reserve: 2400, space: 24)]))
+  var shown = open(plan_of(100, clinics + [store("Store", reserve: 2400, space: 24)]))
+  shown.ask()
   expect not shown.shows("[x] C12")
   shown.press("{down.repeat(11)} ")
   expect shown.shows("[ ] C12") and shown.promises("72→28", "13→13")
@@ -169,11 +163,7 @@ test "any ticks do just what the dialog promises, and no run of them causes a sh
     expect shown.state.plans().in_force.value == tree
 
     later = changeover_shortages(shown.state.plan(), tree)
-    for row, now in later {
-      expect now.turned_away <= earlier[row].turned_away
-      expect now.boxes_refused <= earlier[row].boxes_refused
-    }
-
+    expect first_worse_week(earlier, later) is none
     earlier = later
   }
 }

@@ -1,7 +1,7 @@
 // Follows each short or overfull week of either year from the replay to the heading, the table,
 // `n` and the ledger. What should be shown is worked out here, without `Standing`.
 import ./helpers { clinic, plan_of, store }
-import ./model { changeover_shortages }
+import ./model { settled_shortages }
 import ./plan { Plan, Site }
 import ./plans { Plans }
 import ./replay { Replay }
@@ -114,7 +114,7 @@ fn ledger_row(replay: Replay, week: Int, at: Size) -> Text {
 fn check_ledgers(both: Plans, year: Year) {
   played = replay_of(both, year)
   var shown = open_year(both, year)
-  shown.session.resize((120, 60))  // The whole year fits, and no row wraps.
+  shown.resize(120, 60)  // The whole year fits, and no row wraps.
   for at in 0..played.plan.nodes.size {
     shown.press("\r")
     rows = shown.text.lines()
@@ -180,7 +180,7 @@ test "n doesn't promise that a plan is never short, since this one is in week 10
     clinic("A", "Store", demand: 100, interval: 12, first_week: 4, reserve: 200, space: 99),
     clinic("B", "Store", demand: 200, interval: 13, first_week: 7, reserve: 400, space: 99),
   ])
-  expect changeover_shortages(tree, tree).first_where(row => row.turned_away > 0)?.week == 108
+  expect settled_shortages(tree).first_where(row => row.turned_away > 0)?.week == 108
 
   var shown = open(tree)
   shown.press("n")

@@ -109,8 +109,7 @@ test "any keys, on a screen of any size, can all be undone" (
   rows: u8,
 ) {
   var shown = open(troubled())
-  shown.session.resize((columns, rows % 50))
-  shown.press("")
+  shown.resize(columns, rows % 50)
   for choice in choices.first_items(40) {
     events = shown.session.active_events()
     if events.is_empty() { break }
@@ -125,8 +124,7 @@ test "any keys, on a screen of any size, can all be undone" (
 
 test "a narrow window keeps the names and the trouble, and doesn't chart part of a year" {
   var shown = open(troubled())
-  shown.session.resize((60, 24))
-  shown.press("")
+  shown.resize(60, 24)
   expect shown.shows("Murunda 4 1 2 100 - 26w 3") and shown.shows("No room for the chart.")
 }
 
@@ -140,8 +138,7 @@ test "every reason for a failed save is whole, as the window is resized" (name: 
   for reason in FsError.all {
     shown.state.report_not_saved(io.Error { path: "{name}/".repeat(120), reason })
     for columns in [120, 10, 80] {
-      shown.session.resize((columns, 24))
-      shown.press("")
+      shown.resize(columns, 24)
       if columns >= 80 {
         expect shown.text.contains("Not saved: \"…") and shown.text.contains("/\": {reason}")
       }
