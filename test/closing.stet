@@ -2,33 +2,23 @@
 // can't do this, since work takes none of their simulated time.
 import io
 import tasks
-import ./driver { Running, plan_of, site }
-
-const right = "\x1b[C"
+import ./country
+import ./driver { Running, down, home, right }
 
 type Stop = close_terminal | terminate
 
 // Central is overfull, and a search tries 51 other weeks for each district.
 fn yearly_country() -> Text {
-  var sites: List<Text> = [site("Central", none, (0, 52, 2, 300_000, 9_000))]
-  for district in 0..150 {
-    name = "District {district}"
-    sites.push(site(name, "Central", (0, 52, 1, 0, 99_999)))
-    for clinic in 0..40 {
-      figures = (50 + 5 * clinic, 4, clinic % 4 + 1, 200, 999)
-      sites.push(site("Clinic {district}-{clinic}", name, figures))
-    }
-  }
-
-  plan_of(sites)
+  districts = List.filled(150, (0, 52, 1, 0, 99_999))
+  country.file((0, 52, 2, 300_000, 9_000), districts, clinic_space: 999)
 }
 
 // Lengthens the first clinic's interval, and goes back to Central.
 fn start_with_a_change(plan: Str) -> Running {
   io.remove("unsaved-plan.json")
   var running = driver.start(plan.bytes)
-  running.press("\x1b[B\x1b[B+", "Every 5 weeks.")
-  running.press("\x1b[H", "╭ Central")
+  running.press("{down}{down}+", "Every 5 weeks.")
+  running.press(home, "╭ Central")
   running
 }
 

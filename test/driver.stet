@@ -6,6 +6,12 @@ import settings
 import tasks
 import extra/tui
 
+pub const up = "\x1b[A"
+pub const down = "\x1b[B"
+pub const right = "\x1b[C"
+pub const home = "\x1b[H"
+pub const escape = "\x1b"
+
 // `screen` is a terminal emulator, which the program's output is played on.
 pub data Running { child: exec.Child, terminal: net.ConnId, screen: tui.Pane }
 
@@ -46,16 +52,3 @@ pub fn Running.wait_for_end(self) -> exec.StopResult {
 fn Running.output(self) -> List<u8>? {
   tasks.limit_waits(60s, () => @terminal.next()) catch _ { none }
 }
-
-// The figures are the demand, interval, first week, reserve and space. With no demand, it's a
-// store.
-pub fn site(name: Str, supplier: Str?, figures: (Int, Int, Int, Int, Int)) -> Text {
-  (demand, interval, first_week, reserve, space) = figures
-  kind = if demand == 0 { "store" } else { "clinic" }
-  above = if supplier is some(store) { "\"{store}\"" } else { "null" }
-  "\{\"name\":\"{name}\",\"kind\":\"{kind}\",\"supplier\":{above}"
-    + ",\"demand\":{demand},\"interval\":{interval},\"first_week\":{first_week}"
-    + ",\"reserve\":{reserve},\"space\":{space}}"
-}
-
-pub fn plan_of(sites: [Text]) -> Text { `{"doses_per_box":100,"sites":[` + sites.join(",") + "]}" }

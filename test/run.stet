@@ -1,25 +1,15 @@
 // Types into the built program, PROGRAM, on a terminal of its own, and checks what it draws.
 // It goes through README.md's examples, and then a plan the size of a whole country's.
 import io
-import ./driver { plan_of, site }
+import ./country
+import ./driver { down, escape, up }
 
 const example: [u8] = embed "../examples/rwanda.json"
 
 // One central store, 45 districts and 1,800 clinics. Central and every other district are overfull.
 fn whole_country() -> Text {
-  var sites: List<Text> = [site("Central", none, (0, 4, 1, 300_000, 9_000))]
-  for district in 0..45 {
-    name = "District {district}"
-    space = if district % 2 == 0 { 160 } else { 400 }
-    sites.push(site(name, "Central", (0, 4, district % 4 + 1, 6_000, space)))
-    for clinic in 0..40 {
-      sites.push(
-        site("Clinic {district}-{clinic}", name, (50 + 5 * clinic, 4, clinic % 4 + 1, 200, 20))
-      )
-    }
-  }
-
-  plan_of(sites)
+  districts = List.filled_by(45, n => (0, 4, n % 4 + 1, 6_000, if n % 2 == 0 { 160 } else { 400 }))
+  country.file((0, 4, 1, 300_000, 9_000), districts, clinic_space: 20)
 }
 
 // Opens a plan, types each step's keys and waits for its text, and then quits.
@@ -34,8 +24,8 @@ fn main() {
   play(example, [
     ("s", "Peak 31→23 boxes"),
     ("\r", "Made 1 shift."),
-    ("\x1b[Bm", "Who supplies Busogo?"),
-    ("\x1b[B\r", "Nyagatare District 20→28"),
+    ("{down}m", "Who supplies Busogo?"),
+    ("{down}\r", "Nyagatare District 20→28"),
     ("c", "Saved the delivery calendar"),
     ("w", "Saved the plan."),
   ])
@@ -44,9 +34,9 @@ fn main() {
   }
 
   play(example, [
-    ("{"\x1b[B".repeat(12)}m\x1b[B\r", "First year: 1 overfull, 2 short"),
-    ("f\x1b[A\x1b[A\x1b[A\r", "3 boxes not sent"),
-    ("\x1b", "Settled year: 1 overfull, 1 short"),
+    ("{down.repeat(12)}m{down}\r", "First year: 1 overfull, 2 short"),
+    ("f{up.repeat(3)}\r", "3 boxes not sent"),
+    (escape, "Settled year: 1 overfull, 1 short"),
     ("c", "Saved the delivery calendar for the first year"),
     ("p", "Karangazi: supplier Nyagatare District → Rusizi District"),
     ("\rw", "Saved the plan."),
@@ -58,7 +48,7 @@ fn main() {
   play(whole_country(), [
     ("", "24 overfull"),
     ("s", "make these shifts"),
-    ("\x1b[B ", "[ ]"),
+    ("{down} ", "[ ]"),
     ("\r", "Made "),
     ("u", "Undone."),
     ("s", "make these shifts"),
