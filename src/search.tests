@@ -1,5 +1,5 @@
 import ./helpers { clinic, finished_search, own_stock, plan_of, store }
-import ./plan { Plan, Site }
+import ./plan { Plan, Site, Weeks }
 import ./samples { Sketch, sketched }
 import ./standing { Standing }
 
@@ -38,24 +38,57 @@ test "a shift that would make room is refused if it causes a shortage" {
   expect finished_search(tree, 0).shifts() == [Shift { at: 2, from: 4, to: 3 }]
 }
 
-// Returns the weeks of the next six years in which a site is short.
-fn short_weeks_ahead(tree: Plan, at: Size) -> List<Int> {
-  List.filled_by(6, years => 52 * years).flat_map(weeks_gone => {
-    replay = Replay.of(tree.with_shift(0, tree.nodes.size, -weeks_gone))
-    Standing.of(replay, at).short_weeks.map(week => weeks_gone + week)
+// Returns the weeks of ten settled years in which a site is short.
+fn short_weeks(tree: Plan, at: Size) -> List<Int> {
+  decade = Replay.of(tree, 520)
+  List.filled_by(520, n => n + 1).filter(week => {
+    entry = decade.entry(week, at)
+    entry.unmet + entry.unfilled > 0
   })
 }
 
-test "a shift is refused if its shortage only comes after the year on the screen" {
-  // These once left the clinic short in weeks 54, 65 and 133.
-  (gahini, first_week, kabare, at) = each((3, 1, 12, 1), (13, 13, 12, 2), (6, 2, 4, 2))
-  tree = plan_of(10, [
+// East gets two deliveries a year, which its clinics' rhythms don't fit, so it's short at times.
+fn out_of_step(gahini_interval: Weeks, gahini_week: Weeks, kabare_interval: Weeks) -> Plan {
+  plan_of(10, [
     store("East", interval: 26, space: 0),
-    clinic("Gahini", "East", interval: gahini, first_week: first_week),
-    clinic("Kabare", "East", interval: kabare),
+    clinic("Gahini", "East", interval: gahini_interval, first_week: gahini_week),
+    clinic("Kabare", "East", interval: kabare_interval),
   ])
-  expect short_weeks_ahead(tree, at) == []
-  expect short_weeks_ahead(finished_search(tree, 0).best.plan, at) == []
+}
+
+test "a search doesn't pass a short store's shortage on to the clinic that is spared" {
+  // Gahini is spared in the first plan, and Kabare in the second. In both, any shift would cause
+  // a new shortage within 52 weeks.
+  (tree, spared) = each((out_of_step(3, 1, 12), 1), (out_of_step(13, 13, 12), 2))
+  expect short_weeks(tree, 0) != [] and short_weeks(tree, spared) == []
+  expect short_weeks(finished_search(tree, 0).best.plan, spared) == []
+}
+
+test "a shift is refused if its shortage only comes after the year on the screen" {
+  // East would be less crowded a week later, but then Kabare would run out in the third year.
+  tree = out_of_step(6, 2, 4)
+  tempting = tree.with_shift(0, 1, 1)
+  expect Crowding.of(Replay.of(tempting), 0) < Crowding.of(Replay.of(tree), 0)
+  expect short_weeks(tree, 2) == [] and short_weeks(tempting, 2).first() == 105
+  expect short_weeks(finished_search(tree, 0).best.plan, 2) == []
+}
+
+test "a shift is refused if its shortage comes later, as leftovers in opened boxes build up" {
+  // The delivery weeks repeat every four weeks, but the orders don't. East would fit if it had its
+  // clinics' week, but then it would be short in the second year.
+  tree = plan_of(100, [
+    store("East", first_week: 2, space: 12),
+    clinic("Gahini", "East", demand: 184, interval: 2, reserve: 184),
+    clinic("Kabare", "East", demand: 276, reserve: 276),
+  ])
+  tempting = tree.with_shift(0, 1, -1)
+  expect not Standing.of(Replay.of(tempting), 0).is_overfull()
+  expect short_weeks(tempting, 0).first() == 71
+
+  best = finished_search(tree, 0).best.plan
+  for at in 0..tree.nodes.size {
+    expect short_weeks(tree, at) == [] and short_weeks(best, at) == []
+  }
 }
 
 test "a district isn't shifted if rounding to boxes would make it more overfull" {
@@ -146,25 +179,4 @@ test "a search goes on until no single shift would help" (box: u8, sketches: Lis
         or not is_safe(search.before.value, trial, own_stock(tree))
     }
   }
-}
-
-test "a shift is refused if its shortage comes later, as leftovers in opened boxes build up" {
-  // The delivery weeks repeat every four weeks. This once left East a box short in week 100.
-  tree = plan_of(100, [
-    store("East", first_week: 2, space: 12),
-    clinic("Gahini", "East", demand: 184, interval: 2, reserve: 184),
-    clinic("Kabare", "East", demand: 276, reserve: 276),
-  ])
-  expect later_short_weeks(tree) == []
-  expect later_short_weeks(finished_search(tree, 0).best.plan) == []
-}
-
-// Returns the weeks after the first year, up to the end of the tenth, in which any site is short.
-fn later_short_weeks(tree: Plan) -> List<Int> {
-  decade = Replay.of(tree, 520)
-  List.filled_by(468, n => 53 + n).filter(week => {
-    List
-      .filled_by(tree.nodes.size, at => decade.entry(week, at))
-      .any(entry => entry.unmet + entry.unfilled > 0)
-  })
 }
