@@ -1,5 +1,7 @@
 // Suggestions have to be safe while the plan on screen takes over from the plan in force.
+import server/scenarios
 import ./helpers { clinic, first_weeks, plan_of, store }
+import ./machine { press, saved_plans, start, with_plan }
 import ./model { changeover_shortages, first_worse_week }
 import ./plan { Plan, Weeks }
 import ./plan_file
@@ -203,4 +205,26 @@ test "suggestions stay safe from the plan in force, with changes and reopening b
 
     expect shown.state.plans().in_force.value == in_force
   }
+}
+
+test "shifts aren't running until they're put in force, even after reopening" with scenarios {
+  is_reopened = each(false, true)
+  is_in_force = each(false, true)
+  with_plan(three_levels(), () => {
+    var running = start()
+    press(running, "{down}s", "make these shifts")
+    press(running, "\rw", "Saved the plan.")
+    if is_reopened {
+      running.type_text("q")
+      expect running.wait_for_exit(1s) == 0
+      running = start()
+    }
+
+    if is_in_force { press(running, "p\r", "now in force") }
+    press(running, "{up}s", "make these shifts")
+    press(running, "\r", "Central 6→2")
+    press(running, "w", "Saved the plan.")
+    weeks = first_weeks(saved_plans().on_screen)
+    if is_in_force { expect weeks == [3, 3, 3] } else { expect weeks is [1, 1, 1] | [2, 2, 2] }
+  })
 }

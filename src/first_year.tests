@@ -1,7 +1,11 @@
 // Changes by hand, and what the planner then sees of their first year.
+import server/scenarios { read_file }
 import ./calendar
+import ./differences
+import ./helpers { first_weeks }
+import ./machine { press, press_escape, saved_plans, shows, start, with_plan }
 import ./plan_file
-import ./samples { example_file, store_and_clinic }
+import ./samples { example_file, store_and_clinic, two_districts }
 import ./screen { Screen, clear, down, escape, open, open_both, right }
 
 fn Screen.calendar(self) -> Text { calendar.to_csv(@state.outlook().replay) }
@@ -91,4 +95,49 @@ test "23 of the example's 67 shifts by hand leave a site short only in the first
   }
 
   expect (hidden, shifts) == (23, 67)
+}
+
+test "a shifted and renamed clinic has the same first year after reopening" with scenarios {
+  with_plan(store_and_clinic(), () => {
+    first = start()
+    first.type_text("{down}{right}{right}e{clear}Gahini\rwq")
+    expect first.wait_for_exit(1s) == 0
+    saved = saved_plans()
+    expect saved.on_screen.nodes[1].site.name == "Gahini" and first_weeks(saved.on_screen) == [1, 4]
+    expect saved.in_force.nodes[1].site.name == "Gahini" and first_weeks(saved.in_force) == [1, 2]
+
+    running = start()
+    press(running, "", "First year: 0 overfull, 1 short")
+    press(running, "f{down}", "short ··S{"·".repeat(49)}")
+    press(running, "\r", "100 doses short")
+    press_escape(running)
+
+    expect differences.list(saved) == ["Gahini: first week 2 → 4"]
+    press(running, "p", "Gahini: first week 2 → 4")
+    press(running, "\r", "unsaved")
+    expect shows(running, "0 overfull  0 short")
+    press(running, "fw", "Saved the plan.")
+    expect shows(running, "0 overfull  0 short")
+    expect read_file("plan.json") is some(text) and not text.contains("in_force")
+    press(running, "u", "First year: 0 overfull, 1 short")
+    expect shows(running, "unsaved")
+  })
+}
+
+test "a new plan's store opens with nothing, until it's put in force" with scenarios {
+  with_plan(two_districts(), () => {
+    first = start("new.json")
+    press(first, "aEast\t100\t\t{clear}3\t\t3\r", "First year: 1 overfull, 1 short")
+    press(first, "s", "press p first")
+    press(first, "w", "Saved the plan.")
+    expect read_file("new.json") is some(text) and text.ends_with("],\"in_force\":[\n]}\n")
+
+    running = start("new.json")
+    press(running, "s", "press p first")
+    expect shows(running, "First year: 1 overfull, 1 short") and not shows(running, "unsaved")
+    press(running, "p\r", "now in force")
+    expect shows(running, "1 overfull  0 short")
+    press(running, "f", "Showing the first year")
+    expect shows(running, "1 overfull  0 short")
+  })
 }

@@ -3,6 +3,7 @@ import sockets { FakeSignals }
 import system { FakeDisk, FakeEnv, FakeLog, FakeStdin, FakeStdout }
 import unix { FakeTerminal }
 import ./samples { example_file }
+import ./screen { ctrl_c }
 
 fn disk_with_example() -> FakeDisk {
   var disk = FakeDisk.new()
@@ -28,7 +29,7 @@ test "q quits, and the terminal is put back" {
 
 test "Ctrl-C isn't a success, and works in a dialog too" {
   run_as_written()
-  Stdin.after(1s, each("\x03", "m\x03", "e\x03"))
+  Stdin.after(1s, each(ctrl_c, "m{ctrl_c}", "e{ctrl_c}"))
   expect main() == 130 and not Fs.files.has(files.rescue_name)
 }
 

@@ -13,6 +13,7 @@ pub const down = "\x1b[B"
 pub const end = "\x1b[F"
 pub const escape = "\x1b"
 pub const clear = "\x15"
+pub const ctrl_c = "\x03"
 
 pub data Screen { state: App, session: ui.Session, text: Text = "" }
 

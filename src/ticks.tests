@@ -1,8 +1,10 @@
 // Unticking some of a suggestion's shifts, as the planner sees it.
 import extra/term_ui as ui
+import server/scenarios
 import ./calendar
 import ./differences
 import ./helpers { clinic, first_weeks, plan_of, store }
+import ./machine { press, shows, start, with_plan }
 import ./model { changeover_shortages, first_worse_week }
 import ./samples { crowded_country, three_clinics }
 import ./screen { Screen, down, escape, open, spaced, up }
@@ -166,4 +168,19 @@ test "any ticks do just what the dialog promises, and no run of them causes a sh
     expect first_worse_week(earlier, later) is none
     earlier = later
   }
+}
+
+test "an unticked shift is offered again after reopening, and ticked" with scenarios {
+  with_plan(three_clinics(), () => {
+    first = start()
+    press(first, "s", "make these shifts")
+    press(first, "{down} \r", "Made 2 shifts.")
+    first.type_text("wq")
+    expect first.wait_for_exit(1s) == 0
+
+    running = start()
+    press(running, "s", "[x] Kabare")
+    expect shows(running, "Peak 20→12 boxes") and shows(running, "Overfull weeks 13→0.")
+    expect not shows(running, "] Gahini") and not shows(running, "] Rukara")
+  })
 }
