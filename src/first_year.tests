@@ -34,16 +34,6 @@ test "a store that gives up its reserve still has to use it up" {
   expect shown.calendar().lines().first_where(row => row.contains(",,Store,")) == "6,,Store,4,400,0"
 }
 
-test "+/- compares each year with itself, before and after the last change" {
-  var shown = open(store_and_clinic())
-  shown.press("e\t\t\t{clear}2\t{clear}0\t{clear}3\rfp\r")
-  expect shown.shows("Store 100 4 2 0 0 -4 3") and shown.shows("Peaks: Store 4→0")
-  shown.press("u")
-  expect shown.shows("Store 100 4 2 0 4 +4 3") and shown.shows("Showing the first year")
-  shown.press("f")
-  expect shown.shows("Store 100 4 2 0 0 3")
-}
-
 test "a new site opens with nothing, and a removed one's doses leave with it" {
   var shown = open(store_and_clinic())
   shown.press("{down}xaPost\t100\t\t{clear}3\t{clear}100\t5\rf")

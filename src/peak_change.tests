@@ -1,7 +1,7 @@
 // The +/- column and the "Peaks:" message follow a site, whatever it's called.
 import ./helpers { clinic, plan_of, store }
 import ./plan { Site }
-import ./samples { crowded_country, three_clinics }
+import ./samples { crowded_country, store_and_clinic, three_clinics }
 import ./screen { Screen, clear, down, end, escape, open, right, up }
 
 fn Screen.notice(self) -> Str {
@@ -51,6 +51,16 @@ test "a new name alone can change a peak, since it changes who is served first" 
   expect shown.shows("Busogo 100 12 2 0 8 99")
   shown.press("{down}e{clear}Poste Busogo\r")
   expect shown.shows("Poste Busogo 100 12 2 0 4 -4 99") and shown.shows("Kinigi 100 4 2 0 4 99")
+}
+
+test "+/- compares each year with itself, before and after the last change" {
+  var shown = open(store_and_clinic())
+  shown.press("e\t\t\t{clear}2\t{clear}0\t{clear}3\rfp\r")
+  expect shown.shows("Store 100 4 2 0 0 -4 3") and shown.shows("Peaks: Store 4→0")
+  shown.press("u")
+  expect shown.shows("Store 100 4 2 0 4 +4 3") and shown.shows("Showing the first year")
+  shown.press("f")
+  expect shown.shows("Store 100 4 2 0 0 3")
 }
 
 // With so few, a name is often reused, refused, or changed only in its case.

@@ -1,8 +1,9 @@
-import ./helpers { clinic, first_weeks, plan_of, store }
+import ./helpers { clinic, plan_of, store }
 import ./plan { Site }
+import ./plans { Plans }
 import ./replay { Replay }
-import ./samples { Sketch, linked_shifts, sketched, three_clinics, troubled, two_districts }
-import ./screen { Screen, down, escape, open, right, spaced }
+import ./samples { Sketch, sketched, store_and_clinic, three_clinics, troubled, two_districts }
+import ./screen { Screen, down, escape, open, open_both, right, spaced }
 
 // Reads the dialog as a planner would, scrolling to its end, and returns each site's new week.
 fn Screen.read_shifts(edit self) -> Map<Text, Int> {
@@ -129,21 +130,6 @@ test "the Space that ends a search unticks nothing, and the next one does" {
   expect shown.shows("[ ] Kabare") and shown.shows("Peak 12→12 boxes,")
 }
 
-test "Enter doesn't make ticked shifts that would cause a shortage" {
-  var shown = open(linked_shifts())
-  shown.ask()
-  shown.press("{down} \r")
-  expect shown.shows("[x] District") and shown.shows("[ ] Clinic")
-  expect shown.shows("The ticked shifts would cause a shortage") and shown.shows("Enter won't make")
-  expect not shown.shows("cause no shortage") and not shown.shows("make these shifts")
-  expect shown.state.plan() == linked_shifts() and shown.state.history.is_empty()
-
-  shown.press(" ")
-  expect shown.shows("cause no shortage") and not shown.shows("would cause a shortage")
-  shown.press("\r")
-  expect shown.shows("Made 2 shifts.") and first_weeks(shown.state.plan()) == [2, 2, 2]
-}
-
 test "every shift is listed, even if the list has to scroll" {
   count = each(2, 10, 11, 25)
   clinics = List.filled_by(count, n => clinic("c{n}", "East", first_week: 2 + n % 3))
@@ -219,4 +205,21 @@ test "s relieves the selected store if it's overfull, and never a clinic" {
   ]))
   shown.press("{down.repeat(steps)}s")
   expect shown.shows("Relieve {name}")
+}
+
+test "s switches to the settled year and judges crowding there, unless no site is in force" {
+  var shown = open(troubled())
+  shown.press("f")
+  shown.ask()
+  expect shown.shows("Relieve East") and shown.shows("Showing the settled year")
+
+  // Store is overfull only while it holds the reserve that it used to have.
+  smaller = Site { ..store_and_clinic().nodes[0].site, first_week: 2, reserve: 0, space: 3 }
+  shown = open_both(Plans.new(store_and_clinic().with_site(0, smaller), store_and_clinic()))
+  shown.press("fs")
+  expect shown.shows("No store is overfull.") and shown.shows("First year: 1 overfull, 0 short")
+
+  shown = open_both(Plans.new(troubled(), plan_of(10, [])))
+  shown.press("fs")
+  expect shown.text.contains("press p first") and shown.shows("Showing the first year")
 }

@@ -6,7 +6,7 @@ import ./differences
 import ./helpers { clinic, first_weeks, plan_of, store }
 import ./machine { press, shows, start, with_plan }
 import ./model { changeover_shortages, first_worse_week }
-import ./samples { crowded_country, three_clinics }
+import ./samples { crowded_country, linked_shifts, three_clinics }
 import ./screen { Screen, down, escape, open, spaced, up }
 import ./view
 
@@ -80,6 +80,21 @@ test "a district can be shifted without its clinic, though that leaves it overfu
   shown.press("\r")
   expect first_weeks(shown.state.plan()) == [1, 1, 2]
   expect shown.shows("District 100 4 1 800 12 +4 9 13w -")
+}
+
+test "Enter doesn't make ticked shifts that would cause a shortage" {
+  var shown = open(linked_shifts())
+  shown.ask()
+  shown.press("{down} \r")
+  expect shown.shows("[x] District") and shown.shows("[ ] Clinic")
+  expect shown.shows("The ticked shifts would cause a shortage") and shown.shows("Enter won't make")
+  expect not shown.shows("cause no shortage") and not shown.shows("make these shifts")
+  expect shown.state.plan() == linked_shifts() and shown.state.history.is_empty()
+
+  shown.press(" ")
+  expect shown.shows("cause no shortage") and not shown.shows("would cause a shortage")
+  shown.press("\r")
+  expect shown.shows("Made 2 shifts.") and first_weeks(shown.state.plan()) == [2, 2, 2]
 }
 
 test "the list scrolls with the chosen row, and the dialog fits with its keys" {

@@ -5,11 +5,11 @@ import ./model { settled_shortages }
 import ./plan { Plan, Site }
 import ./plans { Plans }
 import ./replay { Replay }
-import ./samples { Sketch, sketched }
-import ./screen { down, end, escape, open, open_year, spaced }
+import ./samples { Sketch, sketched, store_and_clinic, troubled }
+import ./screen { down, end, escape, open, open_year, right, spaced }
 import ./years { Year }
 
-fn replay_of(both: Plans, year: Year) -> Replay {
+pub fn replay_of(both: Plans, year: Year) -> Replay {
   if year is :settled { return Replay.of(both.on_screen) }
   Replay.of_changeover(
     both.on_screen,
@@ -27,9 +27,9 @@ fn boxes_over(replay: Replay, week: Int, at: Size) -> Int {
   max(boxes_in_fridge(replay, week, at) - replay.plan.nodes[at].site.space, 0)
 }
 
-data Tally { peak: Int = 0, overfull: Int = 0, short: Int = 0 }
+pub data Tally { peak: Int = 0, overfull: Int = 0, short: Int = 0 }
 
-fn tallies(replay: Replay) -> List<Tally> {
+pub fn tallies(replay: Replay) -> List<Tally> {
   var found = List.filled(replay.plan.nodes.size, Tally {})
   for at, edit tally in found {
     for week in 1..=52 {
@@ -174,6 +174,20 @@ test "a week that is both short and overfull is shown as both" {
   expect ledger_row(Replay.of(tree), 2, 1).contains("10 doses short, 4 boxes not sent, 1 box over")
 }
 
+test "n goes round the sites that have trouble" {
+  var shown = open(troubled())
+  for expected in [3, 4, 0] {
+    shown.press("n")
+    expect shown.state.selected == expected
+  }
+}
+
+test "n doesn't say that all is well if the other year has trouble" {
+  var shown = open(store_and_clinic())
+  shown.press("{down}{right}{right}n")
+  expect shown.shows("No site is short or overfull in the settled year. Press f for the other.")
+}
+
 test "n doesn't promise that a plan is never short, since this one is in week 108" {
   tree = plan_of(100, [
     store("Store", first_week: 2, reserve: 2000, space: 37),
@@ -205,36 +219,4 @@ test "that holds in both years, whatever plan is in force" (
   was: List<Sketch>,
 ) {
   check_screens(sketched(box, now), sketched(box, was))
-}
-
-test "p counts the trouble that it would hide, from either year and with a list of any length" (
-  box: u8,
-  now: List<Sketch>,
-  was: List<Sketch>,
-  extra: List<u8>,
-) {
-  // Each of these adds a line to the list, and a long name wraps. A new site may be short at first.
-  added = List.filled_by(min(extra.size * 3, 40), n => {
-    letters = extra[n / 3]
-    clinic("new {n}{"x".repeat(letters)}", none, demand: 1, first_week: letters % 2 + 1)
-  })
-
-  sketch = sketched(box, now)
-  both = Plans.new(plan_of(sketch.doses_per_box, sketch.sites() + added), sketched(box, was))
-  if not both.differ() { return }
-  first = tallies(replay_of(both, :first))
-  overfull = first.count(tally => tally.overfull > 0)
-  short = first.count(tally => tally.short > 0)
-
-  year = each(Year.all)
-  var shown = open_year(both, year)
-  for keys in ["p", end] {
-    shown.press(keys)
-    expect shown.shows("Put this in force only once it is running.")
-    expect shown.shows(
-      "Its first year ({overfull} overfull, {short} short) will no longer be shown or checked."
-    )
-    expect shown.shows("enter put this plan in force escape close")
-    expect shown.shows("Showing the {year.words}")
-  }
 }
