@@ -15,7 +15,7 @@ There are none.
 9. Every site opens the first year with exactly the doses with which the plan in force opens its own settled year.
 10. Saving and reopening changes neither year.
 11. An age has a `+` only if the site holds a dose of the first stock at some time in the year shown. Any other age is the real age of the oldest dose held there that year, in a plan that has run for three years.
-12. A closed terminal, or a signal such as SIGTERM, keeps my unsaved changes. It drops a running search at once, and first finishes any other work that has begun, however long that takes. If the terminal has frozen, the program waits until it thaws or closes.
+12. A closed terminal, or a signal such as SIGTERM, keeps my unsaved changes. It drops a running search at once, and first finishes any other work that has begun, however long that takes.
 13. The +/- column is each site's peak in the year shown, less its peak in that year before the last change or undo, whatever it was called then. It's blank for a site that the change added. The message of peaks lists the stores whose +/- isn't blank, under the names now on screen.
 
 ## Other rules
@@ -31,8 +31,8 @@ There are none.
 ### Deliveries
 - A shipment arrives in the week that it leaves, so a box can go down the whole tree in one week.
 - An order is based on average demand. A store doesn't look at its clinics' calendar, so it can run short when their deliveries bunch up. No site looks at its refrigerator, so the peak is the space that it needs. An opened box counts toward a store's stock, though it can't be sent.
-- A store that is short serves its sites in the order on the screen. What isn't delivered isn't owed later.
-- A site is short in a week if its patients lack a dose, or it can't send a box that was ordered. Dipping into the reserve isn't a shortage.
+- What a short store doesn't deliver isn't owed later.
+- Dipping into the reserve isn't a shortage.
 - An opened box takes as much space as a full one. A refrigerator that is exactly full isn't overfull, and nothing is thrown away from one that is.
 - A level's peak is the sum of its sites' peaks, even if those fall in different weeks.
 - Time on the way runs from the week that a dose enters the tree, and includes its wait at the clinic. The oldest doses go first, even if they arrived last, and none expires. A dose of the first stock counts as having entered the week before the three years began.
@@ -53,6 +53,5 @@ There are none.
 ### Files
 - A file without `in_force` is in force as it stands. A bad `in_force`, even a null, is refused with a reason that names it. A file of unsaved changes is written just as the plan's is.
 - Saving the plan asks first if something else has changed the file.
-- The calendar has a row for every order, even one that can't be filled, and none for a delivery week in which nothing is needed. It replaces an earlier calendar without asking, but never the plan.
-- The calendar gets no warning while the first stock lasts.
+- The calendar has a row for every order, even one that can't be filled, and none for a delivery week in which nothing is needed.
 - At 80 columns or more, a failed save shows its whole reason. If the line is too long, the start of the path gives way to "…".

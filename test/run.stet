@@ -22,7 +22,21 @@ fn play(plan: [u8], steps: [(Str, Str)]) {
 
 fn main() {
   play(example, [
-    ("s", "Peak 31→23 boxes"),
+    ("", "1 overfull  1 short"),
+    (down.repeat(7), "Needs room for 10 boxes, has 14."),
+    ("m{down}\r", "Musanze District 31→23"),
+    ("", "28  +8    45"),
+    ("", "0 overfull  1 short"),
+    ("+", "Needs room for 12 boxes, has 14."),
+    ("c", "Saved the delivery calendar"),
+    ("w", "Saved the plan."),
+  ])
+  if not io.read_text("calendar.csv").contains("\n3,Nyagatare District,Busogo,10,1000,0") {
+    panic("the calendar doesn't have the new rhythm")
+  }
+
+  play(example, [
+    ("s", "Peak 31→23 boxes, with space for 30."),
     ("\r", "Made 1 shift."),
     ("{down}m", "Who supplies Busogo?"),
     ("{down}\r", "Nyagatare District 20→28"),
